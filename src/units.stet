@@ -1,0 +1,13 @@
+// The numbers that sites and calls are described in.
+
+pub const top_priority = 5
+pub const max_rate = 10_000_000
+
+// A larger number is more urgent.
+pub type Priority = Int where 1 <= it <= top_priority
+
+// Rates and capacities are in kilobits a second, in each direction.
+pub type Rate = Int where 0 <= it <= max_rate
+
+// A site's position in the sites file. Each site has one link, so this names the link too.
+pub type SiteId = Size
