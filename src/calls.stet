@@ -1,0 +1,35 @@
+// A call, and the terms that claims about calls are written in.
+import ./units { Priority, Rate, SiteId }
+
+pub type CallId = Int
+
+// What a caller asked for. It never changes during the call.
+pub data Request { from: SiteId, to: SiteId, priority: Priority, preferred: Rate, minimum: Rate }
+  where from != to and 1 <= minimum <= preferred
+
+pub data Call {
+  id: CallId,
+  request: Request,
+  rate: Rate = 0,       // 0 while it's suspended
+  best_rate: Rate = 0,  // the highest that it has had, which is what it's restored to
+} where (rate == 0 or request.minimum <= rate) and rate <= best_rate <= request.preferred
+
+pub fn Call.is_running(self) -> Bool { @rate > 0 }
+
+// The rate that a call holds on a link, if its priority is `lowest` or above.
+pub spec fn share(call: Call, link: Int, lowest: Int) -> Int {
+  crosses = call.request.from == link or call.request.to == link
+  if crosses and call.request.priority >= lowest { call.rate } else { 0 }
+}
+
+// The total rate that calls of priority `lowest` or above hold on a link.
+pub spec fn load(calls: [Call], link: Int, lowest: Int) -> Int {
+  calls.sum(call => share(call, link, lowest))
+}
+
+// The two lists have the same calls in the same places, perhaps at different rates.
+pub spec fn same_calls(before: [Call], after: [Call]) -> Bool {
+  before.size == after.size and every at in 0..before.size {
+    before[at].id == after[at].id and before[at].request == after[at].request
+  }
+}

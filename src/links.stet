@@ -1,0 +1,92 @@
+// The links and the calls on them. Only this module can change a rate, and it can't overfill a
+// link.
+import ./calls { Call, CallId, Request, load, same_calls }
+import ./units { Priority, Rate, SiteId, top_priority }
+
+pub type Links {
+  pub readonly capacities: List<Rate>,
+  pub readonly calls: List<Call> = [],  // oldest first
+
+  // `loads[link][p - 1]` is what calls of priority p or above hold on that link.
+  loads: List<[Int; top_priority]>,
+}
+  claim @loads.size == @capacities.size
+  claim every call in @calls {
+    call.request.from < @capacities.size and call.request.to < @capacities.size
+  }
+  claim every link in 0..@loads.size {
+    every level in 0..top_priority { @loads[link][level] == load(@calls, link, level + 1) }
+  }
+
+  // **Capacity.** The rates granted on a link never add up to more than its capacity.
+  claim every link in 0..@capacities.size { load(@calls, link, 1) <= @capacities[link] }
+
+pub fn Links.new(capacities: [Rate]) -> Links {
+  claim result.capacities == capacities and result.calls.is_empty()
+
+  Links { capacities: copy capacities, loads: List.filled(capacities.size, [0; top_priority]) }
+}
+
+pub fn Links.find(self, id: CallId) -> Size? { @calls.find_where(call => call.id == id) }
+
+pub fn Links.reaches(self, request: Request) -> Bool {
+  request.from < @capacities.size and request.to < @capacities.size
+}
+
+// The room that a link would have without its calls below priority `lowest`.
+pub fn Links.room_on(self, link: SiteId, lowest: Priority = 1) -> Int {
+  require link < @capacities.size
+  claim result == @capacities[link] - load(@calls, link, lowest)
+
+  @capacities[link] - @loads[link][lowest - 1]
+}
+
+// The room that's free at both ends of a call.
+pub fn Links.free_room(self, request: Request) -> Int {
+  require @reaches(request)
+
+  min(@room_on(request.from), @room_on(request.to))
+}
+
+// Adds a call that has no rate yet.
+pub fn Links.add(edit self, id: CallId, request: Request) {
+  require @reaches(request)
+  claim @capacities == old @capacities
+  claim @calls == old @calls + [Call { id, request }]
+
+  @calls.push(Call { id, request })
+}
+
+pub fn Links.set_rate(edit self, at: Size, rate: Rate) {
+  require at < @calls.size
+  proved require rate == 0 or @calls[at].request.minimum <= rate <= @calls[at].request.preferred
+  proved require rate <= @calls[at].rate + @free_room(@calls[at].request)
+  claim @capacities == old @capacities
+  claim @calls == (old @calls).with_item_at(at, Call {
+    ..old @calls[at],
+    rate,
+    best_rate: max(old @calls[at].best_rate, rate),
+  })
+
+  call = @calls[at]
+  add_load(edit @loads[call.request.from], call.request.priority, rate - call.rate)
+  add_load(edit @loads[call.request.to], call.request.priority, rate - call.rate)
+  @calls[at] = Call { ..call, rate, best_rate: max(call.best_rate, rate) }
+}
+
+fn add_load(edit loads: [Int; top_priority], priority: Priority, change: Int) {
+  claim every level in 0..top_priority {
+    loads[level] == (old loads)[level] + if level < priority { change } else { 0 }
+  }
+
+  for level in 0..priority { loads[level] += change }
+}
+
+pub fn Links.remove(edit self, at: Size) {
+  require at < @calls.size
+  claim @capacities == old @capacities
+  claim @calls == (old @calls).without(at)
+
+  @set_rate(at, 0)
+  _ = @calls.remove(at)
+}
