@@ -48,6 +48,12 @@ pub fn Links.free_room(self, request: Request) -> Int {
   min(@room_on(request.from), @room_on(request.to))
 }
 
+// Both ends of a call have room for `rate` more, beside the calls of priority `lowest` or above.
+pub spec fn Links.has_room(self, request: Request, rate: Int, lowest: Int) -> Bool {
+  load(@calls, request.from, lowest) + rate <= (@capacities.get(request.from) else 0)
+    and load(@calls, request.to, lowest) + rate <= (@capacities.get(request.to) else 0)
+}
+
 // Adds a call that has no rate yet.
 pub fn Links.add(edit self, id: CallId, request: Request) {
   require @reaches(request)

@@ -1,0 +1,90 @@
+// Hands free room out to the calls that want it. Nothing here lowers a rate.
+import ./calls { same_calls }
+import ./links { Links }
+import ./units { Priority, Rate, top_priority }
+
+// A call can't be given more from the free room. If it's running, a link at one of its ends is
+// full. If it's suspended, one of them has less free than its minimum.
+pub spec fn is_stuck(links: Links, at: Int) -> Bool {
+  call = links.calls.get(at) else return false
+  needed = if call.rate == 0 { call.request.minimum } else { 1 }
+  not links.has_room(call.request, needed, 1)
+}
+
+// Raises each call toward its target, as far as there's room. Higher priorities go first, and then
+// older calls.
+pub fn hand_out(edit links: Links, targets: [Rate]) {
+  require targets.size == links.calls.size
+  proved require are_allowed(links, targets)
+  claim rose_toward(old links, links, targets)
+  claim every at, call in links.calls { call.rate >= targets[at] or is_stuck(links, at) }
+
+  for priority in reverse 1..top_priority + 1 {
+    invariant rose_toward(old links, links, targets)
+    invariant every at, call in links.calls {
+      call.request.priority < priority or call.rate >= targets[at] or is_stuck(links, at)
+    }
+
+    hand_out_at(edit links, targets, priority)
+  }
+}
+
+fn hand_out_at(edit links: Links, targets: [Rate], priority: Priority) {
+  require targets.size == links.calls.size
+  proved require are_allowed(links, targets)
+  claim rose_toward(old links, links, targets)
+  claim every at in 0..targets.size {
+    if is_stuck(old links, at) { is_stuck(links, at) }
+  }
+
+  claim every at, call in links.calls {
+    call.request.priority != priority or call.rate >= targets[at] or is_stuck(links, at)
+  }
+
+  for next in 0..targets.size {
+    invariant rose_toward(old links, links, targets)
+    invariant every at in 0..targets.size {
+      if is_stuck(old links, at) { is_stuck(links, at) }
+    }
+
+    invariant every at in 0..next {
+      links.calls[at].request.priority != priority
+        or links.calls[at].rate >= targets[at]
+        or is_stuck(links, at)
+    }
+
+    if links.calls[next].request.priority == priority { raise(edit links, targets, next) }
+  }
+}
+
+fn raise(edit links: Links, targets: [Rate], at: Size) {
+  require at < targets.size and targets.size == links.calls.size
+  proved require are_allowed(links, targets)
+  claim rose_toward(old links, links, targets)
+  claim every other in 0..targets.size {
+    if is_stuck(old links, other) { is_stuck(links, other) }
+  }
+
+  claim links.calls[at].rate >= targets[at] or is_stuck(links, at)
+
+  call = links.calls[at]
+  rate = min(targets[at], call.rate + links.free_room(call.request))
+  if rate > call.rate and rate >= call.request.minimum { links.set_rate(at, rate) }
+}
+
+// Each target is 0, or a rate that its call accepts.
+pub spec fn are_allowed(links: Links, targets: [Rate]) -> Bool {
+  targets.size == links.calls.size and every at, call in links.calls {
+    targets[at] == 0 or call.request.minimum <= targets[at] <= call.request.preferred
+  }
+}
+
+// No rate fell, and none rose past its target.
+pub spec fn rose_toward(before: Links, after: Links, targets: [Rate]) -> Bool {
+  before.capacities == after.capacities
+    and same_calls(before.calls, after.calls)
+    and targets.size == before.calls.size
+    and every at in 0..targets.size {
+      before.calls[at].rate <= after.calls[at].rate <= max(before.calls[at].rate, targets[at])
+    }
+}
