@@ -1,0 +1,127 @@
+// Makes room for one call, by slowing lesser calls and then by suspending some of them.
+import ./calls { Call, Request, load, same_calls, share }
+import ./links { Links }
+import ./sharing { hand_out, is_stuck }
+import ./units { Priority, Rate }
+
+// Whether a call's minimum fits beside the calls that it may not disturb.
+pub fn can_place(links: Links, request: Request) -> Bool {
+  require links.reaches(request)
+  claim result == links.has_room(request, request.minimum, request.priority)
+
+  links.room_on(request.from, request.priority) >= request.minimum
+    and links.room_on(request.to, request.priority) >= request.minimum
+}
+
+// Starts a new or suspended call at its minimum rate.
+pub fn place(edit links: Links, at: Size) {
+  require at < links.calls.size
+  proved require links.calls[at].rate == 0 and can_place(links, links.calls[at].request)
+  spec before = old links.calls
+  spec urgent = before[at].request
+
+  claim links.capacities == old links.capacities and same_calls(before, links.calls)
+  claim links.calls[at].rate == urgent.minimum
+
+  // No other call gains anything, and only lesser ones lose.
+  claim every other, call in links.calls { other == at or call.rate <= before[other].rate }
+  claim every other, call in links.calls {
+    if call.rate < before[other].rate { call.request.priority < urgent.priority }
+  }
+
+  // Nobody is disturbed if the call fits in the free room, or loses more than they have to.
+  claim every other, call in links.calls {
+    if call.rate < before[other].rate {
+      not (old links).has_room(urgent, urgent.minimum, 1) and is_stuck(links, other)
+    }
+  }
+
+  // **Sparing.** No call that this suspends could have been spared on its own, even by slowing all
+  // the lesser calls to their minimums.
+  claim every other, call in links.calls {
+    if call.rate == 0 and before[other].rate > 0 {
+      not could_spare(links, call.request, urgent.priority)
+    }
+  }
+
+  request = links.calls[at].request
+  if links.free_room(request) >= request.minimum { return links.set_rate(at, request.minimum) }
+
+  // Take every lesser call off, and put back what fits: all the minimums first, so that nobody is
+  // suspended to keep another call fast. Calls on other links get back all that they had.
+  minimums: List<Rate> =
+    links.calls.map(call => if call.is_running() { call.request.minimum } else { 0 })
+  rates = links.calls.map(call => call.rate)
+  suspend_below(edit links, request.priority)
+  links.set_rate(at, request.minimum)
+  hand_out(edit links, minimums)
+  spec slowed = links
+  hand_out(edit links, rates)
+  proof only_sped_up(slowed, links, request.priority)
+}
+
+fn suspend_below(edit links: Links, priority: Priority) {
+  spec before = old links.calls
+
+  claim links.capacities == old links.capacities and same_calls(before, links.calls)
+  claim every at, call in links.calls {
+    call.rate == if call.request.priority < priority { 0 } else { before[at].rate }
+  }
+
+  claim every link in 0..links.capacities.size {
+    load(links.calls, link, 1) <= load(before, link, priority)
+  }
+
+  for next in 0..links.calls.size {
+    invariant links.capacities == old links.capacities and same_calls(before, links.calls)
+    invariant every at, call in links.calls {
+      call.rate == if at < next and call.request.priority < priority { 0 } else { before[at].rate }
+    }
+
+    if links.calls[next].request.priority < priority { links.set_rate(next, 0) }
+  }
+
+  prove every link in 0..links.capacities.size {
+    load(links.calls, link, 1) <= load(before, link, priority)
+  } by {
+    calls.compare_loads(links.calls, 1, before, priority, link)
+  }
+}
+
+// A suspended call would fit if every running call below `priority` were slowed to its minimum.
+pub spec fn could_spare(links: Links, request: Request, priority: Int) -> Bool {
+  slowed_load(links.calls, request.from, priority) + request.minimum
+      <= (links.capacities.get(request.from) else 0)
+    and slowed_load(links.calls, request.to, priority) + request.minimum
+      <= (links.capacities.get(request.to) else 0)
+}
+
+spec fn slowed_load(all: [Call], link: Int, priority: Int) -> Int {
+  all.sum(call => slowed_share(call, link, priority))
+}
+
+spec fn slowed_share(call: Call, link: Int, priority: Int) -> Int {
+  held = share(call, link, 1)
+  if call.request.priority < priority { min(held, call.request.minimum) } else { held }
+}
+
+// If the lesser calls were all at their minimums, and rates have only risen since, then slowing
+// them again leaves no more room than there was.
+proof fn only_sped_up(slowed: Links, links: Links, priority: Int) {
+  require same_calls(slowed.calls, links.calls)
+  require every at, call in slowed.calls { call.rate <= links.calls[at].rate }
+  require every call in slowed.calls {
+    call.request.priority >= priority or call.rate <= call.request.minimum
+  }
+
+  claim every link in 0..links.capacities.size {
+    load(slowed.calls, link, 1) <= slowed_load(links.calls, link, priority)
+  } by {
+    calls.compare_sums(
+      slowed.calls,
+      call => share(call, link, 1),
+      links.calls,
+      call => slowed_share(call, link, priority),
+    )
+  }
+}
