@@ -7,12 +7,15 @@ pub type CallId = Int
 pub data Request { from: SiteId, to: SiteId, priority: Priority, preferred: Rate, minimum: Rate }
   where from != to and 1 <= minimum <= preferred
 
+// Whether a call may be given this rate. A rate of 0 suspends it.
+pub fn Request.accepts(self, rate: Rate) -> Bool { rate == 0 or @minimum <= rate <= @preferred }
+
 pub data Call {
   id: CallId,
   request: Request,
   rate: Rate = 0,       // 0 while it's suspended
   best_rate: Rate = 0,  // the highest that it has had, which is what it's restored to
-} where (rate == 0 or request.minimum <= rate) and rate <= best_rate <= request.preferred
+} where rate <= best_rate and request.accepts(rate) and request.accepts(best_rate)
 
 pub fn Call.is_running(self) -> Bool { @rate > 0 }
 

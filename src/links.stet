@@ -65,7 +65,7 @@ pub fn Links.add(edit self, id: CallId, request: Request) {
 
 pub fn Links.set_rate(edit self, at: Size, rate: Rate) {
   require at < @calls.size
-  proved require rate == 0 or @calls[at].request.minimum <= rate <= @calls[at].request.preferred
+  proved require @calls[at].request.accepts(rate)
   proved require rate <= @calls[at].rate + @free_room(@calls[at].request)
   claim @capacities == old @capacities
   claim @calls == (old @calls).with_item_at(at, Call {

@@ -17,6 +17,10 @@ pub fn hand_out(edit links: Links, targets: [Rate]) {
   require targets.size == links.calls.size
   proved require are_allowed(links, targets)
   claim rose_toward(old links, links, targets)
+  claim every at in 0..targets.size {
+    if is_stuck(old links, at) { is_stuck(links, at) }
+  }
+
   claim every at, call in links.calls { call.rate >= targets[at] or is_stuck(links, at) }
 
   for priority in reverse 1..top_priority + 1 {
@@ -74,9 +78,8 @@ fn raise(edit links: Links, targets: [Rate], at: Size) {
 
 // Each target is 0, or a rate that its call accepts.
 pub spec fn are_allowed(links: Links, targets: [Rate]) -> Bool {
-  targets.size == links.calls.size and every at, call in links.calls {
-    targets[at] == 0 or call.request.minimum <= targets[at] <= call.request.preferred
-  }
+  targets.size == links.calls.size
+    and every at, call in links.calls { call.request.accepts(targets[at]) }
 }
 
 // No rate fell, and none rose past its target.
@@ -86,5 +89,6 @@ pub spec fn rose_toward(before: Links, after: Links, targets: [Rate]) -> Bool {
     and targets.size == before.calls.size
     and every at in 0..targets.size {
       before.calls[at].rate <= after.calls[at].rate <= max(before.calls[at].rate, targets[at])
+        and after.calls[at].best_rate == max(before.calls[at].best_rate, after.calls[at].rate)
     }
 }

@@ -1,0 +1,110 @@
+// Gives returning room back, in the reverse of the order in which it was taken: suspended calls
+// resume, and then slowed ones speed up.
+import ./calls { compare_loads, same_calls }
+import ./displacing { can_place, place }
+import ./links { Links }
+import ./sharing { hand_out, is_stuck }
+import ./units { Priority, Rate, top_priority }
+
+// A suspended call wouldn't fit even if every lesser call gave way.
+pub spec fn is_blocked(links: Links, at: Int) -> Bool {
+  call = links.calls.get(at) else return false
+  not links.has_room(call.request, call.request.minimum, call.request.priority)
+}
+
+// No call of priority `lowest` or above is waiting for room that it could have.
+pub spec fn none_can_start(links: Links, lowest: Int) -> Bool {
+  every at, call in links.calls {
+    if call.rate == 0 and call.request.priority >= lowest { is_blocked(links, at) }
+  }
+}
+
+// There's nothing left to restore.
+pub spec fn is_settled(links: Links) -> Bool {
+  none_can_start(links, 1)
+    and every at, call in links.calls { call.rate == call.best_rate or is_stuck(links, at) }
+}
+
+// The calls are the same, and none of priority `lowest` or above has lost anything.
+pub spec fn is_undisturbed(before: Links, after: Links, lowest: Int) -> Bool {
+  before.capacities == after.capacities
+    and same_calls(before.calls, after.calls)
+    and every at, call in before.calls {
+      call.request.priority < lowest or call.rate <= after.calls[at].rate
+    }
+}
+
+// Starts every waiting call that can start, and speeds up the slowed ones. A suspended call has the
+// same rights as a new one, or lesser calls could keep it off the line for good.
+pub fn settle(edit links: Links) {
+  claim is_settled(links)
+  claim every lowest in 1..=top_priority + 1 {
+    if none_can_start(old links, lowest) { is_undisturbed(old links, links, lowest) }
+  }
+
+  for priority in reverse 1..top_priority + 1 {
+    invariant none_can_start(links, priority)
+    invariant every lowest in 1..=top_priority + 1 {
+      if none_can_start(old links, lowest) {
+        is_undisturbed(old links, links, lowest) and none_can_start(links, lowest)
+      }
+    }
+
+    start_waiting(edit links, priority)
+  }
+
+  best_rates = links.calls.map(call => call.best_rate)
+  speed_up(edit links, best_rates)
+}
+
+// Starts the waiting calls of one priority that fit, oldest first.
+fn start_waiting(edit links: Links, priority: Priority) {
+  proved require none_can_start(links, priority + 1)
+  claim is_undisturbed(old links, links, priority)
+  claim none_can_start(links, priority)
+  claim if none_can_start(old links, priority) { identical(links, old links) }
+
+  for next in 0..links.calls.size {
+    invariant is_undisturbed(old links, links, priority)
+    invariant none_can_start(links, priority + 1)
+    invariant if none_can_start(old links, priority) { identical(links, old links) }
+    invariant every at in 0..next {
+      if links.calls[at].rate == 0 and links.calls[at].request.priority == priority {
+        is_blocked(links, at)
+      }
+    }
+
+    call = links.calls[next]
+    if call.request.priority == priority
+        and not call.is_running()
+        and can_place(links, call.request) {
+      spec before = links
+      place(edit links, next)
+      proof stays_blocked(before, links, priority)
+    }
+  }
+}
+
+fn speed_up(edit links: Links, targets: [Rate]) {
+  require targets.size == links.calls.size
+  proved require sharing.are_allowed(links, targets) and none_can_start(links, 1)
+  claim sharing.rose_toward(old links, links, targets) and none_can_start(links, 1)
+  claim every at, call in links.calls { call.rate >= targets[at] or is_stuck(links, at) }
+  claim if is_settled(old links) { is_settled(links) }
+
+  hand_out(edit links, targets)
+  proof stays_blocked(old links, links, 1)
+}
+
+pub proof fn stays_blocked(before: Links, after: Links, lowest: Int) {
+  require is_undisturbed(before, after, lowest)
+  claim every at, call in before.calls {
+    if call.request.priority >= lowest and is_blocked(before, at) { is_blocked(after, at) }
+  } by {
+    spec request = call.request
+    if request.priority >= lowest {
+      compare_loads(before.calls, request.priority, after.calls, request.priority, request.from)
+      compare_loads(before.calls, request.priority, after.calls, request.priority, request.to)
+    }
+  }
+}
