@@ -85,7 +85,8 @@ fn start_waiting(edit links: Links, priority: Priority) {
   }
 }
 
-fn speed_up(edit links: Links, targets: [Rate]) {
+// Hands out free room, which never lets a blocked call start.
+pub fn speed_up(edit links: Links, targets: [Rate]) {
   require targets.size == links.calls.size
   proved require sharing.are_allowed(links, targets) and none_can_start(links, 1)
   claim sharing.rose_toward(old links, links, targets) and none_can_start(links, 1)

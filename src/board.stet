@@ -1,0 +1,104 @@
+// The switchboard, which decides every call's rate. Calls come and go only through `dial` and
+// `end`.
+import ./calls { CallId, Request }
+import ./displacing { can_place, place }
+import ./links { Links }
+import ./restoring { is_settled, none_can_start, settle, speed_up, stays_blocked }
+import ./sharing
+import ./units { Rate }
+
+pub type Board { pub readonly links: Links }
+  // **Restoring.** No call stays suspended if it would fit beside the calls of its own priority and
+  // above, and none stays slowed while both of its links have room.
+  claim is_settled(@links)
+
+pub fn Board.new(capacities: [Rate]) -> Board { Board { links: Links(capacities) } }
+
+pub data Busy {}
+
+pub fn Board.dial(edit self, id: CallId, request: Request) {
+  require @links.reaches(request)
+  spec before = old @links
+
+  // **Admission.** A call goes through exactly when its minimum fits beside the calls of its own
+  // priority and above. If it doesn't, nobody is disturbed.
+  claim succeeds == before.has_room(request, request.minimum, request.priority)
+  claim if fails { identical(self, old self) }
+  claim if succeeds {
+    @links.calls.size == before.calls.size + 1
+      and @links.calls.last() is some(call)
+      and call.id == id
+      and call.request == request
+      and call.rate >= request.minimum
+  }
+
+  // **Precedence.** No call is dropped, and one is slowed or suspended only if it's of lower
+  // priority and the new call didn't fit in the free room.
+  claim @links.capacities == before.capacities
+  claim every at, call in before.calls {
+    @links.calls[at].id == call.id and @links.calls[at].request == call.request
+  }
+
+  claim every at, call in before.calls {
+    if @links.calls[at].rate < call.rate {
+      call.request.priority < request.priority and not before.has_room(request, request.minimum, 1)
+    }
+  }
+
+  if not can_place(@links, request) { fail Busy {} }
+  newest = @links.calls.size
+  @links.add(id, request)
+  spec added = @links
+  place(edit @links, newest)
+  spec lowest_kept = if before.has_room(request, request.minimum, 1) { 1 } else { request.priority }
+  proof stays_blocked(added, @links, lowest_kept)
+  prove none_can_start(@links, lowest_kept)
+  settle(edit @links)
+
+  // Beyond its minimum, the new call gets only what nobody else can use.
+  var targets = List<Rate>.filled(@links.calls.size, 0)
+  targets[newest] = request.preferred
+  speed_up(edit @links, targets)
+}
+
+// Ends these calls together, so that none of them resumes in the room that another has left.
+pub fn Board.end(edit self, ids: [CallId]) {
+  claim @links.capacities == old @links.capacities
+
+  for id in ids {
+    @links.remove(@links.find(id) else panic("only a call on the board is ended"))
+  }
+
+  settle(edit @links)
+  targets = growth_targets(@links)
+  speed_up(edit @links, targets)
+}
+
+// A call that began below its preferred rate may grow, but not into room that a displaced call once
+// had. It couldn't be made to give that back to an equal, who might then never be restored.
+fn growth_targets(links: Links) -> List<Rate> {
+  claim sharing.are_allowed(links, result)
+
+  var unclaimed: List<Int> = links.capacities.map(capacity => Int(capacity))
+  for call in links.calls {
+    unclaimed[call.request.from] -= call.best_rate
+    unclaimed[call.request.to] -= call.best_rate
+  }
+
+  var targets = links.calls.map(call => call.best_rate)
+  for at in List
+      .filled_by(targets.size, at => at)
+      .sorted_by(at => -links.calls[at].request.priority) {
+    invariant sharing.are_allowed(links, targets)
+
+    call = links.calls[at]
+    room = min(unclaimed[call.request.from], unclaimed[call.request.to])
+    extra = min(room, call.request.preferred - call.best_rate)
+    if extra <= 0 or not call.is_running() { continue }
+    targets[at] = call.best_rate + extra
+    unclaimed[call.request.from] -= extra
+    unclaimed[call.request.to] -= extra
+  }
+
+  targets
+}

@@ -1,0 +1,82 @@
+import sim
+import ./fixtures { rates, request }
+import ./units { Priority }
+
+fn board_with(capacities: [Rate], requests: [Request]) -> Board {
+  var board = Board(capacities)
+  for at, each in requests { board.dial(at + 1, each) }
+  board
+}
+
+test "a call takes what's free, and grows to its preferred rate when there's room" {
+  var board = board_with([64, 64], [request(0, 1, 1, 48, 8), request(0, 1, 5, 32, 8)])
+  expect rates(board.links) == [48, 16]
+  board.end([1])
+  expect rates(board.links) == [32]
+}
+
+test "a call is busy if equals fill a link, or the link is too thin" {
+  var board = board_with([64, 64, 0], [request(0, 1, 3, 64, 8)])
+  expect board.dial(2, request(1, 0, 3, 1, 1)) fails Busy {}
+  expect board.dial(2, request(1, 2, 5, 1, 1)) fails Busy {}
+}
+
+test "an urgent call gets what a suspension leaves over" {
+  board = board_with([64, 64], [request(0, 1, 1, 64, 64), request(0, 1, 2, 48, 8)])
+  expect rates(board.links) == [0, 48]
+}
+
+test "an equal doesn't grow into the room that a suspended call is waiting for" {
+  var board = board_with(
+    [100, 100],
+    [
+      request(0, 1, 1, 50, 50),
+      request(0, 1, 1, 100, 10),
+      request(0, 1, 2, 25, 25),
+      request(0, 1, 2, 30, 30),
+    ],
+  )
+  expect rates(board.links) == [0, 45, 25, 30]
+  board.end([3])
+  expect rates(board.links) == [0, 50, 30]
+  board.end([4])
+  expect rates(board.links) == [50, 50]
+}
+
+// ## Generated traffic
+
+const thin_links: [Rate; 4] = [24, 16, 12, 20]
+
+type Site = Int where 0 <= it < 4
+type Hops = Int where 1 <= it < 4
+type Small = Int where 1 <= it <= 9
+data Dial { from: Site, hops: Hops, priority: Priority, minimum: Small, spread: Small }
+
+fn Dial.request(self) -> Request {
+  request(@from, (@from + @hops) % 4, @priority, @minimum + @spread - 1, @minimum)
+}
+
+// Dials each call, and returns the ids of those that went through.
+fn dial_all(edit board: Board, dials: [Dial], first_id: CallId) -> List<CallId> {
+  var ids = List<CallId>()
+  for at, dial in dials {
+    board.dial(first_id + at, dial.request()) catch _ { continue }
+    ids.push(first_id + at)
+  }
+
+  ids
+}
+
+test "once later calls have ended, in any order, the earlier ones are as they were" (
+  earlier: [Dial],
+  later: [Dial],
+) {
+  // The earlier calls are equals, so that none of them is displaced to begin with.
+  var board = Board(thin_links)
+  _ = dial_all(edit board, earlier.map(dial => Dial { ..dial, priority: 2 }), 0)
+  before = rates(board.links)
+
+  var ids = dial_all(edit board, later, earlier.size)
+  while not ids.is_empty() { board.end([ids.remove(Sim.below(ids.size))]) }
+  expect rates(board.links) == before
+}
