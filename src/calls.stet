@@ -7,6 +7,8 @@ pub type CallId = Int
 pub data Request { from: SiteId, to: SiteId, priority: Priority, preferred: Rate, minimum: Rate }
   where from != to and 1 <= minimum <= preferred
 
+pub fn Request.crosses(self, link: SiteId) -> Bool { @from == link or @to == link }
+
 // Whether a call may be given this rate. A rate of 0 suspends it.
 pub fn Request.accepts(self, rate: Rate) -> Bool { rate == 0 or @minimum <= rate <= @preferred }
 

@@ -54,9 +54,9 @@ pub fn place(edit links: Links, at: Size) {
   rates = links.calls.map(call => call.rate)
   suspend_below(edit links, request.priority)
   links.set_rate(at, request.minimum)
-  hand_out(edit links, minimums)
+  hand_out(edit links, minimums, short: (request.from, request.to))
   spec slowed = links
-  hand_out(edit links, rates)
+  hand_out(edit links, rates, short: (request.from, request.to))
   proof only_sped_up(slowed, links, request.priority)
 }
 

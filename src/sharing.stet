@@ -1,7 +1,8 @@
 // Hands free room out to the calls that want it. Nothing here lowers a rate.
 import ./calls { same_calls }
+import ./choosing
 import ./links { Links }
-import ./units { Priority, Rate, top_priority }
+import ./units { Priority, Rate, SiteId, top_priority }
 
 // A call can't be given more from the free room. If it's running, a link at one of its ends is
 // full. If it's suspended, one of them has less free than its minimum.
@@ -12,8 +13,9 @@ pub spec fn is_stuck(links: Links, at: Int) -> Bool {
 }
 
 // Raises each call toward its target, as far as there's room. Higher priorities go first, and then
-// older calls.
-pub fn hand_out(edit links: Links, targets: [Rate]) {
+// older calls. But if `short` names the only two links that lack room, as many calls of each
+// priority as possible reach their targets.
+pub fn hand_out(edit links: Links, targets: [Rate], short: (SiteId, SiteId)? = none) {
   require targets.size == links.calls.size
   proved require are_allowed(links, targets)
   claim rose_toward(old links, links, targets)
@@ -29,7 +31,29 @@ pub fn hand_out(edit links: Links, targets: [Rate]) {
       call.request.priority < priority or call.rate >= targets[at] or is_stuck(links, at)
     }
 
+    if short is some(ends) {
+      raise_each(edit links, targets, choosing.most_that_fit(links, targets, priority, ends))
+    }
+
     hand_out_at(edit links, targets, priority)
+  }
+}
+
+fn raise_each(edit links: Links, targets: [Rate], chosen: [Size]) {
+  require targets.size == links.calls.size
+  proved require are_allowed(links, targets)
+  claim rose_toward(old links, links, targets)
+  claim every at in 0..targets.size {
+    if is_stuck(old links, at) { is_stuck(links, at) }
+  }
+
+  for next in chosen {
+    invariant rose_toward(old links, links, targets)
+    invariant every at in 0..targets.size {
+      if is_stuck(old links, at) { is_stuck(links, at) }
+    }
+
+    raise(edit links, targets, next)
   }
 }
 
