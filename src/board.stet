@@ -1,7 +1,8 @@
 // The switchboard, which decides every call's rate. Calls come and go only through `dial` and
 // `end`.
-import ./calls { CallId, Request }
-import ./displacing { can_place, place }
+import ./calls { CallId, Request, same_calls }
+import ./changes { Change, Tracker, are_reported }
+import ./displacing { can_place }
 import ./links { Links }
 import ./restoring { is_settled, none_can_start, settle, speed_up, stays_blocked }
 import ./sharing
@@ -16,7 +17,8 @@ pub fn Board.new(capacities: [Rate]) -> Board { Board { links: Links(capacities)
 
 pub data Busy {}
 
-pub fn Board.dial(edit self, id: CallId, request: Request) {
+// Adds a call, and returns what that did to the others.
+pub fn Board.dial(edit self, id: CallId, request: Request) -> List<Change> {
   require @links.reaches(request)
   spec before = old @links
 
@@ -45,33 +47,48 @@ pub fn Board.dial(edit self, id: CallId, request: Request) {
     }
   }
 
+  claim if succeeds { are_reported(before.calls, @links.calls, result) }
+
   if not can_place(@links, request) { fail Busy {} }
   newest = @links.calls.size
   @links.add(id, request)
   spec added = @links
-  place(edit @links, newest)
+  var tracker = Tracker(@links)
+  tracker.place(edit @links, newest)
   spec lowest_kept = if before.has_room(request, request.minimum, 1) { 1 } else { request.priority }
   proof stays_blocked(added, @links, lowest_kept)
   prove none_can_start(@links, lowest_kept)
-  settle(edit @links)
+  settle(edit @links, edit tracker)
 
   // Beyond its minimum, the new call gets only what nobody else can use.
   var targets = List<Rate>.filled(@links.calls.size, 0)
   targets[newest] = request.preferred
   speed_up(edit @links, targets)
+  tracker.changes(@links.calls[..newest])
 }
 
 // Ends these calls together, so that none of them resumes in the room that another has left.
-pub fn Board.end(edit self, ids: [CallId]) {
-  claim @links.capacities == old @links.capacities
+pub fn Board.end(edit self, ids: Set<CallId>) -> List<Change> {
+  spec kept = (old @links.calls).filter(call => not ids.has(call.id))
 
-  for id in ids {
-    @links.remove(@links.find(id) else panic("only a call on the board is ended"))
+  claim @links.capacities == old @links.capacities and same_calls(kept, @links.calls)
+  claim are_reported(kept, @links.calls, result)
+
+  // A call loses something only if a more urgent one was waiting to resume.
+  claim every at, call in kept {
+    if @links.calls[at].rate < call.rate {
+      any other in kept {
+        other.rate == 0 and other.request.priority > call.request.priority
+      }
+    }
   }
 
-  settle(edit @links)
+  @links.remove(ids)
+  var tracker = Tracker(@links)
+  settle(edit @links, edit tracker)
   targets = growth_targets(@links)
   speed_up(edit @links, targets)
+  tracker.changes(@links.calls)
 }
 
 // A call that began below its preferred rate may grow, but not into room that a displaced call once
@@ -86,9 +103,8 @@ fn growth_targets(links: Links) -> List<Rate> {
   }
 
   var targets = links.calls.map(call => call.best_rate)
-  for at in List
-      .filled_by(targets.size, at => at)
-      .sorted_by(at => -links.calls[at].request.priority) {
+  positions = List.filled_by(targets.size, at => at)
+  for at in positions.sorted_by(at => -links.calls[at].request.priority) {
     invariant sharing.are_allowed(links, targets)
 
     call = links.calls[at]

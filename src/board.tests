@@ -4,14 +4,14 @@ import ./units { Priority }
 
 fn board_with(capacities: [Rate], requests: [Request]) -> Board {
   var board = Board(capacities)
-  for at, each in requests { board.dial(at + 1, each) }
+  for at, each in requests { _ = board.dial(at + 1, each) }
   board
 }
 
 test "a call takes what's free, and grows to its preferred rate when there's room" {
   var board = board_with([64, 64], [request(0, 1, 1, 48, 8), request(0, 1, 5, 32, 8)])
   expect rates(board.links) == [48, 16]
-  board.end([1])
+  _ = board.end(Set.of([1]))
   expect rates(board.links) == [32]
 }
 
@@ -37,10 +37,42 @@ test "an equal doesn't grow into the room that a suspended call is waiting for" 
     ],
   )
   expect rates(board.links) == [0, 45, 25, 30]
-  board.end([3])
+  _ = board.end(Set.of([3]))
   expect rates(board.links) == [0, 50, 30]
-  board.end([4])
+  _ = board.end(Set.of([4]))
   expect rates(board.links) == [50, 50]
+}
+
+// ## Who was displaced by whom
+
+fn summaries(changed: [Change]) -> List<Text> {
+  changed.map(change => {
+    cause = if change.by is some(urgent) { " by {urgent.id}" } else { "" }
+    "{change.call.id}: {change.previous_rate} to {change.call.rate}{cause}"
+  })
+}
+
+test "a dial names itself as the cause, and a hang-up reports who is restored" {
+  var board = board_with([64, 64], [request(0, 1, 1, 32, 32), request(0, 1, 2, 32, 8)])
+  expect summaries(board.dial(3, request(1, 0, 3, 48, 48)))
+    == ["1: 32 to 0 by 3", "2: 32 to 16 by 3"]
+  expect summaries(board.end(Set.of([3]))) == ["1: 0 to 32", "2: 16 to 32"]
+}
+
+test "a call that resumes is the cause of what it displaces at its far end" {
+  var board = board_with(
+    [32, 32, 32, 32],
+    [request(0, 1, 2, 32, 32), request(0, 2, 3, 32, 32), request(1, 3, 1, 32, 32)],
+  )
+  expect summaries(board.end(Set.of([2]))) == ["1: 0 to 32", "3: 32 to 0 by 1"]
+}
+
+test "calls that end together don't resume on the way out" {
+  var board = board_with(
+    [32, 32, 32, 32],
+    [request(0, 1, 2, 32, 32), request(0, 2, 3, 32, 32), request(1, 3, 1, 32, 32)],
+  )
+  expect board.end(Set.of([2, 1])).is_empty()
 }
 
 // ## Generated traffic
@@ -60,7 +92,7 @@ fn Dial.request(self) -> Request {
 fn dial_all(edit board: Board, dials: [Dial], first_id: CallId) -> List<CallId> {
   var ids = List<CallId>()
   for at, dial in dials {
-    board.dial(first_id + at, dial.request()) catch _ { continue }
+    _ = board.dial(first_id + at, dial.request()) catch _ { continue }
     ids.push(first_id + at)
   }
 
@@ -77,6 +109,6 @@ test "once later calls have ended, in any order, the earlier ones are as they we
   before = rates(board.links)
 
   var ids = dial_all(edit board, later, earlier.size)
-  while not ids.is_empty() { board.end([ids.remove(Sim.below(ids.size))]) }
+  while not ids.is_empty() { _ = board.end(Set.of([ids.remove(Sim.below(ids.size))])) }
   expect rates(board.links) == before
 }

@@ -88,7 +88,19 @@ fn add_load(edit loads: [Int; top_priority], priority: Priority, change: Int) {
   for level in 0..priority { loads[level] += change }
 }
 
-pub fn Links.remove(edit self, at: Size) {
+pub fn Links.remove(edit self, ids: Set<CallId>) {
+  claim @capacities == old @capacities
+  claim @calls == (old @calls).filter(call => not ids.has(call.id))
+
+  for at in reverse 0..@calls.size {
+    invariant @capacities == old @capacities
+    invariant @calls == (old @calls)[..at] + (old @calls)[at..].filter(call => not ids.has(call.id))
+
+    if ids.has(@calls[at].id) { @remove_at(at) }
+  }
+}
+
+fn Links.remove_at(edit self, at: Size) {
   require at < @calls.size
   claim @capacities == old @capacities
   claim @calls == (old @calls).without(at)

@@ -10,7 +10,7 @@ test "a call takes room at both ends, from its own priority down, until it's rem
   expect (links.room_on(0), links.room_on(1), links.room_on(2)) == (80, 40, 30)
   expect (links.room_on(1, 2), links.room_on(1, 3)) == (40, 60)
 
-  links.remove(0)
+  links.remove(Set.of([7]))
   expect links.find(7) is none
   expect links.free_room(request) == 60
 }

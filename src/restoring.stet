@@ -1,7 +1,8 @@
 // Gives returning room back, in the reverse of the order in which it was taken: suspended calls
 // resume, and then slowed ones speed up.
 import ./calls { compare_loads, same_calls }
-import ./displacing { can_place, place }
+import ./changes { Tracker }
+import ./displacing { can_place }
 import ./links { Links }
 import ./sharing { hand_out, is_stuck }
 import ./units { Priority, Rate, top_priority }
@@ -36,21 +37,28 @@ pub spec fn is_undisturbed(before: Links, after: Links, lowest: Int) -> Bool {
 
 // Starts every waiting call that can start, and speeds up the slowed ones. A suspended call has the
 // same rights as a new one, or lesser calls could keep it off the line for good.
-pub fn settle(edit links: Links) {
+pub fn settle(edit links: Links, edit tracker: Tracker) {
+  proved require tracker.explains(links.calls)
+  claim tracker.explains(links.calls) and tracker.rates == old tracker.rates
+  claim links.capacities == old links.capacities and same_calls(old links.calls, links.calls)
   claim is_settled(links)
+
+  // A call is disturbed only if a more urgent one could start.
   claim every lowest in 1..=top_priority + 1 {
-    if none_can_start(old links, lowest) { is_undisturbed(old links, links, lowest) }
+    if none_can_start(old links, lowest) { is_undisturbed(old links, links, lowest - 1) }
   }
 
   for priority in reverse 1..top_priority + 1 {
+    invariant tracker.explains(links.calls) and tracker.rates == old tracker.rates
+    invariant links.capacities == old links.capacities and same_calls(old links.calls, links.calls)
     invariant none_can_start(links, priority)
     invariant every lowest in 1..=top_priority + 1 {
       if none_can_start(old links, lowest) {
-        is_undisturbed(old links, links, lowest) and none_can_start(links, lowest)
+        is_undisturbed(old links, links, lowest - 1) and none_can_start(links, lowest)
       }
     }
 
-    start_waiting(edit links, priority)
+    start_waiting(edit links, edit tracker, priority)
   }
 
   best_rates = links.calls.map(call => call.best_rate)
@@ -58,13 +66,15 @@ pub fn settle(edit links: Links) {
 }
 
 // Starts the waiting calls of one priority that fit, oldest first.
-fn start_waiting(edit links: Links, priority: Priority) {
-  proved require none_can_start(links, priority + 1)
+fn start_waiting(edit links: Links, edit tracker: Tracker, priority: Priority) {
+  proved require none_can_start(links, priority + 1) and tracker.explains(links.calls)
+  claim tracker.explains(links.calls) and tracker.rates == old tracker.rates
   claim is_undisturbed(old links, links, priority)
   claim none_can_start(links, priority)
   claim if none_can_start(old links, priority) { identical(links, old links) }
 
   for next in 0..links.calls.size {
+    invariant tracker.explains(links.calls) and tracker.rates == old tracker.rates
     invariant is_undisturbed(old links, links, priority)
     invariant none_can_start(links, priority + 1)
     invariant if none_can_start(old links, priority) { identical(links, old links) }
@@ -79,7 +89,7 @@ fn start_waiting(edit links: Links, priority: Priority) {
         and not call.is_running()
         and can_place(links, call.request) {
       spec before = links
-      place(edit links, next)
+      tracker.place(edit links, next)
       proof stays_blocked(before, links, priority)
     }
   }
