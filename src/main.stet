@@ -8,6 +8,7 @@ import system
 import tasks
 import server/config
 import server/listener
+import ./exchange { Shared }
 import ./sites
 import ./talk
 
@@ -16,19 +17,23 @@ data Options is cli.Cli {
   sites: cli.File,      // the JSON file that lists the sites
 }
 
+fn serve(address: net.Address, tokens: config.Tokens) {
+  has_listened = listener.serve(
+    address.host,
+    address.port,
+    talk.options,
+    port => Console.line("listening on {address.line_with_port(port)}"),
+    connection => talk.handle_connection(edit connection, tokens),
+    talk.send_goodbye,
+  )
+  if not has_listened { tasks.quit(1) }
+}
+
 // The exit code is 2 for a bad setting, and 1 for any other failure.
 fn main() {
   system.private_file_modes()  // so that this machine's other users can't read what it saves
   options = cli.read<Options>("relay")
   tokens = config.tokens_from_env("TOKENS")
   all_sites = sites.load(options.sites.path(), tokens)
-  has_listened = listener.serve(
-    options.listen.host,
-    options.listen.port,
-    talk.options,
-    port => Console.line("listening on {options.listen.line_with_port(port)}"),
-    connection => talk.handle_connection(edit connection, tokens, all_sites),
-    talk.send_goodbye,
-  )
-  if not has_listened { tasks.quit(1) }
+  with Shared = exchange.new(all_sites) { serve(options.listen, tokens) }
 }

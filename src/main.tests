@@ -45,6 +45,17 @@ test "a line that isn't a command closes the connection" {
   })
 }
 
+test "a silent caller is dropped, and one who pings isn't" {
+  with_server(() => {
+    for caller in ["ann", "bo"] { sign_in(caller, "depot") }
+    wait(90s)
+    expect send("ann", "PING\nPING me\nPING") == ["OK", "ERR syntax", "OK"]
+    wait(90s)
+    expect send("ann", "PING") == ["OK"]
+    expect receive("bo") == ["BYE idle"]
+  })
+}
+
 test "a shutdown says goodbye, and doesn't wait for an idle caller" {
   with_server(() => {
     sign_in("ann", "center")

@@ -1,12 +1,12 @@
 // Handles one connection: it signs the caller in, and then reads their commands.
 import net
-import tasks
+import shared_state
 import server/auth_throttle
 import server/config
 import server/listener
-import ./sites { Site }
-
-const max_line_size = 1_024
+import ./callers { CallerId, output_added_for }
+import ./exchange { Shared }
+import ./protocol { Refusal, UnknownCommand, max_line_size }
 
 pub const options: listener.Options = listener.Options {
   idle_timeout: 2m,
@@ -15,22 +15,45 @@ pub const options: listener.Options = listener.Options {
   files_per_connection: 0,
 }
 
-pub fn handle_connection(
-  edit connection: listener.Connection,
-  tokens: config.Tokens,
-  sites: [Site],
-) {
-  site = sign_in(edit connection, tokens) else return
-  connection.send("OK {site}\n")
-  loop {
-    connection.mark_idle()  // A shutdown doesn't wait for a connection that is between requests.
-    if connection.read_line(max_line_size) != "LINKS" {
-      return connection.send("BYE unknown_command\n")
-    }
+// However a connection ends, even in a panic, its Presence is dropped and the caller leaves.
+unique type Presence { caller: CallerId } cleanup leave(caller)
 
-    connection.send("OK {sites.size}\n")
-    for each in sites { connection.send("LINK {each.name} 0 {each.capacity}\n") }
+fn leave(caller: CallerId) {
+  shared_state.change(Shared, (state, _) => state.leave(caller))
+}
+
+pub fn handle_connection(edit connection: listener.Connection, tokens: config.Tokens) {
+  site = sign_in(edit connection, tokens) else return
+  joined = shared_state.change(Shared, (state, tx) => state.join(edit tx, site))
+  presence = Presence { caller: joined else return connection.send("BYE full\n") }
+  serve_caller(edit connection, presence.caller)
+}
+
+fn serve_caller(edit connection: listener.Connection, caller: CallerId) {
+  loop {
+    output = shared_state.change(Shared, (state, _) => state.callers.take_output(caller))
+    connection.send(output.text)
+    if output.is_last { return }
+
+    connection.mark_idle()  // A shutdown doesn't wait for a connection that is between requests.
+    line = connection.read_line_or(
+      max_line_size,
+      output_added_for(caller),
+      () => shared_state.read(Shared, state => state.callers.has_output(caller)),
+    ) else continue
+
+    run_command(caller, line) catch e {
+      match e {
+        Refusal(reason) => connection.send("ERR {reason.name}\n")
+        UnknownCommand(_) => return connection.send("BYE unknown_command\n")
+      }
+    }
   }
+}
+
+fn run_command(caller: CallerId, line: [u8]) {
+  command = protocol.parse(line)
+  shared_state.change(Shared, (state, tx) => state.run(edit tx, caller, command))
 }
 
 // Reads `HELLO site token`, and returns the site's name. Anything else gets a goodbye.

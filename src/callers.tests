@@ -1,0 +1,17 @@
+test "a site that's full doesn't keep another's callers out" {
+  var callers = Callers()
+  for _ in 0..max_callers_per_site { expect callers.join(0) is not none }
+  expect callers.join(0) is none
+  expect callers.join(1) is not none
+
+  callers.leave(callers.at_site(0)[0])
+  expect callers.join(0) is not none
+}
+
+test "a caller who falls too far behind gets a goodbye, and nothing after it" {
+  var callers = Callers(), tx = Tx.for_test()
+  id = callers.join(0) else panic("the site is empty")
+  long_line = "x".repeat(max_outbox_size - 1)
+  for line in [long_line[..], "lost", "lost"] { callers.tell(edit tx, id, line) }
+  expect callers.take_output(id) == Output { text: "{long_line}\nBYE too_slow\n", is_last: true }
+}
