@@ -1,21 +1,32 @@
 // The state that all connections share, and what each command does to it. Nothing here waits. A
 // command runs on a draft, so one that's refused changes nothing.
-import shared_state { SharedState, Tx, Visitor }
+import shared_state { SharedState, Table, Tx, Visitor }
 import ./board { Board }
 import ./callers { CallerId, Callers }
-import ./protocol { Command, listing }
+import ./calls { Call, CallId, Request }
+import ./changes { Change }
+import ./notices { Ending }
+import ./protocol { Command, Dial, Refusal, listing }
 import ./sites { Site }
 import ./units { SiteId }
 
 pub shared port Shared = SharedState<Exchange>
 
+// The people on a call. Until it's answered, it rings for every caller at the site `to`.
+type Conversation { dialer: CallerId, to: SiteId, answerer: CallerId? = none }
+
 pub type Exchange {
   sites: Frozen<List<Site>>,
   board: Frozen<Board>,  // frozen, so that only the commands that change it copy it
   pub callers: Callers = Callers(),
+  conversations: Table<CallId, Conversation> = Table(),  // one for each call on the board
+  last_call: CallId = 0,
 }
 
-fn Exchange.visit_tables(edit self, edit visitor: Visitor) { @callers.visit_tables(edit visitor) }
+fn Exchange.visit_tables(edit self, edit visitor: Visitor) {
+  @callers.visit_tables(edit visitor)
+  @conversations.visit(edit visitor)
+}
 
 fn Exchange.new(sites: [Site]) -> Exchange {
   Exchange {
@@ -30,6 +41,10 @@ pub fn new(sites: [Site]) -> SharedState<Exchange> {
 
 fn Exchange.find_site(self, name: Str) -> SiteId? { @sites.find_where(site => site.name == name) }
 
+fn Exchange.call(self, id: CallId) -> Call {
+  @board.links.calls[@board.links.find(id) else panic("every conversation has a call")]
+}
+
 // ## Callers
 
 // Returns none if the site has too many callers already.
@@ -37,19 +52,112 @@ pub fn Exchange.join(edit self, edit tx: Tx, site_name: Str) -> CallerId? {
   site = @find_site(site_name) else panic("every token is a site's")
   caller = try @callers.join(site)
   @callers.tell(edit tx, caller, "OK {site_name}")
+  for call in @board.links.calls {
+    if call.request.to == site and @conversations.at(call.id).answerer is none {
+      @callers.tell(edit tx, caller, notices.ring(@sites, call))
+    }
+  }
+
   caller
 }
 
-pub fn Exchange.leave(edit self, caller: CallerId) { @callers.leave(caller) }
+pub fn Exchange.leave(edit self, edit tx: Tx, caller: CallerId) {
+  theirs = @conversations.keys_where((_, each) => each.dialer == caller or each.answerer == caller)
+  @end_calls(edit tx, theirs, :disconnected)
+  @callers.leave(caller)
+}
 
 // The reply goes in the caller's outbox, so that it's in order with their notices.
 pub fn Exchange.run(edit self, edit tx: Tx, caller: CallerId, command: Command) {
-  reply: Text = match command {
-    :ping => "OK"
-    :list_links => listing(@link_lines())
+  var reply = "OK"
+  match command {
+    :dial(dial) => {
+      call = @dial(edit tx, caller, dial)
+      reply = "OK {call.id} {call.rate}"
+    }
+    :answer(id) => @answer(edit tx, caller, id)
+    :hang_up(id) => @hang_up(edit tx, caller, id)
+    :ping => {}
+    :list_links => reply = listing(@link_lines())
   }
 
   @callers.tell(edit tx, caller, reply)
+}
+
+// ## Calls
+
+fn Exchange.dial(edit self, edit tx: Tx, caller: CallerId, dial: Dial) -> Call {
+  from = @callers.site_of(caller)
+  to = @find_site(dial.to) else fail Refusal.no_such_site
+  if to == from { fail Refusal.same_site }
+  if dial.priority > @sites[from].max_priority { fail Refusal.not_allowed }
+
+  // Nobody is disturbed for a call that there's no one to answer.
+  if @callers.at_site(to).is_empty() { fail Refusal.unattended }
+
+  id = @last_call + 1
+  request = Request {
+    from,
+    to,
+    priority: dial.priority,
+    preferred: dial.preferred,
+    minimum: dial.minimum,
+  }
+
+  changed = @board.edit_value(next => next.dial(id, request)) catch _ { fail Refusal.busy }
+  @last_call = id
+  @conversations.put(id, Conversation { dialer: caller, to })
+  @announce(edit tx, changed)
+
+  call = @call(id)
+  for callee in @callers.at_site(to) { @callers.tell(edit tx, callee, notices.ring(@sites, call)) }
+  call
+}
+
+fn Exchange.answer(edit self, edit tx: Tx, caller: CallerId, id: CallId) {
+  site = @callers.site_of(caller)
+  edit conversation = @conversations.get_to_edit(id) else fail Refusal.no_such_call
+  if conversation.to != site or conversation.answerer is not none { fail Refusal.no_such_call }
+  conversation.answerer = caller
+
+  @callers.tell(edit tx, conversation.dialer, notices.answered(id))
+  for other in @callers.at_site(site) {
+    if other != caller { @callers.tell(edit tx, other, notices.ended(id, :taken)) }
+  }
+}
+
+fn Exchange.hang_up(edit self, edit tx: Tx, caller: CallerId, id: CallId) {
+  if not (@conversations.has(id) and @parties(id).has(caller)) { fail Refusal.no_such_call }
+  @end_calls(edit tx, [id], :hung_up)
+}
+
+fn Exchange.end_calls(edit self, edit tx: Tx, ids: [CallId], ending: Ending) {
+  if ids.is_empty() { return }
+  for id in ids.sorted() {
+    @tell_parties(edit tx, id, notices.ended(id, ending))
+    @conversations.remove(id)
+  }
+
+  changed = @board.edit_value(next => next.end(Set.of(ids)))
+  @announce(edit tx, changed)
+}
+
+// ## Notices
+
+fn Exchange.parties(self, id: CallId) -> List<CallerId> {
+  conversation = @conversations.at(id)
+  if conversation.answerer is some(answerer) { return [conversation.dialer, answerer] }
+  @callers.at_site(conversation.to) + [conversation.dialer]
+}
+
+fn Exchange.tell_parties(edit self, edit tx: Tx, id: CallId, line: Str) {
+  for party in @parties(id) { @callers.tell(edit tx, party, line) }
+}
+
+fn Exchange.announce(edit self, edit tx: Tx, changed: [Change]) {
+  for change in changed {
+    @tell_parties(edit tx, change.call.id, notices.changed(@sites, change))
+  }
 }
 
 // ## Listings

@@ -1,5 +1,6 @@
 // These tests run the real main on a simulated network, disk and clock.
-import server/scenarios { checkpoint, send_sigterm, wait, write_bytes }
+import tasks
+import server/scenarios { checkpoint, close, send_sigterm, wait, write_bytes }
 import ./scene { hello, receive, send, sign_in }
 
 with scenarios
@@ -38,9 +39,9 @@ test "nothing runs without the site's own token" {
   })
 }
 
-test "a line that isn't a command closes the connection" {
+test "a typo is refused, and a line that's too long closes the connection" {
   with_server(() => {
-    expect send("ann", "{hello("depot")}\nEAT\nLINKS") == ["OK depot", "BYE unknown_command"]
+    expect send("ann", "{hello("depot")}\nEAT\nPING") == ["OK depot", "ERR syntax", "OK"]
     expect send("bo", "{hello("depot")}\n{"x".repeat(2_000)}") == ["OK depot", "BYE too_long"]
   })
 }
@@ -64,5 +65,119 @@ test "a shutdown says goodbye, and doesn't wait for an idle caller" {
     expect since.exit_codes() == [0]
     expect checkpoint().at - since.at < 1000
     expect receive("ann") == ["BYE shutdown"]
+  })
+}
+
+// ## Calls
+
+// Runs `scenario` with one caller at each site, on a connection that's named after it.
+fn with_callers(scenario: fn()) {
+  with_server(() => {
+    for site in ["center", "shelter", "depot"] { sign_in(site, site) }
+    scenario()
+  })
+}
+
+// Has `from` dial `to` with these terms, and has `to` answer.
+fn connect(from: Str, to: Str, terms: Str, id: Int) {
+  expect send(from, "DIAL {to} {terms}").any(line => line.starts_with("OK {id} "))
+  expect send(to, "ANSWER {id}").last() == "OK"
+  expect receive(from) == ["ANSWERED {id}"]
+}
+
+test "a call rings for everyone at a site, and belongs to the one who answers" {
+  with_callers(() => {
+    expect send("depot", "DIAL center 1 64 8") == ["OK 1 48"]
+    expect send("late", hello("center")) == ["OK center", "RING 1 depot 1 48"]
+    expect send("shelter", "ANSWER 1\nHANGUP 1") == ["ERR no_such_call", "ERR no_such_call"]
+    expect send("depot", "ANSWER 1") == ["ERR no_such_call"]
+
+    expect send("late", "ANSWER 1") == ["OK"]
+    expect send("center", "HANGUP 1") == ["RING 1 depot 1 48", "ENDED 1 taken", "ERR no_such_call"]
+    expect send("late", "HANGUP 1") == ["ENDED 1 hung_up", "OK"]
+    expect receive("depot") == ["ANSWERED 1", "ENDED 1 hung_up"]
+  })
+}
+
+test "both ends are warned as a call is slowed and suspended, and told as it's restored" {
+  with_callers(() => {
+    connect("depot", "center", "1 48 16", 1)
+
+    slowed = "SLOWED 1 32 BY 2 shelter center 3"
+    expect send("shelter", "DIAL center 3 32 32") == ["OK 2 32"]
+    expect receive("depot") == [slowed]
+    expect receive("center") == [slowed, "RING 2 shelter 3 32"]
+
+    suspended = "SUSPENDED 1 0 BY 3 shelter center 4"
+    expect send("shelter", "DIAL center 4 24 24") == ["OK 3 24"]
+    expect receive("depot") == [suspended]
+    expect receive("center") == [suspended, "RING 3 shelter 4 24"]
+    expect send("depot", "LINKS")
+      == ["OK 3", "LINK center 56 64", "LINK shelter 56 64", "LINK depot 0 48"]
+
+    _ = send("shelter", "HANGUP 2")
+    expect receive("depot") == ["RESUMED 1 40"]
+    close("shelter")
+    expect receive("depot") == ["RAISED 1 48"]
+    expect receive("center")
+      == ["ENDED 2 hung_up", "RESUMED 1 40", "ENDED 3 disconnected", "RAISED 1 48"]
+  })
+}
+
+test "a dial that's refused disturbs nobody" {
+  with_callers(() => {
+    connect("shelter", "center", "1 64 8", 1)
+    close("depot")
+    sign_in("ann", "shelter")
+    for (terms, reason) in [
+      ("center 1 8 8", "busy"),
+      ("center 4 65 65", "busy"),
+      ("center 5 8 8", "not_allowed"),
+      ("depot 4 8 8", "unattended"),
+      ("shelter 4 8 8", "same_site"),
+      ("moon 4 8 8", "no_such_site"),
+      ("center 0 8 8", "bad_priority"),
+      ("center 6 8 8", "bad_priority"),
+      ("center 4 8 9", "bad_rate"),
+      ("center 4 8 0", "bad_rate"),
+      ("center 4 10000001 8", "bad_rate"),
+      ("center 4 99999999999999999999 8", "syntax"),
+      ("center 4 8 -1", "syntax"),
+      ("center 4 8", "syntax"),
+    ] {
+      expect send("ann", "DIAL {terms}") == ["ERR {reason}"]
+    }
+
+    expect receive("shelter").is_empty() and receive("center").is_empty()
+  })
+}
+
+test "of equals who dial or answer at once, only one succeeds" {
+  with_callers(() => {
+    sign_in("ann", "center")
+    simulate(only: [], () => {
+      dials = tasks.map(["shelter", "depot"], site => send(site, "DIAL center 2 40 40").join("\n"))
+      expect dials.sorted() == ["ERR busy", "OK 1 40"]
+      answers = tasks.map(["center", "ann"], caller => send(caller, "ANSWER 1"))
+      expect answers.count(lines => lines.has("OK")) == 1
+    })
+  })
+}
+
+test "whichever dials first, the urgent call has the line" {
+  with_callers(() => {
+    (routine, urgent) = simulate(
+      only: [],
+      () => tasks.all(
+        () => send("depot", "DIAL center 1 40 40"),
+        () => send("shelter", "DIAL center 4 40 40"),
+      ),
+    )
+    if urgent == ["OK 1 40"] {
+      expect routine == ["ERR busy"]
+    } else {
+      expect urgent == ["OK 2 40"]
+      expect routine + receive("depot") == ["OK 1 40", "SUSPENDED 1 0 BY 2 shelter center 4"]
+    }
   })
 }

@@ -1,23 +1,49 @@
 // The commands that a caller may send after signing in, and the reasons for refusing one.
+import ./calls { CallId }
+import ./units { Priority, Rate }
 
 pub const max_line_size = 1_024
 
-pub type Command = ping | list_links
+pub data Dial { to: Text, priority: Priority, preferred: Rate, minimum: Rate }
+  where 1 <= minimum <= preferred
+
+pub type Command = dial(Dial) | answer(CallId) | hang_up(CallId) | ping | list_links
 
 // The reply is `ERR` and the case's name. README.md explains each.
-pub type Refusal = | syntax
-
-// The line doesn't begin with a command, so its sender may be speaking another protocol.
-pub data UnknownCommand {}
+pub type Refusal =
+  | syntax
+  | bad_priority
+  | bad_rate
+  | no_such_site
+  | same_site
+  | not_allowed
+  | unattended
+  | busy
+  | no_such_call
 
 pub fn parse(line: [u8]) -> Command {
-  text = line.utf8() else fail UnknownCommand {}
+  text = line.utf8() else fail Refusal.syntax
   match text.words().list() {
+    ["DIAL", to, priority, preferred, minimum] =>
+      :dial(parse_dial(to, priority, preferred, minimum))
+    ["ANSWER", call] => :answer(parse_number(call))
+    ["HANGUP", call] => :hang_up(parse_number(call))
     ["PING"] => :ping
     ["LINKS"] => :list_links
-    [] | ["PING" | "LINKS", ..] => fail Refusal.syntax
-    else => fail UnknownCommand {}
+    else => fail Refusal.syntax
   }
+}
+
+fn parse_number(word: Str) -> Int { word.parse_digits(10) else fail Refusal.syntax }
+
+fn parse_rate(word: Str) -> Rate { Rate.of(parse_number(word)) else fail Refusal.bad_rate }
+
+fn parse_dial(to: Str, priority_word: Str, preferred_word: Str, minimum_word: Str) -> Dial {
+  priority = Priority.of(parse_number(priority_word)) else fail Refusal.bad_priority
+  preferred = parse_rate(preferred_word)
+  minimum = parse_rate(minimum_word)
+  if not (1 <= minimum <= preferred) { fail Refusal.bad_rate }
+  Dial { to, priority, preferred, minimum }
 }
 
 // A reply of several lines, the first of which counts the rest.

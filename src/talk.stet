@@ -6,7 +6,7 @@ import server/config
 import server/listener
 import ./callers { CallerId, output_added_for }
 import ./exchange { Shared }
-import ./protocol { Refusal, UnknownCommand, max_line_size }
+import ./protocol { max_line_size }
 
 pub const options: listener.Options = listener.Options {
   idle_timeout: 2m,
@@ -19,7 +19,7 @@ pub const options: listener.Options = listener.Options {
 unique type Presence { caller: CallerId } cleanup leave(caller)
 
 fn leave(caller: CallerId) {
-  shared_state.change(Shared, (state, _) => state.leave(caller))
+  shared_state.change(Shared, (state, tx) => state.leave(edit tx, caller))
 }
 
 pub fn handle_connection(edit connection: listener.Connection, tokens: config.Tokens) {
@@ -42,12 +42,8 @@ fn serve_caller(edit connection: listener.Connection, caller: CallerId) {
       () => shared_state.read(Shared, state => state.callers.has_output(caller)),
     ) else continue
 
-    run_command(caller, line) catch e {
-      match e {
-        Refusal(reason) => connection.send("ERR {reason.name}\n")
-        UnknownCommand(_) => return connection.send("BYE unknown_command\n")
-      }
-    }
+    // A bad line doesn't close the connection, since a typo would then end the caller's calls.
+    run_command(caller, line) catch refusal { connection.send("ERR {refusal.name}\n") }
   }
 }
 

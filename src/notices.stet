@@ -1,0 +1,30 @@
+// The lines that callers are sent without asking.
+import ./calls { Call, CallId }
+import ./changes { Change }
+import ./sites { Site }
+
+// Why a call is over. It's `taken` for the rest of a site's callers when one of them answers.
+pub type Ending = hung_up | disconnected | taken
+
+pub fn ring(all_sites: [Site], call: Call) -> Text {
+  "RING {call.id} {all_sites[call.request.from].name} {call.request.priority} {call.rate}"
+}
+
+pub fn answered(id: CallId) -> Text { "ANSWERED {id}" }
+
+pub fn ended(id: CallId, ending: Ending) -> Text { "ENDED {id} {ending.name}" }
+
+pub fn changed(all_sites: [Site], change: Change) -> Text {
+  line = "{effect(change.previous_rate, change.call.rate)} {change.call.id} {change.call.rate}"
+  urgent = change.by else return line
+  (from, to) = (all_sites[urgent.request.from].name, all_sites[urgent.request.to].name)
+  "{line} BY {urgent.id} {from} {to} {urgent.request.priority}"
+}
+
+fn effect(previous_rate: Int, rate: Int) -> Str {
+  match (previous_rate, rate) {
+    (_, 0) => "SUSPENDED"
+    (0, _) => "RESUMED"
+    else => if rate < previous_rate { "SLOWED" } else { "RAISED" }
+  }
+}
