@@ -5,6 +5,7 @@ import ./board { Board }
 import ./callers { CallerId, Callers }
 import ./calls { Call, CallId, Request }
 import ./changes { Change }
+import ./meter { Meter }
 import ./notices { Ending }
 import ./protocol { Command, Dial, Refusal, listing }
 import ./sites { Site }
@@ -13,7 +14,13 @@ import ./units { SiteId }
 pub shared port Shared = SharedState<Exchange>
 
 // The people on a call. Until it's answered, it rings for every caller at the site `to`.
-type Conversation { dialer: CallerId, to: SiteId, answerer: CallerId? = none }
+type Conversation {
+  dialer: CallerId,
+  to: SiteId,
+  answerer: CallerId? = none,
+  dialer_meter: Meter,
+  answerer_meter: Meter,
+}
 
 pub type Exchange {
   sites: Frozen<List<Site>>,
@@ -68,14 +75,21 @@ pub fn Exchange.leave(edit self, edit tx: Tx, caller: CallerId) {
 }
 
 // The reply goes in the caller's outbox, so that it's in order with their notices.
-pub fn Exchange.run(edit self, edit tx: Tx, caller: CallerId, command: Command) {
+pub fn Exchange.run(
+  edit self,
+  edit tx: Tx,
+  caller: CallerId,
+  command: Command,
+  now: MonotonicTime,
+) {
   var reply = "OK"
   match command {
     :dial(dial) => {
-      call = @dial(edit tx, caller, dial)
+      call = @dial(edit tx, caller, dial, now)
       reply = "OK {call.id} {call.rate}"
     }
     :answer(id) => @answer(edit tx, caller, id)
+    :say(id, words) => @say(edit tx, caller, id, words, now)
     :hang_up(id) => @hang_up(edit tx, caller, id)
     :ping => {}
     :list_links => reply = listing(@link_lines())
@@ -86,7 +100,7 @@ pub fn Exchange.run(edit self, edit tx: Tx, caller: CallerId, command: Command) 
 
 // ## Calls
 
-fn Exchange.dial(edit self, edit tx: Tx, caller: CallerId, dial: Dial) -> Call {
+fn Exchange.dial(edit self, edit tx: Tx, caller: CallerId, dial: Dial, now: MonotonicTime) -> Call {
   from = @callers.site_of(caller)
   to = @find_site(dial.to) else fail Refusal.no_such_site
   if to == from { fail Refusal.same_site }
@@ -106,7 +120,13 @@ fn Exchange.dial(edit self, edit tx: Tx, caller: CallerId, dial: Dial) -> Call {
 
   changed = @board.edit_value(next => next.dial(id, request)) catch _ { fail Refusal.busy }
   @last_call = id
-  @conversations.put(id, Conversation { dialer: caller, to })
+  @conversations.put(id, Conversation {
+    dialer: caller,
+    to,
+    dialer_meter: Meter(now),
+    answerer_meter: Meter(now),
+  })
+
   @announce(edit tx, changed)
 
   call = @call(id)
@@ -126,8 +146,38 @@ fn Exchange.answer(edit self, edit tx: Tx, caller: CallerId, id: CallId) {
   }
 }
 
-fn Exchange.hang_up(edit self, edit tx: Tx, caller: CallerId, id: CallId) {
+fn Exchange.check_party(self, caller: CallerId, id: CallId) {
   if not (@conversations.has(id) and @parties(id).has(caller)) { fail Refusal.no_such_call }
+}
+
+fn Exchange.say(
+  edit self,
+  edit tx: Tx,
+  caller: CallerId,
+  id: CallId,
+  words: Str,
+  now: MonotonicTime,
+) {
+  @check_party(caller, id)
+  call = @call(id)
+  edit conversation = @conversations.at_to_edit(id)
+  answerer = conversation.answerer else fail Refusal.unanswered
+  if not call.is_running() { fail Refusal.suspended }
+
+  line = notices.hear(id, words)
+  hearer = if caller == answerer { conversation.dialer } else { answerer }
+  edit speaker = if caller == answerer {
+    conversation.answerer_meter
+  } else {
+    conversation.dialer_meter
+  }
+
+  if not speaker.admit(line, call.rate, now) { fail Refusal.too_fast }
+  @callers.tell(edit tx, hearer, line)
+}
+
+fn Exchange.hang_up(edit self, edit tx: Tx, caller: CallerId, id: CallId) {
+  @check_party(caller, id)
   @end_calls(edit tx, [id], :hung_up)
 }
 

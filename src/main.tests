@@ -181,3 +181,33 @@ test "whichever dials first, the urgent call has the line" {
     }
   })
 }
+
+// ## Talking
+
+test "words reach only the other end, and only while the call is answered and running" {
+  with_callers(() => {
+    expect send("depot", "DIAL center 1 48 48\nSAY 1 early") == ["OK 1 48", "ERR unanswered"]
+    expect send("center", "ANSWER 1\nSAY 1 go  ahead") == ["RING 1 depot 1 48", "OK", "OK"]
+    sign_in("ann", "center")
+    expect send("depot", "SAY 1 40 cots für Süd") == ["ANSWERED 1", "HEAR 1 go  ahead", "OK"]
+    expect send("depot", "SAY 1 a\rENDED 1 hung_up") == ["ERR syntax"]
+    expect send("ann", "SAY 1 me too") == ["ERR no_such_call"]
+    expect receive("center") == ["HEAR 1 40 cots für Süd"]
+
+    warning = "SUSPENDED 1 0 BY 2 center shelter 5"
+    expect send("ann", "DIAL shelter 5 64 64") == ["OK 2 64"]
+    expect send("depot", "SAY 1 lost") == [warning, "ERR suspended"]
+    _ = send("ann", "HANGUP 2")
+    expect send("depot", "SAY 1 back") == ["RESUMED 1 48", "OK"]
+    expect receive("center") == [warning, "RESUMED 1 48", "HEAR 1 back"]
+  })
+}
+
+test "the longest line gets through on the slowest call, and each end has its own allowance" {
+  with_callers(() => {
+    connect("depot", "center", "1 1 1", 1)
+    words = "x".repeat(1_018)
+    expect send("depot", "SAY 1 {words}\nSAY 1 more") == ["OK", "ERR too_fast"]
+    expect send("center", "SAY 1 heard") == ["HEAR 1 {words}", "OK"]
+  })
+}

@@ -12,6 +12,8 @@ pub fn ring(all_sites: [Site], call: Call) -> Text {
 
 pub fn answered(id: CallId) -> Text { "ANSWERED {id}" }
 
+pub fn hear(id: CallId, words: Str) -> Text { "HEAR {id} {words}" }
+
 pub fn ended(id: CallId, ending: Ending) -> Text { "ENDED {id} {ending.name}" }
 
 pub fn changed(all_sites: [Site], change: Change) -> Text {

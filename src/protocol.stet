@@ -7,7 +7,13 @@ pub const max_line_size = 1_024
 pub data Dial { to: Text, priority: Priority, preferred: Rate, minimum: Rate }
   where 1 <= minimum <= preferred
 
-pub type Command = dial(Dial) | answer(CallId) | hang_up(CallId) | ping | list_links
+pub type Command =
+  | dial(Dial)
+  | answer(CallId)
+  | say(call: CallId, words: Text)
+  | hang_up(CallId)
+  | ping
+  | list_links
 
 // The reply is `ERR` and the case's name. README.md explains each.
 pub type Refusal =
@@ -20,9 +26,13 @@ pub type Refusal =
   | unattended
   | busy
   | no_such_call
+  | unanswered
+  | suspended
+  | too_fast
 
 pub fn parse(line: [u8]) -> Command {
   text = line.utf8() else fail Refusal.syntax
+  if text.strip_prefix("SAY ") is some(rest) { return parse_say(rest) }
   match text.words().list() {
     ["DIAL", to, priority, preferred, minimum] =>
       :dial(parse_dial(to, priority, preferred, minimum))
@@ -44,6 +54,17 @@ fn parse_dial(to: Str, priority_word: Str, preferred_word: Str, minimum_word: St
   minimum = parse_rate(minimum_word)
   if not (1 <= minimum <= preferred) { fail Refusal.bad_rate }
   Dial { to, priority, preferred, minimum }
+}
+
+fn parse_say(rest: Str) -> Command {
+  (call, some(words)) = rest.cut(' ') else fail Refusal.syntax
+
+  // With a control character, such as CR, the words could pass for a notice from the relay.
+  for char in words.chars {
+    if char.is_unsafe_to_print() { fail Refusal.syntax }
+  }
+
+  :say(parse_number(call), words)
 }
 
 // A reply of several lines, the first of which counts the rest.

@@ -49,7 +49,7 @@ fn serve_caller(edit connection: listener.Connection, caller: CallerId) {
 
 fn run_command(caller: CallerId, line: [u8]) {
   command = protocol.parse(line)
-  shared_state.change(Shared, (state, tx) => state.run(edit tx, caller, command))
+  shared_state.change(Shared, (state, tx) => state.run(edit tx, caller, command, Clock.monotonic()))
 }
 
 // Reads `HELLO site token`, and returns the site's name. Anything else gets a goodbye.
