@@ -11,12 +11,15 @@ import ./protocol { Command, Dial, Refusal, listing }
 import ./sites { Site }
 import ./units { SiteId }
 
+const ring_time = 60s
+
 pub shared port Shared = SharedState<Exchange>
 
 // The people on a call. Until it's answered, it rings for every caller at the site `to`.
 type Conversation {
   dialer: CallerId,
   to: SiteId,
+  rings_until: MonotonicTime,
   answerer: CallerId? = none,
   dialer_meter: Meter,
   answerer_meter: Meter,
@@ -123,6 +126,7 @@ fn Exchange.dial(edit self, edit tx: Tx, caller: CallerId, dial: Dial, now: Mono
   @conversations.put(id, Conversation {
     dialer: caller,
     to,
+    rings_until: now + ring_time,
     dialer_meter: Meter(now),
     answerer_meter: Meter(now),
   })
@@ -179,6 +183,12 @@ fn Exchange.say(
 fn Exchange.hang_up(edit self, edit tx: Tx, caller: CallerId, id: CallId) {
   @check_party(caller, id)
   @end_calls(edit tx, [id], :hung_up)
+}
+
+// A call holds its rate while it rings, so one that nobody answers has to end.
+pub fn Exchange.end_unanswered(edit self, edit tx: Tx, now: MonotonicTime) {
+  late = @conversations.keys_where((_, each) => each.answerer is none and each.rings_until <= now)
+  @end_calls(edit tx, late, :no_answer)
 }
 
 fn Exchange.end_calls(edit self, edit tx: Tx, ids: [CallId], ending: Ending) {

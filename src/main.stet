@@ -4,6 +4,7 @@
 // variable TOKENS holds a `site:token` pair for each site. README.md describes the protocol.
 import cli
 import net
+import shared_state
 import system
 import tasks
 import server/config
@@ -17,6 +18,16 @@ data Options is cli.Cli {
   sites: cli.File,      // the JSON file that lists the sites
 }
 
+fn end_unanswered_calls() {
+  while tasks.sleep(1s) is :woke {
+    tasks.isolated(() => {
+      shared_state.change(Shared, (state, tx) => state.end_unanswered(edit tx, Clock.monotonic()))
+    }) catch why {
+      Log.line("couldn't end the unanswered calls: {why}")
+    }
+  }
+}
+
 fn serve(address: net.Address, tokens: config.Tokens) {
   has_listened = listener.serve(
     address.host,
@@ -25,6 +36,7 @@ fn serve(address: net.Address, tokens: config.Tokens) {
     port => Console.line("listening on {address.line_with_port(port)}"),
     connection => talk.handle_connection(edit connection, tokens),
     talk.send_goodbye,
+    background: end_unanswered_calls,
   )
   if not has_listened { tasks.quit(1) }
 }

@@ -124,6 +124,18 @@ test "both ends are warned as a call is slowed and suspended, and told as it's r
   })
 }
 
+test "a call that nobody answers ends after a minute, and gives the line back" {
+  with_callers(() => {
+    connect("depot", "center", "1 48 48", 1)
+    expect send("shelter", "DIAL center 4 64 64") == ["OK 2 64"]
+    wait(58s)
+    expect receive("depot") == ["SUSPENDED 1 0 BY 2 shelter center 4"]
+    wait(3s)
+    expect receive("shelter") == ["ENDED 2 no_answer"]
+    expect receive("depot") == ["RESUMED 1 48"]
+  })
+}
+
 test "a dial that's refused disturbs nobody" {
   with_callers(() => {
     connect("shelter", "center", "1 64 8", 1)

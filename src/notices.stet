@@ -4,7 +4,7 @@ import ./changes { Change }
 import ./sites { Site }
 
 // Why a call is over. It's `taken` for the rest of a site's callers when one of them answers.
-pub type Ending = hung_up | disconnected | taken
+pub type Ending = hung_up | disconnected | no_answer | taken
 
 pub fn ring(all_sites: [Site], call: Call) -> Text {
   "RING {call.id} {all_sites[call.request.from].name} {call.request.priority} {call.rate}"
