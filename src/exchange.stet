@@ -8,6 +8,7 @@ import ./changes { Change }
 import ./meter { Meter }
 import ./notices { Ending }
 import ./protocol { Command, Dial, Refusal, listing }
+import ./quotas { Quotas }
 import ./sites { Site }
 import ./units { SiteId }
 
@@ -30,12 +31,14 @@ pub type Exchange {
   board: Frozen<Board>,  // frozen, so that only the commands that change it copy it
   pub callers: Callers = Callers(),
   conversations: Table<CallId, Conversation> = Table(),  // one for each call on the board
+  quotas: Quotas = Quotas(),
   last_call: CallId = 0,
 }
 
 fn Exchange.visit_tables(edit self, edit visitor: Visitor) {
   @callers.visit_tables(edit visitor)
   @conversations.visit(edit visitor)
+  @quotas.visit_tables(edit visitor)
 }
 
 fn Exchange.new(sites: [Site]) -> Exchange {
@@ -121,6 +124,7 @@ fn Exchange.dial(edit self, edit tx: Tx, caller: CallerId, dial: Dial, now: Mono
     minimum: dial.minimum,
   }
 
+  @quotas.spend(request, @board.links.calls, now)
   changed = @board.edit_value(next => next.dial(id, request)) catch _ { fail Refusal.busy }
   @last_call = id
   @conversations.put(id, Conversation {

@@ -164,6 +164,16 @@ test "a dial that's refused disturbs nobody" {
   })
 }
 
+test "a caller who redials without a pause is slowed down, at that priority only" {
+  with_callers(() => {
+    flood = List.filled_by(257, at => "DIAL center 1 8 8\nHANGUP {at + 1}").join("\n")
+    expect send("depot", flood).last_items(3) == ["OK", "ERR too_fast", "ERR no_such_call"]
+    expect send("depot", "DIAL center 2 8 8") == ["OK 257 8"]
+    wait(1s)
+    expect send("depot", "DIAL center 1 8 8") == ["OK 258 8"]
+  })
+}
+
 test "of equals who dial or answer at once, only one succeeds" {
   with_callers(() => {
     sign_in("ann", "center")

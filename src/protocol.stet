@@ -24,6 +24,7 @@ pub type Refusal =
   | same_site
   | not_allowed
   | unattended
+  | too_many_calls
   | busy
   | no_such_call
   | unanswered
