@@ -6,8 +6,8 @@ import ./callers { CallerId, Callers }
 import ./calls { Call, CallId, Request }
 import ./changes { Change }
 import ./meter { Meter }
-import ./notices { Ending }
-import ./protocol { Command, Dial, Refusal, listing }
+import ./notices { Ending, Label }
+import ./protocol { Command, Dial, Refusal, listing, page_size }
 import ./quotas { Quotas }
 import ./sites { Site }
 import ./units { SiteId }
@@ -99,6 +99,7 @@ pub fn Exchange.run(
     :hang_up(id) => @hang_up(edit tx, caller, id)
     :ping => {}
     :list_links => reply = listing(@link_lines())
+    :list_calls(after) => reply = listing(@call_lines(after))
   }
 
   @callers.tell(edit tx, caller, reply)
@@ -230,5 +231,12 @@ fn Exchange.link_lines(self) -> List<Text> {
   List.filled_by(@sites.size, link => {
     site = @sites[link]
     "LINK {site.name} {site.capacity - @board.links.room_on(link)} {site.capacity}"
+  })
+}
+
+fn Exchange.call_lines(self, after: CallId) -> List<Text> {
+  later = @board.links.calls.filter(call => call.id > after)
+  later.first_items(page_size).map(call => {
+    "CALL {Label(@sites, call)} {call.rate} {call.request.preferred} {call.request.minimum}"
   })
 }

@@ -114,6 +114,8 @@ test "both ends are warned as a call is slowed and suspended, and told as it's r
     expect receive("center") == [suspended, "RING 3 shelter 4 24"]
     expect send("depot", "LINKS")
       == ["OK 3", "LINK center 56 64", "LINK shelter 56 64", "LINK depot 0 48"]
+    expect send("depot", "CALLS").first_items(2) == ["OK 3", "CALL 1 depot center 1 0 48 16"]
+    expect send("depot", "CALLS 2") == ["OK 1", "CALL 3 shelter center 4 24 24 24"]
 
     _ = send("shelter", "HANGUP 2")
     expect receive("depot") == ["RESUMED 1 40"]

@@ -6,6 +6,23 @@ import ./sites { Site }
 // Why a call is over. It's `taken` for the rest of a site's callers when one of them answers.
 pub type Ending = hung_up | disconnected | no_answer | taken
 
+// How a call is named to people who may not be on it.
+pub data Label { id: CallId, from: Text, to: Text, priority: Int }
+
+pub fn Label.new(all_sites: [Site], call: Call) -> Label {
+  request = call.request
+  Label {
+    id: call.id,
+    from: all_sites[request.from].name,
+    to: all_sites[request.to].name,
+    priority: request.priority,
+  }
+}
+
+pub Label is Shown {
+  fn text(self) -> Text { "{@id} {@from} {@to} {@priority}" }
+}
+
 pub fn ring(all_sites: [Site], call: Call) -> Text {
   "RING {call.id} {all_sites[call.request.from].name} {call.request.priority} {call.rate}"
 }
@@ -19,8 +36,7 @@ pub fn ended(id: CallId, ending: Ending) -> Text { "ENDED {id} {ending.name}" }
 pub fn changed(all_sites: [Site], change: Change) -> Text {
   line = "{effect(change.previous_rate, change.call.rate)} {change.call.id} {change.call.rate}"
   urgent = change.by else return line
-  (from, to) = (all_sites[urgent.request.from].name, all_sites[urgent.request.to].name)
-  "{line} BY {urgent.id} {from} {to} {urgent.request.priority}"
+  "{line} BY {Label(all_sites, urgent)}"
 }
 
 fn effect(previous_rate: Int, rate: Int) -> Str {

@@ -3,6 +3,7 @@ import ./calls { CallId }
 import ./units { Priority, Rate }
 
 pub const max_line_size = 1_024
+pub const page_size = 100
 
 pub data Dial { to: Text, priority: Priority, preferred: Rate, minimum: Rate }
   where 1 <= minimum <= preferred
@@ -14,6 +15,7 @@ pub type Command =
   | hang_up(CallId)
   | ping
   | list_links
+  | list_calls(after: CallId)
 
 // The reply is `ERR` and the case's name. README.md explains each.
 pub type Refusal =
@@ -41,6 +43,8 @@ pub fn parse(line: [u8]) -> Command {
     ["HANGUP", call] => :hang_up(parse_number(call))
     ["PING"] => :ping
     ["LINKS"] => :list_links
+    ["CALLS"] => :list_calls(0)
+    ["CALLS", after] => :list_calls(parse_number(after))
     else => fail Refusal.syntax
   }
 }
