@@ -1,10 +1,12 @@
 // The state that all connections share, and what each command does to it. Nothing here waits. A
 // command runs on a draft, so one that's refused changes nothing.
 import shared_state { SharedState, Table, Tx, Visitor }
+import ./backlog { Backlog }
 import ./board { Board }
 import ./callers { CallerId, Callers }
 import ./calls { Call, CallId, Request }
 import ./changes { Change }
+import ./history { Entry, History }
 import ./meter { Meter }
 import ./notices { Ending, Label }
 import ./protocol { Command, Dial, Refusal, listing, page_size }
@@ -32,24 +34,26 @@ pub type Exchange {
   pub callers: Callers = Callers(),
   conversations: Table<CallId, Conversation> = Table(),  // one for each call on the board
   quotas: Quotas = Quotas(),
-  last_call: CallId = 0,
+  pub backlog: Backlog,
+  last_call: CallId,
 }
 
 fn Exchange.visit_tables(edit self, edit visitor: Visitor) {
   @callers.visit_tables(edit visitor)
   @conversations.visit(edit visitor)
   @quotas.visit_tables(edit visitor)
+  @backlog.visit_tables(edit visitor)
 }
 
-fn Exchange.new(sites: [Site]) -> Exchange {
-  Exchange {
+pub fn new(sites: [Site], saved: History) -> SharedState<Exchange> {
+  empty = Exchange {
     sites: Frozen.of(copy sites),
     board: Frozen.of(Board(sites.map(site => site.capacity))),
+    backlog: Backlog(saved.last_entry),
+    last_call: saved.last_call,
   }
-}
 
-pub fn new(sites: [Site]) -> SharedState<Exchange> {
-  shared_state.new(Exchange(sites), Exchange.visit_tables)
+  shared_state.new(empty, Exchange.visit_tables)
 }
 
 fn Exchange.find_site(self, name: Str) -> SiteId? { @sites.find_where(site => site.name == name) }
@@ -219,9 +223,17 @@ fn Exchange.tell_parties(edit self, edit tx: Tx, id: CallId, line: Str) {
   for party in @parties(id) { @callers.tell(edit tx, party, line) }
 }
 
+// Tells both ends of each call that changed, and records it.
 fn Exchange.announce(edit self, edit tx: Tx, changed: [Change]) {
   for change in changed {
     @tell_parties(edit tx, change.call.id, notices.changed(@sites, change))
+    @backlog.add(edit tx, Entry {
+      at: Clock.now(),
+      call: Label(@sites, change.call),
+      previous_rate: change.previous_rate,
+      rate: change.call.rate,
+      by: change.by.map(urgent => Label(@sites, urgent)),
+    })
   }
 }
 

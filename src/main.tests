@@ -1,6 +1,8 @@
 // These tests run the real main on a simulated network, disk and clock.
 import tasks
-import server/scenarios { checkpoint, close, send_sigterm, wait, write_bytes }
+import server/scenarios {
+  checkpoint, close, power_loss, send_sigterm, set_disk_fault, start, wait, write_bytes,
+}
 import ./scene { hello, receive, send, sign_in }
 
 with scenarios
@@ -233,5 +235,90 @@ test "the longest line gets through on the slowest call, and each end has its ow
     words = "x".repeat(1_018)
     expect send("depot", "SAY 1 {words}\nSAY 1 more") == ["OK", "ERR too_fast"]
     expect send("center", "SAY 1 heard") == ["HEAR 1 {words}", "OK"]
+  })
+}
+
+// ## The history
+
+// Sends a HISTORY command, and returns its reply without the entries' times.
+fn read_history(caller: Str, command: Str = "HISTORY") -> List<Text> {
+  reply = write_bytes(caller, "{command}\n", 5s).bytes().utf8_lossy()
+  reply.lines().map(line => line.words().filter(word => not word.has(':')).join(" "))
+}
+
+const first_entry = "ENTRY 1 SUSPENDED 1 depot center 1 48 0 BY 2 shelter center 4"
+
+test "the history says who was displaced by whom, and goes on after a power failure" {
+  with_callers(() => {
+    connect("depot", "center", "1 48 48", 1)
+    _ = send("shelter", "DIAL center 4 64 64\nHANGUP 2")
+    expected: List<Text> = ["OK 2", first_entry, "ENTRY 2 RESUMED 1 depot center 1 0 48"]
+    expect read_history("shelter") == expected
+
+    power_loss()
+    start([])
+    sign_in("ann", "depot")
+    sign_in("bo", "center")
+    expect read_history("ann") == expected
+    _ = send("ann", "DIAL center 1 48 8\nDIAL center 2 8 8")
+    expect read_history("ann", "HISTORY 2")
+      == ["OK 1", "ENTRY 3 SLOWED 3 depot center 1 48 40 BY 4 depot center 2"]
+    expect read_history("ann", "HISTORY 3") == ["OK 0"]
+  })
+}
+
+test "an urgent call doesn't wait for a full disk, and is recorded once there's room" {
+  with_callers(() => {
+    connect("depot", "center", "1 48 48", 1)
+    set_disk_fault(:full)
+    expect send("shelter", "DIAL center 4 64 64") == ["OK 2 64"]
+    expect read_history("shelter") == ["ERR try_later"]
+
+    set_disk_fault(:ok)
+    wait(10s)
+    expect read_history("shelter") == ["OK 1", first_entry]
+  })
+}
+
+test "calls go on while the disk fails to sync" {
+  with_callers(() => {
+    connect("depot", "center", "1 48 48", 1)
+    set_disk_fault(:error)
+    expect send("shelter", "DIAL center 4 64 64") == ["OK 2 64"]
+    wait(30s)
+    expect send("shelter", "HANGUP 2") == ["ENDED 2 hung_up", "OK"]
+
+    set_disk_fault(:ok)
+    wait(30s)
+    expect read_history("shelter").first_items(2) == ["OK 2", first_entry]
+  })
+}
+
+test "a shutdown saves the entries that were waiting for a slow disk" {
+  with_callers(() => {
+    connect("depot", "center", "1 48 48", 1)
+    set_disk_fault(:slow(1s))
+    _ = send("shelter", "DIAL center 4 64 64")
+    _ = send("shelter", "HANGUP 2")
+    send_sigterm()
+    set_disk_fault(:ok)
+    start([])
+    sign_in("ann", "depot")
+    expect read_history("ann").first_items(2) == ["OK 2", first_entry]
+  })
+}
+
+test "whatever fails, an entry that has been shown is kept, and none is saved twice" {
+  with_callers(() => {
+    connect("depot", "center", "1 48 48", 1)
+    shown = simulate(() => {
+      _ = send("shelter", "DIAL center 4 64 64")
+      read_history("shelter")
+    })
+
+    wait(10s)
+    sign_in("ann", "depot")
+    copies = read_history("ann").count(line => line.contains("SUSPENDED"))
+    expect copies == 1 or (copies == 0 and not shown.has(first_entry))
   })
 }

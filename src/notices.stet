@@ -1,4 +1,5 @@
 // The lines that callers are sent without asking.
+import bytes { Bytes }
 import ./calls { Call, CallId }
 import ./changes { Change }
 import ./sites { Site }
@@ -7,7 +8,7 @@ import ./sites { Site }
 pub type Ending = hung_up | disconnected | no_answer | taken
 
 // How a call is named to people who may not be on it.
-pub data Label { id: CallId, from: Text, to: Text, priority: Int }
+pub data Label is Bytes { id: CallId, from: Text, to: Text, priority: Int }
 
 pub fn Label.new(all_sites: [Site], call: Call) -> Label {
   request = call.request
@@ -39,7 +40,7 @@ pub fn changed(all_sites: [Site], change: Change) -> Text {
   "{line} BY {Label(all_sites, urgent)}"
 }
 
-fn effect(previous_rate: Int, rate: Int) -> Str {
+pub fn effect(previous_rate: Int, rate: Int) -> Str {
   match (previous_rate, rate) {
     (_, 0) => "SUSPENDED"
     (0, _) => "RESUMED"

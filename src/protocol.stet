@@ -17,6 +17,9 @@ pub type Command =
   | list_links
   | list_calls(after: CallId)
 
+// A command runs on the exchange at once, while reading the history may wait for the disk.
+pub type Input = command(Command) | read_history(after: Int)
+
 // The reply is `ERR` and the case's name. README.md explains each.
 pub type Refusal =
   | syntax
@@ -32,9 +35,18 @@ pub type Refusal =
   | unanswered
   | suspended
   | too_fast
+  | try_later
 
-pub fn parse(line: [u8]) -> Command {
+pub fn parse(line: [u8]) -> Input {
   text = line.utf8() else fail Refusal.syntax
+  match text.words().list() {
+    ["HISTORY"] => :read_history(0)
+    ["HISTORY", after] => :read_history(parse_number(after))
+    else => :command(parse_command(text))
+  }
+}
+
+fn parse_command(text: Str) -> Command {
   if text.strip_prefix("SAY ") is some(rest) { return parse_say(rest) }
   match text.words().list() {
     ["DIAL", to, priority, preferred, minimum] =>

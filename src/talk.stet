@@ -6,7 +6,8 @@ import server/config
 import server/listener
 import ./callers { CallerId, output_added_for }
 import ./exchange { Shared }
-import ./protocol { max_line_size }
+import ./protocol { Refusal, max_line_size }
+import ./recorder
 
 pub const options: listener.Options = listener.Options {
   idle_timeout: 2m,
@@ -43,13 +44,22 @@ fn serve_caller(edit connection: listener.Connection, caller: CallerId) {
     ) else continue
 
     // A bad line doesn't close the connection, since a typo would then end the caller's calls.
-    run_command(caller, line) catch refusal { connection.send("ERR {refusal.name}\n") }
+    run_command(edit connection, caller, line) catch Refusal(refusal) {
+      connection.send("ERR {refusal.name}\n")
+    }
   }
 }
 
-fn run_command(caller: CallerId, line: [u8]) {
-  command = protocol.parse(line)
-  shared_state.change(Shared, (state, tx) => state.run(edit tx, caller, command, Clock.monotonic()))
+fn run_command(edit connection: listener.Connection, caller: CallerId, line: [u8]) {
+  match protocol.parse(line) {
+    :command(command) => shared_state.change(Shared, (state, tx) => {
+      state.run(edit tx, caller, command, Clock.monotonic())
+    })
+    :read_history(after) => {
+      connection.flush()
+      connection.send("{protocol.listing(recorder.read_page(after))}\n")
+    }
+  }
 }
 
 // Reads `HELLO site token`, and returns the site's name. Anything else gets a goodbye.

@@ -1,0 +1,43 @@
+// The history's entries that aren't on disk yet. They wait here, so that a call never has to.
+import shared_state { Queue, Tx, Visitor }
+import tasks
+import ./history { Entry }
+
+const max_entries = 100_000
+const batch_size = 1_000
+
+pub const backlog_changed = tasks.Notify.new()
+
+pub type Backlog { entries: Queue<(Int, Entry)> = Queue(), pub readonly last_entry: Int }
+
+pub fn Backlog.new(last_entry: Int) -> Backlog { Backlog { last_entry } }
+
+pub fn Backlog.visit_tables(edit self, edit visitor: Visitor) { @entries.visit(edit visitor) }
+
+// If the disk is too far behind, the entry is lost. It still takes a number, so that the gap shows.
+pub fn Backlog.add(edit self, edit tx: Tx, take entry: Entry) {
+  @last_entry += 1
+  if @entries.size() >= max_entries {
+    return tx.log_after_commit("history entry {@last_entry} is lost: too many are unsaved")
+  }
+
+  @entries.push_back((@last_entry, entry))
+  tx.wake_all(backlog_changed)
+}
+
+pub fn Backlog.is_empty(self) -> Bool { @entries.is_empty() }
+
+pub fn Backlog.has_any_through(self, number: Int) -> Bool {
+  @entries.first() is some(oldest) and oldest.0 <= number
+}
+
+pub fn Backlog.next_batch(self) -> List<(Int, Entry)> {
+  var batch = List<(Int, Entry)>()
+  while batch.size < batch_size and @entries.get(batch.size) is some(entry) { batch.push(entry) }
+  batch
+}
+
+pub fn Backlog.remove_oldest(edit self, edit tx: Tx, count: Size) {
+  for _ in 0..count { @entries.pop_front() }
+  tx.wake_all(backlog_changed)
+}
