@@ -4,7 +4,8 @@ import tasks
 import ./units { SiteId }
 
 const max_callers_per_site = 256
-const max_outbox_size = 1 << 20  // A caller who falls more bytes behind is disconnected.
+const max_outbox_size = 8 << 20  // A caller who falls more bytes behind is disconnected.
+const max_speech_backlog = 64 << 10
 const output_added = tasks.Notify.new()
 
 pub type CallerId = distinct Int
@@ -60,6 +61,12 @@ pub fn Callers.tell(edit self, edit tx: Tx, id: CallerId, line: Str) {
   caller.outbox_size += line.size + 1
   caller.outbox.push_back(if caller.is_too_far_behind() { "BYE too_slow" } else { line })
   tx.wake_all(output_added_for(id))
+}
+
+// Speech stops well short of the outbox's limit. Otherwise talk on a lesser call could disconnect
+// the hearer, and so end their urgent ones.
+pub fn Callers.can_hear_more(self, id: CallerId) -> Bool {
+  @by_id.at(id).outbox_size < max_speech_backlog
 }
 
 pub fn output_added_for(id: CallerId) -> tasks.Notify { output_added.derive(Int(id)) }

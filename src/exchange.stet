@@ -179,6 +179,7 @@ fn Exchange.say(
 
   line = notices.hear(id, words)
   hearer = if caller == answerer { conversation.dialer } else { answerer }
+  if not @callers.can_hear_more(hearer) { fail Refusal.too_fast }
   edit speaker = if caller == answerer {
     conversation.answerer_meter
   } else {

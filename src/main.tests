@@ -238,6 +238,23 @@ test "the longest line gets through on the slowest call, and each end has its ow
   })
 }
 
+test "a hearer who stops reading holds the speaker back, and loses nothing that was accepted" {
+  with_callers(() => {
+    connect("shelter", "center", "1 64 64", 1)
+    words = "x".repeat(990)
+    var replies = List<Text>()
+    for _ in 0..200 {
+      replies.append(send("shelter", "SAY 1 {words}"))
+      wait(125ms)  // This keeps the speaker within their rate.
+    }
+
+    expect replies.last() == "ERR too_fast"
+    heard: Text = "HEAR 1 {words}"
+    expect receive("center") == List.filled(replies.count(reply => reply == "OK"), heard)
+    expect send("shelter", "SAY 1 still there?") == ["OK"]
+  })
+}
+
 // ## The history
 
 // Sends a HISTORY command, and returns its reply without the entries' times.
