@@ -1,0 +1,101 @@
+// Runs the built relay with a full quota of calls at each of four priorities. One urgent call
+// suspends them all, its end restores them all, and the history of that survives a kill.
+//
+// It starts in an empty folder, with the program's path in PROGRAM and a free port in PORT.
+import exec
+import io
+import net
+import settings
+import server/listener { Connection }
+
+const call_count = 4 * 256
+const tokens = "center:center-0123456789abcdef,depot:depot-0123456789abcdef"
+
+fn site(name: Str) -> Text {
+  "\{\"name\": \"{name}\", \"capacity\": {call_count}, \"max_priority\": 5}"
+}
+
+fn start_relay(port: net.Port) -> exec.Child {
+  program = Env.get("PROGRAM") else panic("PROGRAM isn't set")
+  command = exec.any_program("env", [
+    "TOKENS={tokens}",
+    copy Str(program),
+    "--listen",
+    "127.0.0.1:{port}",
+    "--sites",
+    "sites.json",
+  ])
+  :started(relay) = exec.start(command, exec.Start { output: :pipe, error: :inherit })
+    else panic("the relay didn't start")
+  if Exec.stream(relay, :output)?.next() is none { panic("the relay didn't start") }
+  relay
+}
+
+fn expect_line(edit connection: Connection, expected: Str) {
+  line = connection.read_line(2_000).utf8_lossy()
+  if line != expected { panic("expected {expected}, and got {line}") }
+}
+
+fn ask(edit connection: Connection, command: Str, expected: Str) {
+  connection.send("{command}\n")
+  expect_line(edit connection, expected)
+}
+
+fn sign_in(socket: net.Conn, name: Str) -> Connection {
+  var connection = listener.wrap_outgoing(socket.id(), 20s)
+  ask(edit connection, "HELLO {name} {name}-0123456789abcdef", "OK {name}")
+  connection
+}
+
+fn displace_everyone(edit center: Connection, edit depot: Connection) {
+  for id in 1..=call_count {
+    priority = 1 + id % 4
+    ask(edit depot, "DIAL center {priority} 1 1", "OK {id} 1")
+    expect_line(edit center, "RING {id} depot {priority} 1")
+    ask(edit center, "ANSWER {id}", "OK")
+    expect_line(edit depot, "ANSWERED {id}")
+  }
+
+  ask(edit depot, "DIAL center 4 1 1", "ERR too_many_calls")
+  urgent = call_count + 1
+  center.send("DIAL depot 5 {call_count} {call_count}\nHANGUP {urgent}\n")
+  center.flush()
+  for id in 1..=call_count {
+    expect_line(edit depot, "SUSPENDED {id} 0 BY {urgent} center depot 5")
+  }
+
+  expect_line(edit depot, "RING {urgent} center 5 {call_count}")
+  expect_line(edit depot, "ENDED {urgent} hung_up")
+  for id in 1..=call_count { expect_line(edit depot, "RESUMED {id} 1") }
+}
+
+// There should be exactly two entries for each call. A slow disk may need a few tries.
+fn check_history(edit connection: Connection) {
+  for _ in 0..20 {
+    connection.send("HISTORY {2 * call_count - 1}\n")
+    reply = connection.read_line(2_000).utf8_lossy()
+    if reply == "OK 1" { return }
+    if reply != "ERR try_later" { panic("the history's last page began with {reply}") }
+  }
+
+  panic("the history wasn't saved")
+}
+
+fn main() {
+  port = settings.port("PORT") else panic("PORT isn't set")
+  io.save("sites.json", "[{site("center")}, {site("depot")}]")
+
+  relay = start_relay(port)
+  center_socket = net.connect("127.0.0.1", port)
+  depot_socket = net.connect("127.0.0.1", port)
+  var center = sign_in(center_socket, "center"), depot = sign_in(depot_socket, "depot")
+  displace_everyone(edit center, edit depot)
+  check_history(edit depot)
+  _ = exec.stop(relay, :kill, 10s)
+
+  restarted = start_relay(port)
+  reader_socket = net.connect("127.0.0.1", port)
+  var reader = sign_in(reader_socket, "center")
+  check_history(edit reader)
+  if exec.stop(restarted, :term, 10s) is not :exited(0) { panic("the relay didn't stop cleanly") }
+}
