@@ -45,15 +45,17 @@ fn Exchange.visit_tables(edit self, edit visitor: Visitor) {
   @backlog.visit_tables(edit visitor)
 }
 
-pub fn new(sites: [Site], saved: History) -> SharedState<Exchange> {
-  empty = Exchange {
+fn Exchange.new(sites: [Site], last_entry: Int, last_call: CallId) -> Exchange {
+  Exchange {
     sites: Frozen.of(copy sites),
     board: Frozen.of(Board(sites.map(site => site.capacity))),
-    backlog: Backlog(saved.last_entry),
-    last_call: saved.last_call,
+    backlog: Backlog(last_entry),
+    last_call,
   }
+}
 
-  shared_state.new(empty, Exchange.visit_tables)
+pub fn new(sites: [Site], saved: History) -> SharedState<Exchange> {
+  shared_state.new(Exchange(sites, saved.last_entry, saved.last_call), Exchange.visit_tables)
 }
 
 fn Exchange.find_site(self, name: Str) -> SiteId? { @sites.find_where(site => site.name == name) }
