@@ -15,3 +15,17 @@
 5. While my call runs, it has at least its minimum rate and at most its preferred one.
 6. My call gets its place and its rate back as soon as there's room.
 7. If my call is displaced, I'm told, and the record says by whom.
+
+## Other rules
+- The lowest priority is slowed first, down to its minimums, before the next is touched. Among equals, as few calls as possible are disturbed, and of two that are alike, the newer one is.
+- A lesser call may keep running while a larger, more urgent one is suspended, if suspending it too wouldn't have helped.
+- Returning room resumes suspended calls before it speeds up slowed ones. Each goes by priority, and then by age.
+- A suspended call has the rights of a new one, so it slows or suspends lesser calls in order to resume. It waits for as long as its callers stay on the line.
+- A call is restored to the best rate that it has had. One that began below its preferred rate grows only into room that no displaced call is owed.
+- Callers and the history get only the net effect of each dial or hang-up. If two calls take from a third in one step, the last is named.
+- Speech is counted as the bytes of the HEAR line. Each end starts with an allowance of one full line, and can save up a second's worth, or one line if that's more.
+- A site may dial 256 calls at once at each priority, and then five a second. Refused dials don't count.
+- A hearer who is 64 KB behind holds the speaker back. A caller who is 8 MB behind on notices is disconnected.
+- Every signed-in caller can list all the links, calls and history. What's said is never recorded.
+- The history is kept forever. If 100,000 entries are waiting for the disk, later ones are lost, which is logged and leaves a gap in their numbers.
+- After a restart, a call's number may be used again, unless it's in the history.
