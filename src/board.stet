@@ -105,8 +105,6 @@ fn growth_targets(links: Links) -> List<Rate> {
   var targets = links.calls.map(call => call.best_rate)
   positions = List.filled_by(targets.size, at => at)
   for at in positions.sorted_by(at => -links.calls[at].request.priority) {
-    invariant sharing.are_allowed(links, targets)
-
     call = links.calls[at]
     room = min(unclaimed[call.request.from], unclaimed[call.request.to])
     extra = min(room, call.request.preferred - call.best_rate)

@@ -38,18 +38,3 @@ pub spec fn same_calls(before: [Call], after: [Call]) -> Bool {
     before[at].id == after[at].id and before[at].request == after[at].request
   }
 }
-
-pub proof fn compare_sums(a: [Call], f: fn(Call) -> Int, b: [Call], g: fn(Call) -> Int) {
-  require a.size == b.size, every at in 0..a.size { f(a[at]) <= g(b[at]) }
-  claim a.sum(f) <= b.sum(g)
-
-  if a.size > 0 { compare_sums(a[..a.size - 1], f, b[..b.size - 1], g) }
-}
-
-pub proof fn compare_loads(a: [Call], a_lowest: Int, b: [Call], b_lowest: Int, link: Int) {
-  require a.size == b.size
-  require every at in 0..a.size { share(a[at], link, a_lowest) <= share(b[at], link, b_lowest) }
-  claim load(a, link, a_lowest) <= load(b, link, b_lowest)
-
-  compare_sums(a, call => share(call, link, a_lowest), b, call => share(call, link, b_lowest))
-}

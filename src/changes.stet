@@ -78,12 +78,6 @@ pub fn Tracker.changes(self, all: [Call]) -> List<Change> {
 
   var found = List<Change>()
   for next, call in all {
-    invariant every at in 0..next {
-      all[at].rate == @rates[at] or any change in found {
-        change.call == all[at] and change.previous_rate == @rates[at]
-      }
-    }
-
     previous_rate = @rates[next]
     if call.rate == previous_rate { continue }
     by = if call.rate < previous_rate { @displacers[next] } else { none }

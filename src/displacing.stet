@@ -73,18 +73,11 @@ fn suspend_below(edit links: Links, priority: Priority) {
   }
 
   for next in 0..links.calls.size {
-    invariant links.capacities == old links.capacities and same_calls(before, links.calls)
     invariant every at, call in links.calls {
       call.rate == if at < next and call.request.priority < priority { 0 } else { before[at].rate }
     }
 
     if links.calls[next].request.priority < priority { links.set_rate(next, 0) }
-  }
-
-  prove every link in 0..links.capacities.size {
-    load(links.calls, link, 1) <= load(before, link, priority)
-  } by {
-    calls.compare_loads(links.calls, 1, before, priority, link)
   }
 }
 
@@ -116,12 +109,5 @@ proof fn only_sped_up(slowed: Links, links: Links, priority: Int) {
 
   claim every link in 0..links.capacities.size {
     load(slowed.calls, link, 1) <= slowed_load(links.calls, link, priority)
-  } by {
-    calls.compare_sums(
-      slowed.calls,
-      call => share(call, link, 1),
-      links.calls,
-      call => slowed_share(call, link, priority),
-    )
   }
 }

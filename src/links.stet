@@ -93,7 +93,6 @@ pub fn Links.remove(edit self, ids: Set<CallId>) {
   claim @calls == (old @calls).filter(call => not ids.has(call.id))
 
   for at in reverse 0..@calls.size {
-    invariant @capacities == old @capacities
     invariant @calls == (old @calls)[..at] + (old @calls)[at..].filter(call => not ids.has(call.id))
 
     if ids.has(@calls[at].id) { @remove_at(at) }

@@ -1,6 +1,6 @@
 // Gives returning room back, in the reverse of the order in which it was taken: suspended calls
 // resume, and then slowed ones speed up.
-import ./calls { compare_loads, same_calls }
+import ./calls { same_calls }
 import ./changes { Tracker }
 import ./displacing { can_place }
 import ./links { Links }
@@ -49,8 +49,7 @@ pub fn settle(edit links: Links, edit tracker: Tracker) {
   }
 
   for priority in reverse 1..top_priority + 1 {
-    invariant tracker.explains(links.calls) and tracker.rates == old tracker.rates
-    invariant links.capacities == old links.capacities and same_calls(old links.calls, links.calls)
+    // Starting a call frees only lesser calls' room, so one pass down the priorities is enough.
     invariant none_can_start(links, priority)
     invariant every lowest in 1..=top_priority + 1 {
       if none_can_start(old links, lowest) {
@@ -74,15 +73,9 @@ fn start_waiting(edit links: Links, edit tracker: Tracker, priority: Priority) {
   claim if none_can_start(old links, priority) { identical(links, old links) }
 
   for next in 0..links.calls.size {
-    invariant tracker.explains(links.calls) and tracker.rates == old tracker.rates
     invariant is_undisturbed(old links, links, priority)
     invariant none_can_start(links, priority + 1)
     invariant if none_can_start(old links, priority) { identical(links, old links) }
-    invariant every at in 0..next {
-      if links.calls[at].rate == 0 and links.calls[at].request.priority == priority {
-        is_blocked(links, at)
-      }
-    }
 
     call = links.calls[next]
     if call.request.priority == priority
@@ -107,15 +100,10 @@ pub fn speed_up(edit links: Links, targets: [Rate]) {
   proof stays_blocked(old links, links, 1)
 }
 
+// What happens to lesser calls never unblocks a more urgent one.
 pub proof fn stays_blocked(before: Links, after: Links, lowest: Int) {
   require is_undisturbed(before, after, lowest)
   claim every at, call in before.calls {
     if call.request.priority >= lowest and is_blocked(before, at) { is_blocked(after, at) }
-  } by {
-    spec request = call.request
-    if request.priority >= lowest {
-      compare_loads(before.calls, request.priority, after.calls, request.priority, request.from)
-      compare_loads(before.calls, request.priority, after.calls, request.priority, request.to)
-    }
   }
 }

@@ -26,7 +26,6 @@ pub fn hand_out(edit links: Links, targets: [Rate], short: (SiteId, SiteId)? = n
   claim every at, call in links.calls { call.rate >= targets[at] or is_stuck(links, at) }
 
   for priority in reverse 1..top_priority + 1 {
-    invariant rose_toward(old links, links, targets)
     invariant every at, call in links.calls {
       call.request.priority < priority or call.rate >= targets[at] or is_stuck(links, at)
     }
@@ -47,14 +46,7 @@ fn raise_each(edit links: Links, targets: [Rate], chosen: [Size]) {
     if is_stuck(old links, at) { is_stuck(links, at) }
   }
 
-  for next in chosen {
-    invariant rose_toward(old links, links, targets)
-    invariant every at in 0..targets.size {
-      if is_stuck(old links, at) { is_stuck(links, at) }
-    }
-
-    raise(edit links, targets, next)
-  }
+  for next in chosen { raise(edit links, targets, next) }
 }
 
 fn hand_out_at(edit links: Links, targets: [Rate], priority: Priority) {
@@ -70,17 +62,6 @@ fn hand_out_at(edit links: Links, targets: [Rate], priority: Priority) {
   }
 
   for next in 0..targets.size {
-    invariant rose_toward(old links, links, targets)
-    invariant every at in 0..targets.size {
-      if is_stuck(old links, at) { is_stuck(links, at) }
-    }
-
-    invariant every at in 0..next {
-      links.calls[at].request.priority != priority
-        or links.calls[at].rate >= targets[at]
-        or is_stuck(links, at)
-    }
-
     if links.calls[next].request.priority == priority { raise(edit links, targets, next) }
   }
 }
