@@ -1,130 +1,189 @@
-// Runs generated traffic through the exchange, and checks the rules against what callers are told.
-// It takes nothing from the board, so it also covers the code between the board and the wire.
+// Runs traffic through the exchange, and checks the rules against what callers are told. It takes
+// nothing from the board, so it also covers the code between the board and the wire.
 import sim
+import tasks
+import ./audit { Audit, Known }
 
-const site_names = ["a", "b", "c", "d"]
-const link_sizes = [24, 16, 12, 20]
+const site_names = ["a", "b", "c", "d", "e", "f", "g", "h"]
 
-// A call, as the caller who dialed it knows it.
-data Known { from: Size, to: Size, priority: Int, preferred: Int, minimum: Int, rate: Int }
+// An exchange with one caller at each site.
+type Street { state: Exchange, phones: List<CallerId> = [], audit: Audit, entry_count: Int = 0 }
 
-type Street {
-  state: Exchange,
-  phones: List<CallerId>,
-  known: Map<Int, Known> = Map(),
-  notice_count: Int = 0,
+fn Street.new(capacities: [Int]) -> Street {
+  all_sites = List.filled_by(capacities.size, at => Site {
+    name: site_names[at],
+    capacity: capacities[at],
+    max_priority: 5,
+  })
+
+  var street = Street { state: Exchange(all_sites, 0, 0), audit: Audit { capacities } }
+  for site in 0..capacities.size {
+    phone = street.sign_in(site)
+    street.phones.push(phone)
+  }
+
+  street
 }
 
-fn Street.new() -> Street {
-  var state = Exchange(
-    List.filled_by(4, at => Site {
-      name: site_names[at],
-      capacity: link_sizes[at],
-      max_priority: 5,
-    }),
-    0,
-    0,
-  )
+fn Street.sign_in(edit self, site: Size) -> CallerId {
   var tx = Tx.for_test()
-  phones =
-    List.filled_by(4, at => state.join(edit tx, site_names[at]) else panic("the site is empty"))
-  Street { state, phones }
+  @state.join(edit tx, site_names[site]) else panic("the site is empty")
 }
 
 fn number(word: Str) -> Int { word.to_int() else panic("{word} isn't a number") }
 
-// Runs a command, and returns the lines that each site's caller is sent.
-fn Street.send(edit self, site: Size, line: Str) -> List<Text> {
+fn Street.send(edit self, site: Size, line: Str) {
   :command(command) = protocol.parse(line) else panic("it isn't a command")
   var tx = Tx.for_test()
   @state.run(edit tx, @phones[site], command, Clock.monotonic())
-  var outputs = List<Text>()
-  for phone in @phones { outputs.push(@state.callers.take_output(phone).text) }
-  outputs
 }
 
-fn Street.follow_notices(edit self, outputs: [Text]) {
-  for site, output in outputs {
-    for line in output.lines() {
-      words = line.words().list()
-      if words[0] is not ("SLOWED" | "SUSPENDED" | "RESUMED" | "RAISED") { continue }
-      id = number(words[1])
-      call = @known.get(id) else panic("a notice is about a call in progress")
-      expect site == call.from or site == call.to
-      expect outputs[call.from].lines().has(line) and outputs[call.to].lines().has(line)
-      if site == call.to { continue }
+// ## Following a step
 
-      rate = number(words[2])
-      if rate < call.rate {
-        expect @known.get(number(words[4])) is some(urgent)
-          and urgent.priority > call.priority
-          and [urgent.from, urgent.to].any(end => end == call.from or end == call.to)
+fn label(call: Known) -> Label {
+  Label {
+    id: call.id,
+    from: site_names[call.from],
+    to: site_names[call.to],
+    priority: call.priority,
+  }
+}
+
+fn Street.expected_notice(self, call: Known) -> Text {
+  if call.by is some(id) {
+    by = label(@audit.call(id))
+    effect = if call.rate == 0 { "SUSPENDED" } else { "SLOWED" }
+    return "{effect} {call.id} {call.rate} BY {id} {by.from} {by.to} {by.priority}"
+  }
+
+  "{if call.previous_rate == 0 { "RESUMED" } else { "RAISED" }} {call.id} {call.rate}"
+}
+
+// Notes what a site's caller has been sent, and returns the notices about rates.
+fn Street.listen(edit self, site: Size) -> List<Text> {
+  var heard = List<Text>()
+  output = @state.callers.take_output(@phones[site])
+  for line in output.text.lines() {
+    words = line.words().list()
+    match words {
+      ["ENDED", id, _] => @audit.calls.retain(call => call.id != number(id))
+      ["OK" | "SLOWED" | "SUSPENDED" | "RESUMED" | "RAISED", id, rate, ..] => {
+        edit call = @audit.calls.first_where(each => each.id == number(id))
+          else panic("a notice is about a call in progress")
+        call.rate = number(rate)
+        call.by = words.get(4).map(word => number(word))
+        if words[0] != "OK" { heard.push(line) }
       }
-
-      @known[id] = Known { ..call, rate }
-      @notice_count += 1
+      else => {}
     }
   }
+
+  heard
 }
 
-fn Street.room(self, site: Size, lowest: Int) -> Int {
-  here = @known.values().filter(call => call.from == site or call.to == site)
-  link_sizes[site] - here.filter(call => call.priority >= lowest).sum(call => call.rate)
-}
-
-fn Street.has_right_to_run(self, call: Known) -> Bool {
-  min(@room(call.from, call.priority), @room(call.to, call.priority)) >= call.minimum
-}
-
-fn Street.dial_any(edit self) {
-  from = Sim.below(4)
-  to = (from + 1 + Sim.below(3)) % 4
-  minimum = 1 + Sim.below(9)
-  call = Known {
-    from,
-    to,
-    priority: 1 + Sim.below(5),
-    preferred: minimum + Sim.below(9),
-    minimum,
-    rate: 0,
+// Both ends and nobody else must hear of each change once, and the history must say the same.
+fn Street.finish_step(edit self, dialed: CallId? = none) {
+  var heard = List<List<Text>>()
+  for site in 0..@phones.size { heard.push(@listen(site)) }
+  changed = @audit.calls.filter(call => call.rate != call.previous_rate and call.id != dialed)
+  for site, lines in heard {
+    theirs = changed.filter(call => call.ends().has(site))
+    expect lines == theirs.map(call => @expected_notice(call))
   }
 
-  outputs = @send(
-    from,
-    "DIAL {site_names[to]} {call.priority} {call.preferred} {minimum}",
-  ) catch refusal {
-    expect refusal is :busy and not @has_right_to_run(call)
-    return
-  }
+  entries = List.filled_by(
+    changed.size,
+    at => (
+      @entry_count + at + 1,
+      Entry {
+        at: Clock.now(),
+        call: label(changed[at]),
+        previous_rate: changed[at].previous_rate,
+        rate: changed[at].rate,
+        by: changed[at].by.map(id => label(@audit.call(id))),
+      },
+    ),
+  )
+  expect @state.backlog.next_batch() == entries
+  var tx = Tx.for_test()
+  @state.backlog.remove_oldest(edit tx, entries.size)
+  @entry_count += entries.size
 
-  ["OK", id, rate] = (outputs[from].lines().last() else "").words().list() else panic("no reply")
-  @known[number(id)] = Known { ..call, rate: number(rate) }
-  @follow_notices(outputs)
+  // A change that nobody was told of would show here.
+  expect @state.call_lines(0)
+    == @audit.calls.map(call => "CALL {label(call)} {call.rate} {call.preferred} {call.minimum}")
+  @audit.finish_step()
 }
 
-fn Street.hang_up_any(edit self) {
-  id = @known.keys()[Sim.below(@known.size)]
-  call = @known.swap_remove(id) else panic("it's one of the keys")
-  outputs = @send(call.to, "HANGUP {id}")
-  @follow_notices(outputs)
+// ## What callers do
+
+// A dial's sites, priority, preferred rate and minimum.
+type Terms = (Size, Size, Int, Int, Int)
+
+fn Street.dial(edit self, terms: Terms) {
+  (from, to, priority, preferred, minimum) = terms
+  call = Known { id: @state.last_call + 1, from, to, priority, preferred, minimum }
+  has_right = @audit.has_right_to_run(call)
+  @send(from, "DIAL {site_names[to]} {priority} {preferred} {minimum}") catch refusal {
+    expect refusal is :busy and not has_right and @state.backlog.is_empty()
+    return @finish_step()
+  }
+
+  expect has_right
+  if @audit.free_room(call) >= minimum { expect @state.backlog.is_empty() }
+  @audit.calls.push(call)
+  @finish_step(call.id)
+}
+
+fn Street.hang_up(edit self, id: CallId) {
+  @send(@audit.call(id).to, "HANGUP {id}")
+  @finish_step()
+  expect @audit.calls.all(call => call.id != id)
+}
+
+fn Street.reconnect(edit self, site: Size) {
+  var tx = Tx.for_test()
+  for call in copy @audit.calls {
+    // A call that was left ringing here would have nobody at this end to tell.
+    if call.to == site {
+      @send(site, "ANSWER {call.id}") catch :no_such_call {}
+    }
+  }
+
+  @state.leave(edit tx, @phones[site])
+  @phones[site] = @sign_in(site)
+  @finish_step()
+  expect @audit.calls.all(call => not call.ends().has(site))
+}
+
+fn Street.let_ring(edit self, time: Duration) {
+  _ = tasks.sleep(time)
+  var tx = Tx.for_test()
+  @state.end_unanswered(edit tx, Clock.monotonic())
+  @finish_step()
+}
+
+// ## Generated traffic
+
+// Takes a step that keeps about `crowd` calls in progress.
+fn Street.take_any_step(edit self, crowd: Int) {
+  site_count = @phones.size
+  site = Sim.below(site_count)
+  match Sim.below(30) {
+    0 => @reconnect(site)
+    1 => @let_ring(35s)
+    _ if Sim.below(crowd) < @audit.calls.size => @hang_up(sim.one_of(@audit.calls).id)
+    else => {
+      to = (site + 1 + Sim.below(site_count - 1)) % site_count
+      minimum = 1 + Sim.below(9)
+      @dial((site, to, 1 + Sim.below(5), minimum + Sim.below(9), minimum))
+    }
+  }
 }
 
 type Crowd = Int where 1 <= it <= 30
 
 test "what callers are told always keeps the rules, and all of it is recorded" (crowd: Crowd) {
-  var street = Street()
-  for _ in 0..80 {
-    if Sim.below(crowd) < street.known.size { street.hang_up_any() } else { street.dial_any() }
-
-    for site in 0..4 { expect street.room(site, 1) >= 0 }
-    for _, call in street.known {
-      expect if call.rate == 0 {
-        not street.has_right_to_run(call)
-      } else {
-        call.minimum <= call.rate <= call.preferred
-      }
-    }
-  }
-
-  expect street.state.backlog.last_entry == street.notice_count
+  var street = Street([24, 16, 12, 20])
+  for _ in 0..80 { street.take_any_step(crowd) }
 }

@@ -284,6 +284,28 @@ test "the history says who was displaced by whom, and goes on after a power fail
   })
 }
 
+test "the history has every kind of change, in order, across its pages" {
+  with_callers(() => {
+    connect("depot", "center", "1 48 16", 1)
+    var expected = List<Text>()
+    for id in 2..62 by 2 {
+      _ = send("shelter", "DIAL center 3 32 32\nDIAL center 4 24 24\nHANGUP {id}\nHANGUP {id + 1}")
+      for change in [
+        "SLOWED 1 depot center 1 48 32 BY {id} shelter center 3",
+        "SUSPENDED 1 depot center 1 32 0 BY {id + 1} shelter center 4",
+        "RESUMED 1 depot center 1 0 40",
+        "RAISED 1 depot center 1 40 48",
+      ] {
+        expected.push("ENTRY {expected.size + 1} {change}")
+      }
+    }
+
+    expect read_history("shelter").join("\n") == "OK 100\n" + expected[..100].join("\n")
+    expect read_history("shelter", "HISTORY 100").join("\n")
+      == "OK 20\n" + expected[100..].join("\n")
+  })
+}
+
 test "an urgent call doesn't wait for a full disk, and is recorded once there's room" {
   with_callers(() => {
     connect("depot", "center", "1 48 48", 1)
