@@ -17,6 +17,8 @@ pub data Known {
 
 pub fn Known.ends(self) -> [Size; 2] { [@from, @to] }
 
+fn Known.has_started(self) -> Bool { @previous_rate == 0 and @rate > 0 }
+
 pub data Audit { capacities: List<Int>, calls: List<Known> = [] }
 
 // What a link would have free if each of its calls held this much.
@@ -63,5 +65,26 @@ pub fn Audit.finish_step(edit self) {
 
 fn Audit.check_loss(self, call: Known, urgent: Known) {
   expect urgent.priority > call.priority
-  expect call.ends().any(link => urgent.ends().has(link))
+  expect urgent.has_started() and call.ends().any(link => urgent.ends().has(link))
+
+  // Rule 2: it would have had no more if only the more urgent calls had gained, and they only their
+  // minimums.
+  needed = if call.rate == 0 { call.minimum } else { 1 }
+  expect call.ends().any(
+    link => needed > @room(link, other => {
+      if other.has_started() {
+        if other.priority > call.priority { other.minimum } else { 0 }
+      } else if call.rate > 0 and @was_replaced(other, call.priority) {
+        other.minimum
+      } else {
+        min(other.rate, other.previous_rate)
+      }
+    })
+  )
+}
+
+// A call may be slowed to spare a lesser one, whose place then goes to a call that resumes. That
+// costs the slowed call nothing more (see the open questions in NOTES.md).
+fn Audit.was_replaced(self, lesser: Known, highest: Int) -> Bool {
+  lesser.rate == 0 and lesser.by is some(id) and @call(id).priority <= highest
 }

@@ -1,6 +1,6 @@
 // The switchboard, which decides every call's rate. Calls come and go only through `dial` and
 // `end`.
-import ./calls { CallId, Request, same_calls }
+import ./calls { CallId, Request, began_with }
 import ./changes { Change, Tracker, are_reported }
 import ./displacing { can_place }
 import ./links { Links }
@@ -37,10 +37,7 @@ pub fn Board.dial(edit self, id: CallId, request: Request) -> List<Change> {
   // **Precedence.** No call is dropped, and one is slowed or suspended only if it's of lower
   // priority and the new call didn't fit in the free room.
   claim @links.capacities == before.capacities
-  claim every at, call in before.calls {
-    @links.calls[at].id == call.id and @links.calls[at].request == call.request
-  }
-
+  claim if succeeds { began_with(before.calls, @links.calls) }
   claim every at, call in before.calls {
     if @links.calls[at].rate < call.rate {
       call.request.priority < request.priority and not before.has_room(request, request.minimum, 1)
@@ -51,6 +48,7 @@ pub fn Board.dial(edit self, id: CallId, request: Request) -> List<Change> {
 
   if not can_place(@links, request) { fail Busy {} }
   newest = @links.calls.size
+  @links.begin_step()
   @links.add(id, request)
   spec added = @links
   var tracker = Tracker(@links)
@@ -71,7 +69,8 @@ pub fn Board.dial(edit self, id: CallId, request: Request) -> List<Change> {
 pub fn Board.end(edit self, ids: Set<CallId>) -> List<Change> {
   spec kept = (old @links.calls).filter(call => not ids.has(call.id))
 
-  claim @links.capacities == old @links.capacities and same_calls(kept, @links.calls)
+  claim @links.capacities == old @links.capacities and @links.calls.size == kept.size
+  claim began_with(kept, @links.calls)
   claim are_reported(kept, @links.calls, result)
 
   // A call loses something only if a more urgent one was waiting to resume.
@@ -84,6 +83,7 @@ pub fn Board.end(edit self, ids: Set<CallId>) -> List<Change> {
   }
 
   @links.remove(ids)
+  @links.begin_step()
   var tracker = Tracker(@links)
   settle(edit @links, edit tracker)
   targets = growth_targets(@links)

@@ -15,11 +15,19 @@ pub fn Request.accepts(self, rate: Rate) -> Bool { rate == 0 or @minimum <= rate
 pub data Call {
   id: CallId,
   request: Request,
-  rate: Rate = 0,       // 0 while it's suspended
-  best_rate: Rate = 0,  // the highest that it has had, which is what it's restored to
-} where rate <= best_rate and request.accepts(rate) and request.accepts(best_rate)
+  rate: Rate = 0,           // 0 while it's suspended
+  best_rate: Rate = 0,      // the highest that it has had, which is what it's restored to
+  previous_rate: Rate = 0,  // what it had when this step, a dial or a hang-up, began
+}
+  where rate <= best_rate
+    and request.accepts(rate)
+    and request.accepts(best_rate)
+    and request.accepts(previous_rate)
 
 pub fn Call.is_running(self) -> Bool { @rate > 0 }
+
+// Whether this step has slowed or suspended it.
+pub fn Call.has_lost(self) -> Bool { @rate < @previous_rate }
 
 // The rate that a call holds on a link, if its priority is `lowest` or above.
 pub spec fn share(call: Call, link: Int, lowest: Int) -> Int {
@@ -32,9 +40,21 @@ pub spec fn load(calls: [Call], link: Int, lowest: Int) -> Int {
   calls.sum(call => share(call, link, lowest))
 }
 
-// The two lists have the same calls in the same places, perhaps at different rates.
+// A step that began with the calls `before` has the same ones in the same places.
+pub spec fn began_with(before: [Call], after: [Call]) -> Bool {
+  before.size <= after.size and every at, call in before {
+    after[at].id == call.id
+      and after[at].request == call.request
+      and after[at].previous_rate == call.rate
+  }
+}
+
+// The two lists have the same calls in the same places and the same step, perhaps at different
+// rates.
 pub spec fn same_calls(before: [Call], after: [Call]) -> Bool {
   before.size == after.size and every at in 0..before.size {
-    before[at].id == after[at].id and before[at].request == after[at].request
+    before[at].id == after[at].id
+      and before[at].request == after[at].request
+      and before[at].previous_rate == after[at].previous_rate
   }
 }

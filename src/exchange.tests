@@ -163,6 +163,33 @@ fn Street.let_ring(edit self, time: Duration) {
   @finish_step()
 }
 
+// ## Steps in which one displacement leads to another
+
+// In these, the last dial suspends the call from b to c. That lets the one from c to d resume,
+// which suspends the one from a to d, and so frees room on a after the dial has made its choice
+// there.
+const a = 0
+const b = 1
+const c = 2
+const d = 3
+const e = 4
+const f = 5
+
+fn Street.dial_all(edit self, dials: [Terms]) {
+  for terms in dials { @dial(terms) }
+}
+
+fn Street.rates(self) -> List<Int> { @audit.calls.map(call => call.rate) }
+
+test "a call isn't slowed or suspended while its equal resumes in its room" {
+  var street = Street([9, 4, 4, 4, 99, 5])
+  street.dial_all([(a, f, 1, 5, each(2, 5)), (f, e, 2, 5, 5), (c, d, 2, 4, 4), (b, c, 3, 4, 4)])
+  street.dial_all([(a, d, 1, 4, 4), (a, e, 1, 4, each(1, 4))])
+  street.hang_up(2)
+  street.dial((a, b, 5, 4, 4))
+  expect street.rates() == [0, 4, 0, 0, 4, 4]
+}
+
 // ## Generated traffic
 
 // Takes a step that keeps about `crowd` calls in progress.

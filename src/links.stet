@@ -54,6 +54,14 @@ pub spec fn Links.has_room(self, request: Request, rate: Int, lowest: Int) -> Bo
     and load(@calls, request.to, lowest) + rate <= (@capacities.get(request.to) else 0)
 }
 
+// Notes each call's rate, so that a step can be judged by its net effect.
+pub fn Links.begin_step(edit self) {
+  claim @capacities == old @capacities
+  claim @calls == (old @calls).map(call => Call { ..call, previous_rate: call.rate })
+
+  for edit call in @calls { call.previous_rate = call.rate }
+}
+
 // Adds a call that has no rate yet.
 pub fn Links.add(edit self, id: CallId, request: Request) {
   require @reaches(request)

@@ -83,8 +83,18 @@ fn start_waiting(edit links: Links, edit tracker: Tracker, priority: Priority) {
         and can_place(links, call.request) {
       spec before = links
       tracker.place(edit links, next)
+      give_back(edit links)
       proof stays_blocked(before, links, priority)
     }
+  }
+}
+
+// A suspension frees room at the call's far end too. Those who lost something in this step have
+// the first right to it, or they would have lost it to whoever took it, however low their priority.
+fn give_back(edit links: Links) {
+  if links.calls.any(call => call.has_lost() and sharing.can_raise(links, call)) {
+    previous_rates = links.calls.map(call => call.previous_rate)
+    hand_out(edit links, previous_rates)
   }
 }
 
