@@ -67,6 +67,19 @@ fn Audit.check_loss(self, call: Known, urgent: Known) {
   expect urgent.priority > call.priority
   expect urgent.has_started() and call.ends().any(link => urgent.ends().has(link))
 
+  // Rule 4: on a link that they share, it wouldn't fit even if every call that the named one
+  // outranks were slowed, every lesser call gave way, and no equal had resumed.
+  expect call.rate > 0 or call.ends().any(link => {
+    room = @room(link, other => {
+      if other.rate == 0 or other.priority < call.priority { return 0 }
+      if other.priority == call.priority and other.has_started() { return 0 }
+      if other.priority < urgent.priority or other.has_started() { return other.minimum }
+      min(other.rate, other.previous_rate)
+    })
+
+    urgent.ends().has(link) and room < call.minimum
+  })
+
   // Rule 2: it would have had no more if only the more urgent calls had gained, and they only their
   // minimums.
   needed = if call.rate == 0 { call.minimum } else { 1 }

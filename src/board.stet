@@ -1,11 +1,12 @@
 // The switchboard, which decides every call's rate. Calls come and go only through `dial` and
 // `end`.
 import ./calls { CallId, Request, began_with }
-import ./changes { Change, Tracker, are_reported }
+import ./changes { Change, are_reported }
 import ./displacing { can_place }
 import ./links { Links }
-import ./restoring { is_settled, none_can_start, settle, speed_up, stays_blocked }
+import ./restoring { is_settled, settle, speed_up }
 import ./sharing
+import ./starting
 import ./units { Rate }
 
 pub type Board { pub readonly links: Links }
@@ -50,19 +51,14 @@ pub fn Board.dial(edit self, id: CallId, request: Request) -> List<Change> {
   newest = @links.calls.size
   @links.begin_step()
   @links.add(id, request)
-  spec added = @links
-  var tracker = Tracker(@links)
-  tracker.place(edit @links, newest)
-  spec lowest_kept = if before.has_room(request, request.minimum, 1) { 1 } else { request.priority }
-  proof stays_blocked(added, @links, lowest_kept)
-  prove none_can_start(@links, lowest_kept)
-  settle(edit @links, edit tracker)
+  starting.start(edit @links, newest)
+  blames = settle(edit @links)
 
   // Beyond its minimum, the new call gets only what nobody else can use.
   var targets = List<Rate>.filled(@links.calls.size, 0)
   targets[newest] = request.preferred
   speed_up(edit @links, targets)
-  tracker.changes(@links.calls[..newest])
+  changes.report(@links.calls, blames, newest)
 }
 
 // Ends these calls together, so that none of them resumes in the room that another has left.
@@ -84,11 +80,10 @@ pub fn Board.end(edit self, ids: Set<CallId>) -> List<Change> {
 
   @links.remove(ids)
   @links.begin_step()
-  var tracker = Tracker(@links)
-  settle(edit @links, edit tracker)
+  blames = settle(edit @links)
   targets = growth_targets(@links)
   speed_up(edit @links, targets)
-  tracker.changes(@links.calls)
+  changes.report(@links.calls, blames, blames.size)
 }
 
 // A call that began below its preferred rate may grow, but not into room that a displaced call once

@@ -26,6 +26,9 @@ pub data Call {
 
 pub fn Call.is_running(self) -> Bool { @rate > 0 }
 
+// Whether this step has put it on the line, as a new call or as one that resumes.
+pub fn Call.has_started(self) -> Bool { @previous_rate == 0 and @rate > 0 }
+
 // Whether this step has slowed or suspended it.
 pub fn Call.has_lost(self) -> Bool { @rate < @previous_rate }
 

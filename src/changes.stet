@@ -1,10 +1,9 @@
-// Works out what one dial or hang-up did to the other calls, and who displaced whom.
+// Reports what one dial or hang-up did to the other calls.
+import ./blame { Blame }
 import ./calls { Call }
-import ./displacing { can_place }
-import ./links { Links }
 import ./units { Rate }
 
-// `call` has its new rate. If that's lower, `by` is the last call that took some of it.
+// `call` has its new rate. If that's lower, `by` is the call that displaced it.
 pub type Change {
   pub readonly call: Call,
   pub readonly previous_rate: Rate,
@@ -25,63 +24,14 @@ pub spec fn are_reported(before: [Call], after: [Call], changes: [Change]) -> Bo
   }
 }
 
-// Remembers the rates at the start of a step, so that only its net effect on each call is reported.
-pub type Tracker { pub readonly rates: List<Rate>, displacers: List<Call?> }
-  claim @rates.size == @displacers.size
-
-pub fn Tracker.new(links: Links) -> Tracker {
-  Tracker {
-    rates: links.calls.map(call => call.rate),
-    displacers: List.filled(links.calls.size, none),
-  }
-}
-
-// Each call that has lost something has lost it to a more urgent one.
-pub spec fn Tracker.explains(self, all: [Call]) -> Bool {
-  all.size <= @rates.size and every at, call in all {
-    if call.rate < @rates[at] {
-      @displacers.get(at) is some(some(urgent)) and urgent.request.priority > call.request.priority
-    }
-  }
-}
-
-// Places a call, and notes whom it displaces.
-pub fn Tracker.place(edit self, edit links: Links, at: Size) {
-  require at < links.calls.size
-  proved require links.calls[at].rate == 0 and can_place(links, links.calls[at].request)
-  proved require @explains(links.calls)
-  claim @explains(links.calls) and @rates == old @rates
-
-  rates = links.calls.map(call => call.rate)
-  displacing.place(edit links, at)
-  for other, call in links.calls {
-    invariant @displacers.size == old @displacers.size
-    invariant every done in 0..links.calls.size {
-      @displacers[done]
-        == if done < other and links.calls[done].rate < rates[done] {
-          links.calls[at]
-        } else {
-          (old @displacers)[done]
-        }
-    }
-
-    if call.rate < rates[other] { @displacers[other] = links.calls[at] }
-  }
-}
-
-pub fn Tracker.changes(self, all: [Call]) -> List<Change> {
-  proved require @explains(all)
-  claim every at, call in all {
-    call.rate == @rates[at]
-      or any change in result { change.call == call and change.previous_rate == @rates[at] }
-  }
-
+// Returns the changes to the first `count` calls.
+pub fn report(all: [Call], blames: [Blame], count: Size) -> List<Change> {
   var found = List<Change>()
-  for next, call in all {
-    previous_rate = @rates[next]
-    if call.rate == previous_rate { continue }
-    by = if call.rate < previous_rate { @displacers[next] } else { none }
-    found.push(Change { call, previous_rate, by })
+  for next in 0..count {
+    call = all[next]
+    if call.rate == call.previous_rate { continue }
+    by: Call? = if blames[next] is :displaced_by(urgent) { all[urgent] } else { none }
+    found.push(Change { call, previous_rate: call.previous_rate, by })
   }
 
   found

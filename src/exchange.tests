@@ -190,21 +190,29 @@ test "a call isn't slowed or suspended while its equal resumes in its room" {
   expect street.rates() == [0, 4, 0, 0, 4, 4]
 }
 
+test "a call is spared if slowing another is enough by the end of the step" {
+  var street = Street([10, 4, 4, 4, 99])
+  street.dial_all([(c, d, 2, 4, 4), (b, c, 3, 4, 4), (a, e, each(1..5), 4, 2), (a, d, 1, 2, 2)])
+  street.dial_all([(a, e, 1, 4, 4), (a, b, 5, 4, 4)])
+  expect street.rates() == [4, 0, 2, 0, 4, 4]
+}
+
 // ## Generated traffic
+
+fn Street.dial_any(edit self, priority: Int, largest_minimum: Int) {
+  from = Sim.below(@phones.size)
+  to = (from + 1 + Sim.below(@phones.size - 1)) % @phones.size
+  minimum = 1 + Sim.below(largest_minimum)
+  @dial((from, to, priority, minimum + Sim.below(largest_minimum), minimum))
+}
 
 // Takes a step that keeps about `crowd` calls in progress.
 fn Street.take_any_step(edit self, crowd: Int) {
-  site_count = @phones.size
-  site = Sim.below(site_count)
   match Sim.below(30) {
-    0 => @reconnect(site)
+    0 => @reconnect(Sim.below(@phones.size))
     1 => @let_ring(35s)
     _ if Sim.below(crowd) < @audit.calls.size => @hang_up(sim.one_of(@audit.calls).id)
-    else => {
-      to = (site + 1 + Sim.below(site_count - 1)) % site_count
-      minimum = 1 + Sim.below(9)
-      @dial((site, to, 1 + Sim.below(5), minimum + Sim.below(9), minimum))
-    }
+    else => @dial_any(1 + Sim.below(5), 9)
   }
 }
 
@@ -213,4 +221,22 @@ type Crowd = Int where 1 <= it <= 30
 test "what callers are told always keeps the rules, and all of it is recorded" (crowd: Crowd) {
   var street = Street([24, 16, 12, 20])
   for _ in 0..80 { street.take_any_step(crowd) }
+}
+
+// Traffic that's spread evenly seldom sets off a chain. This fills the links, leaves calls waiting
+// at every priority, lets lesser calls take the room at their far ends, and then dials urgently.
+test "the rules hold for steps that set off chains of displacements" (crowd: Crowd) {
+  site_count = 5 + Sim.below(4)
+  var street = Street(List.filled_by(site_count, _ => 4 + Sim.below(crowd)))
+  for _ in 0..4 {
+    for priority in [1, 2, 1, 3, 2, 1, 4, 3, 2, 1, 5] {
+      for _ in 0..4 {
+        if street.audit.calls.size < page_size { street.dial_any(priority, 5) }
+      }
+    }
+
+    for call in copy street.audit.calls {
+      if call.priority > 2 + Sim.below(3) { street.hang_up(call.id) }
+    }
+  }
 }

@@ -1,11 +1,12 @@
 // Gives returning room back, in the reverse of the order in which it was taken: suspended calls
 // resume, and then slowed ones speed up.
-import ./calls { same_calls }
-import ./changes { Tracker }
+import ./blame { Blame, Leeway }
+import ./calls { Call, same_calls }
 import ./displacing { can_place }
 import ./links { Links }
 import ./sharing { hand_out, is_stuck }
-import ./units { Priority, Rate, top_priority }
+import ./starting { spare, start }
+import ./units { Priority, Rate }
 
 // A suspended call wouldn't fit even if every lesser call gave way.
 pub spec fn is_blocked(links: Links, at: Int) -> Bool {
@@ -35,66 +36,68 @@ pub spec fn is_undisturbed(before: Links, after: Links, lowest: Int) -> Bool {
     }
 }
 
-// Starts every waiting call that can start, and speeds up the slowed ones. A suspended call has the
-// same rights as a new one, or lesser calls could keep it off the line for good.
-pub fn settle(edit links: Links, edit tracker: Tracker) {
-  proved require tracker.explains(links.calls)
-  claim tracker.explains(links.calls) and tracker.rates == old tracker.rates
+// Starts every waiting call that can start, and speeds up the slowed ones. Returns who is to blame
+// for each call's loss.
+pub fn settle(edit links: Links) -> List<Blame> {
   claim links.capacities == old links.capacities and same_calls(old links.calls, links.calls)
   claim is_settled(links)
 
-  // A call is disturbed only if a more urgent one could start.
-  claim every lowest in 1..=top_priority + 1 {
-    if none_can_start(old links, lowest) { is_undisturbed(old links, links, lowest - 1) }
-  }
-
-  for priority in reverse 1..top_priority + 1 {
-    // Starting a call frees only lesser calls' room, so one pass down the priorities is enough.
-    invariant none_can_start(links, priority)
-    invariant every lowest in 1..=top_priority + 1 {
-      if none_can_start(old links, lowest) {
-        is_undisturbed(old links, links, lowest - 1) and none_can_start(links, lowest)
-      }
-    }
-
-    start_waiting(edit links, edit tracker, priority)
-  }
-
+  blames = decide_who_runs(edit links)
   best_rates = links.calls.map(call => call.best_rate)
   speed_up(edit links, best_rates)
+  blames
+}
+
+// A suspended call has the same rights as a new one, or lesser calls could keep it off the line for
+// good. Each one that resumes may make an earlier suspension needless, and sparing that call may
+// let another resume, so this goes on until neither can happen.
+fn decide_who_runs(edit links: Links) -> List<Blame> {
+  loop {
+    blames = blame.assign(links)
+    waiting = highest_that_can_start(links)
+    if next_to_spare(links, blames) is some((at, leeway))
+        and links.calls[at].request.priority >= (waiting else 1) {
+      spare(edit links, at, leeway)
+    } else if waiting is some(priority) {
+      start_waiting(edit links, priority)
+    } else {
+      return blames
+    }
+  }
+}
+
+// The most urgent goes first, and then the smallest, which leaves the most room for the others.
+fn next_to_spare(links: Links, blames: [Blame]) -> (Size, Leeway)? {
+  var needless = List<(Size, Leeway)>()
+  for at, each in blames {
+    if each is :needless(leeway) { needless.push((at, leeway)) }
+  }
+
+  needless.min_by(((at, _)) => (-links.calls[at].request.priority, links.calls[at].request.minimum))
+}
+
+fn can_start(links: Links, call: Call) -> Bool {
+  call.rate == 0 and call.previous_rate == 0 and can_place(links, call.request)
+}
+
+fn highest_that_can_start(links: Links) -> Priority? {
+  var highest: Priority? = none
+  for call in links.calls {
+    if call.request.priority > (highest else 0) and can_start(links, call) {
+      highest = call.request.priority
+    }
+  }
+
+  highest
 }
 
 // Starts the waiting calls of one priority that fit, oldest first.
-fn start_waiting(edit links: Links, edit tracker: Tracker, priority: Priority) {
-  proved require none_can_start(links, priority + 1) and tracker.explains(links.calls)
-  claim tracker.explains(links.calls) and tracker.rates == old tracker.rates
+fn start_waiting(edit links: Links, priority: Priority) {
   claim is_undisturbed(old links, links, priority)
-  claim none_can_start(links, priority)
-  claim if none_can_start(old links, priority) { identical(links, old links) }
 
   for next in 0..links.calls.size {
-    invariant is_undisturbed(old links, links, priority)
-    invariant none_can_start(links, priority + 1)
-    invariant if none_can_start(old links, priority) { identical(links, old links) }
-
     call = links.calls[next]
-    if call.request.priority == priority
-        and not call.is_running()
-        and can_place(links, call.request) {
-      spec before = links
-      tracker.place(edit links, next)
-      give_back(edit links)
-      proof stays_blocked(before, links, priority)
-    }
-  }
-}
-
-// A suspension frees room at the call's far end too. Those who lost something in this step have
-// the first right to it, or they would have lost it to whoever took it, however low their priority.
-fn give_back(edit links: Links) {
-  if links.calls.any(call => call.has_lost() and sharing.can_raise(links, call)) {
-    previous_rates = links.calls.map(call => call.previous_rate)
-    hand_out(edit links, previous_rates)
+    if call.request.priority == priority and can_start(links, call) { start(edit links, next) }
   }
 }
 

@@ -1,8 +1,8 @@
 import ./fixtures { rates, request, waiting }
 
 fn restore(edit links: Links) {
-  var tracker = Tracker(links)
-  settle(edit links, edit tracker)
+  links.begin_step()
+  _ = settle(edit links)
 }
 
 test "a suspended call resumes before a slowed one speeds up" {
