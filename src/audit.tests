@@ -64,40 +64,73 @@ pub fn Audit.finish_step(edit self) {
 }
 
 fn Audit.check_loss(self, call: Known, urgent: Known) {
-  expect urgent.priority > call.priority
-  expect urgent.has_started() and call.ends().any(link => urgent.ends().has(link))
+  expect urgent.priority > call.priority and urgent.has_started()
+  in_common = call.ends().filter(link => urgent.ends().has(link))
+  expect not in_common.is_empty()
 
-  // Rule 4: on a link that they share, it wouldn't fit even if every call that the named one
-  // outranks were slowed, every lesser call gave way, and no equal had resumed.
-  expect call.rate > 0 or call.ends().any(link => {
-    room = @room(link, other => {
-      if other.rate == 0 or other.priority < call.priority { return 0 }
-      if other.priority == call.priority and other.has_started() { return 0 }
-      if other.priority < urgent.priority or other.has_started() { return other.minimum }
-      min(other.rate, other.previous_rate)
-    })
+  if call.rate == 0 {
+    expect in_common.any(link => @room_by_slowing(link, call, urgent) < call.minimum)  // rule 4
+    expect in_common.any(link => @fair_room(link, call) < call.minimum)                // rule 2
+  } else {
+    full = call.ends().filter(link => @fair_room(link, call) == 0)
+    expect not full.is_empty() or @calls.any(lesser => @was_spared(lesser, call))  // rule 2
+    expect in_common.any(link => @shortfall(link, call) >= call.previous_rate - call.rate)
 
-    urgent.ends().has(link) and room < call.minimum
+    // If a link holds it back, with no lesser call there left to slow, the named call is on one.
+    tight = full.filter(link => not @can_slow_below(link, call.priority))
+    expect tight.is_empty() or in_common.any(link => tight.has(link))
+  }
+}
+
+// The room for a call if all that `urgent` outranks were slowed, every lesser call gave way, and no
+// equal had resumed.
+fn Audit.room_by_slowing(self, link: Size, call: Known, urgent: Known) -> Int {
+  @room(link, other => {
+    if other.rate == 0 or other.priority < call.priority { return 0 }
+    if other.priority == call.priority and other.has_started() { return 0 }
+    if other.priority < urgent.priority or other.has_started() { return other.minimum }
+    min(other.rate, other.previous_rate)
   })
+}
 
-  // Rule 2: it would have had no more if only the more urgent calls had gained, and they only their
-  // minimums.
-  needed = if call.rate == 0 { call.minimum } else { 1 }
-  expect call.ends().any(
-    link => needed > @room(link, other => {
-      if other.has_started() {
-        if other.priority > call.priority { other.minimum } else { 0 }
-      } else if call.rate > 0 and @was_replaced(other, call.priority) {
-        other.minimum
-      } else {
-        min(other.rate, other.previous_rate)
-      }
-    })
+// The room for a call if the step's only gains had been the minimums of more urgent calls.
+fn Audit.fair_room(self, link: Size, call: Known) -> Int {
+  @room(link, other => {
+    if other.has_started() and other.priority > call.priority { return other.minimum }
+    min(other.rate, other.previous_rate)
+  })
+}
+
+// What the more urgent calls that started would lack, with every lesser call at its minimum.
+fn Audit.shortfall(self, link: Size, call: Known) -> Int {
+  -@room(link, other => {
+    if other.priority < call.priority { return min(other.previous_rate, other.minimum) }
+    if other.has_started() and other.priority > call.priority { return other.minimum }
+    if other.rate > 0 { other.previous_rate } else { 0 }
+  })
+}
+
+fn Audit.can_slow_below(self, link: Size, priority: Int) -> Bool {
+  @calls.any(
+    call => call.ends().has(link) and call.priority < priority and call.rate > call.minimum
   )
 }
 
-// A call may be slowed to spare a lesser one, whose place then goes to a call that resumes. That
-// costs the slowed call nothing more (see the open questions in NOTES.md).
-fn Audit.was_replaced(self, lesser: Known, highest: Int) -> Bool {
-  lesser.rate == 0 and lesser.by is some(id) and @call(id).priority <= highest
+// Whether a lesser call may have been spared at the cost of this slowed call or its neighbor. That
+// can leave room idle, in which an equal then has a right to resume (see NOTES.md).
+fn Audit.was_spared(self, lesser: Known, call: Known) -> Bool {
+  if lesser.priority >= call.priority or lesser.previous_rate == 0 { return false }
+  if lesser.rate == 0 and lesser.by is some(id) {
+    // It has since lost its place, but not because of the calls that outrank the slowed one.
+    return @call(id).priority <= call.priority
+      or lesser.ends().all(link => @room_by_slowing(link, call, @call(id)) >= lesser.minimum)
+  }
+
+  full = lesser.ends().filter(link => @room(link, other => other.rate) == 0)
+  lesser.rate == lesser.minimum and @calls.any(slowed => {
+    0 < slowed.rate < slowed.previous_rate
+      and slowed.priority >= call.priority
+      and full.any(link => slowed.ends().has(link))
+      and call.ends().any(link => slowed.ends().has(link))
+  })
 }

@@ -2,7 +2,7 @@
 // things happened doesn't matter, since callers never see it.
 import ./calls { Call }
 import ./links { Links }
-import ./units { Priority, SiteId, top_priority }
+import ./units { Priority, Rate, SiteId, top_priority }
 
 // At each end of a call, the priority below which other calls may be slowed in order to spare it.
 pub data Leeway { from: Priority, to: Priority }
@@ -40,23 +40,28 @@ data Pressure {
   // Only calls below the displacer's priority may be slowed, or one would pay for its equal.
   leeway: Priority,
 
-  // The room that slowing them would leave for a call that this step suspended.
-  room: Int,
+  room_by_slowing: Int,  // what that would leave for a call that this step suspended
+  free_room: Int,
+  fair_room: Int,  // with lesser calls slowed, and only more urgent ones started
+  shortfall: Int,  // what the more urgent calls lacked, once the lesser ones were slowed
 }
 
 fn pressures_on(links: Links, priority: Priority) -> List<Pressure> {
   displacers = find_displacers(links, priority)
-  leeways: List<Priority> = displacers.map(found => if found is some(at) {
-    links.calls[at].request.priority
-  } else {
-    priority
+  leeways: List<Priority> = displacers.map(found => {
+    if found is some(at) { links.calls[at].request.priority } else { priority }
   })
 
-  rooms = firm_rooms(links, priority, leeways)
-  List.filled_by(rooms.size, link => Pressure {
+  firm = add_up(links, (call, link) => firm_rate(call, priority, leeways[link]))
+  fair = add_up(links, (call, _) => fair_rate(call, priority))
+  wanted = add_up(links, (call, _) => wanted_rate(call, priority))
+  List.filled_by(links.capacities.size, link => Pressure {
     displacer: displacers[link],
     leeway: leeways[link],
-    room: rooms[link],
+    room_by_slowing: links.capacities[link] - firm[link],
+    free_room: links.room_on(link),
+    fair_room: links.capacities[link] - fair[link],
+    shortfall: wanted[link] - links.capacities[link],
   })
 }
 
@@ -79,42 +84,53 @@ fn is_named_over(links: Links, at: Size, rival: Size?) -> Bool {
   mine < theirs or (mine == theirs and at > other)
 }
 
-fn firm_rooms(links: Links, priority: Priority, leeways: [Priority]) -> List<Int> {
-  require leeways.size == links.capacities.size
-
-  var rooms: List<Int> = links.capacities.map(capacity => Int(capacity))
+// Returns each link's total over the calls that cross it.
+fn add_up(links: Links, amount: fn(Call, SiteId) -> Rate) -> List<Int> {
+  var totals = List.filled(links.capacities.size, 0)
   for call in links.calls {
-    rooms[call.request.from] -= firm_rate(call, priority, leeways[call.request.from])
-    rooms[call.request.to] -= firm_rate(call, priority, leeways[call.request.to])
+    totals[call.request.from] += amount(call, call.request.from)
+    totals[call.request.to] += amount(call, call.request.to)
   }
 
-  rooms
+  totals
 }
 
 // What a call keeps, even if that leaves one of this priority suspended.
-fn firm_rate(call: Call, priority: Priority, leeway: Priority) -> Int {
+fn firm_rate(call: Call, priority: Priority, leeway: Priority) -> Rate {
   own = call.request.priority
   if own < priority or (own == priority and call.has_started()) { return 0 }
   if own < leeway { min(call.rate, call.request.minimum) } else { call.rate }
 }
 
+fn fair_rate(call: Call, priority: Priority) -> Rate {
+  if call.has_started() and call.request.priority <= priority { return 0 }
+  if call.request.priority < priority { min(call.rate, call.request.minimum) } else { call.rate }
+}
+
+fn wanted_rate(call: Call, priority: Priority) -> Rate {
+  if call.has_started() { return fair_rate(call, priority) }
+  if call.request.priority < priority { return min(call.previous_rate, call.request.minimum) }
+  if call.is_running() { call.previous_rate } else { 0 }
+}
+
 fn blame_for(links: Links, call: Call, from: Pressure, to: Pressure) -> Blame {
-  request = call.request
-  first = if is_short(links, call, request.from, from) { from.displacer } else { none }
-  second = if is_short(links, call, request.to, to) { to.displacer } else { none }
-  if either(links, first, second) is some(at) { return :displaced_by(at) }
-  if call.is_running() and either(links, from.displacer, to.displacer) is some(at) {
+  (first, second) = (from.strength(call), to.strength(call))
+  if first > 0
+      and from.displacer is some(at)
+      and (first > second or (first == second and is_named_over(links, at, to.displacer))) {
     return :displaced_by(at)
   }
 
+  if second > 0 and to.displacer is some(at) { return :displaced_by(at) }
   :needless(Leeway { from: from.leeway, to: to.leeway })
 }
 
-// Whether this is a link that holds the call back.
-fn is_short(links: Links, call: Call, link: SiteId, pressure: Pressure) -> Bool {
-  if call.is_running() { links.room_on(link) == 0 } else { pressure.room < call.request.minimum }
-}
+// How well this link explains a call's loss, or 0 if it doesn't.
+fn Pressure.strength(self, call: Call) -> Int {
+  if not call.is_running() {
+    return if @room_by_slowing < call.request.minimum { 1 } else { 0 }
+  }
 
-fn either(links: Links, first: Size?, second: Size?) -> Size? {
-  if first is some(at) and is_named_over(links, at, second) { first } else { second }
+  if @shortfall < call.previous_rate - call.rate { return 0 }
+  if @fair_room == 0 { 3 } else if @free_room == 0 { 2 } else { 1 }
 }

@@ -1,5 +1,5 @@
 // Hands free room out to the calls that want it. Nothing here lowers a rate.
-import ./calls { Call, same_calls }
+import ./calls { same_calls }
 import ./choosing
 import ./links { Links }
 import ./units { Priority, Rate, SiteId, top_priority }
@@ -10,12 +10,6 @@ pub spec fn is_stuck(links: Links, at: Int) -> Bool {
   call = links.calls.get(at) else return false
   needed = if call.rate == 0 { call.request.minimum } else { 1 }
   not links.has_room(call.request, needed, 1)
-}
-
-pub fn can_raise(links: Links, call: Call) -> Bool {
-  require links.reaches(call.request)
-
-  links.free_room(call.request) >= if call.is_running() { 1 } else { call.request.minimum }
 }
 
 // Raises each call toward its target, as far as there's room. Higher priorities go first, and then
@@ -55,7 +49,7 @@ fn raise_each(edit links: Links, targets: [Rate], chosen: [Size]) {
   for next in chosen { raise(edit links, targets, next) }
 }
 
-fn hand_out_at(edit links: Links, targets: [Rate], priority: Priority) {
+pub fn hand_out_at(edit links: Links, targets: [Rate], priority: Priority) {
   require targets.size == links.calls.size
   proved require are_allowed(links, targets)
   claim rose_toward(old links, links, targets)

@@ -4,8 +4,8 @@ import ./blame { Leeway }
 import ./calls { Call, Request }
 import ./displacing { can_place, place }
 import ./links { Links }
-import ./sharing { can_raise, hand_out }
-import ./units { Priority, SiteId }
+import ./sharing { hand_out_at }
+import ./units { Priority, SiteId, top_priority }
 
 // Starts a new call, or one that was suspended before this step, at its minimum.
 pub fn start(edit links: Links, at: Size) {
@@ -16,7 +16,7 @@ pub fn start(edit links: Links, at: Size) {
   if links.free_room(request) >= request.minimum { return links.set_rate(at, request.minimum) }
   undo_starts_below(edit links, request.priority)
   place(edit links, at)
-  give_back(edit links)
+  give_back(edit links, request.priority)
 }
 
 // Puts back a call that this step needn't have suspended.
@@ -28,7 +28,7 @@ pub fn spare(edit links: Links, at: Size, leeway: Leeway) {
   slow_for(edit links, at, request.from, leeway.from)
   slow_for(edit links, at, request.to, leeway.to)
   place(edit links, at)
-  give_back(edit links)
+  give_back(edit links, request.priority)
 }
 
 // A call that started earlier in the step may hold room that others now have a better right to, so
@@ -66,9 +66,32 @@ fn next_to_slow(all: [Call], link: SiteId, lowest: Priority, leeway: Priority) -
 
 // A suspension frees room at the call's far end too. Those who lost something in this step have
 // the first right to it, or they would have lost it to whoever took it, however low their priority.
-fn give_back(edit links: Links) {
-  if links.calls.any(call => call.has_lost() and can_raise(links, call)) {
-    previous_rates = links.calls.map(call => call.previous_rate)
-    hand_out(edit links, previous_rates)
+fn give_back(edit links: Links, priority: Priority) {
+  if not links.calls.any(call => may_regain(links, call)) { return }
+
+  // Below the call that has just been placed, the lowest priority is still the first to be slowed.
+  rates = links.calls.map(call => call.rate)
+  previous_rates = links.calls.map(call => call.previous_rate)
+  slow_below(edit links, priority)
+  for level in reverse 1..top_priority + 1 {
+    hand_out_at(edit links, rates, level)
+    hand_out_at(edit links, previous_rates, level)
+  }
+}
+
+fn may_regain(links: Links, call: Call) -> Bool {
+  if not call.has_lost() { return false }
+  request = call.request
+  room =
+    min(links.room_on(request.from, request.priority), links.room_on(request.to, request.priority))
+  room >= if call.is_running() { 1 } else { request.minimum }
+}
+
+fn slow_below(edit links: Links, priority: Priority) {
+  for next in 0..links.calls.size {
+    call = links.calls[next]
+    if call.request.priority < priority and call.rate > call.request.minimum {
+      links.set_rate(next, call.request.minimum)
+    }
   }
 }
