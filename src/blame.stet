@@ -1,6 +1,12 @@
 // Works out who is to blame for each loss in a step, from its net effect so far. The order in which
 // things happened doesn't matter, since callers never see it.
+part proofs/blame
+
 import ./calls { Call }
+import ./fairness {
+  accounts_for, capacity, could_keep, firm_load, is_between_moves, is_displaced_by, is_modest,
+  is_on, wanted_load,
+}
 import ./links { Links }
 import ./units { Priority, Rate, SiteId, top_priority }
 
@@ -12,16 +18,78 @@ pub type Blame =
   | displaced_by(Size)  // the position of the more urgent call
   | needless(Leeway)    // It's suspended, but could be spared.
 
+// Each call that has lost something names a call that displaced it.
+pub spec fn explain_losses(links: Links, blames: [Blame]) -> Bool {
+  blames.size == links.calls.size and every at, call in links.calls {
+    if call.rate < call.previous_rate {
+      blames[at] is :displaced_by(urgent)
+        and urgent < links.calls.size
+        and is_displaced_by(links, call, links.calls[urgent])
+    }
+  }
+}
+
+pub spec fn are_right(links: Links, blames: [Blame]) -> Bool {
+  blames.size == links.calls.size
+    and every at, call in links.calls { is_right(links, call, blames[at]) }
+}
+
+spec fn is_right(links: Links, call: Call, verdict: Blame) -> Bool {
+  match verdict {
+    :no_loss => call.rate >= call.previous_rate
+    :displaced_by(at) => at < links.calls.size and is_displaced_by(links, call, links.calls[at])
+    :needless(leeway) => is_needless(links, call, leeway)
+  }
+}
+
+pub spec fn is_needless(links: Links, call: Call, leeway: Leeway) -> Bool {
+  request = call.request
+  call.rate == 0
+    and call.previous_rate > 0
+    and could_keep(links, call, request.from, leeway.from)
+    and is_leeway(links, request.from, request.priority, leeway.from)
+    and could_keep(links, call, request.to, leeway.to)
+    and is_leeway(links, request.to, request.priority, leeway.to)
+}
+
+spec fn is_leeway(links: Links, link: Int, priority: Int, leeway: Int) -> Bool {
+  (leeway == priority or any call in links.calls {
+    presses_on(call, link, priority) and call.request.priority == leeway
+  })
+    and every call in links.calls {
+      if presses_on(call, link, priority) { call.request.priority >= leeway }
+    }
+}
+
+// A call above this priority has started on this link.
+spec fn presses_on(call: Call, link: Int, priority: Int) -> Bool {
+  call.has_started() and is_on(call, link) and call.request.priority > priority
+}
+
 // Returns the blame for each call.
 pub fn assign(links: Links) -> List<Blame> {
+  proved require is_between_moves(links)
+  claim are_right(links, result)
+
   var blames = List<Blame>.filled(links.calls.size, :no_loss)
   for priority in 1..top_priority + 1 {
+    invariant blames.size == links.calls.size
+    invariant every at, call in links.calls {
+      (call.has_lost() and call.request.priority >= priority) or is_right(links, call, blames[at])
+    }
+
     if not links.calls.any(call => call.has_lost() and call.request.priority == priority) {
       continue
     }
 
     pressures = pressures_on(links, priority)
     for next, call in links.calls {
+      invariant blames.size == links.calls.size
+      invariant every at, each in links.calls {
+        (each.has_lost() and each.request.priority >= priority + if at < next { 1 } else { 0 })
+          or is_right(links, each, blames[at])
+      }
+
       if call.has_lost() and call.request.priority == priority {
         blames[next] =
           blame_for(links, call, pressures[call.request.from], pressures[call.request.to])
@@ -46,7 +114,33 @@ data Pressure {
   shortfall: Int,  // what the more urgent calls lacked, once the lesser ones were slowed
 }
 
+spec fn Pressure.describes(self, links: Links, link: Int, priority: Int) -> Bool {
+  is_displacer(links.calls, links.calls.size, link, priority, @displacer)
+    and @leeway
+      == (if @displacer is some(at) { links.calls[at].request.priority } else { priority })
+    and @room_by_slowing == capacity(links, link) - firm_load(links.calls, link, priority, @leeway)
+    and @shortfall == wanted_load(links.calls, link, priority) - capacity(links, link)
+}
+
+// Of the first `count` calls, `found` is the least urgent that presses on the link.
+spec fn is_displacer(all: [Call], count: Int, link: Int, priority: Int, found: Size?) -> Bool {
+  count <= all.size
+    and if found is some(at) {
+      at < count and presses_on(all[at], link, priority) and every other in 0..count {
+        if presses_on(all[other], link, priority) {
+          all[at].request.priority <= all[other].request.priority
+        }
+      }
+    } else {
+      every other in 0..count { not presses_on(all[other], link, priority) }
+    }
+}
+
 fn pressures_on(links: Links, priority: Priority) -> List<Pressure> {
+  proved require is_modest(links)
+  claim result.size == links.capacities.size
+  claim every link, pressure in result { pressure.describes(links, link, priority) }
+
   displacers = find_displacers(links, priority)
   leeways: List<Priority> = displacers.map(found => {
     if found is some(at) { links.calls[at].request.priority } else { priority }
@@ -66,8 +160,16 @@ fn pressures_on(links: Links, priority: Priority) -> List<Pressure> {
 }
 
 fn find_displacers(links: Links, priority: Priority) -> List<Size?> {
+  claim result.size == links.capacities.size
+  claim every link, each in result {
+    is_displacer(links.calls, links.calls.size, link, priority, each)
+  }
+
   var found = List<Size?>.filled(links.capacities.size, none)
   for next, call in links.calls {
+    invariant found.size == links.capacities.size
+    invariant every link, each in found { is_displacer(links.calls, next, link, priority, each) }
+
     request = call.request
     if not call.has_started() or request.priority <= priority { continue }
     if is_named_over(links, next, found[request.from]) { found[request.from] = next }
@@ -86,6 +188,11 @@ fn is_named_over(links: Links, at: Size, rival: Size?) -> Bool {
 
 // Returns each link's total over the calls that cross it.
 fn add_up(links: Links, amount: fn(Call, SiteId) -> Rate) -> List<Int> {
+  claim result.size == links.capacities.size
+  claim every link, total in result {
+    total == links.calls.sum(call => if is_on(call, link) { amount(call, link) } else { 0 })
+  }
+
   var totals = List.filled(links.capacities.size, 0)
   for call in links.calls {
     totals[call.request.from] += amount(call, call.request.from)
@@ -114,6 +221,17 @@ fn wanted_rate(call: Call, priority: Priority) -> Rate {
 }
 
 fn blame_for(links: Links, call: Call, from: Pressure, to: Pressure) -> Blame {
+  proved require links.reaches(call.request) and call.has_lost()
+  proved require from.describes(links, call.request.from, call.request.priority)
+  proved require to.describes(links, call.request.to, call.request.priority)
+  proved require call.rate == 0
+    or accounts_for(links, call, call.request.from)
+    or accounts_for(links, call, call.request.to)
+  proved require is_modest(links) and links.calls.has(call)
+  claim is_right(links, call, result)
+
+  proof only_a_start_is_short(links, call, call.request.from)
+  proof only_a_start_is_short(links, call, call.request.to)
   (first, second) = (from.strength(call), to.strength(call))
   if first > 0
       and from.displacer is some(at)

@@ -1,10 +1,12 @@
 // The switchboard, which decides every call's rate. Calls come and go only through `dial` and
 // `end`.
+import ./blame { stay_explained }
 import ./calls { CallId, Request, began_with }
-import ./changes { Change, are_reported }
+import ./changes { Change, are_reported, are_truthful }
 import ./displacing { can_place }
+import ./fairness { is_fair }
 import ./links { Links }
-import ./restoring { is_settled, settle, speed_up }
+import ./restoring { is_settled, settle, speed_up, stays_blocked }
 import ./sharing
 import ./starting
 import ./units { Rate }
@@ -45,20 +47,29 @@ pub fn Board.dial(edit self, id: CallId, request: Request) -> List<Change> {
     }
   }
 
+  claim if succeeds { is_fair(@links) }
   claim if succeeds { are_reported(before.calls, @links.calls, result) }
+  claim if succeeds { are_truthful(@links, before.calls.size, result) }
 
   if not can_place(@links, request) { fail Busy {} }
   newest = @links.calls.size
   @links.begin_step()
   @links.add(id, request)
+  spec added = @links
+  prove began_with(before.calls, added.calls)
   starting.start(edit @links, newest)
-  blames = settle(edit @links)
+  spec lowest_kept = if before.has_room(request, request.minimum, 1) { 1 } else { request.priority }
+  proof stays_blocked(added, @links, lowest_kept)
+  prove restoring.none_can_start(@links, lowest_kept)
+  blames = settle(edit @links, request.priority)
+  spec settled = @links
 
   // Beyond its minimum, the new call gets only what nobody else can use.
   var targets = List<Rate>.filled(@links.calls.size, 0)
   targets[newest] = request.preferred
   speed_up(edit @links, targets)
-  changes.report(@links.calls, blames, newest)
+  proof stay_explained(settled, @links, blames)
+  changes.report(@links, blames, newest)
 }
 
 // Ends these calls together, so that none of them resumes in the room that another has left.
@@ -68,12 +79,18 @@ pub fn Board.end(edit self, ids: Set<CallId>) -> List<Change> {
   claim @links.capacities == old @links.capacities and @links.calls.size == kept.size
   claim began_with(kept, @links.calls)
   claim are_reported(kept, @links.calls, result)
+  claim are_truthful(@links, kept.size, result)
+  claim is_fair(@links)
 
-  // A call loses something only if a more urgent one was waiting to resume.
+  // A call loses something only if a more urgent one resumes on one of its links.
   claim every at, call in kept {
     if @links.calls[at].rate < call.rate {
-      any other in kept {
-        other.rate == 0 and other.request.priority > call.request.priority
+      any other in 0..kept.size {
+        kept[other].rate == 0
+          and @links.calls[other].rate > 0
+          and kept[other].request.priority > call.request.priority
+          and (kept[other].request.crosses(call.request.from)
+            or kept[other].request.crosses(call.request.to))
       }
     }
   }
@@ -81,9 +98,11 @@ pub fn Board.end(edit self, ids: Set<CallId>) -> List<Change> {
   @links.remove(ids)
   @links.begin_step()
   blames = settle(edit @links)
+  spec settled = @links
   targets = growth_targets(@links)
   speed_up(edit @links, targets)
-  changes.report(@links.calls, blames, blames.size)
+  proof stay_explained(settled, @links, blames)
+  changes.report(@links, blames, blames.size)
 }
 
 // A call that began below its preferred rate may grow, but not into room that a displaced call once

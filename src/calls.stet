@@ -43,6 +43,15 @@ pub spec fn load(calls: [Call], link: Int, lowest: Int) -> Int {
   calls.sum(call => share(call, link, lowest))
 }
 
+// The total rate that calls held on a link when this step began.
+pub spec fn previous_load(calls: [Call], link: Int) -> Int {
+  calls.sum(call => previous_share(call, link))
+}
+
+pub spec fn previous_share(call: Call, link: Int) -> Int {
+  if call.request.from == link or call.request.to == link { call.previous_rate } else { 0 }
+}
+
 // A step that began with the calls `before` has the same ones in the same places.
 pub spec fn began_with(before: [Call], after: [Call]) -> Bool {
   before.size <= after.size and every at, call in before {
@@ -60,4 +69,30 @@ pub spec fn same_calls(before: [Call], after: [Call]) -> Bool {
       and before[at].request == after[at].request
       and before[at].previous_rate == after[at].previous_rate
   }
+}
+
+// If `f` is never above `g`, their sums are at least as far apart as they are for any one call.
+pub proof fn gap_in_sums(all: [Call], f: fn(Call) -> Int, g: fn(Call) -> Int, at: Int) {
+  require 0 <= at < all.size, every call in all { f(call) <= g(call) }
+  claim all.sum(g) - all.sum(f) >= g(all[at]) - f(all[at])
+
+  sum_without(all, at, f)
+  sum_without(all, at, g)
+  sum_le(all.without(at), f, g)
+}
+
+pub proof fn two_gaps_in_sums(
+  all: [Call],
+  f: fn(Call) -> Int,
+  g: fn(Call) -> Int,
+  at: Int,
+  other: Int,
+) {
+  require 0 <= at < all.size and 0 <= other < all.size and at != other
+  require every call in all { f(call) <= g(call) }
+  claim all.sum(g) - all.sum(f) >= g(all[at]) - f(all[at]) + g(all[other]) - f(all[other])
+
+  sum_without(all, at, f)
+  sum_without(all, at, g)
+  gap_in_sums(all.without(at), f, g, if other < at { other } else { other - 1 })
 }

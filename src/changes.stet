@@ -1,6 +1,8 @@
 // Reports what one dial or hang-up did to the other calls.
 import ./blame { Blame }
 import ./calls { Call }
+import ./fairness { is_displaced_by }
+import ./links { Links }
 import ./units { Rate }
 
 // `call` has its new rate. If that's lower, `by` is the call that displaced it.
@@ -9,7 +11,7 @@ pub type Change {
   pub readonly previous_rate: Rate,
   pub readonly by: Call?,
 }
-  claim @call.rate != @previous_rate
+  claim @call.rate != @previous_rate and @previous_rate == @call.previous_rate
   claim (@by is not none) == (@call.rate < @previous_rate)
 
   // **Precedence.** A call is never displaced by one of equal or lower priority.
@@ -24,13 +26,41 @@ pub spec fn are_reported(before: [Call], after: [Call], changes: [Change]) -> Bo
   }
 }
 
+// The changes are those of the first `count` calls, once each and in order, and each loss names a
+// call that displaced it.
+pub spec fn are_truthful(links: Links, count: Int, changes: [Change]) -> Bool {
+  0 <= count <= links.calls.size
+    and changes.map(change => change.call)
+      == links.calls[..count].filter(call => call.rate != call.previous_rate)
+    and every change in changes {
+      if change.by is some(urgent) {
+        links.calls.has(urgent) and is_displaced_by(links, change.call, urgent)
+      }
+    }
+}
+
 // Returns the changes to the first `count` calls.
-pub fn report(all: [Call], blames: [Blame], count: Size) -> List<Change> {
+pub fn report(links: Links, blames: [Blame], count: Size) -> List<Change> {
+  require count <= links.calls.size
+  proved require blame.explain_losses(links, blames)
+  claim are_truthful(links, count, result)
+  claim every at in 0..count {
+    links.calls[at].rate == links.calls[at].previous_rate
+      or any change in result { change.call == links.calls[at] }
+  }
+
   var found = List<Change>()
   for next in 0..count {
-    call = all[next]
+    invariant are_truthful(links, next, found)
+
+    call = links.calls[next]
     if call.rate == call.previous_rate { continue }
-    by: Call? = if blames[next] is :displaced_by(urgent) { all[urgent] } else { none }
+    by: Call? = if call.has_lost() and blames[next] is :displaced_by(urgent) {
+      links.calls[urgent]
+    } else {
+      none
+    }
+
     found.push(Change { call, previous_rate: call.previous_rate, by })
   }
 

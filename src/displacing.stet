@@ -89,11 +89,11 @@ pub spec fn could_spare(links: Links, request: Request, priority: Int) -> Bool {
       <= (links.capacities.get(request.to) else 0)
 }
 
-spec fn slowed_load(all: [Call], link: Int, priority: Int) -> Int {
+pub spec fn slowed_load(all: [Call], link: Int, priority: Int) -> Int {
   all.sum(call => slowed_share(call, link, priority))
 }
 
-spec fn slowed_share(call: Call, link: Int, priority: Int) -> Int {
+pub spec fn slowed_share(call: Call, link: Int, priority: Int) -> Int {
   held = share(call, link, 1)
   if call.request.priority < priority { min(held, call.request.minimum) } else { held }
 }

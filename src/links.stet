@@ -1,6 +1,6 @@
 // The links and the calls on them. Only this module can change a rate, and it can't overfill a
 // link.
-import ./calls { Call, CallId, Request, load, same_calls }
+import ./calls { Call, CallId, Request, load, previous_load, same_calls }
 import ./units { Priority, Rate, SiteId, top_priority }
 
 pub type Links {
@@ -20,6 +20,7 @@ pub type Links {
 
   // **Capacity.** The rates granted on a link never add up to more than its capacity.
   claim every link in 0..@capacities.size { load(@calls, link, 1) <= @capacities[link] }
+  claim every link in 0..@capacities.size { previous_load(@calls, link) <= @capacities[link] }
 
 pub fn Links.new(capacities: [Rate]) -> Links {
   claim result.capacities == capacities and result.calls.is_empty()

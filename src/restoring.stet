@@ -1,12 +1,15 @@
 // Gives returning room back, in the reverse of the order in which it was taken: suspended calls
 // resume, and then slowed ones speed up.
-import ./blame { Blame, Leeway }
+part proofs/restoring
+
+import ./blame { Blame, Leeway, explain_losses }
 import ./calls { Call, same_calls }
 import ./displacing { can_place }
+import ./fairness { is_between_moves, is_undisturbed, nobody_profits, none_put_back }
 import ./links { Links }
 import ./sharing { hand_out, is_stuck }
 import ./starting { spare, start }
-import ./units { Priority, Rate }
+import ./units { Priority, Rate, top_priority }
 
 // A suspended call wouldn't fit even if every lesser call gave way.
 pub spec fn is_blocked(links: Links, at: Int) -> Bool {
@@ -27,50 +30,104 @@ pub spec fn is_settled(links: Links) -> Bool {
     and every at, call in links.calls { call.rate == call.best_rate or is_stuck(links, at) }
 }
 
-// The calls are the same, and none of priority `lowest` or above has lost anything.
-pub spec fn is_undisturbed(before: Links, after: Links, lowest: Int) -> Bool {
-  before.capacities == after.capacities
-    and same_calls(before.calls, after.calls)
-    and every at, call in before.calls {
-      call.request.priority < lowest or call.rate <= after.calls[at].rate
-    }
+// The calls from `ceiling` up have nothing at stake in this step: none has lost anything or can
+// start, and none that has started outranks another.
+pub spec fn is_decided(links: Links, ceiling: Int) -> Bool {
+  none_can_start(links, ceiling) and every call in links.calls {
+    (call.request.priority < ceiling or call.rate >= call.previous_rate)
+      and (call.request.priority <= ceiling or not call.has_started())
+  }
+}
+
+// Nobody has lost anything, and nobody can start.
+pub spec fn is_quiet(links: Links) -> Bool {
+  none_can_start(links, 1) and every call in links.calls { call.rate >= call.previous_rate }
 }
 
 // Starts every waiting call that can start, and speeds up the slowed ones. Returns who is to blame
 // for each call's loss.
-pub fn settle(edit links: Links) -> List<Blame> {
-  claim links.capacities == old links.capacities and same_calls(old links.calls, links.calls)
-  claim is_settled(links)
+pub fn settle(edit links: Links, ceiling: Int = top_priority + 1) -> List<Blame> {
+  proved require is_between_moves(links) and is_decided(links, ceiling)
+  claim is_settled(links) and explain_losses(links, result) and nobody_profits(links)
+  claim is_undisturbed(old links, links, ceiling)
+  claim if is_quiet(old links) { is_undisturbed(old links, links, 1) }
 
-  blames = decide_who_runs(edit links)
+  blames = decide_who_runs(edit links, ceiling)
+  spec decided = links
+  proof fairness.nobody_has_sped_up(links)
   best_rates = links.calls.map(call => call.best_rate)
   speed_up(edit links, best_rates)
+  proof blame.stay_explained(decided, links, blames)
   blames
 }
 
 // A suspended call has the same rights as a new one, or lesser calls could keep it off the line for
 // good. Each one that resumes may make an earlier suspension needless, and sparing that call may
 // let another resume, so this goes on until neither can happen.
-fn decide_who_runs(edit links: Links) -> List<Blame> {
+fn decide_who_runs(edit links: Links, ceiling: Int) -> List<Blame> {
+  proved require is_between_moves(links) and is_decided(links, ceiling)
+  claim is_between_moves(links) and none_can_start(links, 1) and explain_losses(links, result)
+  claim is_undisturbed(old links, links, ceiling)
+  claim if is_quiet(old links) { identical(links, old links) }
+
   loop {
+    invariant is_between_moves(links) and is_decided(links, ceiling)
+    invariant is_undisturbed(old links, links, ceiling)
+    invariant if is_quiet(old links) { identical(links, old links) }
+
     blames = blame.assign(links)
-    waiting = highest_that_can_start(links)
-    if next_to_spare(links, blames) is some((at, leeway))
-        and links.calls[at].request.priority >= (waiting else 1) {
-      spare(edit links, at, leeway)
-    } else if waiting is some(priority) {
-      start_waiting(edit links, priority)
-    } else {
-      return blames
-    }
+    if not make_next_move(edit links, blames, ceiling) { return blames }
   }
+}
+
+// The most urgent call goes first, and among equals one that was running. Returns false if there's
+// nothing left to do.
+fn make_next_move(edit links: Links, blames: [Blame], ceiling: Int) -> Bool {
+  proved require is_between_moves(links)
+    and is_decided(links, ceiling)
+    and blame.are_right(links, blames)
+  claim is_between_moves(links) and is_decided(links, ceiling)
+  claim is_undisturbed(old links, links, ceiling)
+  claim if is_quiet(old links) { not result }
+  claim if not result {
+    identical(links, old links) and none_can_start(links, 1) and explain_losses(links, blames)
+  }
+
+  waiting = highest_that_can_start(links, ceiling)
+  if next_to_spare(links, blames) is some((at, leeway))
+      and links.calls[at].request.priority >= (waiting else 1) {
+    spare(edit links, at, leeway)
+    proof stays_decided(old links, links, ceiling)
+  } else if waiting is some(priority) {
+    start_waiting(edit links, priority)
+    proof stays_decided(old links, links, ceiling)
+  } else {
+    proof displaced_are_blocked(links, blames)
+    return false
+  }
+
+  true
 }
 
 // The most urgent goes first, and then the smallest, which leaves the most room for the others.
 fn next_to_spare(links: Links, blames: [Blame]) -> (Size, Leeway)? {
+  require blames.size == links.calls.size
+  claim if result is some((at, leeway)) { at < blames.size and blames[at] == :needless(leeway) }
+  claim if result is none {
+    every each in blames { each is not :needless(_) }
+  }
+
   var needless = List<(Size, Leeway)>()
-  for at, each in blames {
-    if each is :needless(leeway) { needless.push((at, leeway)) }
+  for next, each in blames {
+    invariant every pair in needless {
+      pair.0 < blames.size and blames[pair.0] == :needless(pair.1)
+    }
+
+    invariant if needless.is_empty() {
+      every at in 0..next { blames[at] is not :needless(_) }
+    }
+
+    if each is :needless(leeway) { needless.push((next, leeway)) }
   }
 
   needless.min_by(((at, _)) => (-links.calls[at].request.priority, links.calls[at].request.minimum))
@@ -80,24 +137,47 @@ fn can_start(links: Links, call: Call) -> Bool {
   call.rate == 0 and call.previous_rate == 0 and can_place(links, call.request)
 }
 
-fn highest_that_can_start(links: Links) -> Priority? {
-  var highest: Priority? = none
-  for call in links.calls {
-    if call.request.priority > (highest else 0) and can_start(links, call) {
-      highest = call.request.priority
+spec fn is_ready(links: Links, call: Call) -> Bool {
+  call.rate == 0
+    and call.previous_rate == 0
+    and links.has_room(call.request, call.request.minimum, call.request.priority)
+}
+
+fn highest_that_can_start(links: Links, ceiling: Int) -> Priority? {
+  claim if result is some(priority) {
+    priority < ceiling
+      and any call in links.calls { call.request.priority == priority and is_ready(links, call) }
+  } else {
+    every call in links.calls {
+      call.request.priority >= ceiling or not is_ready(links, call)
     }
   }
 
-  highest
+  ready = links.calls.filter(call => call.request.priority < ceiling and can_start(links, call))
+  ready.max_by(call => call.request.priority).map(call => call.request.priority)
 }
 
 // Starts the waiting calls of one priority that fit, oldest first.
 fn start_waiting(edit links: Links, priority: Priority) {
-  claim is_undisturbed(old links, links, priority)
+  proved require is_between_moves(links)
+  claim is_between_moves(links) and is_undisturbed(old links, links, priority)
+  claim none_started(old links, links, priority + 1)
 
   for next in 0..links.calls.size {
+    invariant is_between_moves(links) and is_undisturbed(old links, links, priority)
+    invariant none_started(old links, links, priority + 1)
+
     call = links.calls[next]
     if call.request.priority == priority and can_start(links, call) { start(edit links, next) }
+  }
+}
+
+// Of the calls of priority `lowest` or above, none that was waiting has started since.
+spec fn none_started(before: Links, after: Links, lowest: Int) -> Bool {
+  before.calls.size == after.calls.size and every at, call in before.calls {
+    if call.request.priority >= lowest and call.previous_rate == 0 {
+      after.calls[at].rate <= call.rate
+    }
   }
 }
 
@@ -108,15 +188,13 @@ pub fn speed_up(edit links: Links, targets: [Rate]) {
   claim sharing.rose_toward(old links, links, targets) and none_can_start(links, 1)
   claim every at, call in links.calls { call.rate >= targets[at] or is_stuck(links, at) }
   claim if is_settled(old links) { is_settled(links) }
+  claim is_undisturbed(old links, links, 1) and none_put_back(old links, links, 1)
 
   hand_out(edit links, targets)
   proof stays_blocked(old links, links, 1)
-}
-
-// What happens to lesser calls never unblocks a more urgent one.
-pub proof fn stays_blocked(before: Links, after: Links, lowest: Int) {
-  require is_undisturbed(before, after, lowest)
-  claim every at, call in before.calls {
-    if call.request.priority >= lowest and is_blocked(before, at) { is_blocked(after, at) }
+  prove every at, call in old links.calls {
+    if call.rate == 0 { links.calls[at].rate == 0 }
+  } by {
+    blocked_stays_off(old links, links, at)
   }
 }

@@ -61,6 +61,10 @@ pub fn hand_out_at(edit links: Links, targets: [Rate], priority: Priority) {
     call.request.priority != priority or call.rate >= targets[at] or is_stuck(links, at)
   }
 
+  claim every at, call in old links.calls {
+    call.request.priority == priority or links.calls[at].rate == call.rate
+  }
+
   for next in 0..targets.size {
     if links.calls[next].request.priority == priority { raise(edit links, targets, next) }
   }

@@ -1,40 +1,92 @@
 // The two moves that a step is made of: starting a call that was waiting, and sparing one that an
 // earlier move suspended.
+part proofs/starting
+
 import ./blame { Leeway }
-import ./calls { Call, Request }
-import ./displacing { can_place, place }
+import ./calls { Call, gap_in_sums, load, share, two_gaps_in_sums }
+import ./displacing { can_place, place, slowed_load, slowed_share }
+import ./fairness {
+  accounts_for, capacity, could_keep, is_accounted_for, is_between_moves, is_given_back, is_modest,
+  is_on, is_same_step, is_undisturbed, none_put_back, stays_accounted_for, wanted_load,
+  wanted_share,
+}
 import ./links { Links }
-import ./sharing { hand_out_at }
-import ./units { Priority, SiteId, top_priority }
+import ./sharing { hand_out_at, is_stuck }
+import ./units { Priority, Rate, SiteId, top_priority }
 
 // Starts a new call, or one that was suspended before this step, at its minimum.
 pub fn start(edit links: Links, at: Size) {
   require at < links.calls.size
   proved require links.calls[at].rate == 0 and can_place(links, links.calls[at].request)
+  proved require links.calls[at].previous_rate == 0 and is_between_moves(links)
+  claim is_between_moves(links) and links.calls[at].rate > 0
+  claim is_undisturbed(old links, links, links.calls[at].request.priority)
+  claim every other, call in old links.calls {
+    if other != at and call.previous_rate == 0 { links.calls[other].rate <= call.rate }
+  }
+
+  claim if (old links).has_room(links.calls[at].request, links.calls[at].request.minimum, 1) {
+    is_undisturbed(old links, links, 1)
+  }
 
   request = links.calls[at].request
-  if links.free_room(request) >= request.minimum { return links.set_rate(at, request.minimum) }
+  if links.free_room(request) >= request.minimum {
+    links.set_rate(at, request.minimum)
+    proof stays_accounted_for(old links, links, 1)
+    return
+  }
+
   undo_starts_below(edit links, request.priority)
   place(edit links, at)
+  proof stays_accounted_for(old links, links, request.priority)
   give_back(edit links, request.priority)
 }
 
 // Puts back a call that this step needn't have suspended.
 pub fn spare(edit links: Links, at: Size, leeway: Leeway) {
   require at < links.calls.size
+  proved require is_between_moves(links) and blame.is_needless(links, links.calls[at], leeway)
+  spec priority = old links.calls[at].request.priority
+
+  claim is_between_moves(links) and links.calls[at].rate > 0
+  claim is_undisturbed(old links, links, max(max(leeway.from, leeway.to), priority + 1))
+  claim every other, call in old links.calls {
+    if call.previous_rate == 0 { links.calls[other].rate <= call.rate }
+  }
 
   request = links.calls[at].request
   undo_starts_below(edit links, request.priority + 1)
+  proof stays_accounted_for(old links, links, priority + 1)
   slow_for(edit links, at, request.from, leeway.from)
+  spec halfway = links
   slow_for(edit links, at, request.to, leeway.to)
+  prove load(links.calls, request.from, priority) <= load(halfway.calls, request.from, priority)
+  spec slowed = links
   place(edit links, at)
-  give_back(edit links, request.priority)
+  proof stays_accounted_for(slowed, links, priority + 1)
+  give_back(edit links, request.priority + 1)
 }
 
 // A call that started earlier in the step may hold room that others now have a better right to, so
 // it waits for its turn again. Nobody has been told yet.
 fn undo_starts_below(edit links: Links, priority: Int) {
+  claim is_same_step(old links, links)
+  claim every at, call in old links.calls {
+    links.calls[at].rate
+      == if call.previous_rate == 0 and call.request.priority < priority { 0 } else { call.rate }
+  }
+
   for next in 0..links.calls.size {
+    invariant is_same_step(old links, links)
+    invariant every at, call in old links.calls {
+      links.calls[at].rate
+        == if at < next and call.previous_rate == 0 and call.request.priority < priority {
+          0
+        } else {
+          call.rate
+        }
+    }
+
     call = links.calls[next]
     if call.has_started() and call.request.priority < priority { links.set_rate(next, 0) }
   }
@@ -42,41 +94,111 @@ fn undo_starts_below(edit links: Links, priority: Int) {
 
 // Slows the calls below `leeway` on one link, until only lesser calls are in the way of call `at`.
 fn slow_for(edit links: Links, at: Size, link: SiteId, leeway: Priority) {
+  require at < links.calls.size and links.calls[at].request.crosses(link)
+  proved require links.calls[at].rate == 0 and links.calls[at].previous_rate > 0
+  proved require is_modest(links) and is_accounted_for(links, links.calls[at].request.priority + 1)
+  proved require none_started_on(links, link, max(leeway, links.calls[at].request.priority + 1))
+  proved require could_keep(links, links.calls[at], link, leeway)
+  spec spared = old links.calls[at]
+
+  claim were_only_slowed(old links, links, leeway)
+    and is_accounted_for(links, spared.request.priority + 1)
+  claim load(links.calls, link, spared.request.priority) + spared.request.minimum
+    <= capacity(links, link)
+
   request = links.calls[at].request
   while links.room_on(link, request.priority) < request.minimum {
-    next = next_to_slow(links.calls, link, request.priority, leeway) else panic("slowing is enough")
+    invariant were_only_slowed(old links, links, leeway)
+    invariant is_accounted_for(links, request.priority + 1)
+
+    found = next_to_slow(links.calls, link, request.priority, leeway)
+    prove if found is none {
+      load(links.calls, link, request.priority)
+        <= fairness.firm_load(old links.calls, link, request.priority, leeway)
+    }
+
+    // There is always another call to slow, so this never panics.
+    prove found is not none
+    next = found else panic("slowing is enough")
     lack = request.minimum - links.room_on(link, request.priority)
+    spec before = links
     links.set_rate(next, max(links.calls[next].rate - lack, links.calls[next].request.minimum))
+    proof fairness.still_wanted(before, links, 1)
+    prove if links.calls[next].request.priority > request.priority {
+      accounts_for(links, links.calls[next], link)
+    } by {
+      slowed_to_spare(links, next, at, link)
+    }
+  }
+}
+
+spec fn none_started_on(links: Links, link: Int, below: Int) -> Bool {
+  every call in links.calls {
+    if call.has_started() and is_on(call, link) { call.request.priority >= below }
+  }
+}
+
+// Calls below `leeway` may have been slowed, but not suspended, and nothing else has changed.
+spec fn were_only_slowed(before: Links, after: Links, leeway: Int) -> Bool {
+  is_undisturbed(before, after, leeway) and every at, call in before.calls {
+    min(call.rate, call.request.minimum) <= after.calls[at].rate <= call.rate
   }
 }
 
 // The lowest priority goes first. So as to disturb few, the next is then one that has been slowed
 // already, the one with the most to give, and the newest.
 fn next_to_slow(all: [Call], link: SiteId, lowest: Priority, leeway: Priority) -> Size? {
-  positions = List<Size>.filled_by(all.size, at => at).filter(at => {
-    request = all[at].request
-    request.crosses(link) and lowest <= request.priority < leeway and all[at].rate > request.minimum
-  })
+  claim if result is some(at) { at < all.size and can_slow(all[at], link, lowest, leeway) }
+  claim every call in all {
+    if can_slow(call, link, lowest, leeway) {
+      result is some(at) and all[at].request.priority <= call.request.priority
+    }
+  }
 
-  positions.min_by(at => {
-    call = all[at]
-    (call.request.priority, not call.has_lost(), call.request.minimum - call.rate, -at)
-  })
+  var best: Size? = none
+  for next, call in all {
+    invariant if best is some(at) { at < all.size and can_slow(all[at], link, lowest, leeway) }
+    invariant every done in 0..next {
+      if can_slow(all[done], link, lowest, leeway) {
+        best is some(at) and all[at].request.priority <= all[done].request.priority
+      }
+    }
+
+    if not can_slow(call, link, lowest, leeway) { continue }
+    if best is some(at) and slowing_order(all[at]) < slowing_order(call) { continue }
+    best = next
+  }
+
+  best
+}
+
+fn slowing_order(call: Call) -> (Int, Bool, Int) {
+  (call.request.priority, not call.has_lost(), call.request.minimum - call.rate)
+}
+
+fn can_slow(call: Call, link: SiteId, lowest: Priority, leeway: Priority) -> Bool {
+  request = call.request
+  request.crosses(link) and lowest <= request.priority < leeway and call.rate > request.minimum
 }
 
 // A suspension frees room at the call's far end too. Those who lost something in this step have
 // the first right to it, or they would have lost it to whoever took it, however low their priority.
-fn give_back(edit links: Links, priority: Priority) {
-  if not links.calls.any(call => may_regain(links, call)) { return }
-
-  // Below the call that has just been placed, the lowest priority is still the first to be slowed.
-  rates = links.calls.map(call => call.rate)
-  previous_rates = links.calls.map(call => call.previous_rate)
-  slow_below(edit links, priority)
-  for level in reverse 1..top_priority + 1 {
-    hand_out_at(edit links, rates, level)
-    hand_out_at(edit links, previous_rates, level)
+fn give_back(edit links: Links, ceiling: Int) {
+  proved require is_modest(links) and is_accounted_for(links, ceiling)
+  proved require every call in links.calls {
+    if call.has_started() { call.request.priority >= ceiling }
   }
+
+  claim is_between_moves(links) and were_only_restored(old links, links, ceiling)
+
+  if links.calls.any(call => may_regain(links, call)) {
+    reshare(edit links, ceiling)
+  } else {
+    proof nothing_to_regain(links, ceiling)
+  }
+
+  proof stays_accounted_for(old links, links, ceiling)
+  proof tight_is_accounted_for(links, ceiling)
 }
 
 fn may_regain(links: Links, call: Call) -> Bool {
@@ -87,11 +209,67 @@ fn may_regain(links: Links, call: Call) -> Bool {
   room >= if call.is_running() { 1 } else { request.minimum }
 }
 
-fn slow_below(edit links: Links, priority: Priority) {
+// Below `ceiling`, a call may take its rate back from lesser ones too, since the lowest priority is
+// the first to be slowed.
+fn reshare(edit links: Links, ceiling: Int) {
+  proved require is_modest(links)
+  claim is_modest(links) and is_given_back(links) and are_tight(links, 1, ceiling)
+  claim were_only_restored(old links, links, ceiling)
+
+  // From `ceiling` up, a suspended call is left to `spare`, which undoes the starts in its way.
+  rates = links.calls.map(call => call.rate)
+  owed: List<Rate> = links.calls.map(call => {
+    if call.is_running() or call.request.priority < ceiling { call.previous_rate } else { 0 }
+  })
+
+  slow_below(edit links, ceiling)
+  for priority in reverse 1..top_priority + 1 {
+    invariant is_modest(links) and were_only_restored(old links, links, ceiling)
+    invariant every call in links.calls {
+      if call.request.priority < min(priority, ceiling) { call.rate <= call.request.minimum }
+    }
+
+    invariant every call in links.calls {
+      if 0 < call.rate < call.previous_rate and call.request.priority >= priority {
+        not links.has_room(call.request, 1, 1)
+      }
+    }
+
+    invariant are_tight(links, priority, ceiling)
+
+    spec before = links
+    hand_out_at(edit links, rates, priority)
+    hand_out_at(edit links, owed, priority)
+    proof one_more_is_tight(before, links, priority, ceiling)
+  }
+}
+
+fn slow_below(edit links: Links, priority: Int) {
+  claim were_only_slowed(old links, links, priority)
+  claim every call in links.calls {
+    call.request.priority >= priority or call.rate <= call.request.minimum
+  }
+
   for next in 0..links.calls.size {
+    invariant were_only_slowed(old links, links, priority)
+    invariant every at in 0..next {
+      links.calls[at].request.priority >= priority
+        or links.calls[at].rate <= links.calls[at].request.minimum
+    }
+
     call = links.calls[next]
     if call.request.priority < priority and call.rate > call.request.minimum {
       links.set_rate(next, call.request.minimum)
     }
   }
+}
+
+// No call has been suspended or started. From `ceiling` up, none has been slowed or put back.
+spec fn were_only_restored(before: Links, after: Links, ceiling: Int) -> Bool {
+  is_undisturbed(before, after, ceiling)
+    and none_put_back(before, after, ceiling)
+    and every at, call in before.calls {
+      (call.rate == 0 or after.calls[at].rate > 0)
+        and (call.previous_rate > 0 or after.calls[at].rate == call.rate)
+    }
 }

@@ -1,0 +1,182 @@
+// The terms in which a whole step is judged. They compare each call's rate with the one that it
+// began the step with, which is all that callers see.
+import ./calls { Call, same_calls, share }
+import ./links { Links }
+
+// **Precedence and sparing.** Each call that has lost something had to lose it to a more urgent
+// one.
+pub spec fn is_fair(links: Links) -> Bool {
+  nobody_profits(links) and every call in links.calls {
+    if call.rate < call.previous_rate {
+      any urgent in links.calls { is_displaced_by(links, call, urgent) }
+    }
+  }
+}
+
+// `urgent` outranks `call`, and has started in this step on a link that
+// they share, which left that link short.
+pub spec fn is_displaced_by(links: Links, call: Call, urgent: Call) -> Bool {
+  urgent.previous_rate == 0
+    and urgent.rate > 0
+    and urgent.request.priority > call.request.priority
+    and (is_displaced_on(links, call, urgent, call.request.from)
+      or is_displaced_on(links, call, urgent, call.request.to))
+}
+
+pub spec fn is_displaced_on(links: Links, call: Call, urgent: Call, link: Int) -> Bool {
+  is_on(urgent, link)
+    and if call.rate == 0 {
+      not could_keep(links, call, link, urgent.request.priority)
+    } else {
+      accounts_for(links, call, link)
+    }
+}
+
+pub spec fn is_on(call: Call, link: Int) -> Bool {
+  call.request.from == link or call.request.to == link
+}
+
+pub spec fn capacity(links: Links, link: Int) -> Int { links.capacities.get(link) else 0 }
+
+// ## Suspended calls
+
+// A suspended call would fit on this link if every call below `leeway` were slowed to its minimum,
+// every lesser call gave way, no equal had resumed, and nobody had sped up.
+pub spec fn could_keep(links: Links, call: Call, link: Int, leeway: Int) -> Bool {
+  firm_load(links.calls, link, call.request.priority, leeway) + call.request.minimum
+    <= capacity(links, link)
+}
+
+pub spec fn firm_load(all: [Call], link: Int, priority: Int, leeway: Int) -> Int {
+  all.sum(call => firm_share(call, link, priority, leeway))
+}
+
+pub spec fn firm_share(call: Call, link: Int, priority: Int, leeway: Int) -> Int {
+  if call.request.priority == priority and call.previous_rate == 0 { return 0 }
+  if call.request.priority < leeway {
+    return min(share(call, link, priority), call.request.minimum)
+  }
+
+  min(share(call, link, priority), max(call.previous_rate, call.request.minimum))
+}
+
+// ## Slowed calls
+
+// A slowed call has lost no more than the more urgent calls that started on this link would lack,
+// if every lesser call ran on at its minimum, and no equal or lesser call resumed.
+pub spec fn accounts_for(links: Links, call: Call, link: Int) -> Bool {
+  call.previous_rate - call.rate
+    <= wanted_load(links.calls, link, call.request.priority) - capacity(links, link)
+}
+
+pub spec fn wanted_load(all: [Call], link: Int, priority: Int) -> Int {
+  all.sum(call => wanted_share(call, link, priority))
+}
+
+pub spec fn wanted_share(call: Call, link: Int, priority: Int) -> Int {
+  if not is_on(call, link) { return 0 }
+  if call.request.priority < priority { return min(call.previous_rate, call.request.minimum) }
+  if call.rate == 0 { return 0 }
+  if call.request.priority == priority {
+    call.previous_rate
+  } else {
+    max(call.previous_rate, call.request.minimum)
+  }
+}
+
+// Each slowed call has a link that's full even without what anyone gained by speeding up.
+pub spec fn nobody_profits(links: Links) -> Bool {
+  every call in links.calls {
+    if 0 < call.rate < call.previous_rate {
+      firm_load(links.calls, call.request.from, 0, 0) >= capacity(links, call.request.from)
+        or firm_load(links.calls, call.request.to, 0, 0) >= capacity(links, call.request.to)
+    }
+  }
+}
+
+// ## What holds between the moves of a step
+
+// No call has sped up, and those that started have only their minimums.
+pub spec fn is_modest(links: Links) -> Bool {
+  every call in links.calls { call.rate <= max(call.previous_rate, call.request.minimum) }
+}
+
+// One of its links accounts for the loss of each slowed call of priority `lowest` or above.
+pub spec fn is_accounted_for(links: Links, lowest: Int) -> Bool {
+  every call in links.calls {
+    if 0 < call.rate < call.previous_rate and call.request.priority >= lowest {
+      accounts_for(links, call, call.request.from) or accounts_for(links, call, call.request.to)
+    }
+  }
+}
+
+// No slowed call could speed up in the free room.
+pub spec fn is_given_back(links: Links) -> Bool {
+  every call in links.calls {
+    if 0 < call.rate < call.previous_rate { not links.has_room(call.request, 1, 1) }
+  }
+}
+
+pub spec fn is_between_moves(links: Links) -> Bool {
+  is_modest(links) and is_accounted_for(links, 1) and is_given_back(links)
+}
+
+pub spec fn is_same_step(before: Links, after: Links) -> Bool {
+  before.capacities == after.capacities and same_calls(before.calls, after.calls)
+}
+
+// The calls are the same, and none of priority `lowest` or above has lost anything.
+pub spec fn is_undisturbed(before: Links, after: Links, lowest: Int) -> Bool {
+  is_same_step(before, after) and every at, call in before.calls {
+    call.request.priority < lowest or call.rate <= after.calls[at].rate
+  }
+}
+
+// Of the calls of priority `lowest` or above, none that this step suspended has been put back.
+pub spec fn none_put_back(before: Links, after: Links, lowest: Int) -> Bool {
+  before.calls.size == after.calls.size and every at, call in before.calls {
+    if call.request.priority >= lowest and call.rate == 0 and call.previous_rate > 0 {
+      after.calls[at].rate == 0
+    }
+  }
+}
+
+// ## Lemmas
+
+// What more urgent calls lack only shrinks if one of the calls that count is suspended.
+pub proof fn still_wanted(before: Links, after: Links, lowest: Int) {
+  require is_same_step(before, after)
+  require every at, call in before.calls {
+    if call.request.priority >= lowest and call.rate > 0 { after.calls[at].rate > 0 }
+  }
+
+  claim every call in before.calls {
+    if call.request.priority >= lowest {
+      wanted_load(before.calls, call.request.from, call.request.priority)
+          <= wanted_load(after.calls, call.request.from, call.request.priority)
+        and wanted_load(before.calls, call.request.to, call.request.priority)
+          <= wanted_load(after.calls, call.request.to, call.request.priority)
+    }
+  }
+}
+
+pub proof fn stays_accounted_for(before: Links, after: Links, lowest: Int) {
+  require is_accounted_for(before, lowest)
+  require is_undisturbed(before, after, lowest) and none_put_back(before, after, lowest)
+  claim is_accounted_for(after, lowest)
+
+  still_wanted(before, after, lowest)
+}
+
+// Handing out free room leaves every loss as necessary as it was.
+pub proof fn stays_displaced(before: Links, after: Links, at: Size, urgent: Size) {
+  require is_undisturbed(before, after, 1) and none_put_back(before, after, 1)
+  require at < before.calls.size and urgent < before.calls.size
+  require is_displaced_by(before, before.calls[at], before.calls[urgent])
+  claim is_displaced_by(after, after.calls[at], after.calls[urgent])
+}
+
+pub proof fn nobody_has_sped_up(links: Links) {
+  require is_modest(links) and is_given_back(links)
+  claim nobody_profits(links)
+}

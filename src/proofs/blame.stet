@@ -1,0 +1,37 @@
+part of blame
+
+// Everyone fitted when the step began, so a link is only short if a more urgent call has started.
+proof fn only_a_start_is_short(links: Links, call: Call, link: Int) {
+  require links.calls.has(call) and is_on(call, link) and call.has_lost()
+  claim if every other in links.calls { not presses_on(other, link, call.request.priority) } {
+    not accounts_for(links, call, link)
+      and (call.rate > 0 or could_keep(links, call, link, call.request.priority))
+  }
+
+  priority = call.request.priority
+  if links.calls.find(call) is some(at)
+      and every other in links.calls { not presses_on(other, link, priority) } {
+    prove wanted_load(links.calls, link, priority) <= calls.previous_load(links.calls, link)
+    calls.gap_in_sums(
+      links.calls,
+      other => fairness.firm_share(other, link, priority, priority),
+      other => calls.previous_share(other, link),
+      at,
+    )
+  }
+}
+
+// Handing out free room leaves every loss as necessary as it was.
+pub proof fn stay_explained(before: Links, after: Links, blames: [Blame]) {
+  require fairness.is_undisturbed(before, after, 1) and fairness.none_put_back(before, after, 1)
+  require explain_losses(before, blames) and fairness.nobody_profits(before)
+  claim explain_losses(after, blames) and fairness.nobody_profits(after)
+
+  prove every at, call in after.calls {
+    if call.has_lost() and blames[at] is :displaced_by(urgent) {
+      is_displaced_by(after, call, after.calls[urgent])
+    }
+  } by {
+    if blames[at] is :displaced_by(named) { fairness.stays_displaced(before, after, at, named) }
+  }
+}
