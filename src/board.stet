@@ -25,6 +25,8 @@ pub fn Board.dial(edit self, id: CallId, request: Request) -> List<Change> {
   require @links.reaches(request)
   spec before = old @links
 
+  claim terminates
+
   // **Admission.** A call goes through exactly when its minimum fits beside the calls of its own
   // priority and above. If it doesn't, nobody is disturbed.
   claim succeeds == before.has_room(request, request.minimum, request.priority)
@@ -76,6 +78,7 @@ pub fn Board.dial(edit self, id: CallId, request: Request) -> List<Change> {
 pub fn Board.end(edit self, ids: Set<CallId>) -> List<Change> {
   spec kept = (old @links.calls).filter(call => not ids.has(call.id))
 
+  claim terminates
   claim @links.capacities == old @links.capacities and @links.calls.size == kept.size
   claim began_with(kept, @links.calls)
   claim are_reported(kept, @links.calls, result)

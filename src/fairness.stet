@@ -2,6 +2,7 @@
 // began the step with, which is all that callers see.
 import ./calls { Call, same_calls, share }
 import ./links { Links }
+import ./units { top_priority }
 
 // **Precedence and sparing.** Each call that has lost something had to lose it to a more urgent
 // one.
@@ -138,6 +139,20 @@ pub spec fn none_put_back(before: Links, after: Links, lowest: Int) -> Bool {
     if call.request.priority >= lowest and call.rate == 0 and call.previous_rate > 0 {
       after.calls[at].rate == 0
     }
+  }
+}
+
+pub const top_rank = 2 * top_priority + 1
+
+// A call's right to run. Among equals, one that was running when the step began has the better.
+pub spec fn rank(call: Call) -> Int {
+  2 * call.request.priority + if call.previous_rate > 0 { 1 } else { 0 }
+}
+
+// No call of rank `lowest` or above has been suspended.
+pub spec fn still_run(before: Links, after: Links, lowest: Int) -> Bool {
+  is_same_step(before, after) and every at, call in before.calls {
+    if rank(call) >= lowest and call.rate > 0 { after.calls[at].rate > 0 }
   }
 }
 

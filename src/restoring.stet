@@ -5,7 +5,9 @@ part proofs/restoring
 import ./blame { Blame, Leeway, explain_losses }
 import ./calls { Call, same_calls }
 import ./displacing { can_place }
-import ./fairness { is_between_moves, is_undisturbed, nobody_profits, none_put_back }
+import ./fairness {
+  is_between_moves, is_undisturbed, nobody_profits, none_put_back, rank, still_run, top_rank,
+}
 import ./links { Links }
 import ./sharing { hand_out, is_stuck }
 import ./starting { spare, start }
@@ -75,6 +77,20 @@ fn decide_who_runs(edit links: Links, ceiling: Int) -> List<Blame> {
     invariant is_undisturbed(old links, links, ceiling)
     invariant if is_quiet(old links) { identical(links, old links) }
 
+    // Each move puts a call on the line, and suspends only calls of lower rank.
+    decreases (
+      count_off(links, 11),
+      count_off(links, 10),
+      count_off(links, 9),
+      count_off(links, 8),
+      count_off(links, 7),
+      count_off(links, 6),
+      count_off(links, 5),
+      count_off(links, 4),
+      count_off(links, 3),
+      count_off(links, 2),
+    )
+
     blames = blame.assign(links)
     if not make_next_move(edit links, blames, ceiling) { return blames }
   }
@@ -89,6 +105,10 @@ fn make_next_move(edit links: Links, blames: [Blame], ceiling: Int) -> Bool {
   claim is_between_moves(links) and is_decided(links, ceiling)
   claim is_undisturbed(old links, links, ceiling)
   claim if is_quiet(old links) { not result }
+  claim if result {
+    any level in 2..=top_rank { has_advanced(old links, links, level) }
+  }
+
   claim if not result {
     identical(links, old links) and none_can_start(links, 1) and explain_losses(links, blames)
   }
@@ -97,6 +117,7 @@ fn make_next_move(edit links: Links, blames: [Blame], ceiling: Int) -> Bool {
   if next_to_spare(links, blames) is some((at, leeway))
       and links.calls[at].request.priority >= (waiting else 1) {
     spare(edit links, at, leeway)
+    proof one_more_runs(old links, links, at)
     proof stays_decided(old links, links, ceiling)
   } else if waiting is some(priority) {
     start_waiting(edit links, priority)
@@ -162,13 +183,37 @@ fn start_waiting(edit links: Links, priority: Priority) {
   proved require is_between_moves(links)
   claim is_between_moves(links) and is_undisturbed(old links, links, priority)
   claim none_started(old links, links, priority + 1)
+  claim if any call in old links.calls {
+    call.request.priority == priority and is_ready(old links, call)
+  } {
+    has_advanced(old links, links, 2 * priority)
+  }
+
+  spec var started: Size? = none
 
   for next in 0..links.calls.size {
     invariant is_between_moves(links) and is_undisturbed(old links, links, priority)
     invariant none_started(old links, links, priority + 1)
+    invariant if started is some(at) {
+      at < next
+        and rank(links.calls[at]) == 2 * priority
+        and (old links).calls[at].rate == 0
+        and links.calls[at].rate > 0
+    } else {
+      identical(links, old links) and every at in 0..next {
+        links.calls[at].request.priority != priority or not is_ready(links, links.calls[at])
+      }
+    }
 
     call = links.calls[next]
-    if call.request.priority == priority and can_start(links, call) { start(edit links, next) }
+    if call.request.priority == priority and can_start(links, call) {
+      start(edit links, next)
+      spec started = next
+    }
+  }
+
+  prove if started is not none { has_advanced(old links, links, 2 * priority) } by {
+    if started is some(at) { one_more_runs(old links, links, at) }
   }
 }
 

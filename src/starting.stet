@@ -7,8 +7,8 @@ import ./calls { Call, gap_in_sums, load, share, two_gaps_in_sums }
 import ./displacing { can_place, place, slowed_load, slowed_share }
 import ./fairness {
   accounts_for, capacity, could_keep, is_accounted_for, is_between_moves, is_given_back, is_modest,
-  is_on, is_same_step, is_undisturbed, none_put_back, stays_accounted_for, wanted_load,
-  wanted_share,
+  is_on, is_same_step, is_undisturbed, none_put_back, rank, stays_accounted_for, still_run,
+  wanted_load, wanted_share,
 }
 import ./links { Links }
 import ./sharing { hand_out_at, is_stuck }
@@ -50,6 +50,7 @@ pub fn spare(edit links: Links, at: Size, leeway: Leeway) {
 
   claim is_between_moves(links) and links.calls[at].rate > 0
   claim is_undisturbed(old links, links, max(max(leeway.from, leeway.to), priority + 1))
+  claim still_run(old links, links, rank(links.calls[at]))
   claim every other, call in old links.calls {
     if call.previous_rate == 0 { links.calls[other].rate <= call.rate }
   }
@@ -110,6 +111,7 @@ fn slow_for(edit links: Links, at: Size, link: SiteId, leeway: Priority) {
   while links.room_on(link, request.priority) < request.minimum {
     invariant were_only_slowed(old links, links, leeway)
     invariant is_accounted_for(links, request.priority + 1)
+    decreases load(links.calls, link, request.priority)
 
     found = next_to_slow(links.calls, link, request.priority, leeway)
     prove if found is none {

@@ -35,3 +35,27 @@ pub proof fn stays_blocked(before: Links, after: Links, lowest: Int) {
     if call.request.priority >= lowest and is_blocked(before, at) { is_blocked(after, at) }
   }
 }
+
+// ## Why a step ends
+
+// The number of suspended calls of one rank.
+spec fn count_off(links: Links, level: Int) -> Int {
+  links.calls.sum(call => if rank(call) == level and call.rate == 0 { 1 } else { 0 })
+}
+
+// More calls of this rank are running, and no fewer of any higher one.
+spec fn has_advanced(before: Links, after: Links, level: Int) -> Bool {
+  count_off(after, level) < count_off(before, level)
+    and every higher in level..=top_rank { count_off(after, higher) <= count_off(before, higher) }
+}
+
+proof fn one_more_runs(before: Links, after: Links, at: Size) {
+  require at < before.calls.size and still_run(before, after, rank(before.calls[at]))
+  require before.calls[at].rate == 0 and after.calls[at].rate > 0
+  claim has_advanced(before, after, rank(before.calls[at]))
+
+  level = rank(before.calls[at])
+  changed = before.calls.with_item_at(at, after.calls[at])
+  prove count_off(after, level)
+    <= changed.sum(call => if rank(call) == level and call.rate == 0 { 1 } else { 0 })
+}
