@@ -4,7 +4,7 @@ import ./blame { stay_explained }
 import ./calls { CallId, Request, began_with }
 import ./changes { Change, are_reported, are_truthful }
 import ./displacing { can_place }
-import ./fairness { is_fair }
+import ./fairness { is_fair, is_on }
 import ./links { Links }
 import ./restoring { is_settled, settle, speed_up, stays_blocked }
 import ./sharing
@@ -15,6 +15,11 @@ pub type Board { pub readonly links: Links }
   // **Restoring.** No call stays suspended if it would fit beside the calls of its own priority and
   // above, and none stays slowed while both of its links have room.
   claim is_settled(@links)
+
+  // **Rates.** A running call has at least its minimum, and at most its preferred rate.
+  claim every call in @links.calls {
+    call.rate == 0 or call.request.minimum <= call.rate <= call.request.preferred
+  }
 
 pub fn Board.new(capacities: [Rate]) -> Board { Board { links: Links(capacities) } }
 
@@ -49,7 +54,10 @@ pub fn Board.dial(edit self, id: CallId, request: Request) -> List<Change> {
     }
   }
 
+  // **Sparing.** By the end of the step, nobody has lost what they could have kept.
   claim if succeeds { is_fair(@links) }
+
+  // **Reporting.** Every change is reported and no other, and each loss names its cause.
   claim if succeeds { are_reported(before.calls, @links.calls, result) }
   claim if succeeds { are_truthful(@links, before.calls.size, result) }
 
@@ -92,8 +100,7 @@ pub fn Board.end(edit self, ids: Set<CallId>) -> List<Change> {
         kept[other].rate == 0
           and @links.calls[other].rate > 0
           and kept[other].request.priority > call.request.priority
-          and (kept[other].request.crosses(call.request.from)
-            or kept[other].request.crosses(call.request.to))
+          and (is_on(kept[other], call.request.from) or is_on(kept[other], call.request.to))
       }
     }
   }

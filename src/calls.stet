@@ -52,12 +52,14 @@ pub spec fn previous_share(call: Call, link: Int) -> Int {
   if call.request.from == link or call.request.to == link { call.previous_rate } else { 0 }
 }
 
-// A step that began with the calls `before` has the same ones in the same places.
+// A step that began with the calls `before` has the same ones in the same places, and owes each of
+// them no less.
 pub spec fn began_with(before: [Call], after: [Call]) -> Bool {
   before.size <= after.size and every at, call in before {
     after[at].id == call.id
       and after[at].request == call.request
       and after[at].previous_rate == call.rate
+      and after[at].best_rate >= call.best_rate
   }
 }
 
@@ -68,6 +70,7 @@ pub spec fn same_calls(before: [Call], after: [Call]) -> Bool {
     before[at].id == after[at].id
       and before[at].request == after[at].request
       and before[at].previous_rate == after[at].previous_rate
+      and before[at].best_rate <= after[at].best_rate
   }
 }
 
