@@ -3,6 +3,7 @@
 import ./blame { stay_explained }
 import ./calls { CallId, Request, began_with }
 import ./changes { Change, are_reported, are_truthful }
+import ./choosing
 import ./displacing { can_place }
 import ./fairness { is_fair, is_on }
 import ./links { Links }
@@ -31,6 +32,14 @@ pub fn Board.dial(edit self, id: CallId, request: Request) -> List<Change> {
   spec before = old @links
 
   claim terminates
+  claim never panics except [
+    blame.add_up,
+    choosing.most_that_fit,
+    choosing.Group.new,
+    choosing.Group.count_within,
+    choosing.Group.smallest,
+    sharing.raise_each,
+  ]
 
   // **Admission.** A call goes through exactly when its minimum fits beside the calls of its own
   // priority and above. If it doesn't, nobody is disturbed.
@@ -87,6 +96,15 @@ pub fn Board.end(edit self, ids: Set<CallId>) -> List<Change> {
   spec kept = (old @links.calls).filter(call => not ids.has(call.id))
 
   claim terminates
+  claim never panics except [
+    blame.add_up,
+    choosing.most_that_fit,
+    choosing.Group.new,
+    choosing.Group.count_within,
+    choosing.Group.smallest,
+    sharing.raise_each,
+    growth_targets,
+  ]
   claim @links.capacities == old @links.capacities and @links.calls.size == kept.size
   claim began_with(kept, @links.calls)
   claim are_reported(kept, @links.calls, result)

@@ -155,6 +155,8 @@ fn next_to_spare(links: Links, blames: [Blame]) -> (Size, Leeway)? {
 }
 
 fn can_start(links: Links, call: Call) -> Bool {
+  require links.reaches(call.request)
+
   call.rate == 0 and call.previous_rate == 0 and can_place(links, call.request)
 }
 
