@@ -43,6 +43,23 @@ test "an equal doesn't grow into the room that a suspended call is waiting for" 
   expect rates(board.links) == [50, 50]
 }
 
+test "room to grow goes to the higher priority, and none of it is promised twice" {
+  (near, far): (Size, Size) = each((0, 1), (1, 0))
+  var board = board_with(
+    [40, 60, 10, 99],
+    [
+      request(0, 2, 1, 10, 10),
+      request(2, 3, 2, 10, 10),
+      request(1, 3, 3, 50, 50),
+      request(near, far, 1, 30, 5),
+      request(near, far, 2, 20, 5),
+    ],
+  )
+  expect rates(board.links) == [0, 10, 50, 5, 5]
+  _ = board.end(Set.of([3]))
+  expect rates(board.links) == [0, 10, 10, 20]
+}
+
 // ## Who was displaced by whom
 
 fn summaries(changed: [Change]) -> List<Text> {

@@ -127,6 +127,39 @@ test "of two calls that both take from a third, the less urgent is named, and th
     == "{if minimum == 2 { 4 } else { 0 }} by {if priority == 4 { 2 } else { 3 }}"
 }
 
+// Link 0 is full, with `others` and one more call. An urgent call takes `needed` of it, and then a
+// call that resumes elsewhere suspends that one more, which frees 4. Returns the others' rates.
+fn rates_after_chain(others: [Request], needed: Rate) -> List<Rate> {
+  chain: List<(Request, Rate)> = [
+    (request(0, 2, 2, 4, 4), 4),
+    (request(0, 1, 5, needed, needed), 0),
+    (request(2, 1, 3, 4, 4), 0),
+  ]
+  var links = links_with(
+    [others.sum(other => other.preferred) + 4, 99, 4],
+    others.map(other => (other, other.preferred)) + chain,
+  )
+  _ = audited(links)
+  restore(edit links)
+  copy rates(links)[..others.size]
+}
+
+test "to spare a call, the lowest priority is slowed first, and then the fastest and the newest" {
+  spared = request(0, 1, 1, 9, 9)
+  expect rates_after_chain([request(0, 1, 1, 3, 1), request(0, 1, 2, 4, 1), spared], 6) == [1, 4, 9]
+  expect rates_after_chain([request(0, 1, 1, 4, 1), request(0, 1, 1, 3, 1), spared], 6) == [2, 3, 9]
+  expect rates_after_chain([request(0, 1, 1, 3, 1), request(0, 1, 1, 3, 1), spared], 6) == [3, 1, 9]
+}
+
+test "of two calls that could be spared, the one that costs the others less is" {
+  others = [request(0, 1, 1, 9, 9), request(0, 1, 1, 8, 8), request(0, 1, 1, 6, 1)]
+  expect rates_after_chain(others, 15) == [0, 8, 4]
+}
+
+test "giving room back to a slowed call doesn't slow its equal" {
+  expect rates_after_chain([request(0, 1, 1, 12, 1), request(0, 1, 1, 3, 1)], 6) == [10, 3]
+}
+
 // NOTES.md asks about this one. Call 1 is slowed to spare call 2, whose place call 4 then takes.
 test "a call that's slowed to spare a lesser one stays slowed if an equal takes that one's place" {
   links = links_with(
