@@ -1,5 +1,6 @@
 // These tests run the real main on a simulated network, disk and clock.
 import tasks
+import time
 import server/scenarios {
   checkpoint, close, power_loss, send_sigterm, set_disk_fault, start, wait, write_bytes,
 }
@@ -128,6 +129,17 @@ test "both ends are warned as a call is slowed and suspended, and told as it's r
   })
 }
 
+test "everyone that a call is ringing for is warned" {
+  with_callers(() => {
+    sign_in("ann", "depot")
+    expect send("center", "DIAL depot 1 48 48") == ["OK 1 48"]
+    expect send("shelter", "DIAL center 4 64 64") == ["OK 2 64"]
+    for caller in ["depot", "ann"] {
+      expect receive(caller) == ["RING 1 center 1 48", "SUSPENDED 1 0 BY 2 shelter center 4"]
+    }
+  })
+}
+
 test "a call that nobody answers ends after a minute, and gives the line back" {
   with_callers(() => {
     connect("depot", "center", "1 48 48", 1)
@@ -238,6 +250,20 @@ test "the longest line gets through on the slowest call, and each end has its ow
   })
 }
 
+test "a slowed call carries only its new rate" {
+  with_callers(() => {
+    connect("depot", "center", "1 48 1", 1)
+    expect send("shelter", "DIAL center 4 63 63") == ["OK 2 63"]
+    wait(5s)
+    line = "SAY 1 {"x".repeat(1_000)}"
+    expect send("depot", line) == ["SLOWED 1 1 BY 2 shelter center 4", "OK"]
+    wait(5s)
+    expect send("depot", line) == ["ERR too_fast"]
+    wait(3s)
+    expect send("depot", line) == ["OK"]
+  })
+}
+
 test "a hearer who stops reading holds the speaker back, and loses nothing that was accepted" {
   with_callers(() => {
     connect("shelter", "center", "1 64 64", 1)
@@ -316,6 +342,38 @@ test "an urgent call doesn't wait for a full disk, and is recorded once there's 
     set_disk_fault(:ok)
     wait(10s)
     expect read_history("shelter") == ["OK 1", first_entry]
+  })
+}
+
+test "an entry has the time of its change, however late it's saved" {
+  with_callers(() => {
+    connect("depot", "center", "1 48 48", 1)
+    set_disk_fault(:full)
+    before = checkpoint().at
+    _ = send("shelter", "DIAL center 4 64 64")
+    after = checkpoint().at
+    wait(20s)
+    set_disk_fault(:ok)
+    wait(10s)
+    shown = send("shelter", "HISTORY")[1].words().list()[2]
+    expect time.parse(shown) is some(at) and before <= at.ms() <= after
+  })
+}
+
+test "a restart doesn't reuse the number of a displaced call that's newer than its displacer" {
+  with_callers(() => {
+    connect("depot", "center", "2 48 48", 1)
+    _ = send("shelter", "DIAL center 4 40 40")
+    _ = send("depot", "DIAL shelter 1 8 8")
+    _ = send("shelter", "HANGUP 2")
+    expect read_history("shelter", "HISTORY 2")
+      == ["OK 1", "ENTRY 3 SUSPENDED 3 depot shelter 1 8 0 BY 1 depot center 2"]
+
+    power_loss()
+    start([])
+    sign_in("ann", "depot")
+    sign_in("bo", "center")
+    expect send("ann", "DIAL center 1 8 8") == ["OK 4 8"]
   })
 }
 
