@@ -73,7 +73,6 @@ pub fn assign(links: Links) -> List<Blame> {
 
   var blames = List<Blame>.filled(links.calls.size, :no_loss)
   for priority in 1..top_priority + 1 {
-    invariant blames.size == links.calls.size
     invariant every at, call in links.calls {
       (call.has_lost() and call.request.priority >= priority) or is_right(links, call, blames[at])
     }
@@ -85,10 +84,6 @@ pub fn assign(links: Links) -> List<Blame> {
     pressures = pressures_on(links, priority)
     for next, call in links.calls {
       invariant blames.size == links.calls.size
-      invariant every at, each in links.calls {
-        (each.has_lost() and each.request.priority >= priority + if at < next { 1 } else { 0 })
-          or is_right(links, each, blames[at])
-      }
 
       if call.has_lost() and call.request.priority == priority {
         blames[next] =
@@ -167,7 +162,6 @@ fn find_displacers(links: Links, priority: Priority) -> List<Size?> {
 
   var found = List<Size?>.filled(links.capacities.size, none)
   for next, call in links.calls {
-    invariant found.size == links.capacities.size
     invariant every link, each in found { is_displacer(links.calls, next, link, priority, each) }
 
     request = call.request

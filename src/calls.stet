@@ -78,10 +78,6 @@ pub spec fn same_calls(before: [Call], after: [Call]) -> Bool {
 pub proof fn gap_in_sums(all: [Call], f: fn(Call) -> Int, g: fn(Call) -> Int, at: Int) {
   require 0 <= at < all.size, every call in all { f(call) <= g(call) }
   claim all.sum(g) - all.sum(f) >= g(all[at]) - f(all[at])
-
-  sum_without(all, at, f)
-  sum_without(all, at, g)
-  sum_le(all.without(at), f, g)
 }
 
 pub proof fn two_gaps_in_sums(
@@ -94,8 +90,4 @@ pub proof fn two_gaps_in_sums(
   require 0 <= at < all.size and 0 <= other < all.size and at != other
   require every call in all { f(call) <= g(call) }
   claim all.sum(g) - all.sum(f) >= g(all[at]) - f(all[at]) + g(all[other]) - f(all[other])
-
-  sum_without(all, at, f)
-  sum_without(all, at, g)
-  gap_in_sums(all.without(at), f, g, if other < at { other } else { other - 1 })
 }

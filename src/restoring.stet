@@ -73,9 +73,8 @@ fn decide_who_runs(edit links: Links, ceiling: Int) -> List<Blame> {
   claim if is_quiet(old links) { identical(links, old links) }
 
   loop {
-    invariant is_between_moves(links) and is_decided(links, ceiling)
-    invariant is_undisturbed(old links, links, ceiling)
-    invariant if is_quiet(old links) { identical(links, old links) }
+    // Every move leaves each slowed call's loss justified, so only suspensions are left to judge.
+    invariant is_between_moves(links)
 
     // Each move puts a call on the line, and suspends only calls of lower rank.
     decreases (

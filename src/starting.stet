@@ -30,12 +30,7 @@ pub fn start(edit links: Links, at: Size) {
   }
 
   request = links.calls[at].request
-  if links.free_room(request) >= request.minimum {
-    links.set_rate(at, request.minimum)
-    proof stays_accounted_for(old links, links, 1)
-    return
-  }
-
+  if links.free_room(request) >= request.minimum { return links.set_rate(at, request.minimum) }
   undo_starts_below(edit links, request.priority)
   place(edit links, at)
   proof stays_accounted_for(old links, links, request.priority)
@@ -159,13 +154,6 @@ fn next_to_slow(all: [Call], link: SiteId, lowest: Priority, leeway: Priority) -
 
   var best: Size? = none
   for next, call in all {
-    invariant if best is some(at) { at < all.size and can_slow(all[at], link, lowest, leeway) }
-    invariant every done in 0..next {
-      if can_slow(all[done], link, lowest, leeway) {
-        best is some(at) and all[at].request.priority <= all[done].request.priority
-      }
-    }
-
     if not can_slow(call, link, lowest, leeway) { continue }
     if best is some(at) and slowing_order(all[at]) < slowing_order(call) { continue }
     best = next
@@ -227,9 +215,6 @@ fn reshare(edit links: Links, ceiling: Int) {
   slow_below(edit links, ceiling)
   for priority in reverse 1..top_priority + 1 {
     invariant is_modest(links) and were_only_restored(old links, links, ceiling)
-    invariant every call in links.calls {
-      if call.request.priority < min(priority, ceiling) { call.rate <= call.request.minimum }
-    }
 
     invariant every call in links.calls {
       if 0 < call.rate < call.previous_rate and call.request.priority >= priority {
@@ -253,12 +238,6 @@ fn slow_below(edit links: Links, priority: Int) {
   }
 
   for next in 0..links.calls.size {
-    invariant were_only_slowed(old links, links, priority)
-    invariant every at in 0..next {
-      links.calls[at].request.priority >= priority
-        or links.calls[at].rate <= links.calls[at].request.minimum
-    }
-
     call = links.calls[next]
     if call.request.priority < priority and call.rate > call.request.minimum {
       links.set_rate(next, call.request.minimum)

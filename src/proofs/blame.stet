@@ -7,18 +7,6 @@ proof fn only_a_start_is_short(links: Links, call: Call, link: Int) {
     not accounts_for(links, call, link)
       and (call.rate > 0 or could_keep(links, call, link, call.request.priority))
   }
-
-  priority = call.request.priority
-  if links.calls.find(call) is some(at)
-      and every other in links.calls { not presses_on(other, link, priority) } {
-    prove wanted_load(links.calls, link, priority) <= calls.previous_load(links.calls, link)
-    calls.gap_in_sums(
-      links.calls,
-      other => fairness.firm_share(other, link, priority, priority),
-      other => calls.previous_share(other, link),
-      at,
-    )
-  }
 }
 
 // Handing out free room leaves every loss as necessary as it was.

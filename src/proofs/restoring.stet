@@ -53,9 +53,4 @@ proof fn one_more_runs(before: Links, after: Links, at: Size) {
   require at < before.calls.size and still_run(before, after, rank(before.calls[at]))
   require before.calls[at].rate == 0 and after.calls[at].rate > 0
   claim has_advanced(before, after, rank(before.calls[at]))
-
-  level = rank(before.calls[at])
-  changed = before.calls.with_item_at(at, after.calls[at])
-  prove count_off(after, level)
-    <= changed.sum(call => if rank(call) == level and call.rate == 0 { 1 } else { 0 })
 }

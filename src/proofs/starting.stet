@@ -77,7 +77,7 @@ proof fn tight_is_accounted_for(links: Links, ceiling: Int) {
     }
   } by {
     loss_is_wanted(links, at, call.request.from)
-    loss_is_wanted(links, at, call.request.to)
+    loss_is_wanted(links, at, call.request.to)  // Either end may be the tight one.
   }
 }
 
