@@ -1,6 +1,8 @@
 # Notes
 
 ## Open questions
+- **May a call stay slowed while its equal resumes?** Rules 2, 4 and 6 can conflict. Say that a link of 10 carries A (priority 2, rate 6, minimum 2) and B (priority 1, needing 4). An urgent call takes 4, so A is slowed to 2 to spare B. In the same step C (priority 2, needing 4) becomes free to resume, and has a right to B's place. Then A stays slowed while its equal resumes, or B is suspended though slowing was enough, or C waits behind a lesser call. Here A stays slowed, since it was slowed for the urgent call. Likewise, a call may resume in room that A's slowing left idle at A's other end.
+- **Which calls may be slowed to spare one, if several start on its link in one step?** Here it's those below the least urgent of the starters that outrank it. Otherwise a call would be slowed to make room for its equal.
 - **Does a warning come with time to finish?** Here it doesn't. The warning is sent in the step that suspends the call, so an urgent call never waits.
 - **May a call disturb others to reach its preferred rate?** Here it may not. It takes only its minimum from them, as that is the least disruption.
 - **Is one middling call a smaller loss than several of the lowest?** Here it isn't. A call is never suspended to spare lesser ones, however many they are.
@@ -8,6 +10,7 @@
 - **Should a call wait until its displacements are on disk?** Here it doesn't, so a bad disk never blocks an urgent call. A crash can lose the records that weren't saved yet.
 
 ## Rules that always hold
+They hold for the net effect of each dial or hang-up, including all that it sets off.
 1. The rates granted on a link never add up to more than its capacity.
 2. My call is never slowed or suspended for one of equal or lower priority.
 3. Nobody is disturbed unless the new call then fits, and a call is never told that the links are busy while lesser calls hold the room it needs.
@@ -22,7 +25,8 @@
 - Returning room resumes suspended calls before it speeds up slowed ones. Each goes by priority, and then by age.
 - A suspended call has the rights of a new one, so it slows or suspends lesser calls in order to resume. It waits for as long as its callers stay on the line.
 - A call is restored to the best rate that it has had. One that began below its preferred rate grows only into room that no displaced call is owed.
-- Callers and the history get only the net effect of each dial or hang-up. If two calls take from a third in one step, the last is named.
+- Callers and the history get only the net effect of each dial or hang-up. If two calls that start in one step both leave a third short, the less urgent is named, and among equals the newer.
+- Room that's freed during a step goes first to the calls that the step has slowed or suspended. If only some can be spared by slowing others, the most urgent are, and then the smallest.
 - Speech is counted as the bytes of the HEAR line. Each end starts with an allowance of one full line, and can save up a second's worth, or one line if that's more.
 - A site may dial 256 calls at once at each priority, and then five a second. Refused dials don't count.
 - A hearer who is 64 KB behind holds the speaker back. A caller who is 8 MB behind on notices is disconnected.

@@ -86,17 +86,25 @@ These are about the switchboard (src/board.stet and what it imports), which deci
 - The rates granted on a link never add up to more than its capacity.
 - A running call's rate is between its minimum and its preferred rate.
 - The board admits a call exactly when its minimum fits beside the calls of its own priority and above. If it refuses, nothing changes.
-- A new call slows or suspends only calls of lower priority, and none if its minimum fits in the free room. A hang-up costs another call something only if a more urgent one was waiting to resume. Neither drops any other call.
-- At the moment that a call is suspended, it couldn't have been spared on its own, even by slowing every call below the urgent one to its minimum.
-- No call stays suspended if it would fit beside the calls of its own priority and above, and none stays slowed while both of its links have room.
-- The board reports every other call whose rate changes, and names a call of higher priority for each loss.
+- No call stays suspended if it would fit beside the calls of its own priority and above, and none stays below the best rate that it has had while both of its links have room.
+
+The rest are about a whole *step*: the net effect of a dial or a hang-up, with all that it sets off. src/fairness.stet defines their terms.
+- A dial slows or suspends only calls of lower priority, and none if its minimum fits in the free room. A hang-up costs a call something only if a more urgent one resumes on one of its links. Neither drops any other call.
+- The board reports each other call whose rate has changed, once, with its old and new rates, and reports nothing else. For each loss it names a more urgent call that started or resumed in that step, on a link that the two share.
+- A call that's suspended wouldn't fit on that link even if every call below the named one were slowed to its minimum, every lesser call gave way, no equal had resumed, and nobody had sped up.
+- A call that's slowed has a link that's full, not counting what anyone gained by speeding up. It loses no more than the more urgent calls would have lacked on the link that it shares with the named one, had every lesser call run on at its minimum and no equal or lesser call resumed. That bound counts lesser calls that were in fact suspended, so it doesn't rule out that an equal resumes in room that the slowed call could have used.
+- Every step comes to an end. It can't panic, except perhaps while it chooses among equals, adds up rates in `blame.add_up`, or works out who may grow.
+
+The proofs stop at the board. Parsing a dial, and turning the board's report into notices and history, are only tested.
 
 ## What's tested or checked
 
-- Tested: the fewest calls are suspended when the candidates are all of one priority (against trying every set), and who is slowed first. Across several priorities the set is only one that nobody could be spared from.
-- Tested: the call that's named is the right one, both ends are told, and each change reaches the history. An entry that HISTORY has shown survives crashes, power failures and a bad disk.
-- Tested: growth toward a preferred rate, sign-in, parsing, quotas, the metering of speech, and callers who act at once.
+- Tested, on generated steps: an equal or lesser call resumes in room that a slowed call could have used only if that call, or one beside it, may have been slowed to spare a lesser one. See the first question in NOTES.md.
+- Tested, for one call's placement: the fewest calls are suspended when the candidates are all of one priority (against trying every set), and who is slowed first. Across several priorities, or when several calls start in one step, the set is only one that nobody could be spared from, and in such a step a lesser call may keep more than its minimum beside a slowed one.
+- Tested, on generated traffic: both ends and nobody else are told of each change, and each entry for the history has the right call, rates, cause and time. Which call is named, when several could be, is tested too.
+- Tested: an entry that HISTORY has shown survives crashes, power failures and a bad disk.
+- Tested: the order in which calls are restored and spared, growth toward a preferred rate, sign-in, parsing, quotas, the metering of speech, and callers who act at once.
 - Checked on every save: no entry in the history is changed or removed.
-- Panics aren't ruled out. One in a command ends that connection, and the command has no effect.
+- Other panics aren't ruled out. One in a command ends that connection, and the command has no effect.
 
-The slowest step that was measured is a hang-up after which half of the calls resume, each displacing another. It took 40 ms with 2,000 calls in progress, and grows with their square, to 4.5 s with 20,000. Everyone waits meanwhile.
+The slowest step that was measured is a hang-up after which half of the calls resume, each displacing another. It took 50 to 80 ms with 2,000 calls in progress, and grows with their square, to 6 to 8 s with 20,000. Everyone waits meanwhile.
