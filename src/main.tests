@@ -405,6 +405,20 @@ test "a shutdown saves the entries that were waiting for a slow disk" {
   })
 }
 
+test "a shutdown doesn't record that a suspended call resumed" {
+  with_callers(() => {
+    sign_in("ann", "center")
+    sign_in("bo", "depot")
+    _ = send("bo", "DIAL center 1 48 48")
+    _ = send("ann", "ANSWER 1")
+    _ = send("shelter", "DIAL center 4 64 64")
+    send_sigterm()
+    start([])
+    sign_in("cy", "depot")
+    expect read_history("cy") == ["OK 1", first_entry]
+  })
+}
+
 test "whatever fails, an entry that has been shown is kept, and none is saved twice" {
   with_callers(() => {
     connect("depot", "center", "1 48 48", 1)
