@@ -1,4 +1,5 @@
 // These tests run the real main on a simulated network, disk and clock.
+import sim
 import tasks
 import time
 import server/scenarios {
@@ -416,6 +417,27 @@ test "a shutdown doesn't record that a suspended call resumed" {
     start([])
     sign_in("cy", "depot")
     expect read_history("cy") == ["OK 1", first_entry]
+  })
+}
+
+type PhoneCount = Int where 4 <= it <= 8
+
+test "whoever is on the line, a shutdown leaves the history as it was" (phone_count: PhoneCount) {
+  with_server(() => {
+    site_names: List<Text> = ["center", "shelter", "depot"]
+    for phone in 0..phone_count { sign_in("{phone}", sim.one_of(site_names)) }
+    for _ in 0..12 {
+      minimum = 16 + Sim.below(16)
+      terms = "{1 + Sim.below(4)} {minimum + Sim.below(16)} {minimum}"
+      _ = send("{Sim.below(phone_count)}", "DIAL {sim.one_of(site_names)} {terms}")
+    }
+
+    _ = receive("0")
+    before = read_history("0")
+    send_sigterm()
+    start([])
+    sign_in("bo", "depot")
+    expect read_history("bo") == before
   })
 }
 
