@@ -32,4 +32,5 @@ They hold for the net effect of each dial or hang-up, including all that it sets
 - A hearer who is 64 KB behind holds the speaker back. A caller who is 8 MB behind on notices is disconnected.
 - Every signed-in caller can list all the links, calls and history. What's said is never recorded.
 - The history is kept forever. If 100,000 entries are waiting for the disk, later ones are lost, which is logged and leaves a gap in their numbers.
+- A shutdown ends all the calls together, so it adds nothing to the history.
 - After a restart, a call's number may be used again, unless it's in the history.

@@ -203,6 +203,12 @@ pub fn Exchange.end_unanswered(edit self, edit tx: Tx, now: MonotonicTime) {
   @end_calls(edit tx, late, :no_answer)
 }
 
+// A shutdown closes the connections one at a time. If their calls ended that way too, others would
+// be recorded as resuming in the room.
+pub fn Exchange.end_all(edit self, edit tx: Tx) {
+  @end_calls(edit tx, @conversations.keys(), :disconnected)
+}
+
 fn Exchange.end_calls(edit self, edit tx: Tx, ids: [CallId], ending: Ending) {
   if ids.is_empty() { return }
   for id in ids.sorted() {

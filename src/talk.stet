@@ -20,7 +20,11 @@ pub const options: listener.Options = listener.Options {
 unique type Presence { caller: CallerId } cleanup leave(caller)
 
 fn leave(caller: CallerId) {
-  shared_state.change(Shared, (state, tx) => state.leave(edit tx, caller))
+  is_shutting_down = listener.is_draining()
+  shared_state.change(Shared, (state, tx) => {
+    if is_shutting_down { state.end_all(edit tx) }
+    state.leave(edit tx, caller)
+  })
 }
 
 pub fn handle_connection(edit connection: listener.Connection, tokens: config.Tokens) {
