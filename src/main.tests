@@ -282,6 +282,22 @@ test "a hearer who stops reading holds the speaker back, and loses nothing that 
   })
 }
 
+test "talk on a lesser call doesn't silence an urgent one" {
+  with_callers(() => {
+    connect("depot", "center", "1 48 48", 1)
+    connect("shelter", "center", "4 16 16", 2)
+    var reply = List<Text>()
+    for _ in 0..200 {
+      wait(175ms)  // This keeps the speaker within their rate.
+      reply = send("depot", "SAY 1 {"x".repeat(990)}")
+    }
+
+    expect reply == ["ERR too_fast"]
+    expect send("shelter", "SAY 2 the roof is down") == ["OK"]
+    expect receive("center").last() == "HEAR 2 the roof is down"
+  })
+}
+
 // ## The history
 
 // Sends a HISTORY command, and returns its reply without the entries' times.
