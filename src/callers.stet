@@ -1,10 +1,10 @@
 // The callers who are signed in, and the lines that each has yet to be sent.
 import shared_state { Queue, Table, Tx, Visitor }
 import tasks
-import ./units { SiteId }
+import ./units { Priority, SiteId, top_priority }
 
 const max_callers_per_site = 256
-const max_outbox_size = 8 << 20  // A caller who falls more bytes behind is disconnected.
+const max_notice_backlog = 8 << 20  // A caller who falls more bytes behind is disconnected.
 const max_speech_backlog = 64 << 10
 const output_added = tasks.Notify.new()
 
@@ -13,11 +13,18 @@ pub type CallerId = distinct Int
 // If `is_last` is set, the connection ends once the text is sent.
 pub data Output { text: Text, is_last: Bool }
 
-type Caller { site: SiteId, outbox: Queue<Text> = Queue(), outbox_size: Int = 0 }
+type Caller {
+  site: SiteId,
+  outbox: Queue<Text> = Queue(),
+
+  // The outbox's bytes. Those of speech at priority p are in `speech_sizes[p - 1]`.
+  notice_size: Int = 0,
+  speech_sizes: [Int; top_priority] = [0; top_priority],
+}
 
 fn Caller.visit_tables(edit self, edit visitor: Visitor) { @outbox.visit(edit visitor) }
 
-fn Caller.is_too_far_behind(self) -> Bool { @outbox_size > max_outbox_size }
+fn Caller.is_too_far_behind(self) -> Bool { @notice_size > max_notice_backlog }
 
 pub type Callers {
   by_id: Table<CallerId, Caller> = Table(),
@@ -58,15 +65,28 @@ pub fn Callers.at_site(self, site: SiteId) -> List<CallerId> { @by_site.get(site
 pub fn Callers.tell(edit self, edit tx: Tx, id: CallerId, line: Str) {
   edit caller = @by_id.at_to_edit(id)
   if caller.is_too_far_behind() { return }
-  caller.outbox_size += line.size + 1
+  caller.notice_size += line.size + 1
   caller.outbox.push_back(if caller.is_too_far_behind() { "BYE too_slow" } else { line })
   tx.wake_all(output_added_for(id))
 }
 
-// Speech stops well short of the outbox's limit. Otherwise talk on a lesser call could disconnect
-// the hearer, and so end their urgent ones.
-pub fn Callers.can_hear_more(self, id: CallerId) -> Bool {
-  @by_id.at(id).outbox_size < max_speech_backlog
+// Returns false if the hearer is too far behind. Speech is counted apart from notices, and by
+// priority, so that talk on a lesser call neither disconnects the hearer nor silences an urgent
+// one.
+pub fn Callers.pass_speech(
+  edit self,
+  edit tx: Tx,
+  id: CallerId,
+  priority: Priority,
+  line: Str,
+) -> Bool {
+  edit hearer = @by_id.at_to_edit(id)
+  ahead = hearer.speech_sizes[priority - 1..].sum()
+  if ahead >= max_speech_backlog or hearer.is_too_far_behind() { return false }
+  hearer.speech_sizes[priority - 1] += line.size + 1
+  hearer.outbox.push_back(line)
+  tx.wake_all(output_added_for(id))
+  true
 }
 
 pub fn output_added_for(id: CallerId) -> tasks.Notify { output_added.derive(Int(id)) }
@@ -78,6 +98,7 @@ pub fn Callers.take_output(edit self, id: CallerId) -> Output {
   var text = ""
   while caller.outbox.pop_front() is some(line) { text.add("{line}\n") }
   is_last = caller.is_too_far_behind()
-  caller.outbox_size = 0
+  caller.notice_size = 0
+  caller.speech_sizes = [0; top_priority]
   Output { text, is_last }
 }

@@ -11,7 +11,8 @@ test "a site that's full doesn't keep another's callers out" {
 test "a caller who falls too far behind gets a goodbye, and nothing after it" {
   var callers = Callers(), tx = Tx.for_test()
   id = callers.join(0) else panic("the site is empty")
-  long_line = "x".repeat(max_outbox_size - 1)
+  long_line = "x".repeat(max_notice_backlog - 1)
   for line in [long_line[..], "lost", "lost"] { callers.tell(edit tx, id, line) }
+  expect not callers.pass_speech(edit tx, id, 5, "lost")
   expect callers.take_output(id) == Output { text: "{long_line}\nBYE too_slow\n", is_last: true }
 }

@@ -181,7 +181,6 @@ fn Exchange.say(
 
   line = notices.hear(id, words)
   hearer = if caller == answerer { conversation.dialer } else { answerer }
-  if not @callers.can_hear_more(hearer) { fail Refusal.too_fast }
   edit speaker = if caller == answerer {
     conversation.answerer_meter
   } else {
@@ -189,7 +188,9 @@ fn Exchange.say(
   }
 
   if not speaker.admit(line, call.rate, now) { fail Refusal.too_fast }
-  @callers.tell(edit tx, hearer, line)
+  if not @callers.pass_speech(edit tx, hearer, call.request.priority, line) {
+    fail Refusal.too_fast
+  }
 }
 
 fn Exchange.hang_up(edit self, edit tx: Tx, caller: CallerId, id: CallId) {
