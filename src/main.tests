@@ -9,11 +9,13 @@ import ./scene { hello, receive, send, sign_in }
 
 with scenarios
 
-fn with_server(scenario: fn()) {
+fn with_server(scenario: fn()) { with_sites(scene.sites_json, scenario) }
+
+fn with_sites(sites_json: Str, scenario: fn()) {
   scenarios.run(
     main,
     settings: [scene.tokens, "--listen", "127.0.0.1:8090", "--sites", "sites.json"],
-    files: [("sites.json", scene.sites_json)],
+    files: [("sites.json", sites_json)],
     scenario,
   )
 }
@@ -469,5 +471,23 @@ test "whatever fails, an entry that has been shown is kept, and none is saved tw
     sign_in("ann", "depot")
     copies = read_history("ann").count(line => line.contains("SUSPENDED"))
     expect copies == 1 or (copies == 0 and not shown.has(first_entry))
+  })
+}
+
+test "a site that displaces a crowd again and again can't make the history lose entries" {
+  set_time_limit(120s)
+  crowd = 4 * 256
+  with_sites(scene.sites_json.replace("64", "{crowd}"), () => {
+    for site in ["center", "shelter"] { sign_in(site, site) }
+    _ = send("shelter", List.filled_by(crowd, at => "DIAL center {1 + at % 4} 1 1").join("\n"))
+    _ = receive("center")
+
+    since = checkpoint()
+    set_disk_fault(:slow(10ms))
+    flood = List.filled_by(64, at => "DIAL shelter 5 {crowd} {crowd}\nHANGUP {crowd + at + 1}")
+    dialed = send("center", flood.join("\n")).count(line => line.starts_with("OK "))
+    wait(10s)
+    expect not since.was_logged("is lost")
+    expect read_history("center", "HISTORY {2 * crowd * dialed - 1}").first() == "OK 1"
   })
 }
