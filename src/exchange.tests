@@ -272,3 +272,27 @@ test "a speaker is held back only by unread words of their own priority and abov
     }
   }
 }
+
+// ## Floods
+
+type Throng = Int where 33 <= it <= 256
+
+test "a site displaces 8,192 calls in one burst, give or take a dial" (throng: Throng) {
+  var street = Street([throng, throng])
+  for _ in 0..throng { street.send(a, "DIAL b 1 1 1") }
+
+  var displaced = 0
+  loop {
+    count = max(throng - Sim.below(32), 32)
+    street.send(b, "DIAL a 2 {count} {count}") catch :too_fast { break }
+    street.send(b, "HANGUP {street.state.last_call}")
+    displaced += count
+  }
+
+  expect 8_192 - 32 < displaced < 8_192 + throng
+
+  // The wait is never longer than for any other dial, and other priorities don't share it.
+  street.send(b, "DIAL a 3 1 1")
+  _ = tasks.sleep(200ms)
+  street.send(b, "DIAL a 2 1 1")
+}
