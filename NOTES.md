@@ -28,7 +28,7 @@ They hold for the net effect of each dial or hang-up, including all that it sets
 - Callers and the history get only the net effect of each dial or hang-up. If two calls that start in one step both leave a third short, the less urgent is named, and among equals the newer.
 - Room that's freed during a step goes first to the calls that the step has slowed or suspended. If only some can be spared by slowing others, the most urgent are, and then the smallest.
 - Speech is counted as the bytes of the HEAR line. Each end starts with an allowance of one full line, and can save up a second's worth, or one line if that's more.
-- A site may dial 256 calls at once at each priority, and then five a second. Refused dials don't count.
+- A site may dial 256 calls at once at each priority, and then five a second. A dial that changes more than 32 other calls counts as several, in proportion, but the next never has to wait more than a fifth of a second. Refused dials don't count.
 - A speaker is held back while the hearer is 64 KB behind on speech of that priority and above. Words that are accepted still arrive in turn, behind any lesser ones. A caller who is 8 MB behind on notices is disconnected.
 - Every signed-in caller can list all the links, calls and history. What's said is never recorded.
 - The history is kept forever. If 100,000 entries are waiting for the disk, later ones are lost, which is logged and leaves a gap in their numbers.

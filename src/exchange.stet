@@ -133,6 +133,7 @@ fn Exchange.dial(edit self, edit tx: Tx, caller: CallerId, dial: Dial, now: Mono
 
   @quotas.spend(request, @board.links.calls, now)
   changed = @board.edit_value(next => next.dial(id, request)) catch _ { fail Refusal.busy }
+  @quotas.count_changes(request, changed.size, now)
   @last_call = id
   @conversations.put(id, Conversation {
     dialer: caller,

@@ -475,7 +475,6 @@ test "whatever fails, an entry that has been shown is kept, and none is saved tw
 }
 
 test "a site that displaces a crowd again and again can't make the history lose entries" {
-  set_time_limit(120s)
   crowd = 4 * 256
   with_sites(scene.sites_json.replace("64", "{crowd}"), () => {
     for site in ["center", "shelter"] { sign_in(site, site) }

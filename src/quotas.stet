@@ -7,7 +7,11 @@ import ./protocol { Refusal }
 import ./units { Priority, SiteId }
 
 const max_calls = 256
-const pace = BucketLimit { n: 5, per: 1s, burst: max_calls }
+
+// The pace is counted in changes to other calls, since each has to be announced and saved. Every
+// dial counts as at least this many.
+const dial_cost = 32
+const pace = BucketLimit { n: 5 * dial_cost, per: 1s, burst: max_calls * dial_cost }
 
 pub type Quotas { buckets: Table<(SiteId, Priority), Bucket> = Table() }
 
@@ -23,5 +27,19 @@ pub fn Quotas.spend(edit self, request: Request, in_progress: [Call], now: Monot
   }
 
   edit bucket = @buckets.get_or_insert(key, Bucket.full(pace, now))
-  if bucket.try_take(pace, now) is not :allowed { fail Refusal.too_fast }
+  if bucket.remaining(pace, now) < dial_cost { fail Refusal.too_fast }
+  use_up(edit bucket, dial_cost, now)
+}
+
+// Counts the rest of what a dial has changed. A site never goes into debt, so however many calls it
+// has displaced, its next dial waits no longer than usual.
+pub fn Quotas.count_changes(edit self, request: Request, count: Size, now: MonotonicTime) {
+  edit bucket = @buckets.at_to_edit((request.from, request.priority))
+  use_up(edit bucket, count - dial_cost, now)
+}
+
+fn use_up(edit bucket: Bucket, amount: Int, now: MonotonicTime) {
+  taken = min(amount, bucket.remaining(pace, now))
+  if taken <= 0 { return }
+  _ = bucket.try_take_many(pace, now, taken) catch _ { panic("what remains fits in a burst") }
 }
