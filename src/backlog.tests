@@ -1,11 +1,19 @@
 import ./notices { Label }
 
+const call = Label { id: 1, from: "depot", to: "center", priority: 1 }
+const entry = Entry { at: Moment.epoch(), call, previous_rate: 0, rate: 8, by: none }
+
 test "an entry that's lost to a full backlog leaves a gap in the numbers" {
-  call = Label { id: 1, from: "depot", to: "center", priority: 1 }
-  entry = Entry { at: Moment.epoch(), call, previous_rate: 0, rate: 8, by: none }
   var unsaved = Backlog(0), tx = Tx.for_test()
   for _ in 0..=max_entries { unsaved.add(edit tx, entry) }
   unsaved.remove_oldest(edit tx, max_entries - 1)
   unsaved.add(edit tx, entry)
   expect unsaved.next_batch().map(((number, _)) => number) == [max_entries, max_entries + 2]
+}
+
+test "the gap shows even if nothing happens after the loss" {
+  var unsaved = Backlog(0), tx = Tx.for_test()
+  for _ in 0..max_entries + 5 { unsaved.add(edit tx, entry) }
+  unsaved.remove_oldest(edit tx, max_entries - 2)
+  expect unsaved.next_batch().map(((number, _)) => number) == [max_entries - 1, max_entries + 5]
 }
