@@ -17,3 +17,17 @@ test "the gap shows even if nothing happens after the loss" {
   unsaved.remove_oldest(edit tx, max_entries - 2)
   expect unsaved.next_batch().map(((number, _)) => number) == [max_entries - 1, max_entries + 5]
 }
+
+type Few = Int where 0 <= it <= 5
+data Round { saved: Few, added: Few }
+
+test "a loss is always followed by an entry that's kept" (room: Few, rounds: [Round]) {
+  var unsaved = Backlog(0), tx = Tx.for_test()
+  for _ in room..max_entries { unsaved.add(edit tx, entry) }
+  for round in rounds {
+    unsaved.remove_oldest(edit tx, round.saved)
+    for _ in 0..round.added { unsaved.add(edit tx, entry) }
+    size = unsaved.entries.size()
+    expect size <= max_entries and unsaved.entries.get(size - 1) == (unsaved.last_entry, entry)
+  }
+}
