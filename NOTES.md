@@ -31,6 +31,6 @@ They hold for the net effect of each dial or hang-up, including all that it sets
 - A site may dial 256 calls at once at each priority, and then five a second. A dial that changes more than 32 other calls counts as several, in proportion, but the next never has to wait more than a fifth of a second. Refused dials don't count.
 - A speaker is held back while the hearer is 64 KB behind on speech of that priority and above. Words that are accepted still arrive in turn, behind any lesser ones. A caller who is 8 MB behind on notices is disconnected.
 - Every signed-in caller can list all the links, calls and history. What's said is never recorded.
-- The history is kept forever. If 100,000 entries are waiting for the disk, later ones are lost, which is logged and leaves a gap in their numbers.
+- The history is kept forever. If 100,000 entries are waiting for the disk, later ones are lost, apart from the newest. That's logged, and leaves a gap in their numbers.
 - A shutdown ends all the calls together, so it adds nothing to the history.
 - After a restart, a call's number may be used again, unless it's in the history.

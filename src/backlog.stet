@@ -14,14 +14,17 @@ pub fn Backlog.new(last_entry: Int) -> Backlog { Backlog { last_entry } }
 
 pub fn Backlog.visit_tables(edit self, edit visitor: Visitor) { @entries.visit(edit visitor) }
 
-// If the disk is too far behind, the entry is lost. It still takes a number, so that the gap shows.
+// If the disk is too far behind, the entry takes the place of the one before, which is too new to
+// be in a batch. Keeping the newest makes the gap in the numbers show, even if nothing follows it.
 pub fn Backlog.add(edit self, edit tx: Tx, take entry: Entry) {
   @last_entry += 1
-  if @entries.size() >= max_entries {
-    return tx.log_after_commit("history entry {@last_entry} is lost: too many are unsaved")
+  if edit @entries.get_to_edit(max_entries - 1) is some(newest) {
+    tx.log_after_commit("history entry {newest.0} is lost: too many are unsaved")
+    newest = (@last_entry, entry)
+  } else {
+    @entries.push_back((@last_entry, entry))
   }
 
-  @entries.push_back((@last_entry, entry))
   tx.wake_all(backlog_changed)
 }
 

@@ -6,9 +6,10 @@ const entry = Entry { at: Moment.epoch(), call, previous_rate: 0, rate: 8, by: n
 test "an entry that's lost to a full backlog leaves a gap in the numbers" {
   var unsaved = Backlog(0), tx = Tx.for_test()
   for _ in 0..=max_entries { unsaved.add(edit tx, entry) }
-  unsaved.remove_oldest(edit tx, max_entries - 1)
+  unsaved.remove_oldest(edit tx, max_entries - 2)
   unsaved.add(edit tx, entry)
-  expect unsaved.next_batch().map(((number, _)) => number) == [max_entries, max_entries + 2]
+  expect unsaved.next_batch().map(((number, _)) => number)
+    == [max_entries - 1, max_entries + 1, max_entries + 2]
 }
 
 test "the gap shows even if nothing happens after the loss" {
