@@ -1,6 +1,7 @@
 // Handles one connection: it signs the caller in, and then reads their commands.
 import net
 import shared_state
+import tasks
 import server/auth_throttle
 import server/config
 import server/listener
@@ -14,6 +15,9 @@ pub const options: listener.Options = listener.Options {
   request_read_timeout: 30s,
   shutdown_timeout: 4s,
   files_per_connection: 0,
+
+  // Every step is proved to end. Stopping a long one would leave a call that nobody can hang up.
+  limits: tasks.Limits { cpu: :per_slice(forever) },
 }
 
 // However a connection ends, even in a panic, its Presence is dropped and the caller leaves.
