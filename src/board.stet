@@ -22,7 +22,11 @@ pub type Board { pub readonly links: Links }
     call.rate == 0 or call.request.minimum <= call.rate <= call.request.preferred
   }
 
-pub fn Board.new(capacities: [Rate]) -> Board { Board { links: Links(capacities) } }
+pub fn Board.new(capacities: [Rate]) -> Board {
+  claim result.links.capacities == capacities and result.links.calls.is_empty()
+
+  Board { links: Links(capacities) }
+}
 
 pub data Busy {}
 
