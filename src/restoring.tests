@@ -151,6 +151,40 @@ test "to spare a call, the lowest priority is slowed first, and then the fastest
   expect rates_after_chain([request(0, 1, 1, 3, 1), request(0, 1, 1, 3, 1), spared], 6) == [3, 1, 9]
 }
 
+test "to spare a call, one that's slowed already is slowed again before its faster equal" {
+  links = links_with(
+    [23, 24, 16],
+    [
+      (request(0, 1, 3, 5, 1), 5),
+      (request(0, 2, 3, 4, 3), 4),
+      (request(2, 0, 4, 8, 6), 0),
+      (request(0, 2, 3, 5, 2), 5),
+      (request(1, 0, 4, 5, 5), 5),
+      (request(2, 1, 4, 3, 3), 0),
+      (request(0, 1, 2, 3, 3), 3),
+      (request(1, 2, 3, 9, 6), 7),
+    ],
+  )
+  expect audited(links) == ["4 by 3", "3 by 3", "6", "2 by 3", "5", "3", "3", "0 by 6"]
+}
+
+test "nobody is slowed to spare a call whose place a more urgent one is about to take" {
+  links = links_with(
+    [12, 10, 24],
+    [
+      (request(0, 2, 4, 9, 5), 9),
+      (request(1, 0, 1, 4, 3), 3),
+      (request(0, 2, 4, 4, 3), 0),
+      (request(1, 2, 3, 8, 6), 7),
+      (request(2, 1, 3, 8, 4), 0),
+      (request(1, 2, 3, 7, 3), 0),
+      (request(0, 1, 5, 3, 2), 0),
+      (request(1, 2, 4, 5, 3), 0),
+    ],
+  )
+  expect audited(links) == ["9", "0 by 5", "0", "0 by 8", "4", "0", "2", "3"]
+}
+
 test "of two calls that could be spared, the one that costs the others less is" {
   others = [request(0, 1, 1, 9, 9), request(0, 1, 1, 8, 8), request(0, 1, 1, 6, 1)]
   expect rates_after_chain(others, 15) == [0, 8, 4]
