@@ -1,12 +1,14 @@
 # Notes
 
 ## Open questions
+- **May a lesser call keep the rate that a displaced, more urgent one once had?** Here it may. Say that a link of 64 carries A (priority 4, rate 64, minimum 32), and an urgent call of 40 suspends it. A routine call (rate 24, minimum 1) takes the idle room. When the urgent call ends, A resumes at 40, and stays there for as long as the routine call lasts. The alternative is to slow lesser calls until A has its old rate, which disturbs more callers.
+- **Should notices count against a link?** Here only speech does. A site at priority 2 that keeps displacing 256 of its own calls sends the other end about 500 kbit/s of notices, and urgent calls' lines queue behind them. A caller who reads more slowly than that falls further and further behind, toward being disconnected. The alternatives are to drop a notice that a later one replaces, or to slow the pace for dialing.
 - **May a call stay slowed while its equal resumes?** Rules 2, 4 and 6 can conflict. Say that a link of 10 carries A (priority 2, rate 6, minimum 2) and B (priority 1, needing 4). An urgent call takes 4, so A is slowed to 2 to spare B. In the same step C (priority 2, needing 4) becomes free to resume, and has a right to B's place. Then A stays slowed while its equal resumes, or B is suspended though slowing was enough, or C waits behind a lesser call. Here A stays slowed, since it was slowed for the urgent call. Likewise, a call may resume in room that A's slowing left idle at A's other end.
 - **Which calls may be slowed to spare one, if several start on its link in one step?** Here it's those below the least urgent of the starters that outrank it. Otherwise a call would be slowed to make room for its equal.
 - **Does a warning come with time to finish?** Here it doesn't. The warning is sent in the step that suspends the call, so an urgent call never waits.
 - **May a call disturb others to reach its preferred rate?** Here it may not. It takes only its minimum from them, as that is the least disruption.
 - **Is one middling call a smaller loss than several of the lowest?** Here it isn't. A call is never suspended to spare lesser ones, however many they are.
-- **May a new call use idle room that a suspended call of the same priority is waiting to add to?** Here it may, so that nobody is refused by a link that has room. The suspended call may then wait longer.
+- **May a new call use idle room that a suspended call of the same priority is waiting to add to?** Here it may, so that nobody is refused by a link that has room. It takes all that it prefers of that room, and not just its minimum, so the suspended call may wait until it ends.
 - **Should a call wait until its displacements are on disk?** Here it doesn't, so a bad disk never blocks an urgent call. A crash can lose the records that weren't saved yet.
 
 ## Rules that always hold
@@ -16,7 +18,7 @@ They hold for the net effect of each dial or hang-up, including all that it sets
 3. Nobody is disturbed unless the new call then fits, and a call is never told that the links are busy while lesser calls hold the room it needs.
 4. My call is suspended only if slowing wasn't enough, and never if it could have been spared on its own.
 5. While my call runs, it has at least its minimum rate and at most its preferred one.
-6. My call gets its place and its rate back as soon as there's room.
+6. My call gets its place back as soon as lesser calls can make room, and its rate as soon as there's free room.
 7. If my call is displaced, I'm told, and the record says by whom.
 
 ## Other rules
@@ -29,7 +31,9 @@ They hold for the net effect of each dial or hang-up, including all that it sets
 - Room that's freed during a step goes first to the calls that the step has slowed or suspended. If only some can be spared by slowing others, the most urgent are, and then the smallest.
 - Speech is counted as the bytes of the HEAR line. Each end starts with an allowance of one full line, and can save up a second's worth, or one line if that's more.
 - A site may dial 256 calls at once at each priority, and then five a second. A dial that changes more than 32 other calls counts as several, in proportion, but the next never has to wait more than a fifth of a second. Refused dials don't count.
-- A speaker is held back while the hearer is 64 KB behind on speech of that priority and above. Words that are accepted still arrive in turn, behind any lesser ones. A caller who is 8 MB behind on notices is disconnected.
+- A speaker is held back while the hearer is 64 KB behind on speech of that priority and above. Words that are accepted still arrive in turn, behind any lesser ones.
+- A caller is disconnected if they're 8 MB behind on notices, read nothing of what's waiting for a minute, or take 30 seconds over one line.
+- A caller who signs in while a call is ringing gets its RING with the rate that it has then, which is 0 if it's suspended.
 - Every signed-in caller can list all the links, calls and history. What's said is never recorded.
 - The history is kept forever. If 100,000 entries are waiting for the disk, later ones are lost, apart from the newest. That's logged, and leaves a gap in their numbers.
 - A shutdown ends all the calls together, so it adds nothing to the history.

@@ -86,7 +86,7 @@ These are about the switchboard (src/board.stet and what it imports), which deci
 - The rates granted on a link never add up to more than its capacity.
 - A running call's rate is between its minimum and its preferred rate.
 - The board admits a call exactly when its minimum fits beside the calls of its own priority and above. If it refuses, nothing changes.
-- No call stays suspended if it would fit beside the calls of its own priority and above, and none stays below the best rate that it has had while both of its links have room.
+- No call stays suspended if it would fit beside the calls of its own priority and above, and none stays below the best rate that it has had while both of its links have room. Room that a lesser call holds doesn't count for that, so a call may stay slowed behind one.
 
 The rest are about a whole *step*: the net effect of a dial or a hang-up, with all that it sets off. src/fairness.stet defines their terms.
 - A dial slows or suspends only calls of lower priority, and none if its minimum fits in the free room. A hang-up costs a call something only if a more urgent one resumes on one of its links. Neither drops any other call.
@@ -99,12 +99,16 @@ The proofs stop at the board. Parsing a dial, and turning the board's report int
 
 ## What's tested or checked
 
-- Tested, on generated steps: an equal or lesser call resumes in room that a slowed call could have used only if that call, or one beside it, may have been slowed to spare a lesser one. See the first question in NOTES.md.
+- Tested, on generated steps: an equal or lesser call resumes in room that a slowed call could have used only if that call, or one beside it, may have been slowed to spare a lesser one. NOTES.md asks whether a call may stay slowed while its equal resumes.
 - Tested, for one call's placement: the fewest calls are suspended when the candidates are all of one priority (against trying every set), and who is slowed first. Across several priorities, or when several calls start in one step, the set is only one that nobody could be spared from, and in such a step a lesser call may keep more than its minimum beside a slowed one.
 - Tested, on generated traffic: both ends and nobody else are told of each change, and each entry for the history has the right call, rates, cause and time. Which call is named, when several could be, is tested too.
-- Tested: an entry that HISTORY has shown survives crashes, power failures and a bad disk.
+- Tested: an entry that HISTORY has shown survives crashes, power failures and a bad disk. A shutdown adds no entries, one site's burst of dials loses none, and a loss leaves a gap in their numbers.
+- Tested, on generated talk: neither notices nor lesser calls' words get a speaker refused.
 - Tested: the order in which calls are restored and spared, growth toward a preferred rate, sign-in, parsing, quotas, the metering of speech, and callers who act at once.
 - Checked on every save: no entry in the history is changed or removed.
 - Other panics aren't ruled out. One in a command ends that connection, and the command has no effect.
 
-The slowest step that was measured is a hang-up after which half of the calls resume, each displacing another. It took 50 to 80 ms with 2,000 calls in progress, and grows with their square, to 6 to 8 s with 20,000. Everyone waits meanwhile.
+The slowest step that was measured is a hang-up after which half of the calls resume, each displacing another. It took 50 to 80 ms with 2,000 calls in progress, and grows with their square, to 6 to 8 s with 20,000. Everyone waits meanwhile, and the step is never cut short. slow/long_step.stet tests that with 41,000 calls. The gate doesn't run it, so after `stet build`, run:
+
+    stet build slow/long_step.stet -o tmp/long_step
+    top=$PWD; (cd "$(mktemp -d)" && PROGRAM=$top/tmp/main PORT=9100 $top/tmp/long_step)
