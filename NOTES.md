@@ -1,15 +1,7 @@
 # Notes
 
 ## Open questions
-- **May a lesser call keep the rate that a displaced, more urgent one once had?** Here it may. Say that a link of 64 carries A (priority 4, rate 64, minimum 32), and an urgent call of 40 suspends it. A routine call (rate 24, minimum 1) takes the idle room. When the urgent call ends, A resumes at 40, and stays there for as long as the routine call lasts. The alternative is to slow lesser calls until A has its old rate, which disturbs more callers.
 - **Should notices count against a link?** Here only speech does. A site at priority 2 that keeps displacing 256 of its own calls sends the other end about 500 kbit/s of notices, and urgent calls' lines queue behind them. A caller who reads more slowly than that falls further and further behind, toward being disconnected. The alternatives are to drop a notice that a later one replaces, or to slow the pace for dialing.
-- **May a call stay slowed while its equal resumes?** Rules 2, 4 and 6 can conflict. Say that a link of 10 carries A (priority 2, rate 6, minimum 2) and B (priority 1, needing 4). An urgent call takes 4, so A is slowed to 2 to spare B. In the same step C (priority 2, needing 4) becomes free to resume, and has a right to B's place. Then A stays slowed while its equal resumes, or B is suspended though slowing was enough, or C waits behind a lesser call. Here A stays slowed, since it was slowed for the urgent call. Likewise, a call may resume in room that A's slowing left idle at A's other end.
-- **Which calls may be slowed to spare one, if several start on its link in one step?** Here it's those below the least urgent of the starters that outrank it. Otherwise a call would be slowed to make room for its equal.
-- **Does a warning come with time to finish?** Here it doesn't. The warning is sent in the step that suspends the call, so an urgent call never waits.
-- **May a call disturb others to reach its preferred rate?** Here it may not. It takes only its minimum from them, as that is the least disruption.
-- **Is one middling call a smaller loss than several of the lowest?** Here it isn't. A call is never suspended to spare lesser ones, however many they are.
-- **May a new call use idle room that a suspended call of the same priority is waiting to add to?** Here it may, so that nobody is refused by a link that has room. It takes all that it prefers of that room, and not just its minimum, so the suspended call may wait until it ends.
-- **Should a call wait until its displacements are on disk?** Here it doesn't, so a bad disk never blocks an urgent call. A crash can lose the records that weren't saved yet.
 
 ## Rules that always hold
 They hold for the net effect of each dial or hang-up, including all that it sets off.
@@ -20,8 +12,16 @@ They hold for the net effect of each dial or hang-up, including all that it sets
 5. While my call runs, it has at least its minimum rate and at most its preferred one.
 6. My call gets its place back as soon as lesser calls can make room, and its rate as soon as there's free room.
 7. If my call is displaced, I'm told, and the record says by whom.
+8. A call of my priority or less that's dialed while I'm displaced takes none of the room that I'm owed, except to reach its minimum.
 
 ## Other rules
+- A slowed or suspended call is *owed* its best rate less its present one, on both of its links.
+- On each of a new call's links, take the room that's free for it, and subtract all that's owed there to calls of its own priority or above. It gets the smaller of the two amounts, but at least its minimum and at most its preferred rate. What's owed never gets a call refused.
+- A call disturbs others only for its minimum, and nobody is slowed just so that another call can speed up.
+- A call is never suspended to spare lesser ones, however many they are.
+- To spare a call, only those below the least urgent starter that outranks it are slowed. A starter is a call that starts or resumes on its link in that step.
+- A call that was slowed for a more urgent one may stay slowed while its equal resumes.
+- A warning gives no time to finish. It's sent in the step that slows or suspends the call.
 - The lowest priority is slowed first, down to its minimums, before the next is touched. Among equals, as few calls as possible are disturbed, and of two that are alike, the newer one is.
 - A lesser call may keep running while a larger, more urgent one is suspended, if suspending it too wouldn't have helped.
 - Returning room resumes suspended calls before it speeds up slowed ones. Each goes by priority, and then by age.
@@ -35,6 +35,7 @@ They hold for the net effect of each dial or hang-up, including all that it sets
 - A caller is disconnected if they're 8 MB behind on notices, read nothing of what's waiting for a minute, or take 30 seconds over one line.
 - A caller who signs in while a call is ringing gets its RING with the rate that it has then, which is 0 if it's suspended.
 - Every signed-in caller can list all the links, calls and history. What's said is never recorded.
+- No call waits for the disk, so a crash can lose the entries that weren't saved yet.
 - The history is kept forever. If 100,000 entries are waiting for the disk, later ones are lost, apart from the newest. That's logged, and leaves a gap in their numbers.
 - A shutdown ends all the calls together, so it adds nothing to the history.
 - After a restart, a call's number may be used again, unless it's in the history.

@@ -99,7 +99,7 @@ The proofs stop at the board. Parsing a dial, and turning the board's report int
 
 ## What's tested or checked
 
-- Tested, on generated steps: an equal or lesser call resumes in room that a slowed call could have used only if that call, or one beside it, may have been slowed to spare a lesser one. NOTES.md asks whether a call may stay slowed while its equal resumes.
+- Tested, on generated steps: an equal or lesser call resumes in room that a slowed call could have used only if that call, or one beside it, may have been slowed to spare a lesser one.
 - Tested, for one call's placement: the fewest calls are suspended when the candidates are all of one priority (against trying every set), and who is slowed first. Across several priorities, or when several calls start in one step, the set is only one that nobody could be spared from, and in such a step a lesser call may keep more than its minimum beside a slowed one.
 - Tested, on generated traffic: both ends and nobody else are told of each change, and each entry for the history has the right call, rates, cause and time. Which call is named, when several could be, is tested too.
 - Tested: an entry that HISTORY has shown survives crashes, power failures and a bad disk. A shutdown adds no entries, one site's burst of dials loses none, and a loss leaves a gap in their numbers.

@@ -194,7 +194,7 @@ test "giving room back to a slowed call doesn't slow its equal" {
   expect rates_after_chain([request(0, 1, 1, 12, 1), request(0, 1, 1, 3, 1)], 6) == [10, 3]
 }
 
-// NOTES.md asks about this one. Call 1 is slowed to spare call 2, whose place call 4 then takes.
+// Call 1 is slowed to spare call 2, whose place call 4 then takes.
 test "a call that's slowed to spare a lesser one stays slowed if an equal takes that one's place" {
   links = links_with(
     [10, 99],
