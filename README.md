@@ -47,7 +47,7 @@ Each command gets one reply, `OK …` or `ERR reason`, in order. A listing is `O
 | Command | What it does |
 |-|-|
 | `HELLO site token` | Signs in. It has to come first. |
-| `DIAL site priority preferred minimum` | Replies `OK call rate`. The call rings for everyone at that site, for a minute, and holds its rate meanwhile. |
+| `DIAL site priority preferred minimum` | Replies `OK call rate`. Beyond its minimum, the call gets only free room that isn't owed to a slowed or suspended call of its priority or above. It rings for everyone at that site, for a minute, and holds its rate meanwhile. |
 | `ANSWER call` | Takes a ringing call. |
 | `SAY call words` | Sends UTF-8 text without control characters to the other end. Use base64 for anything else. |
 | `HANGUP call` | Ends a call, or declines one that's ringing. |

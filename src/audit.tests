@@ -37,6 +37,17 @@ pub fn Audit.has_right_to_run(self, call: Known) -> Bool {
   })
 }
 
+// What would be free at both ends of a call if the others of its priority and above had all that
+// they're owed, and it had nothing.
+pub fn Audit.unowed_room(self, call: Known) -> Int {
+  rooms = call.ends().map(link => @room(link, other => {
+    if other.id == call.id { return 0 }
+    if other.priority < call.priority { other.rate } else { max(other.rate, other.best_rate) }
+  }))
+
+  min(rooms[0], rooms[1])
+}
+
 pub fn Audit.call(self, id: Int) -> Known {
   @calls.first_where(call => call.id == id) else panic("call {id} isn't in progress")
 }
@@ -50,6 +61,9 @@ pub fn Audit.finish_step(edit self) {
     } else {
       expect call.minimum <= call.rate <= call.preferred
       expect call.rate >= call.best_rate or @free_room(call) == 0
+      if call.rate > max(call.best_rate, call.minimum) {
+        expect call.rate <= @unowed_room(call)  // rule 8
+      }
     }
 
     expect (call.by is not none) == (call.rate < call.previous_rate)

@@ -10,7 +10,7 @@ import ./links { Links }
 import ./restoring { is_settled, settle, speed_up, stays_blocked }
 import ./sharing
 import ./starting
-import ./units { Rate }
+import ./units { Priority, Rate, SiteId }
 
 pub type Board { pub readonly links: Links }
   // **Restoring.** No call stays suspended if it would fit beside the calls of its own priority and
@@ -89,10 +89,37 @@ pub fn Board.dial(edit self, id: CallId, request: Request) -> List<Change> {
 
   // Beyond its minimum, the new call gets only what nobody else can use.
   var targets = List<Rate>.filled(@links.calls.size, 0)
-  targets[newest] = request.preferred
+  targets[newest] = opening_rate(@links, request)
   speed_up(edit @links, targets)
   proof stay_explained(settled, @links, blames)
   changes.report(@links, blames, newest)
+}
+
+// The rate for a new call that's running at its minimum. It leaves what's owed to its equals and to
+// more urgent calls, since it wouldn't be slowed to give that back.
+fn opening_rate(links: Links, request: Request) -> Rate {
+  require links.reaches(request)
+
+  extra = min(
+    unowed_room(links, request.from, request.priority),
+    unowed_room(links, request.to, request.priority),
+  )
+  min(request.minimum + extra, request.preferred)
+}
+
+// The free room on a link that isn't owed to calls of priority `lowest` or above. They may be owed
+// more than is free.
+fn unowed_room(links: Links, link: SiteId, lowest: Priority) -> Int {
+  require link < links.capacities.size
+
+  var room = links.room_on(link)
+  for call in links.calls {
+    if call.request.crosses(link) and call.request.priority >= lowest {
+      room -= min(call.best_rate - call.rate, room)
+    }
+  }
+
+  room
 }
 
 // Ends these calls together, so that none of them resumes in the room that another has left.

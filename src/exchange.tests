@@ -133,6 +133,7 @@ fn Street.dial(edit self, terms: Terms) {
   if @audit.free_room(call) >= minimum { expect @state.backlog.is_empty() }
   @audit.calls.push(call)
   @finish_step(call.id)
+  expect @audit.call(call.id).rate == @audit.unowed_room(call).clamp(minimum, preferred)
 }
 
 fn Street.hang_up(edit self, id: CallId) {
@@ -184,10 +185,18 @@ fn Street.rates(self) -> List<Int> { @audit.calls.map(call => call.rate) }
 test "a call isn't slowed or suspended while its equal resumes in its room" {
   var street = Street([9, 4, 4, 4, 99, 5])
   street.dial_all([(a, f, 1, 5, each(2, 5)), (f, e, 2, 5, 5), (c, d, 2, 4, 4), (b, c, 3, 4, 4)])
-  street.dial_all([(a, d, 1, 4, 4), (a, e, 1, 4, each(1, 4))])
+
+  // The last dial chooses the call to e, as the one that it can slow or else as the newer. If that
+  // call can be slowed, it has to come first to get all of its rate.
+  can_slow = each(true, false)
+  if can_slow { street.dial((a, e, 1, 4, 1)) }
+  street.dial((a, d, 1, 4, 4))
+  if not can_slow { street.dial((a, e, 1, 4, 4)) }
   street.hang_up(2)
+  expect street.rates() == [0, 0, 4, 4, 4]
+
   street.dial((a, b, 5, 4, 4))
-  expect street.rates() == [0, 4, 0, 0, 4, 4]
+  expect street.rates() == if can_slow { [0, 4, 0, 4, 0, 4] } else { [0, 4, 0, 0, 4, 4] }
 }
 
 test "a call is spared if slowing another is enough by the end of the step" {
@@ -195,6 +204,58 @@ test "a call is spared if slowing another is enough by the end of the step" {
   street.dial_all([(c, d, 2, 4, 4), (b, c, 3, 4, 4), (a, e, each(1..5), 4, 2), (a, d, 1, 2, 2)])
   street.dial_all([(a, e, 1, 4, 4), (a, b, 5, 4, 4)])
   expect street.rates() == [4, 0, 2, 0, 4, 4]
+}
+
+// ## What a displaced call is owed
+
+const center = 0
+const shelter = 1
+const depot = 2
+const clinic = 3
+
+fn city_after(dials: [Terms]) -> Street {
+  var street = Street([64, 64, 100, 100])
+  street.dial_all(dials)
+  street
+}
+
+test "a routine call leaves a suspended one its room, and grows once that isn't owed" {
+  var street = city_after([(shelter, center, 4, 64, 32), (depot, center, 5, 40, 40)])
+  street.dial((depot, center, 1, 24, 1))
+  expect street.rates() == [0, 40, 1]
+
+  if each(true, false) {
+    street.hang_up(2)
+    expect street.rates() == [63, 1]
+    street.hang_up(3)
+    expect street.rates() == [64]
+  } else {
+    street.hang_up(1)
+    expect street.rates() == [40, 24]
+  }
+}
+
+test "a slowed call is owed room at its far end too" {
+  var street = city_after([(shelter, center, 4, 48, 16), (depot, center, 5, 40, 40)])
+  street.dial((clinic, shelter, 1, 40, 8))
+  expect street.rates() == [24, 40, 16]
+  street.hang_up(2)
+  expect street.rates() == [48, 16]
+}
+
+test "owed room goes only to a more urgent call, or to reach a minimum" {
+  (priority, minimum, rate) = each((4, 8, 16), (5, 8, 40), (1, 30, 30))
+  var street = city_after([(shelter, center, 4, 48, 16), (depot, center, 5, 40, 40)])
+  street.dial((clinic, shelter, priority, 40, minimum))
+  expect street.rates() == [24, 40, rate]
+}
+
+test "a new call leaves its suspended equal the room to resume in" {
+  var street = city_after([(shelter, center, 2, 48, 48), (depot, center, 5, 40, 40)])
+  street.dial((depot, center, 2, 24, 8))
+  expect street.rates() == [0, 40, 8]
+  street.hang_up(2)
+  expect street.rates() == [48, 16]
 }
 
 // ## Generated traffic
