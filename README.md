@@ -86,6 +86,7 @@ These are about the switchboard (src/board.stet and what it imports), which deci
 - The rates granted on a link never add up to more than its capacity.
 - A running call's rate is between its minimum and its preferred rate.
 - The board admits a call exactly when its minimum fits beside the calls of its own priority and above. If it refuses, nothing changes.
+- A new call that's given more than its minimum leaves free, on both of its links, all that slowed and suspended calls of its priority and above are *owed*: the best rate that each has had, less its present one. If it's given less than it prefers, one of its links has no more free than that. That it doesn't grow into owed room later is only tested.
 - No call stays suspended if it would fit beside the calls of its own priority and above, and none stays below the best rate that it has had while both of its links have room. Room that a lesser call holds doesn't count for that, so a call may stay slowed behind one.
 
 The rest are about a whole *step*: the net effect of a dial or a hang-up, with all that it sets off. src/fairness.stet defines their terms.

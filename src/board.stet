@@ -1,7 +1,7 @@
 // The switchboard, which decides every call's rate. Calls come and go only through `dial` and
 // `end`.
 import ./blame { stay_explained }
-import ./calls { CallId, Request, began_with }
+import ./calls { CallId, Request, began_with, owed }
 import ./changes { Change, are_reported, are_truthful }
 import ./choosing
 import ./displacing { can_place }
@@ -57,6 +57,16 @@ pub fn Board.dial(edit self, id: CallId, request: Request) -> List<Change> {
       and call.rate >= request.minimum
   }
 
+  // **Owed room.** A call that gets more than its minimum leaves free all that its equals and more
+  // urgent calls are owed. One that gets less than it prefers leaves no more than that.
+  claim if succeeds and @links.calls.last() is some(call) {
+    left = min(
+      @links.surplus(request.from, request.priority),
+      @links.surplus(request.to, request.priority),
+    )
+    (call.rate == request.minimum or left >= 0) and (call.rate == request.preferred or left <= 0)
+  }
+
   // **Precedence.** No call is dropped, and one is slowed or suspended only if it's of lower
   // priority and the new call didn't fit in the free room.
   claim @links.capacities == before.capacities
@@ -90,7 +100,9 @@ pub fn Board.dial(edit self, id: CallId, request: Request) -> List<Change> {
   // Beyond its minimum, the new call gets only what nobody else can use.
   var targets = List<Rate>.filled(@links.calls.size, 0)
   targets[newest] = opening_rate(@links, request)
+  prove settled.calls[newest].best_rate == request.minimum
   speed_up(edit @links, targets)
+  proof gain_leaves_less(settled, @links, newest)
   proof stay_explained(settled, @links, blames)
   changes.report(@links, blames, newest)
 }
@@ -111,15 +123,32 @@ fn opening_rate(links: Links, request: Request) -> Rate {
 // more than is free.
 fn unowed_room(links: Links, link: SiteId, lowest: Priority) -> Int {
   require link < links.capacities.size
+  claim result == max(links.surplus(link, lowest), 0)
 
   var room = links.room_on(link)
-  for call in links.calls {
+  for at, call in links.calls {
+    invariant room == max(links.room_on(link) - owed(links.calls[..at], link, lowest), 0)
+
     if call.request.crosses(link) and call.request.priority >= lowest {
       room -= min(call.best_rate - call.rate, room)
     }
   }
 
   room
+}
+
+// What one call gains beyond its best rate comes out of the surplus on both of its links.
+proof fn gain_leaves_less(before: Links, after: Links, at: Size) {
+  require fairness.is_same_step(before, after) and at < before.calls.size
+  require every other, call in before.calls { other == at or after.calls[other] == call }
+
+  spec request = before.calls[at].request
+  spec gain = after.calls[at].best_rate - before.calls[at].best_rate
+
+  claim after.surplus(request.from, request.priority)
+    == before.surplus(request.from, request.priority) - gain
+  claim after.surplus(request.to, request.priority)
+    == before.surplus(request.to, request.priority) - gain
 }
 
 // Ends these calls together, so that none of them resumes in the room that another has left.

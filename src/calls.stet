@@ -43,6 +43,16 @@ pub spec fn load(calls: [Call], link: Int, lowest: Int) -> Int {
   calls.sum(call => share(call, link, lowest))
 }
 
+// What slowed and suspended calls of priority `lowest` or above are owed on a link.
+pub spec fn owed(calls: [Call], link: Int, lowest: Int) -> Int {
+  calls.sum(call => owed_to(call, link, lowest))
+}
+
+pub spec fn owed_to(call: Call, link: Int, lowest: Int) -> Int {
+  crosses = call.request.from == link or call.request.to == link
+  if crosses and call.request.priority >= lowest { call.best_rate - call.rate } else { 0 }
+}
+
 // The total rate that calls held on a link when this step began.
 pub spec fn previous_load(calls: [Call], link: Int) -> Int {
   calls.sum(call => previous_share(call, link))
@@ -64,14 +74,20 @@ pub spec fn began_with(before: [Call], after: [Call]) -> Bool {
 }
 
 // The two lists have the same calls in the same places and the same step, perhaps at different
-// rates.
+// rates. None has grown and then been slowed again.
 pub spec fn same_calls(before: [Call], after: [Call]) -> Bool {
   before.size == after.size and every at in 0..before.size {
     before[at].id == after[at].id
       and before[at].request == after[at].request
       and before[at].previous_rate == after[at].previous_rate
       and before[at].best_rate <= after[at].best_rate
+      and after[at].best_rate <= max(restored_rate(before[at]), after[at].rate)
   }
+}
+
+// The most that a call can be given without growing.
+pub spec fn restored_rate(call: Call) -> Int {
+  max(max(call.best_rate, call.previous_rate), call.request.minimum)
 }
 
 // If `f` is never above `g`, their sums are at least as far apart as they are for any one call.

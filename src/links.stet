@@ -1,6 +1,6 @@
 // The links and the calls on them. Only this module can change a rate, and it can't overfill a
 // link.
-import ./calls { Call, CallId, Request, load, previous_load, same_calls }
+import ./calls { Call, CallId, Request, load, owed, previous_load, same_calls }
 import ./units { Priority, Rate, SiteId, top_priority }
 
 pub type Links {
@@ -53,6 +53,11 @@ pub fn Links.free_room(self, request: Request) -> Int {
 pub spec fn Links.has_room(self, request: Request, rate: Int, lowest: Int) -> Bool {
   load(@calls, request.from, lowest) + rate <= (@capacities.get(request.from) else 0)
     and load(@calls, request.to, lowest) + rate <= (@capacities.get(request.to) else 0)
+}
+
+// A link's free room, less what calls of priority `lowest` or above are owed there.
+pub spec fn Links.surplus(self, link: Int, lowest: Int) -> Int {
+  (@capacities.get(link) else 0) - load(@calls, link, 1) - owed(@calls, link, lowest)
 }
 
 // Notes each call's rate, so that a step can be judged by its net effect.

@@ -3,7 +3,7 @@
 part proofs/restoring
 
 import ./blame { Blame, Leeway, explain_losses }
-import ./calls { Call, same_calls }
+import ./calls { Call, restored_rate, same_calls }
 import ./displacing { can_place }
 import ./fairness {
   is_between_moves, is_undisturbed, nobody_profits, none_put_back, rank, still_run, top_rank,
@@ -53,6 +53,7 @@ pub fn settle(edit links: Links, ceiling: Int = top_priority + 1) -> List<Blame>
   claim is_settled(links) and explain_losses(links, result) and nobody_profits(links)
   claim is_undisturbed(old links, links, ceiling)
   claim if is_quiet(old links) { is_undisturbed(old links, links, 1) }
+  claim every at, call in old links.calls { links.calls[at].best_rate <= restored_rate(call) }
 
   blames = decide_who_runs(edit links, ceiling)
   spec decided = links
