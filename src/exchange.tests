@@ -4,14 +4,14 @@ import sim
 import tasks
 import ./audit { Audit, Known }
 
-const site_names = ["a", "b", "c", "d", "e", "f", "g", "h"]
+const letters: List<Text> = ["a", "b", "c", "d", "e", "f", "g", "h"]
 
 // An exchange with one caller at each site.
 type Street { state: Exchange, phones: List<CallerId> = [], audit: Audit, entry_count: Int = 0 }
 
-fn Street.new(capacities: [Int]) -> Street {
+fn Street.new(capacities: [Int], names: [Text] = letters) -> Street {
   all_sites = List.filled_by(capacities.size, at => Site {
-    name: site_names[at],
+    name: names[at],
     capacity: capacities[at],
     max_priority: 5,
   })
@@ -25,9 +25,11 @@ fn Street.new(capacities: [Int]) -> Street {
   street
 }
 
+fn Street.name(self, site: Size) -> Text { @state.sites[site].name }
+
 fn Street.sign_in(edit self, site: Size) -> CallerId {
   var tx = Tx.for_test()
-  @state.join(edit tx, site_names[site]) else panic("the site is empty")
+  @state.join(edit tx, @name(site)) else panic("the site is empty")
 }
 
 fn number(word: Str) -> Int { word.to_int() else panic("{word} isn't a number") }
@@ -40,18 +42,13 @@ fn Street.send(edit self, site: Size, line: Str) {
 
 // ## Following a step
 
-fn label(call: Known) -> Label {
-  Label {
-    id: call.id,
-    from: site_names[call.from],
-    to: site_names[call.to],
-    priority: call.priority,
-  }
+fn Street.label(self, call: Known) -> Label {
+  Label { id: call.id, from: @name(call.from), to: @name(call.to), priority: call.priority }
 }
 
 fn Street.expected_notice(self, call: Known) -> Text {
   if call.by is some(id) {
-    by = label(@audit.call(id))
+    by = @label(@audit.call(id))
     effect = if call.rate == 0 { "SUSPENDED" } else { "SLOWED" }
     return "{effect} {call.id} {call.rate} BY {id} {by.from} {by.to} {by.priority}"
   }
@@ -97,10 +94,10 @@ fn Street.finish_step(edit self, dialed: CallId? = none) {
       @entry_count + at + 1,
       Entry {
         at: Clock.now(),
-        call: label(changed[at]),
+        call: @label(changed[at]),
         previous_rate: changed[at].previous_rate,
         rate: changed[at].rate,
-        by: changed[at].by.map(id => label(@audit.call(id))),
+        by: changed[at].by.map(id => @label(@audit.call(id))),
       },
     ),
   )
@@ -111,7 +108,7 @@ fn Street.finish_step(edit self, dialed: CallId? = none) {
 
   // A change that nobody was told of would show here.
   expect @state.call_lines(0)
-    == @audit.calls.map(call => "CALL {label(call)} {call.rate} {call.preferred} {call.minimum}")
+    == @audit.calls.map(call => "CALL {@label(call)} {call.rate} {call.preferred} {call.minimum}")
   @audit.finish_step()
 }
 
@@ -124,7 +121,7 @@ fn Street.dial(edit self, terms: Terms) {
   (from, to, priority, preferred, minimum) = terms
   call = Known { id: @state.last_call + 1, from, to, priority, preferred, minimum }
   has_right = @audit.has_right_to_run(call)
-  @send(from, "DIAL {site_names[to]} {priority} {preferred} {minimum}") catch refusal {
+  @send(from, "DIAL {@name(to)} {priority} {preferred} {minimum}") catch refusal {
     expect refusal is :busy and not has_right and @state.backlog.is_empty()
     return @finish_step()
   }
@@ -208,13 +205,14 @@ test "a call is spared if slowing another is enough by the end of the step" {
 
 // ## What a displaced call is owed
 
+const city_names: List<Text> = ["center", "shelter", "depot", "clinic"]
 const center = 0
 const shelter = 1
 const depot = 2
 const clinic = 3
 
 fn city_after(dials: [Terms]) -> Street {
-  var street = Street([64, 64, 100, 100])
+  var street = Street([64, 64, 100, 100], city_names)
   street.dial_all(dials)
   street
 }
@@ -356,4 +354,45 @@ test "a site displaces 8,192 calls in one burst, give or take a dial" (throng: T
   street.send(b, "DIAL a 3 1 1")
   _ = tasks.sleep(200ms)
   street.send(b, "DIAL a 2 1 1")
+}
+
+// ## Notices on an urgent call's link
+
+fn Street.receive(edit self, site: Size) -> Text { @state.callers.take_output(@phones[site]).text }
+
+// Call 1 is an urgent one to the center, and depot's routine calls fill the rest of that link.
+fn crowded_city() -> Street {
+  var street = Street([264, 64, 256, 256], city_names)
+  street.send(shelter, "DIAL center 5 8 8")
+  for _ in 0..256 { street.send(depot, "DIAL center 1 1 1") }
+  for id in 1..=257 { street.send(center, "ANSWER {id}") }
+  _ = street.receive(center)
+  street
+}
+
+// Has depot displace all of its routine calls, and let them resume.
+fn Street.make_round(edit self, to: Str = "center") {
+  @send(depot, "DIAL {to} 2 256 256")
+  @send(depot, "HANGUP {@state.last_call}")
+}
+
+test "urgent words arrive within two seconds while a lesser site floods for five minutes" {
+  bytes_per_second = 32_000
+  var street = crowded_city(), unread = 0
+  for _ in 0..3_000 {
+    loop {
+      street.make_round() catch :too_fast { break }
+    }
+
+    _ = street.receive(depot)
+
+    street.send(shelter, "SAY 1 the roof is down")
+    sent = street.receive(center)
+    unread += sent.size
+    expect sent.ends_with("HEAR 1 the roof is down\n")
+    expect unread <= 2 * bytes_per_second
+
+    _ = tasks.sleep(100ms)
+    unread = max(unread - bytes_per_second / 10, 0)
+  }
 }
