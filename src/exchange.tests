@@ -32,6 +32,12 @@ fn Street.sign_in(edit self, site: Size) -> CallerId {
   @state.join(edit tx, @name(site)) else panic("the site is empty")
 }
 
+fn Street.drop_and_sign_in(edit self, site: Size) {
+  var tx = Tx.for_test()
+  @state.leave(edit tx, @phones[site])
+  @phones[site] = @sign_in(site)
+}
+
 fn number(word: Str) -> Int { word.to_int() else panic("{word} isn't a number") }
 
 fn Street.send(edit self, site: Size, line: Str) {
@@ -140,7 +146,6 @@ fn Street.hang_up(edit self, id: CallId) {
 }
 
 fn Street.reconnect(edit self, site: Size) {
-  var tx = Tx.for_test()
   for call in copy @audit.calls {
     // A call that was left ringing here would have nobody at this end to tell.
     if call.to == site {
@@ -148,8 +153,7 @@ fn Street.reconnect(edit self, site: Size) {
     }
   }
 
-  @state.leave(edit tx, @phones[site])
-  @phones[site] = @sign_in(site)
+  @drop_and_sign_in(site)
   @finish_step()
   expect @audit.calls.all(call => not call.ends().has(site))
 }
@@ -394,5 +398,43 @@ test "urgent words arrive within two seconds while a lesser site floods for five
 
     _ = tasks.sleep(100ms)
     unread = max(unread - bytes_per_second / 10, 0)
+  }
+}
+
+// The longest names make the longest notices, so that a few calls are enough for a flood.
+const long_names: List<Text> = letters.map(letter => letter.repeat(64))
+
+// Link a carries an urgent call from b, and a crowd from c. Site d keeps slowing or suspending the
+// crowd at either of its ends, and at every priority that can.
+test "however a site floods, a link with a more urgent call keeps up" (crowd: Crowd) {
+  capacity = crowd * 2 + 1
+  var street = Street([capacity, 1, crowd * 2, crowd * 2], long_names)
+  street.send(b, "DIAL {long_names[a]} 5 1 1")
+  for _ in 0..crowd { street.send(c, "DIAL {long_names[a]} 1 2 1") }
+  for id in 1..=crowd + 1 { street.send(a, "ANSWER {id}") }
+  _ = street.receive(a)
+
+  var unread = 0, largest_round = 0
+  for _ in 0..300 {
+    _ = tasks.sleep(200ms)
+    unread = max(unread - capacity * 25, 0)
+
+    to = sim.one_of([a, c])
+    rate = crowd + Sim.below(crowd + 1)
+    street.send(d, "DIAL {long_names[to]} {2 + Sim.below(3)} {rate} {rate}") catch :too_fast {
+      continue
+    }
+
+    if Sim.below(3) == 0 {
+      street.drop_and_sign_in(d)
+    } else {
+      street.send(sim.one_of([d, to]), "HANGUP {street.state.last_call}")
+    }
+
+    // Each of the three priorities may be ahead by its allowance and one more round.
+    sent = street.receive(a).size
+    largest_round = max(largest_round, sent)
+    unread += sent
+    expect unread <= 3 * (16_384 + largest_round)
   }
 }
