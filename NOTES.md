@@ -1,7 +1,7 @@
 # Notes
 
 ## Open questions
-- **Should notices count against a link?** Here only speech does. A site at priority 2 that keeps displacing 256 of its own calls sends the other end about 500 kbit/s of notices, and urgent calls' lines queue behind them. A caller who reads more slowly than that falls further and further behind, toward being disconnected. The alternatives are to drop a notice that a later one replaces, or to slow the pace for dialing.
+- **Whose count should the changes go to when several calls end together?** The ticket asks for one simple rule. Here they all go to the call whose dial changed the most others, and among equals the oldest. So a site can be held back for changes that another of those endings set off, which is the one exception to rule 10.
 
 ## Rules that always hold
 They hold for the net effect of each dial or hang-up, including all that it sets off.
@@ -13,6 +13,8 @@ They hold for the net effect of each dial or hang-up, including all that it sets
 6. My call gets its place back as soon as lesser calls can make room, and its rate as soon as there's free room.
 7. If my call is displaced, I'm told, and the record says by whom.
 8. A call of my priority or less that's dialed while I'm displaced takes none of the room that I'm owed, except to reach its minimum.
+9. One site's lesser dialing can't keep sending notices to my running call's link faster than that link can carry them.
+10. My dial is never refused for the notices that another site's calls, or calls of another priority, set off.
 
 ## Other rules
 - A slowed or suspended call is *owed* its best rate less its present one, on both of its links.
@@ -30,7 +32,10 @@ They hold for the net effect of each dial or hang-up, including all that it sets
 - Callers and the history get only the net effect of each dial or hang-up. If two calls that start in one step both leave a third short, the less urgent is named, and among equals the newer.
 - Room that's freed during a step goes first to the calls that the step has slowed or suspended. If only some can be spared by slowing others, the most urgent are, and then the smallest.
 - Speech is counted as the bytes of the HEAR line. Each end starts with an allowance of one full line, and can save up a second's worth, or one line if that's more.
-- A site may dial 256 calls at once at each priority, and then five a second. A dial that changes more than 32 other calls counts as several, in proportion, but the next never has to wait more than a fifth of a second. Refused dials don't count.
+- A site may dial 256 calls at once at each priority, and then five a second. A dial that changes more than 32 other calls counts as several, in proportion, but this pace never makes the next wait more than a fifth of a second. Refused dials don't count.
+- There's a count for each dialing site, priority and link: the bytes of the notices that those dials, and those calls' endings, send over that link. A line counts once, with its newline, if any caller there gets it. An ENDED always counts for its own call. What an ANSWER or a sign-in sends isn't counted.
+- A count drains at a quarter of its link's capacity, down to zero. It has no upper limit, and grows even while the link has no more urgent call.
+- While a count is over 16,384 bytes, and its link has a running call of higher priority, answered or not, that site's dials at that priority get `too_fast`. A dial that's malformed, or is to a site that can't be called, still gets its own refusal. No hang-up is refused, and no notice is dropped, merged or reordered.
 - A speaker is held back while the hearer is 64 KB behind on speech of that priority and above. Words that are accepted still arrive in turn, behind any lesser ones.
 - A caller is disconnected if they're 8 MB behind on notices, read nothing of what's waiting for a minute, or take 30 seconds over one line.
 - A caller who signs in while a call is ringing gets its RING with the rate that it has then, which is 0 if it's suspended.

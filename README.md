@@ -73,12 +73,14 @@ Notices can arrive before or after any reply, but not inside a listing.
 | `not_allowed` | The priority is above your site's. |
 | `no_such_site`, `same_site`, `unattended` | The site is unknown, is your own, or has nobody signed in. |
 | `no_such_call`, `unanswered`, `suspended` | The call isn't yours, or can't carry words now. |
-| `too_fast` | You're over the call's rate or the pace for dialing, or the other end isn't reading. Send it again later. |
+| `too_fast` | You're over the call's rate or the pace for dialing, your site's notices are crowding a more urgent call, or the other end isn't reading. Send it again later. |
 | `too_many_calls` | Your site has dialed 256 of the calls in progress at that priority. |
 | `try_later` | The history can't be read, or the entries that you asked for aren't saved yet. |
 | `syntax`, `bad_priority`, `bad_rate` | The line is malformed. A minimum has to be from 1 to the preferred rate. |
 
 A line may have 1,024 bytes, and a site 256 callers. Calls end when the relay stops, and the history stays.
+
+Notices count against the site whose dial set them off, or whose call's ending did, by priority and link. Each count drains at a quarter of the link's capacity. While one is over 16,384 bytes, and a more urgent call is running on that link, the site's dials at that priority get `too_fast`. That has a limit: lines arrive in turn, so urgent words can still be late if several sites flood together, or if a caller reads more slowly than their link's capacity. They also wait behind notices that were sent before their call began, and behind all those of one large step.
 
 ## What's proved
 

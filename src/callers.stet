@@ -56,6 +56,8 @@ pub fn Callers.leave(edit self, id: CallerId) {
   @by_id.remove(id)
 }
 
+pub fn Callers.has(self, id: CallerId) -> Bool { @by_id.has(id) }
+
 pub fn Callers.site_of(self, id: CallerId) -> SiteId { @by_id.at(id).site }
 
 pub fn Callers.at_site(self, site: SiteId) -> List<CallerId> { @by_site.get(site) else [] }

@@ -8,6 +8,7 @@ import ./calls { Call, CallId, Request }
 import ./changes { Change }
 import ./history { Entry, History }
 import ./meter { Meter }
+import ./notice_counts { NoticeCounts }
 import ./notices { Ending, Label }
 import ./protocol { Command, Dial, Refusal, listing, page_size }
 import ./quotas { Quotas }
@@ -22,6 +23,7 @@ pub shared port Shared = SharedState<Exchange>
 type Conversation {
   dialer: CallerId,
   to: SiteId,
+  changes_by_dial: Size,  // how many other calls its dial changed
   rings_until: MonotonicTime,
   answerer: CallerId? = none,
   dialer_meter: Meter,
@@ -34,6 +36,7 @@ pub type Exchange {
   pub callers: Callers = Callers(),
   conversations: Table<CallId, Conversation> = Table(),  // one for each call on the board
   quotas: Quotas = Quotas(),
+  notice_counts: NoticeCounts = NoticeCounts(),
   pub backlog: Backlog,
   last_call: CallId,
 }
@@ -42,6 +45,7 @@ fn Exchange.visit_tables(edit self, edit visitor: Visitor) {
   @callers.visit_tables(edit visitor)
   @conversations.visit(edit visitor)
   @quotas.visit_tables(edit visitor)
+  @notice_counts.visit_tables(edit visitor)
   @backlog.visit_tables(edit visitor)
 }
 
@@ -80,10 +84,10 @@ pub fn Exchange.join(edit self, edit tx: Tx, site_name: Str) -> CallerId? {
   caller
 }
 
-pub fn Exchange.leave(edit self, edit tx: Tx, caller: CallerId) {
+pub fn Exchange.leave(edit self, edit tx: Tx, caller: CallerId, now: MonotonicTime) {
   theirs = @conversations.keys_where((_, each) => each.dialer == caller or each.answerer == caller)
-  @end_calls(edit tx, theirs, :disconnected)
-  @callers.leave(caller)
+  @callers.leave(caller)  // This comes first, so that no notice is counted as sent to them.
+  @end_calls(edit tx, theirs, :disconnected, now)
 }
 
 // The reply goes in the caller's outbox, so that it's in order with their notices.
@@ -102,7 +106,7 @@ pub fn Exchange.run(
     }
     :answer(id) => @answer(edit tx, caller, id)
     :say(id, words) => @say(edit tx, caller, id, words, now)
-    :hang_up(id) => @hang_up(edit tx, caller, id)
+    :hang_up(id) => @hang_up(edit tx, caller, id, now)
     :ping => {}
     :list_links => reply = listing(@link_lines())
     :list_calls(after) => reply = listing(@call_lines(after))
@@ -131,6 +135,7 @@ fn Exchange.dial(edit self, edit tx: Tx, caller: CallerId, dial: Dial, now: Mono
     minimum: dial.minimum,
   }
 
+  if @notice_counts.holds_back(@board.links, request, now) { fail Refusal.too_fast }
   @quotas.spend(request, @board.links.calls, now)
   changed = @board.edit_value(next => next.dial(id, request)) catch _ { fail Refusal.busy }
   @quotas.count_changes(request, changed.size, now)
@@ -138,15 +143,16 @@ fn Exchange.dial(edit self, edit tx: Tx, caller: CallerId, dial: Dial, now: Mono
   @conversations.put(id, Conversation {
     dialer: caller,
     to,
+    changes_by_dial: changed.size,
     rings_until: now + ring_time,
     dialer_meter: Meter(now),
     answerer_meter: Meter(now),
   })
 
-  @announce(edit tx, changed)
+  @announce(edit tx, changed, request, now)
 
   call = @call(id)
-  for callee in @callers.at_site(to) { @callers.tell(edit tx, callee, notices.ring(@sites, call)) }
+  @notify(edit tx, @callers.at_site(to), notices.ring(@sites, call), request, now)
   call
 }
 
@@ -194,32 +200,39 @@ fn Exchange.say(
   }
 }
 
-fn Exchange.hang_up(edit self, edit tx: Tx, caller: CallerId, id: CallId) {
+fn Exchange.hang_up(edit self, edit tx: Tx, caller: CallerId, id: CallId, now: MonotonicTime) {
   @check_party(caller, id)
-  @end_calls(edit tx, [id], :hung_up)
+  @end_calls(edit tx, [id], :hung_up, now)
 }
 
 // A call holds its rate while it rings, so one that nobody answers has to end.
 pub fn Exchange.end_unanswered(edit self, edit tx: Tx, now: MonotonicTime) {
   late = @conversations.keys_where((_, each) => each.answerer is none and each.rings_until <= now)
-  @end_calls(edit tx, late, :no_answer)
+  @end_calls(edit tx, late, :no_answer, now)
 }
 
 // A shutdown closes the connections one at a time. If their calls ended that way too, others would
 // be recorded as resuming in the room.
-pub fn Exchange.end_all(edit self, edit tx: Tx) {
-  @end_calls(edit tx, @conversations.keys(), :disconnected)
+pub fn Exchange.end_all(edit self, edit tx: Tx, now: MonotonicTime) {
+  @end_calls(edit tx, @conversations.keys(), :disconnected, now)
 }
 
-fn Exchange.end_calls(edit self, edit tx: Tx, ids: [CallId], ending: Ending) {
+fn Exchange.end_calls(edit self, edit tx: Tx, ids: [CallId], ending: Ending, now: MonotonicTime) {
   if ids.is_empty() { return }
-  for id in ids.sorted() {
-    @tell_parties(edit tx, id, notices.ended(id, ending))
-    @conversations.remove(id)
+  id_set = Set.of(ids)
+  ended = @board.links.calls.filter(call => id_set.has(call.id))
+
+  // Most of what an ending changes is what its dial displaced.
+  cause = ended.max_by(call => @conversations.at(call.id).changes_by_dial)
+    else panic("every conversation has a call")
+
+  for call in ended {
+    @notify(edit tx, @parties(call.id), notices.ended(call.id, ending), call.request, now)
+    @conversations.remove(call.id)
   }
 
-  changed = @board.edit_value(next => next.end(Set.of(ids)))
-  @announce(edit tx, changed)
+  changed = @board.edit_value(next => next.end(id_set))
+  @announce(edit tx, changed, cause.request, now)
 }
 
 // ## Notices
@@ -230,14 +243,38 @@ fn Exchange.parties(self, id: CallId) -> List<CallerId> {
   @callers.at_site(conversation.to) + [conversation.dialer]
 }
 
-fn Exchange.tell_parties(edit self, edit tx: Tx, id: CallId, line: Str) {
-  for party in @parties(id) { @callers.tell(edit tx, party, line) }
+// Sends a notice that the dial or the ending of `cause` has set off, and counts it once for each
+// link that it crosses.
+fn Exchange.notify(
+  edit self,
+  edit tx: Tx,
+  hearers: [CallerId],
+  line: Str,
+  cause: Request,
+  now: MonotonicTime,
+) {
+  var crossed = List<SiteId>()
+  for hearer in hearers {
+    if not @callers.has(hearer) { continue }
+    @callers.tell(edit tx, hearer, line)
+    crossed.push_unique(@callers.site_of(hearer))
+  }
+
+  for link in crossed {
+    @notice_counts.add(@board.links, cause, link, line.size + 1, now)
+  }
 }
 
 // Tells both ends of each call that changed, and records it.
-fn Exchange.announce(edit self, edit tx: Tx, changed: [Change]) {
+fn Exchange.announce(
+  edit self,
+  edit tx: Tx,
+  changed: [Change],
+  cause: Request,
+  now: MonotonicTime,
+) {
   for change in changed {
-    @tell_parties(edit tx, change.call.id, notices.changed(@sites, change))
+    @notify(edit tx, @parties(change.call.id), notices.changed(@sites, change), cause, now)
     @backlog.add(edit tx, Entry {
       at: Clock.now(),
       call: Label(@sites, change.call),

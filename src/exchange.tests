@@ -34,7 +34,7 @@ fn Street.sign_in(edit self, site: Size) -> CallerId {
 
 fn Street.drop_and_sign_in(edit self, site: Size) {
   var tx = Tx.for_test()
-  @state.leave(edit tx, @phones[site])
+  @state.leave(edit tx, @phones[site], Clock.monotonic())
   @phones[site] = @sign_in(site)
 }
 
@@ -356,6 +356,7 @@ test "a site displaces 8,192 calls in one burst, give or take a dial" (throng: T
 
   // The wait is never longer than for any other dial, and other priorities don't share it.
   street.send(b, "DIAL a 3 1 1")
+  street.send(b, "HANGUP {street.state.last_call}")  // While it runs, the notices count too.
   _ = tasks.sleep(200ms)
   street.send(b, "DIAL a 2 1 1")
 }
@@ -378,6 +379,38 @@ fn crowded_city() -> Street {
 fn Street.make_round(edit self, to: Str = "center") {
   @send(depot, "DIAL {to} 2 256 256")
   @send(depot, "HANGUP {@state.last_call}")
+}
+
+test "a site's dials wait for its notices to drain, on its own links or any other" {
+  to = each("center", "clinic")
+  var street = crowded_city()
+  for _ in 0..2 {
+    street.make_round(to)
+    expect street.receive(center).size == if to == "center" { 13_139 } else { 13_100 }
+  }
+
+  for _ in 0..2 {
+    expect street.make_round(to) fails :too_fast
+    expect street.send(depot, "DIAL shelter 2 1 1") fails :too_fast
+    expect street.receive(center).is_empty() and street.state.last_call == 259
+    _ = tasks.sleep(1s)
+  }
+
+  street.make_round(to)
+}
+
+test "notices hold back only their own site and priority, and only for a more urgent call" {
+  var street = crowded_city()
+  for _ in 0..2 { street.make_round() }
+  street.send(clinic, "DIAL center 2 1 1")
+  street.send(clinic, "HANGUP 260")
+  street.send(depot, "HANGUP 2")
+  _ = tasks.sleep(200ms)  // The routine calls used up the burst at their priority.
+  street.send(depot, "DIAL center 1 1 1")
+  expect street.make_round() fails :too_fast
+
+  street.send(shelter, "HANGUP 1")
+  street.make_round()
 }
 
 test "urgent words arrive within two seconds while a lesser site floods for five minutes" {

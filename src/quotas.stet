@@ -32,7 +32,7 @@ pub fn Quotas.spend(edit self, request: Request, in_progress: [Call], now: Monot
 }
 
 // Counts the rest of what a dial has changed. A site never goes into debt, so however many calls it
-// has displaced, its next dial waits no longer than usual.
+// has displaced, this pace makes its next dial wait no longer than usual.
 pub fn Quotas.count_changes(edit self, request: Request, count: Size, now: MonotonicTime) {
   edit bucket = @buckets.at_to_edit((request.from, request.priority))
   use_up(edit bucket, count - dial_cost, now)

@@ -26,8 +26,9 @@ unique type Presence { caller: CallerId } cleanup leave(caller)
 fn leave(caller: CallerId) {
   is_shutting_down = listener.is_draining()
   shared_state.change(Shared, (state, tx) => {
-    if is_shutting_down { state.end_all(edit tx) }
-    state.leave(edit tx, caller)
+    now = Clock.monotonic()
+    if is_shutting_down { state.end_all(edit tx, now) }
+    state.leave(edit tx, caller, now)
   })
 }
 
