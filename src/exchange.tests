@@ -471,3 +471,100 @@ test "however a site floods, a link with a more urgent call keeps up" (crowd: Cr
     expect unread <= 3 * (16_384 + largest_round)
   }
 }
+
+test "when calls end together, the changes count for the one whose dial changed the most" {
+  var street = Street([101, 1, 100, 100, 1_000, 1_000], long_names)
+  street.send(b, "DIAL {long_names[a]} 5 1 1")
+  for _ in 0..100 { street.send(c, "DIAL {long_names[a]} 1 1 1") }
+  for id in 1..=101 { street.send(a, "ANSWER {id}") }
+  _ = street.receive(a)
+
+  // The warnings to a are just within the allowance, and the calls' resuming goes over it.
+  street.send(e, "DIAL {long_names[f]} 4 300 300")
+  street.send(e, "DIAL {long_names[c]} 3 100 100")
+  street.send(e, "DIAL {long_names[f]} 2 300 300")
+  expect street.receive(a).size <= 16_384
+  street.drop_and_sign_in(e)
+
+  expect street.send(e, "DIAL {long_names[f]} 3 1 1") fails :too_fast
+  for priority in [2, 4] { street.send(e, "DIAL {long_names[f]} {priority} 1 1") }
+}
+
+test "nothing is counted for a link on which nobody gets the notice" {
+  var street = Street([2, 1, 1])
+  street.send(b, "DIAL a 5 1 1")
+  street.send(c, "DIAL a 1 1 1")
+  street.send(a, "ANSWER 2")
+
+  // One more byte would be too many, but the only caller to tell at a is the one who has left.
+  links = street.state.board.links
+  rest = 16_384 - "RING 2 c 1 1\n".size
+  street.state.notice_counts.add(links, links.calls[1].request, a, rest, Clock.monotonic())
+  street.drop_and_sign_in(a)
+  street.send(c, "DIAL a 1 1 1")
+}
+
+// ## A model of the counts
+
+// The bytes that callers have received, by dialing site, priority and link.
+type Tally = Map<(Size, Int, Size), Int>
+
+fn Street.count_notices(edit self, edit tally: Tally, from: Size, priority: Int) {
+  for link in 0..@phones.size {
+    text = @receive(link)
+    for line in text.lines() {
+      if not line.starts_with("OK") {
+        tally.get_or_insert((from, priority, link), 0) += line.size + 1
+      }
+    }
+  }
+}
+
+// In 32 ms, a quarter of a link carries a byte for each kbit/s.
+fn Street.drain(self, edit tally: Tally, ticks: Int) {
+  _ = tasks.sleep(32ms * ticks)
+  for key in tally.keys() {
+    tally[key] = max(tally[key] - ticks * @audit.capacities[key.2], 0)
+  }
+}
+
+fn Street.must_wait(self, tally: Tally, from: Size, priority: Int) -> Bool {
+  @state.board.links.calls.any(call => {
+    ends = [call.request.from, call.request.to]
+    call.rate > 0
+      and call.request.priority > priority
+      and ends.any(link => (tally.get((from, priority, link)) else 0) > 16_384)
+  })
+}
+
+// No site dials often enough here to meet the pace for dialing.
+test "a dial waits exactly when its own notices are crowding a more urgent call" (crowd: Crowd) {
+  var street = Street([40, 40, 40, 40], long_names), tally = Tally()
+  for site in 0..4 { _ = street.sign_in(site) }  // Each call rings for two callers.
+
+  for step in 0..crowd + 200 {
+    from = if step < crowd { a } else { Sim.below(4) }
+    to = if step < crowd { b } else { (from + 1 + Sim.below(3)) % 4 }
+    (priority, rate) = if step < crowd {
+      (1, 1)
+    } else {
+      sim.one_of([(2, 38), (2, 38), (3, 38), (1 + Sim.below(5), 1)])
+    }
+
+    line = "DIAL {long_names[to]} {priority} {rate} {rate}"
+    if street.must_wait(tally, from, priority) {
+      expect street.send(from, line) fails :too_fast
+    } else {
+      street.send(from, line) catch :busy {}
+    }
+
+    street.count_notices(edit tally, from, priority)
+    for call in street.state.board.links.calls.filter(call => call.id > crowd) {
+      if Sim.below(40) > call.request.minimum + 2 { continue }
+      street.send(sim.one_of([call.request.from, call.request.to]), "HANGUP {call.id}")
+      street.count_notices(edit tally, call.request.from, call.request.priority)
+    }
+
+    street.drain(edit tally, Sim.below(6))
+  }
+}

@@ -193,6 +193,27 @@ test "a caller who redials without a pause is slowed down, at that priority only
   })
 }
 
+test "a site's callers share one count of notices, even if they dial at once or sign in later" {
+  with_sites(scene.sites_json.replace("64", "264").replace("48", "256"), () => {
+    for site in ["center", "shelter", "depot"] { sign_in(site, site) }
+    for caller in ["ann", "bo", "cy"] { sign_in(caller, "depot") }
+    connect("shelter", "center", "4 8 8", 1)
+    _ = send("depot", "DIAL center 1 1 1\n".repeat(256) + "PING")
+
+    // This leaves the count low enough for two more dials, though the links have room for three.
+    _ = send("ann", "DIAL center 2 256 256\nHANGUP 258")
+    replies = simulate(only: [], () => {
+      tasks.map(["ann", "bo", "cy"], caller => send(caller, "DIAL center 2 80 80").join("\n"))
+    })
+
+    expect replies.sorted() == ["ERR too_fast", "OK 259 80", "OK 260 80"]
+    expect send("late", "{hello("depot")}\nDIAL center 2 1 1") == ["OK depot", "ERR too_fast"]
+    expect send("shelter", "DIAL center 2 1 1") == ["OK 261 1"]
+    wait(2s)
+    expect send("ann", "DIAL center 2 1 1") == ["OK 262 1"]
+  })
+}
+
 test "of equals who dial or answer at once, only one succeeds" {
   with_callers(() => {
     sign_in("ann", "center")
