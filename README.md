@@ -91,14 +91,18 @@ These are about the switchboard (src/board.stet and what it imports), which deci
 - A new call that's given more than its minimum leaves free, on both of its links, all that slowed and suspended calls of its priority and above are *owed*: the best rate that each has had, less its present one. If it's given less than it prefers, one of its links has no more free than that. That it doesn't grow into owed room later is only tested.
 - No call stays suspended if it would fit beside the calls of its own priority and above, and none stays below the best rate that it has had while both of its links have room. Room that a lesser call holds doesn't count for that, so a call may stay slowed behind one.
 
-The rest are about a whole *step*: the net effect of a dial or a hang-up, with all that it sets off. src/fairness.stet defines their terms.
+The next are about a whole *step*: the net effect of a dial or a hang-up, with all that it sets off. src/fairness.stet defines their terms.
 - A dial slows or suspends only calls of lower priority, and none if its minimum fits in the free room. A hang-up costs a call something only if a more urgent one resumes on one of its links. Neither drops any other call.
 - The board reports each other call whose rate has changed, once, with its old and new rates, and reports nothing else. For each loss it names a more urgent call that started or resumed in that step, on a link that the two share.
 - A call that's suspended wouldn't fit on that link even if every call below the named one were slowed to its minimum, every lesser call gave way, no equal had resumed, and nobody had sped up.
 - A call that's slowed has a link that's full, not counting what anyone gained by speeding up. It loses no more than the more urgent calls would have lacked on the link that it shares with the named one, had every lesser call run on at its minimum and no equal or lesser call resumed. That bound counts lesser calls that were in fact suspended, so it doesn't rule out that an equal resumes in room that the slowed call could have used.
 - Every step comes to an end. It can't panic, except perhaps while it chooses among equals, adds up rates in `blame.add_up`, or works out who may grow.
 
-The proofs stop at the board. Parsing a dial, and turning the board's report into notices and history, are only tested.
+Two more are about the counts of notices (src/notice_counts.stet).
+- They hold a dial back exactly when one for its site and priority is over the limit, on a link with a more urgent call running.
+- Adding to a count never changes that answer for another site or another priority.
+
+The proofs stop there. Parsing a dial, turning the board's report into notices and history, whose count each notice goes to, and the counts' limit and draining are only tested.
 
 ## What's tested or checked
 
@@ -106,6 +110,7 @@ The proofs stop at the board. Parsing a dial, and turning the board's report int
 - Tested, for one call's placement: the fewest calls are suspended when the candidates are all of one priority (against trying every set), and who is slowed first. Across several priorities, or when several calls start in one step, the set is only one that nobody could be spared from, and in such a step a lesser call may keep more than its minimum beside a slowed one.
 - Tested, on generated traffic: both ends and nobody else are told of each change, and each entry for the history has the right call, rates, cause and time. Which call is named, when several could be, is tested too.
 - Tested: an entry that HISTORY has shown survives crashes, power failures and a bad disk. A shutdown adds no entries, one site's burst of dials loses none, and a loss leaves a gap in their numbers.
+- Tested, on generated floods: a caller who reads at their link's capacity, with a more urgent call running, falls only a fixed amount behind on one site's notices. A dial is held back exactly when a count of what callers received says so. In one five-minute flood, every urgent line arrives within two seconds.
 - Tested, on generated talk: neither notices nor lesser calls' words get a speaker refused.
 - Tested: the order in which calls are restored and spared, growth toward a preferred rate, sign-in, parsing, quotas, the metering of speech, and callers who act at once.
 - Checked on every save: no entry in the history is changed or removed.

@@ -1,7 +1,7 @@
 // Counts the notices that each site's calls set off, by priority and link, so that its dialing can
 // be held back before they bury a more urgent call's words.
 import shared_state { Table, Visitor }
-import ./calls { Request }
+import ./calls { Request, load }
 import ./links { Links }
 import ./units { Priority, Rate, SiteId, top_priority }
 
@@ -43,6 +43,13 @@ pub fn NoticeCounts.add(
 ) {
   require link < links.capacities.size
 
+  // **Own notices.** This never decides a dial by another site, or at another priority.
+  claim every other: Request, later_links: Links, later: MonotonicTime {
+    if other.from != cause.from or other.priority != cause.priority {
+      @holds_back(later_links, other, later) == (old self).holds_back(later_links, other, later)
+    }
+  }
+
   account = Account(cause, link)
   parts = @parts_left(account, links.capacities[link], now) + i128(bytes) * parts_per_byte
   @counts.put(account, Count { parts, at: now })
@@ -50,6 +57,12 @@ pub fn NoticeCounts.add(
 
 // Whether a dial has to wait until one of its site's counts has drained.
 pub fn NoticeCounts.holds_back(self, links: Links, request: Request, now: MonotonicTime) -> Bool {
+  claim result == any link in 0..links.capacities.size {
+    load(links.calls, link, request.priority + 1) > 0
+      and @parts_left(Account(request, link), links.capacities[link], now)
+        > max_bytes * parts_per_byte
+  }
+
   if request.priority == top_priority { return false }
   for link, capacity in links.capacities {
     has_more_urgent = links.room_on(link, request.priority + 1) < capacity
