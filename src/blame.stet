@@ -83,8 +83,6 @@ pub fn assign(links: Links) -> List<Blame> {
 
     pressures = pressures_on(links, priority)
     for next, call in links.calls {
-      invariant blames.size == links.calls.size
-
       if call.has_lost() and call.request.priority == priority {
         blames[next] =
           blame_for(links, call, pressures[call.request.from], pressures[call.request.to])

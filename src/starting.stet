@@ -52,7 +52,6 @@ pub fn spare(edit links: Links, at: Size, leeway: Leeway) {
 
   request = links.calls[at].request
   undo_starts_below(edit links, request.priority + 1)
-  proof stays_accounted_for(old links, links, priority + 1)
   slow_for(edit links, at, request.from, leeway.from)
   spec halfway = links
   slow_for(edit links, at, request.to, leeway.to)
@@ -105,7 +104,6 @@ fn slow_for(edit links: Links, at: Size, link: SiteId, leeway: Priority) {
   request = links.calls[at].request
   while links.room_on(link, request.priority) < request.minimum {
     invariant were_only_slowed(old links, links, leeway)
-    invariant is_accounted_for(links, request.priority + 1)
     decreases load(links.calls, link, request.priority)
 
     found = next_to_slow(links.calls, link, request.priority, leeway)

@@ -76,8 +76,8 @@ proof fn tight_is_accounted_for(links: Links, ceiling: Int) {
       accounts_for(links, call, call.request.from) or accounts_for(links, call, call.request.to)
     }
   } by {
-    loss_is_wanted(links, at, call.request.from)
-    loss_is_wanted(links, at, call.request.to)  // Either end may be the tight one.
+    loss_is_wanted(links, at, call.request.from)  // The tight link may be the dialer's,
+    loss_is_wanted(links, at, call.request.to)    // or the other end's.
   }
 }
 
