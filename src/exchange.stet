@@ -13,7 +13,7 @@ import ./notices { Ending, Label }
 import ./protocol { Command, Dial, Refusal, listing, page_size }
 import ./quotas { Quotas }
 import ./sites { Site }
-import ./units { SiteId }
+import ./units { Rate, SiteId }
 
 const ring_time = 60s
 
@@ -63,6 +63,8 @@ pub fn new(sites: [Site], saved: History) -> SharedState<Exchange> {
 }
 
 fn Exchange.find_site(self, name: Str) -> SiteId? { @sites.find_where(site => site.name == name) }
+
+fn Exchange.capacity(self, link: SiteId) -> Rate { @board.links.capacities[link] }
 
 fn Exchange.call(self, id: CallId) -> Call {
   @board.links.calls[@board.links.find(id) else panic("every conversation has a call")]
@@ -122,6 +124,7 @@ fn Exchange.dial(edit self, edit tx: Tx, caller: CallerId, dial: Dial, now: Mono
   to = @find_site(dial.to) else fail Refusal.no_such_site
   if to == from { fail Refusal.same_site }
   if dial.priority > @sites[from].max_priority { fail Refusal.not_allowed }
+  if @capacity(from) == 0 or @capacity(to) == 0 { fail Refusal.link_down }
 
   // Nobody is disturbed for a call that there's no one to answer.
   if @callers.at_site(to).is_empty() { fail Refusal.unattended }

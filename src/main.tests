@@ -183,6 +183,16 @@ test "a dial that's refused disturbs nobody" {
   })
 }
 
+test "a dial from or to a link at 0 gets link_down, after not_allowed and before unattended" {
+  with_sites(scene.sites_json.replace("48", "0"), () => {
+    sign_in("shelter", "shelter")
+    expect send("shelter", "DIAL depot 5 8 8") == ["ERR not_allowed"]
+    expect send("shelter", "DIAL depot 4 8 8") == ["ERR link_down"]
+    sign_in("depot", "depot")
+    expect send("depot", "DIAL shelter 1 8 8\nPING") == ["ERR link_down", "OK"]
+  })
+}
+
 test "a caller who redials without a pause is slowed down, at that priority only" {
   with_callers(() => {
     flood = List.filled_by(257, at => "DIAL center 1 8 8\nHANGUP {at + 1}").join("\n")

@@ -28,6 +28,7 @@ pub type Refusal =
   | no_such_site
   | same_site
   | not_allowed
+  | link_down
   | unattended
   | too_many_calls
   | busy
