@@ -1,7 +1,12 @@
+import ./history { RateChange }
 import ./notices { Label }
 
 const call = Label { id: 1, from: "depot", to: "center", priority: 1 }
-const entry = Entry { at: Moment.epoch(), call, previous_rate: 0, rate: 8, by: none }
+
+const entry = Entry {
+  at: Moment.epoch(),
+  event: :rate(RateChange { call, previous_rate: 0, rate: 8, by: none }),
+}
 
 test "an entry that's lost to a full backlog leaves a gap in the numbers" {
   var unsaved = Backlog(0), tx = Tx.for_test()

@@ -6,10 +6,10 @@ import ./board { Board }
 import ./callers { CallerId, Callers }
 import ./calls { Call, CallId, Request }
 import ./changes { Change }
-import ./history { Entry, History }
+import ./history { Entry, History, RateChange }
 import ./meter { Meter }
 import ./notice_counts { NoticeCounts }
-import ./notices { Ending, Label }
+import ./notices { Culprit, Ending, Label }
 import ./protocol { Command, Dial, Refusal, listing, page_size }
 import ./quotas { Quotas }
 import ./sites { Site }
@@ -280,10 +280,12 @@ fn Exchange.announce(
     @notify(edit tx, @parties(change.call.id), notices.changed(@sites, change), cause, now)
     @backlog.add(edit tx, Entry {
       at: Clock.now(),
-      call: Label(@sites, change.call),
-      previous_rate: change.previous_rate,
-      rate: change.call.rate,
-      by: change.by.map(urgent => Label(@sites, urgent)),
+      event: :rate(RateChange {
+        call: Label(@sites, change.call),
+        previous_rate: change.previous_rate,
+        rate: change.call.rate,
+        by: change.by.map(urgent => Culprit.call(Label(@sites, urgent))),
+      }),
     })
   }
 }

@@ -100,10 +100,12 @@ fn Street.finish_step(edit self, dialed: CallId? = none) {
       @entry_count + at + 1,
       Entry {
         at: Clock.now(),
-        call: @label(changed[at]),
-        previous_rate: changed[at].previous_rate,
-        rate: changed[at].rate,
-        by: changed[at].by.map(id => @label(@audit.call(id))),
+        event: :rate(RateChange {
+          call: @label(changed[at]),
+          previous_rate: changed[at].previous_rate,
+          rate: changed[at].rate,
+          by: changed[at].by.map(id => Culprit.call(@label(@audit.call(id)))),
+        }),
       },
     ),
   )

@@ -1,12 +1,47 @@
-// The saved record of who was displaced by whom, and of when they were restored.
+// The saved record of who was displaced by whom, of when they were restored, and of each change to
+// a link's capacity.
 import server/rules
 import server/saved_state
 import server/store
 import ./calls { CallId }
-import ./notices { Label }
+import ./notices { Culprit, Label }
 import ./protocol { page_size }
+import ./units { Rate }
 
-pub data Entry { at: Moment, call: Label, previous_rate: Int, rate: Int, by: Label? }
+pub data Entry { at: Moment, event: Event }
+
+pub type Event = rate(RateChange) | capacity(CapacityChange)
+
+pub data RateChange { call: Label, previous_rate: Int, rate: Int, by: Culprit? }
+
+pub data CapacityChange {
+  site: Text,
+  previous_capacity: Rate,
+  capacity: Rate,
+  listed_capacity: Rate,  // as the sites file had it then
+  operator: Text,
+}
+
+pub Entry is store.Row {
+  version = 2
+
+  fn upgrade(take old: EntryV1) -> Entry {
+    Entry {
+      at: old.at,
+      event: :rate(RateChange {
+        call: old.call,
+        previous_rate: old.previous_rate,
+        rate: old.rate,
+        by: old.by.map(urgent => Culprit.call(urgent)),
+      }),
+    }
+  }
+}
+
+// An entry as it was saved before capacities could change.
+data EntryV1 { at: Moment, call: Label, previous_rate: Int, rate: Int, by: Label? }
+
+pub EntryV1 is store.Row
 
 pub type History {
   entries: store.Table<Int, Entry, store.OnDisk> = store.Table(),
@@ -34,8 +69,10 @@ pub fn save(batch: [(Int, Entry)]) {
       if number <= saved.last_entry { continue }
       saved.entries.put(number, entry)
       saved.last_entry = number
-      saved.last_call = max(saved.last_call, entry.call.id)
-      if entry.by is some(urgent) { saved.last_call = max(saved.last_call, urgent.id) }
+      if entry.event is :rate(change) {
+        saved.last_call = max(saved.last_call, change.call.id)
+        if change.by is some(:call(urgent)) { saved.last_call = max(saved.last_call, urgent.id) }
+      }
     }
   })
 }
@@ -46,9 +83,16 @@ pub fn page(after: Int) -> List<Text> {
     database.state(),
     saved => saved.entries.all().after(after).limit(page_size).to_list(),
   )
-  rows.map(((number, entry)) => {
-    effect = notices.effect(entry.previous_rate, entry.rate)
-    line = "ENTRY {number} {entry.at} {effect} {entry.call} {entry.previous_rate} {entry.rate}"
-    if entry.by is some(urgent) { "{line} BY {urgent}" } else { line }
-  })
+  rows.map(((number, entry)) => "ENTRY {number} {entry.at} {describe(entry.event)}")
+}
+
+fn describe(event: Event) -> Text {
+  match event {
+    :rate(RateChange { call, previous_rate, rate, by }) => {
+      line = "{notices.effect(previous_rate, rate)} {call} {previous_rate} {rate}"
+      if by is some(culprit) { "{line} BY {culprit}" } else { line }
+    }
+    :capacity(CapacityChange { site, previous_capacity, capacity, operator, .. }) =>
+      "CAPACITY {site} {previous_capacity} {capacity} BY {operator}"
+  }
 }

@@ -12,10 +12,14 @@ with scenarios
 fn with_server(scenario: fn()) { with_sites(scene.sites_json, scenario) }
 
 fn with_sites(sites_json: Str, scenario: fn()) {
+  with_files([("sites.json", sites_json)], scenario)
+}
+
+fn with_files(files: [(Str, [u8])], scenario: fn()) {
   scenarios.run(
     main,
     settings: [scene.tokens, "--listen", "127.0.0.1:8090", "--sites", "sites.json"],
-    files: [("sites.json", sites_json)],
+    files: files,
     scenario,
   )
 }
@@ -358,6 +362,26 @@ test "the history says who was displaced by whom, and goes on after a power fail
       == ["OK 1", "ENTRY 3 SLOWED 3 depot center 1 48 40 BY 4 depot center 2"]
     expect read_history("ann", "HISTORY 3") == ["OK 0"]
   })
+}
+
+// The relay wrote this in the scene above, before its entries could be about capacity.
+const first_version: [u8] = embed "../test/saved/history-v1.journal"
+
+test "a history that the first version saved is shown as it was, and goes on" {
+  with_files(
+    [("sites.json", scene.sites_json), ("data/state.0", ""), ("data/state.1", first_version)],
+    () => {
+      sign_in("ann", "depot")
+      sign_in("bo", "center")
+      _ = send("ann", "DIAL center 1 48 8\nDIAL center 2 8 8")
+      expect read_history("ann") == [
+        "OK 3",
+        first_entry,
+        "ENTRY 2 RESUMED 1 depot center 1 0 48",
+        "ENTRY 3 SLOWED 3 depot center 1 48 40 BY 4 depot center 2",
+      ]
+    },
+  )
 }
 
 test "the history has every kind of change, in order, across its pages" {

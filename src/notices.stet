@@ -24,6 +24,20 @@ pub Label is Shown {
   fn text(self) -> Text { "{@id} {@from} {@to} {@priority}" }
 }
 
+// What a warning or an entry names as the cause of a call's loss.
+pub type Culprit = call(Label) | link(site: Text)
+
+pub Culprit is Bytes
+
+pub Culprit is Shown {
+  fn text(self) -> Text {
+    match self {
+      :call(label) => "{label}"
+      :link(site) => "LINK {site}"
+    }
+  }
+}
+
 pub fn ring(all_sites: [Site], call: Call) -> Text {
   "RING {call.id} {all_sites[call.request.from].name} {call.request.priority} {call.rate}"
 }
