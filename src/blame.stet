@@ -4,18 +4,19 @@ part proofs/blame
 
 import ./calls { Call }
 import ./fairness {
-  accounts_for, capacity, could_keep, firm_load, is_between_moves, is_displaced_by, is_modest,
-  is_on, wanted_load,
+  accounts_for, capacity, could_keep, firm_load, is_between_moves, is_displaced_by,
+  is_displaced_by_fade, is_modest, is_on, wanted_load,
 }
 import ./links { Links }
-import ./units { Priority, Rate, SiteId, top_priority }
+import ./units { Priority, Rate, SiteId, Urgency, fade_priority, top_priority }
 
 // At each end of a call, the priority below which other calls may be slowed in order to spare it.
-pub data Leeway { from: Priority, to: Priority }
+pub data Leeway { from: Urgency, to: Urgency }
 
 pub type Blame =
   | no_loss
   | displaced_by(Size)  // the position of the more urgent call
+  | faded(SiteId)       // the link that no longer has room for it
   | needless(Leeway)    // It's suspended, but could be spared.
 
 // Each call that has lost something names a call that displaced it.
@@ -38,6 +39,7 @@ spec fn is_right(links: Links, call: Call, verdict: Blame) -> Bool {
   match verdict {
     :no_loss => call.rate >= call.previous_rate
     :displaced_by(at) => at < links.calls.size and is_displaced_by(links, call, links.calls[at])
+    :faded(link) => is_displaced_by_fade(links, call, link)
     :needless(leeway) => is_needless(links, call, leeway)
   }
 }
@@ -93,13 +95,36 @@ pub fn assign(links: Links) -> List<Blame> {
   blames
 }
 
+// A call that wouldn't fit on a faded link even if nobody had resumed hasn't given way to those who
+// did, so this names the link in their place.
+pub fn name_fade(links: Links, link: SiteId, edit blames: List<Blame>) {
+  require link < links.capacities.size and blames.size == links.calls.size
+
+  for priority in 1..top_priority + 1 {
+    kept = add_up(links, (call, _) => {
+      if call.has_started() { 0 } else { firm_rate(call, priority, fade_priority) }
+    })
+
+    for next, call in links.calls {
+      request = call.request
+      if request.priority != priority or not request.crosses(link) { continue }
+      if call.has_lost()
+          and call.rate == 0
+          and kept[link] > links.capacities[link] - request.minimum {
+        blames[next] = :faded(link)
+      }
+    }
+  }
+}
+
 // What the calls of one priority are up against on one link.
 data Pressure {
   // The least urgent of the more urgent calls that have started here, and the newest of those.
   displacer: Size?,
 
-  // Only calls below the displacer's priority may be slowed, or one would pay for its equal.
-  leeway: Priority,
+  // Only calls below the displacer's priority may be slowed, or one would pay for its equal. If
+  // there's none and the link has faded, any call may.
+  leeway: Urgency,
 
   room_by_slowing: Int,  // what that would leave for a call that this step suspended
   free_room: Int,
@@ -135,8 +160,10 @@ fn pressures_on(links: Links, priority: Priority) -> List<Pressure> {
   claim every link, pressure in result { pressure.describes(links, link, priority) }
 
   displacers = find_displacers(links, priority)
-  leeways: List<Priority> = displacers.map(found => {
-    if found is some(at) { links.calls[at].request.priority } else { priority }
+  held = add_up(links, (call, _) => call.previous_rate)
+  leeways = List<Urgency>.filled_by(links.capacities.size, link => match displacers[link] {
+    some(at) => links.calls[at].request.priority
+    none => if held[link] > links.capacities[link] { fade_priority } else { priority }
   })
 
   firm = add_up(links, (call, link) => firm_rate(call, priority, leeways[link]))
@@ -195,7 +222,7 @@ fn add_up(links: Links, amount: fn(Call, SiteId) -> Rate) -> List<Int> {
 }
 
 // What a call keeps, even if that leaves one of this priority suspended.
-fn firm_rate(call: Call, priority: Priority, leeway: Priority) -> Rate {
+fn firm_rate(call: Call, priority: Priority, leeway: Urgency) -> Rate {
   own = call.request.priority
   if own < priority or (own == priority and call.has_started()) { return 0 }
   if own < leeway { min(call.rate, call.request.minimum) } else { call.rate }
@@ -231,7 +258,11 @@ fn blame_for(links: Links, call: Call, from: Pressure, to: Pressure) -> Blame {
     return :displaced_by(at)
   }
 
-  if second > 0 and to.displacer is some(at) { return :displaced_by(at) }
+  if second > 0 and second >= first and to.displacer is some(at) { return :displaced_by(at) }
+
+  // A link that's short with no displacer has faded.
+  if first > second { return :faded(call.request.from) }
+  if second > 0 { return :faded(call.request.to) }
   :needless(Leeway { from: from.leeway, to: to.leeway })
 }
 

@@ -1,6 +1,6 @@
 // The switchboard, which decides every call's rate. Calls come and go only through `dial` and
 // `end`.
-import ./blame { stay_explained }
+import ./blame { Blame, stay_explained }
 import ./calls { CallId, Request, began_with, owed }
 import ./changes { Change, are_reported, are_truthful }
 import ./choosing
@@ -185,12 +185,37 @@ pub fn Board.end(edit self, ids: Set<CallId>) -> List<Change> {
 
   @links.remove(ids)
   @links.begin_step()
-  blames = settle(edit @links)
-  spec settled = @links
-  targets = growth_targets(@links)
-  speed_up(edit @links, targets)
-  proof stay_explained(settled, @links, blames)
+  blames = give_out_room(edit @links)
   changes.report(@links, blames, blames.size)
+}
+
+// Sets what a link carries now, and returns what that did to the calls.
+pub fn Board.set_capacity(edit self, link: SiteId, capacity: Rate) -> List<Change> {
+  require link < @links.capacities.size
+
+  has_risen = capacity > @links.capacities[link]
+  has_faded = capacity < @links.used_on(link)
+  @links.begin_step()
+  if has_faded {
+    starting.fade(edit @links, link, capacity)
+  } else {
+    @links.set_capacity(link, capacity)
+    if not has_risen { return [] }
+  }
+
+  var blames = give_out_room(edit @links)
+  if has_faded { blame.name_fade(@links, link, edit blames) }
+  changes.report(@links, blames, blames.size)
+}
+
+// Calls resume, are restored, and then grow. Returns who is to blame for each call's loss.
+fn give_out_room(edit links: Links) -> List<Blame> {
+  blames = settle(edit links)
+  spec settled = links
+  targets = growth_targets(links)
+  speed_up(edit links, targets)
+  proof stay_explained(settled, links, blames)
+  blames
 }
 
 // A call that began below its preferred rate may grow, but not into room that a displaced call once

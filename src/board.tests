@@ -64,7 +64,12 @@ test "room to grow goes to the higher priority, and none of it is promised twice
 
 fn summaries(changed: [Change]) -> List<Text> {
   changed.map(change => {
-    cause = if change.by is some(urgent) { " by {urgent.id}" } else { "" }
+    cause = match change.by {
+      some(:call(urgent)) => " by {urgent.id}"
+      some(:link(link)) => " by link {link}"
+      none => ""
+    }
+
     "{change.call.id}: {change.previous_rate} to {change.call.rate}{cause}"
   })
 }
@@ -90,6 +95,33 @@ test "calls that end together don't resume on the way out" {
     [request(0, 1, 2, 32, 32), request(0, 2, 3, 32, 32), request(1, 3, 1, 32, 32)],
   )
   expect board.end(Set.of([2, 1])).is_empty()
+}
+
+// ## Links that fade
+
+test "a fall that the rates still fit changes no call" {
+  var board = board_with([64, 64], [request(0, 1, 5, 32, 8)])
+  expect board.set_capacity(1, 32).is_empty()
+  expect summaries(board.set_capacity(1, 31)) == ["1: 32 to 31 by link 1"]
+}
+
+test "a call that resumes in a fade is named only by those that it leaves short" {
+  var board = board_with(
+    [72, 34, 64],
+    [request(0, 1, 3, 8, 8), request(0, 1, 5, 34, 34), request(0, 2, 1, 30, 24)],
+  )
+  (capacity, outcome): (Rate, Text) = each((33, "25 by 1"), (24, "0 by 1"), (23, "0 by link 0"))
+  expect summaries(board.set_capacity(0, capacity))
+    == ["1: 0 to 8", "2: 34 to 0 by link 0", "3: 30 to {outcome}"]
+}
+
+test "a call on a failed link names it, though another resumes in its room at the far end" {
+  var board = board_with(
+    [64, 32, 32],
+    [request(1, 2, 3, 32, 32), request(0, 1, 5, 32, 32), request(0, 2, 1, 32, 32)],
+  )
+  expect summaries(board.set_capacity(0, 0))
+    == ["1: 0 to 32", "2: 32 to 0 by link 0", "3: 32 to 0 by link 0"]
 }
 
 // ## Generated traffic
@@ -128,4 +160,45 @@ test "once later calls have ended, in any order, the earlier ones are as they we
   var ids = dial_all(edit board, later, earlier.size)
   while not ids.is_empty() { _ = board.end(Set.of([ids.remove(Sim.below(ids.size))])) }
   expect rates(board.links) == before
+}
+
+type Loss = Int where 0 <= it <= 24
+data Fade { link: Site, loss: Loss }
+
+fn Fade.capacity(self) -> Rate { max(thin_links[@link] - @loss, 0) }
+
+test "once faded links have come back, in any order, every call has its old rate" (
+  dials: [Dial],
+  fades: [Fade],
+) {
+  var board = Board(thin_links)
+  _ = dial_all(edit board, dials, 0)
+  while board.links.calls.any(call => call.rate < call.best_rate) {
+    _ = board.end(Set.of([sim.one_of(board.links.calls).id]))
+  }
+
+  before = rates(board.links)
+  for fade in fades { _ = board.set_capacity(fade.link, fade.capacity()) }
+  for fade in fades { _ = board.set_capacity(fade.link, thin_links[fade.link]) }
+  expect rates(board.links) == before
+}
+
+test "a fade takes its room just as a more urgent call would" (dials: [Dial], fade: Fade) {
+  // The model's calls are each a priority lower, so that a dial to a spare site outranks them all.
+  capacities: List<Rate> = copy thin_links[..] + [99]
+  var board = Board(capacities), model = Board(capacities)
+  _ = dial_all(edit board, dials.map(dial => Dial { ..dial, priority: max(dial.priority, 2) }), 1)
+  _ = dial_all(
+    edit model,
+    dials.map(dial => Dial { ..dial, priority: max(dial.priority - 1, 1) }),
+    1,
+  )
+
+  lost = thin_links[fade.link] - fade.capacity()
+  if lost > 0 and not model.dial(0, request(fade.link, 4, 5, lost, lost)).is_empty() {
+    _ = model.end(Set())  // What that frees is given out as after a hang-up.
+  }
+
+  _ = board.set_capacity(fade.link, fade.capacity())
+  expect rates(board.links) == rates(model.links)[..board.links.calls.size]
 }

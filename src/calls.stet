@@ -17,7 +17,7 @@ pub data Call {
   request: Request,
   rate: Rate = 0,           // 0 while it's suspended
   best_rate: Rate = 0,      // the highest that it has had, which is what it's restored to
-  previous_rate: Rate = 0,  // what it had when this step, a dial or a hang-up, began
+  previous_rate: Rate = 0,  // what it had when this step began
 }
   where rate <= best_rate
     and request.accepts(rate)

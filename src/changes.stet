@@ -1,21 +1,23 @@
-// Reports what one dial or hang-up did to the other calls.
+// Reports what one step did to the calls that were in progress.
 import ./blame { Blame }
 import ./calls { Call }
 import ./fairness { is_displaced_by }
 import ./links { Links }
-import ./units { Rate }
+import ./units { Rate, SiteId }
 
-// `call` has its new rate. If that's lower, `by` is the call that displaced it.
+pub type Cause = call(Call) | link(SiteId)
+
+// `call` has its new rate. If that's lower, `by` is the call or the link that displaced it.
 pub type Change {
   pub readonly call: Call,
   pub readonly previous_rate: Rate,
-  pub readonly by: Call?,
+  pub readonly by: Cause?,
 }
   claim @call.rate != @previous_rate and @previous_rate == @call.previous_rate
   claim (@by is not none) == (@call.rate < @previous_rate)
 
   // **Precedence.** A call is never displaced by one of equal or lower priority.
-  claim if @by is some(urgent) { urgent.request.priority > @call.request.priority }
+  claim if @by is some(:call(urgent)) { urgent.request.priority > @call.request.priority }
 
 // Every call of `before` whose rate is different in `after` has a change that says so.
 pub spec fn are_reported(before: [Call], after: [Call], changes: [Change]) -> Bool {
@@ -33,7 +35,7 @@ pub spec fn are_truthful(links: Links, count: Int, changes: [Change]) -> Bool {
     and changes.map(change => change.call)
       == links.calls[..count].filter(call => call.rate != call.previous_rate)
     and every change in changes {
-      if change.by is some(urgent) {
+      if change.by is some(:call(urgent)) {
         links.calls.has(urgent) and is_displaced_by(links, change.call, urgent)
       }
     }
@@ -55,10 +57,10 @@ pub fn report(links: Links, blames: [Blame], count: Size) -> List<Change> {
 
     call = links.calls[next]
     if call.rate == call.previous_rate { continue }
-    by: Call? = if call.has_lost() and blames[next] is :displaced_by(urgent) {
-      links.calls[urgent]
-    } else {
-      none
+    by: Cause? = match blames[next] {
+      :displaced_by(urgent) if call.has_lost() => :call(links.calls[urgent])
+      :faded(link) if call.has_lost() => :link(link)
+      else => none
     }
 
     found.push(Change { call, previous_rate: call.previous_rate, by })

@@ -1,8 +1,8 @@
-// Makes room for one call, by slowing lesser calls and then by suspending some of them.
+// Makes room for one call or one fade, by slowing lesser calls and then by suspending some of them.
 import ./calls { Call, Request, load, same_calls, share }
 import ./links { Links }
 import ./sharing { hand_out, is_stuck }
-import ./units { Priority, Rate }
+import ./units { Rate, SiteId, Urgency, fade_priority }
 
 // Whether a call's minimum fits beside the calls that it may not disturb.
 pub fn can_place(links: Links, request: Request) -> Bool {
@@ -49,8 +49,7 @@ pub fn place(edit links: Links, at: Size) {
 
   // Take every lesser call off, and put back what fits: all the minimums first, so that nobody is
   // suspended to keep another call fast. Calls on other links get back all that they had.
-  minimums: List<Rate> =
-    links.calls.map(call => if call.is_running() { call.request.minimum } else { 0 })
+  minimums = running_minimums(links)
   rates = links.calls.map(call => call.rate)
   suspend_below(edit links, request.priority)
   links.set_rate(at, request.minimum)
@@ -60,7 +59,23 @@ pub fn place(edit links: Links, at: Size) {
   proof only_sped_up(slowed, links, request.priority)
 }
 
-fn suspend_below(edit links: Links, priority: Priority) {
+// Lowers a link's capacity, and takes the room as `place` would for a call that outranked them all.
+pub fn shrink(edit links: Links, link: SiteId, capacity: Rate) {
+  require link < links.capacities.size
+
+  minimums = running_minimums(links)
+  rates = links.calls.map(call => call.rate)
+  suspend_below(edit links, fade_priority)
+  links.set_capacity(link, capacity)
+  hand_out(edit links, minimums, short: (link, link))
+  hand_out(edit links, rates, short: (link, link))
+}
+
+fn running_minimums(links: Links) -> List<Rate> {
+  links.calls.map(call => if call.is_running() { call.request.minimum } else { 0 })
+}
+
+fn suspend_below(edit links: Links, priority: Urgency) {
   spec before = old links.calls
 
   claim links.capacities == old links.capacities and same_calls(before, links.calls)

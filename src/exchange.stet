@@ -284,7 +284,7 @@ fn Exchange.announce(
         call: Label(@sites, change.call),
         previous_rate: change.previous_rate,
         rate: change.call.rate,
-        by: change.by.map(urgent => Culprit.call(Label(@sites, urgent))),
+        by: change.by.map(by => Culprit(@sites, by)),
       }),
     })
   }

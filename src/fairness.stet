@@ -1,8 +1,8 @@
 // The terms in which a whole step is judged. They compare each call's rate with the one that it
 // began the step with, which is all that callers see.
-import ./calls { Call, same_calls, share }
+import ./calls { Call, previous_load, same_calls, share }
 import ./links { Links }
-import ./units { top_priority }
+import ./units { fade_priority, top_priority }
 
 // **Precedence and sparing.** Each call that has lost something had to lose it to a more urgent
 // one.
@@ -31,6 +31,22 @@ pub spec fn is_displaced_on(links: Links, call: Call, urgent: Call, link: Int) -
     } else {
       accounts_for(links, call, link)
     }
+}
+
+// One of the call's links has faded, which left it short as a call more urgent than any would have.
+pub spec fn is_displaced_by_fade(links: Links, call: Call, link: Int) -> Bool {
+  is_on(call, link)
+    and has_faded(links, link)
+    and if call.rate == 0 {
+      not could_keep(links, call, link, fade_priority)
+    } else {
+      accounts_for(links, call, link)
+    }
+}
+
+// A link now carries less than its calls held when this step began.
+pub spec fn has_faded(links: Links, link: Int) -> Bool {
+  previous_load(links.calls, link) > capacity(links, link)
 }
 
 pub spec fn is_on(call: Call, link: Int) -> Bool {

@@ -1,10 +1,10 @@
 // The links and the calls on them. Only this module can change a rate, and it can't overfill a
 // link.
-import ./calls { Call, CallId, Request, load, owed, previous_load, same_calls }
+import ./calls { Call, CallId, Request, load, owed, same_calls }
 import ./units { Priority, Rate, SiteId, top_priority }
 
 pub type Links {
-  pub readonly capacities: List<Rate>,
+  pub readonly capacities: List<Rate>,  // what each link carries now
   pub readonly calls: List<Call> = [],  // oldest first
 
   // `loads[link][p - 1]` is what calls of priority p or above hold on that link.
@@ -20,7 +20,6 @@ pub type Links {
 
   // **Capacity.** The rates granted on a link never add up to more than its capacity.
   claim every link in 0..@capacities.size { load(@calls, link, 1) <= @capacities[link] }
-  claim every link in 0..@capacities.size { previous_load(@calls, link) <= @capacities[link] }
 
 pub fn Links.new(capacities: [Rate]) -> Links {
   claim result.capacities == capacities and result.calls.is_empty()
@@ -40,6 +39,13 @@ pub fn Links.room_on(self, link: SiteId, lowest: Priority = 1) -> Int {
   claim result == @capacities[link] - load(@calls, link, lowest)
 
   @capacities[link] - @loads[link][lowest - 1]
+}
+
+// The total of the rates that are granted on a link.
+pub fn Links.used_on(self, link: SiteId) -> Int {
+  require link < @capacities.size
+
+  @capacities[link] - @room_on(link)
 }
 
 // The room that's free at both ends of a call.
@@ -66,6 +72,14 @@ pub fn Links.begin_step(edit self) {
   claim @calls == (old @calls).map(call => Call { ..call, previous_rate: call.rate })
 
   for edit call in @calls { call.previous_rate = call.rate }
+}
+
+pub fn Links.set_capacity(edit self, link: SiteId, capacity: Rate) {
+  require link < @capacities.size
+  proved require load(@calls, link, 1) <= capacity
+  claim @capacities == (old @capacities).with_item_at(link, capacity) and @calls == old @calls
+
+  @capacities[link] = capacity
 }
 
 // Adds a call that has no rate yet.

@@ -1,7 +1,7 @@
 // The lines that callers are sent without asking.
 import bytes { Bytes }
 import ./calls { Call, CallId }
-import ./changes { Change }
+import ./changes { Cause, Change }
 import ./sites { Site }
 
 // Why a call is over. It's `taken` for the rest of a site's callers when one of them answers.
@@ -29,6 +29,13 @@ pub type Culprit = call(Label) | link(site: Text)
 
 pub Culprit is Bytes
 
+pub fn Culprit.new(all_sites: [Site], cause: Cause) -> Culprit {
+  match cause {
+    :call(urgent) => :call(Label(all_sites, urgent))
+    :link(link) => :link(all_sites[link].name)
+  }
+}
+
 pub Culprit is Shown {
   fn text(self) -> Text {
     match self {
@@ -50,8 +57,8 @@ pub fn ended(id: CallId, ending: Ending) -> Text { "ENDED {id} {ending.name}" }
 
 pub fn changed(all_sites: [Site], change: Change) -> Text {
   line = "{effect(change.previous_rate, change.call.rate)} {change.call.id} {change.call.rate}"
-  urgent = change.by else return line
-  "{line} BY {Label(all_sites, urgent)}"
+  cause = change.by else return line
+  "{line} BY {Culprit(all_sites, cause)}"
 }
 
 pub fn effect(previous_rate: Int, rate: Int) -> Str {

@@ -11,7 +11,7 @@ import ./fairness {
 import ./links { Links }
 import ./sharing { hand_out, is_stuck }
 import ./starting { spare, start }
-import ./units { Priority, Rate, top_priority }
+import ./units { Priority, Rate, fade_priority }
 
 // A suspended call wouldn't fit even if every lesser call gave way.
 pub spec fn is_blocked(links: Links, at: Int) -> Bool {
@@ -48,7 +48,7 @@ pub spec fn is_quiet(links: Links) -> Bool {
 
 // Starts every waiting call that can start, and speeds up the slowed ones. Returns who is to blame
 // for each call's loss.
-pub fn settle(edit links: Links, ceiling: Int = top_priority + 1) -> List<Blame> {
+pub fn settle(edit links: Links, ceiling: Int = fade_priority) -> List<Blame> {
   proved require is_between_moves(links) and is_decided(links, ceiling)
   claim is_settled(links) and explain_losses(links, result) and nobody_profits(links)
   claim is_undisturbed(old links, links, ceiling)

@@ -1,5 +1,5 @@
-// The two moves that a step is made of: starting a call that was waiting, and sparing one that an
-// earlier move suspended.
+// The moves that a step is made of: fading a link, starting a call that was waiting, and sparing
+// one that an earlier move suspended.
 part proofs/starting
 
 import ./blame { Leeway }
@@ -12,7 +12,15 @@ import ./fairness {
 }
 import ./links { Links }
 import ./sharing { hand_out_at, is_stuck }
-import ./units { Priority, Rate, SiteId, top_priority }
+import ./units { Priority, Rate, SiteId, Urgency, fade_priority, top_priority }
+
+// Lowers a link's capacity to less than its calls hold. This can only be a step's first move.
+pub fn fade(edit links: Links, link: SiteId, rate: Rate) {
+  require link < links.capacities.size
+
+  displacing.shrink(edit links, link, rate)
+  give_back(edit links, fade_priority)
+}
 
 // Starts a new call, or one that was suspended before this step, at its minimum.
 pub fn start(edit links: Links, at: Size) {
@@ -88,7 +96,7 @@ fn undo_starts_below(edit links: Links, priority: Int) {
 }
 
 // Slows the calls below `leeway` on one link, until only lesser calls are in the way of call `at`.
-fn slow_for(edit links: Links, at: Size, link: SiteId, leeway: Priority) {
+fn slow_for(edit links: Links, at: Size, link: SiteId, leeway: Urgency) {
   require at < links.calls.size and links.calls[at].request.crosses(link)
   proved require links.calls[at].rate == 0 and links.calls[at].previous_rate > 0
   proved require is_modest(links) and is_accounted_for(links, links.calls[at].request.priority + 1)
@@ -142,7 +150,7 @@ spec fn were_only_slowed(before: Links, after: Links, leeway: Int) -> Bool {
 
 // The lowest priority goes first. So as to disturb few, the next is then one that has been slowed
 // already, the one with the most to give, and the newest.
-fn next_to_slow(all: [Call], link: SiteId, lowest: Priority, leeway: Priority) -> Size? {
+fn next_to_slow(all: [Call], link: SiteId, lowest: Priority, leeway: Urgency) -> Size? {
   claim if result is some(at) { at < all.size and can_slow(all[at], link, lowest, leeway) }
   claim every call in all {
     if can_slow(call, link, lowest, leeway) {
@@ -164,7 +172,7 @@ fn slowing_order(call: Call) -> (Int, Bool, Int) {
   (call.request.priority, not call.has_lost(), call.request.minimum - call.rate)
 }
 
-fn can_slow(call: Call, link: SiteId, lowest: Priority, leeway: Priority) -> Bool {
+fn can_slow(call: Call, link: SiteId, lowest: Priority, leeway: Urgency) -> Bool {
   request = call.request
   request.crosses(link) and lowest <= request.priority < leeway and call.rate > request.minimum
 }

@@ -6,6 +6,12 @@ pub const max_rate = 10_000_000
 // A larger number is more urgent.
 pub type Priority = Int where 1 <= it <= top_priority
 
+// A link that fades takes its room as a call of this priority would.
+pub const fade_priority = top_priority + 1
+
+// The priority of a call or of a fade.
+pub type Urgency = Int where 1 <= it <= fade_priority
+
 // Rates and capacities are in kilobits a second, in each direction.
 pub type Rate = Int where 0 <= it <= max_rate
 
