@@ -1,5 +1,5 @@
 [
-  { "name": "center", "capacity": 64, "max_priority": 5 },
+  { "name": "center", "capacity": 64, "max_priority": 5, "operator": true },
   { "name": "shelter", "capacity": 64, "max_priority": 4 },
   { "name": "depot", "capacity": 48, "max_priority": 2 }
 ]

@@ -6,7 +6,7 @@ import ./board { Board }
 import ./callers { CallerId, Callers }
 import ./calls { Call, CallId, Request }
 import ./changes { Change }
-import ./history { Entry, History, RateChange }
+import ./history { CapacityChange, Entry, History, RateChange }
 import ./meter { Meter }
 import ./notice_counts { NoticeCounts }
 import ./notices { Culprit, Ending, Label }
@@ -109,6 +109,7 @@ pub fn Exchange.run(
     :answer(id) => @answer(edit tx, caller, id)
     :say(id, words) => @say(edit tx, caller, id, words, now)
     :hang_up(id) => @hang_up(edit tx, caller, id, now)
+    :set_capacity(site, rate) => @set_capacity(edit tx, caller, site, rate, now)
     :ping => {}
     :list_links => reply = listing(@link_lines())
     :list_calls(after) => reply = listing(@call_lines(after))
@@ -238,6 +239,38 @@ fn Exchange.end_calls(edit self, edit tx: Tx, ids: [CallId], ending: Ending, now
   @announce(edit tx, changed, cause.request, now)
 }
 
+// ## Links
+
+fn Exchange.set_capacity(
+  edit self,
+  edit tx: Tx,
+  caller: CallerId,
+  site_name: Str,
+  rate: Int,
+  now: MonotonicTime,
+) {
+  own_site = @sites[@callers.site_of(caller)]
+  if not own_site.operator { fail Refusal.not_allowed }
+  link = @find_site(site_name) else fail Refusal.no_such_site
+  if not (0 <= rate <= @sites[link].capacity) { fail Refusal.bad_rate }
+  if rate == @capacity(link) { return }
+
+  @notify(edit tx, @callers.at_site(link), notices.capacity(site_name, rate), none, now)
+  @backlog.add(edit tx, Entry {
+    at: Clock.now(),
+    event: :capacity(CapacityChange {
+      site: site_name,
+      previous_capacity: @capacity(link),
+      capacity: rate,
+      listed_capacity: @sites[link].capacity,
+      operator: own_site.name,
+    }),
+  })
+
+  changed = @board.edit_value(next => next.set_capacity(link, rate))
+  @announce(edit tx, changed, none, now)
+}
+
 // ## Notices
 
 fn Exchange.parties(self, id: CallId) -> List<CallerId> {
@@ -246,14 +279,14 @@ fn Exchange.parties(self, id: CallId) -> List<CallerId> {
   @callers.at_site(conversation.to) + [conversation.dialer]
 }
 
-// Sends a notice that the dial or the ending of `cause` has set off, and counts it once for each
-// link that it crosses.
+// Sends a notice. If the dial or the ending of a call, `cause`, has set it off, it's counted once
+// for each link that it crosses.
 fn Exchange.notify(
   edit self,
   edit tx: Tx,
   hearers: [CallerId],
   line: Str,
-  cause: Request,
+  cause: Request?,
   now: MonotonicTime,
 ) {
   var crossed = List<SiteId>()
@@ -263,8 +296,9 @@ fn Exchange.notify(
     crossed.push_unique(@callers.site_of(hearer))
   }
 
+  request = cause else return
   for link in crossed {
-    @notice_counts.add(@board.links, cause, link, line.size + 1, now)
+    @notice_counts.add(@board.links, request, link, line.size + 1, now)
   }
 }
 
@@ -273,7 +307,7 @@ fn Exchange.announce(
   edit self,
   edit tx: Tx,
   changed: [Change],
-  cause: Request,
+  cause: Request?,
   now: MonotonicTime,
 ) {
   for change in changed {
@@ -294,8 +328,7 @@ fn Exchange.announce(
 
 fn Exchange.link_lines(self) -> List<Text> {
   List.filled_by(@sites.size, link => {
-    site = @sites[link]
-    "LINK {site.name} {site.capacity - @board.links.room_on(link)} {site.capacity}"
+    "LINK {@sites[link].name} {@board.links.used_on(link)} {@capacity(link)}"
   })
 }
 

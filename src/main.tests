@@ -12,13 +12,13 @@ with scenarios
 fn with_server(scenario: fn()) { with_sites(scene.sites_json, scenario) }
 
 fn with_sites(sites_json: Str, scenario: fn()) {
-  with_files([("sites.json", sites_json)], scenario)
+  with_files([("sites.json", sites_json)], scene.tokens, scenario)
 }
 
-fn with_files(files: [(Str, [u8])], scenario: fn()) {
+fn with_files(files: [(Str, [u8])], tokens: Str, scenario: fn()) {
   scenarios.run(
     main,
-    settings: [scene.tokens, "--listen", "127.0.0.1:8090", "--sites", "sites.json"],
+    settings: [tokens, "--listen", "127.0.0.1:8090", "--sites", "sites.json"],
     files: files,
     scenario,
   )
@@ -370,6 +370,7 @@ const first_version: [u8] = embed "../test/saved/history-v1.journal"
 test "a history that the first version saved is shown as it was, and goes on" {
   with_files(
     [("sites.json", scene.sites_json), ("data/state.0", ""), ("data/state.1", first_version)],
+    scene.tokens,
     () => {
       sign_in("ann", "depot")
       sign_in("bo", "center")
@@ -543,5 +544,138 @@ test "a site that displaces a crowd again and again can't make the history lose 
     wait(10s)
     expect not since.was_logged("is lost")
     expect read_history("center", "HISTORY {2 * crowd * dialed - 1}").first() == "OK 1"
+  })
+}
+
+// ## Links that fade
+
+fn city_json(shelter_capacity: Int = 64) -> Text {
+  """
+    [
+      \{ "name": "center", "capacity": 128, "max_priority": 5, "operator": true },
+      \{ "name": "shelter", "capacity": {shelter_capacity}, "max_priority": 5 },
+      \{ "name": "depot", "capacity": 64, "max_priority": 5 },
+      \{ "name": "clinic", "capacity": 64, "max_priority": 5, "operator": false }
+    ]
+    """
+}
+
+fn with_city(scenario: fn()) {
+  with_files([("sites.json", city_json())], "{scene.tokens},clinic:clinic-0123456789abcdef", () => {
+    for site in ["center", "shelter", "depot", "clinic"] { sign_in(site, site) }
+    scenario()
+  })
+}
+
+// Has center set the shelter's capacity, and returns the notices that then follow that one there.
+fn set_shelter(rate: Int) -> List<Text> {
+  expect send("center", "CAPACITY shelter {rate}").last() == "OK"
+  heard = receive("shelter")
+  expect heard.first() == "CAPACITY shelter {rate}"
+  copy heard[1..]
+}
+
+fn dial_from_shelter() {
+  expect send("shelter", "DIAL center 5 32 16\nDIAL depot 1 32 8") == ["OK 1 32", "OK 2 32"]
+  expect receive("depot") == ["RING 2 shelter 1 32"]
+}
+
+test "calls give way as a link fades and fails, and are restored as it comes back" {
+  with_city(() => {
+    dial_from_shelter()
+    expect set_shelter(48) == ["SLOWED 2 16 BY LINK shelter"]
+    expect receive("depot") == ["SLOWED 2 16 BY LINK shelter"]
+    expect send("depot", "LINKS").has("LINK shelter 48 48")
+    expect set_shelter(28) == ["SLOWED 1 20 BY LINK shelter", "SLOWED 2 8 BY LINK shelter"]
+    expect set_shelter(20) == ["SUSPENDED 2 0 BY LINK shelter"]
+    expect set_shelter(0) == ["SUSPENDED 1 0 BY LINK shelter"]
+
+    expect send("depot", "DIAL shelter 5 8 8").last() == "ERR link_down"
+    expect send("shelter", "DIAL clinic 1 8 8") == ["ERR link_down"]
+    expect set_shelter(12) == ["RESUMED 2 12"]
+    expect set_shelter(20) == ["RESUMED 1 20", "SUSPENDED 2 0 BY 1 shelter center 5"]
+    expect set_shelter(12) == ["SUSPENDED 1 0 BY LINK shelter", "RESUMED 2 12"]
+    expect set_shelter(64) == ["RESUMED 1 32", "RAISED 2 32"]
+  })
+}
+
+test "the room that a fade frees at a call's far end is given out, and taken back" {
+  with_city(() => {
+    expect send("depot", "DIAL clinic 1 48 16") == ["OK 1 48"]
+    expect send("shelter", "DIAL clinic 4 64 56") == ["OK 2 64"]
+    expect receive("clinic").has("SUSPENDED 1 0 BY 2 shelter clinic 4")
+    _ = set_shelter(32)
+    expect receive("clinic") == ["RESUMED 1 48", "SUSPENDED 2 0 BY LINK shelter"]
+    expect send("center", "DIAL clinic 1 16 4") == ["OK 3 4"]
+    _ = set_shelter(64)
+    expect receive("clinic")
+      == ["RING 3 center 1 4", "SUSPENDED 1 0 BY 2 shelter clinic 4", "RESUMED 2 60"]
+  })
+}
+
+test "a fade suspends as few of the most urgent calls as it can" {
+  with_city(() => {
+    _ = send("shelter", "DIAL center 5 16 16\nDIAL center 5 32 32\nDIAL center 5 16 16")
+    expect set_shelter(40) == ["SUSPENDED 2 0 BY LINK shelter"]
+  })
+}
+
+test "a refusal, or setting the capacity that a link has, does nothing more" {
+  with_city(() => {
+    for (caller, terms, reply) in [
+      ("depot", "shelter 32", "ERR not_allowed"),
+      ("clinic", "clinic 64", "ERR not_allowed"),
+      ("depot", "harbor 10000001", "ERR not_allowed"),
+      ("center", "harbor 8", "ERR no_such_site"),
+      ("center", "harbor 10000001", "ERR no_such_site"),
+      ("center", "shelter 65", "ERR bad_rate"),
+      ("center", "shelter 10000001", "ERR bad_rate"),
+      ("center", "shelter", "ERR syntax"),
+      ("center", "shelter -1", "ERR syntax"),
+      ("center", "shelter 99999999999999999999", "ERR syntax"),
+      ("depot", "shelter 8 8", "ERR syntax"),
+      ("center", "shelter 64", "OK"),
+    ] {
+      expect send(caller, "CAPACITY {terms}") == ["{reply}"]
+    }
+
+    expect receive("shelter").is_empty()
+    expect read_history("center") == ["OK 0"]
+    expect send("center", "LINKS").has("LINK shelter 0 64")
+  })
+}
+
+test "a dial gets only what a faded link carries, and grows when the link comes back" {
+  with_city(() => {
+    expect set_shelter(16).is_empty()
+    expect send("shelter", "DIAL center 5 32 24\nDIAL center 1 32 8") == ["ERR busy", "OK 1 16"]
+    expect set_shelter(64) == ["RAISED 1 32"]
+  })
+}
+
+test "an operator can bring their own link back, at any pace, and all its callers are told" {
+  with_city(() => {
+    sign_in("ann", "center")
+    lines = List<Text>.filled_by(1_000, at => "CAPACITY center {at % 2 * 128}")
+    expect send("center", lines.join("\n")).count(line => line == "OK") == 1_000
+    expect receive("ann") == lines
+  })
+}
+
+test "whichever of two changes and a dial comes first, the call has what the link carries" {
+  with_city(() => {
+    sign_in("ann", "center")
+    commands = [
+      ("center", "CAPACITY shelter 16"),
+      ("ann", "CAPACITY shelter 24"),
+      ("shelter", "DIAL depot 1 64 8"),
+    ]
+    _ = simulate(only: [], () => tasks.map(commands, ((caller, line)) => send(caller, line)))
+
+    entries = read_history("clinic").filter(line => line.contains("CAPACITY"))
+    (first, last) = if entries[0].contains("64 16") { (16, 24) } else { (24, 16) }
+    expect entries.size == 2 and entries[0] == "ENTRY 1 CAPACITY shelter 64 {first} BY center"
+    expect entries[1].ends_with("CAPACITY shelter {first} {last} BY center")
+    expect send("clinic", "LINKS").has("LINK shelter {last} {last}")
   })
 }

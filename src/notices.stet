@@ -55,6 +55,8 @@ pub fn hear(id: CallId, words: Str) -> Text { "HEAR {id} {words}" }
 
 pub fn ended(id: CallId, ending: Ending) -> Text { "ENDED {id} {ending.name}" }
 
+pub fn capacity(site: Str, rate: Int) -> Text { "CAPACITY {site} {rate}" }
+
 pub fn changed(all_sites: [Site], change: Change) -> Text {
   line = "{effect(change.previous_rate, change.call.rate)} {change.call.id} {change.call.rate}"
   cause = change.by else return line

@@ -13,6 +13,8 @@ pub type Command =
   | answer(CallId)
   | say(call: CallId, words: Text)
   | hang_up(CallId)
+  // The rate is judged once the caller and the site have been.
+  | set_capacity(site: Text, rate: Int)
   | ping
   | list_links
   | list_calls(after: CallId)
@@ -54,6 +56,7 @@ fn parse_command(text: Str) -> Command {
       :dial(parse_dial(to, priority, preferred, minimum))
     ["ANSWER", call] => :answer(parse_number(call))
     ["HANGUP", call] => :hang_up(parse_number(call))
+    ["CAPACITY", site, rate] => :set_capacity(site, parse_number(rate))
     ["PING"] => :ping
     ["LINKS"] => :list_links
     ["CALLS"] => :list_calls(0)

@@ -1,4 +1,4 @@
-// The sites that the relay serves, as the operator's file lists them.
+// The sites that the relay serves, as the sites file lists them.
 import json { Json }
 import settings
 import server/config
@@ -14,8 +14,9 @@ fn is_site_name(name: Str) -> Bool {
 
 pub data Site is Json {
   name: SiteName,
-  capacity: Rate,
+  capacity: Rate,          // the most that its link can carry
   max_priority: Priority,  // the highest that its callers may ask for
+  operator: Bool = false,  // whether its callers may set the links' capacities
 }
 
 // Reads the sites file, and checks that it names the same sites as the tokens do.
