@@ -267,6 +267,7 @@ fn Exchange.set_capacity(
     }),
   })
 
+  @notice_counts.drain(@board.links, link, now)
   changed = @board.edit_value(next => next.set_capacity(link, rate))
   @announce(edit tx, changed, none, now)
 }

@@ -14,6 +14,7 @@ fn Street.new(capacities: [Int], names: [Text] = letters) -> Street {
     name: names[at],
     capacity: capacities[at],
     max_priority: 5,
+    operator: true,
   })
 
   var street = Street { state: Exchange(all_sites, 0, 0), audit: Audit { capacities } }
@@ -415,6 +416,28 @@ test "notices hold back only their own site and priority, and only for a more ur
   street.make_round()
 }
 
+test "a count drains at the capacity that its link had at each moment" {
+  var street = crowded_city()
+  for _ in 0..2 { street.make_round() }
+  expect street.receive(center).size == 26_278
+  _ = tasks.sleep(1s)
+  street.send(center, "CAPACITY center 8")
+  _ = tasks.sleep(6s)
+  expect street.send(depot, "DIAL clinic 2 1 1") fails :too_fast
+  _ = tasks.sleep(1s)
+  street.send(depot, "DIAL clinic 2 1 1")
+}
+
+test "the notices of a change of capacity hold nobody back" {
+  var street = crowded_city()
+  _ = tasks.sleep(200ms)  // The routine calls used up the burst at their priority.
+  for rate in [8, 264, 8, 264, 8, 264, 8] { street.send(center, "CAPACITY center {rate}") }
+  expect street.receive(center).size > 2 * 16_384
+  street.send(center, "CAPACITY center 264")
+  street.send(depot, "HANGUP 2")
+  street.send(each(center, shelter, depot), "DIAL clinic {each(1..=5)} 1 1")
+}
+
 test "urgent words arrive within two seconds while a lesser site floods for five minutes" {
   bytes_per_second = 32_000
   var street = crowded_city(), unread = 0
@@ -530,6 +553,13 @@ fn Street.drain(self, edit tally: Tally, ticks: Int) {
   }
 }
 
+// Nothing that this sends is added to the tally.
+fn Street.set_uncounted(edit self, link: Size, rate: Int) {
+  @send(Sim.below(@phones.size), "CAPACITY {@name(link)} {rate}")
+  @audit.capacities[link] = rate
+  for site in 0..@phones.size { _ = @receive(site) }
+}
+
 fn Street.must_wait(self, tally: Tally, from: Size, priority: Int) -> Bool {
   @state.board.links.calls.any(call => {
     ends = [call.request.from, call.request.to]
@@ -541,6 +571,7 @@ fn Street.must_wait(self, tally: Tally, from: Size, priority: Int) -> Bool {
 
 // No site dials often enough here to meet the pace for dialing.
 test "a dial waits exactly when its own notices are crowding a more urgent call" (crowd: Crowd) {
+  do_links_fade = each(false, true)
   var street = Street([40, 40, 40, 40], long_names), tally = Tally()
   for site in 0..4 { _ = street.sign_in(site) }  // Each call rings for two callers.
 
@@ -568,5 +599,8 @@ test "a dial waits exactly when its own notices are crowding a more urgent call"
     }
 
     street.drain(edit tally, Sim.below(6))
+    if do_links_fade and Sim.below(8) == 0 {
+      street.set_uncounted(Sim.below(4), sim.one_of([40, 40, 40, 1 + Sim.below(40)]))
+    }
   }
 }

@@ -55,6 +55,21 @@ pub fn NoticeCounts.add(
   @counts.put(account, Count { parts, at: now })
 }
 
+// Takes off what a link's counts have drained so far. This has to come before its capacity changes,
+// or the time that has passed would be counted at the new one.
+pub fn NoticeCounts.drain(edit self, links: Links, link: SiteId, now: MonotonicTime) {
+  require link < links.capacities.size
+
+  for site in 0..links.capacities.size {
+    for priority in 1..=top_priority {
+      account = Account { site, priority, link }
+      if not @counts.has(account) { continue }
+      parts = @parts_left(account, links.capacities[link], now)
+      @counts.put(account, Count { parts, at: now })
+    }
+  }
+}
+
 // Whether a dial has to wait until one of its site's counts has drained.
 pub fn NoticeCounts.holds_back(self, links: Links, request: Request, now: MonotonicTime) -> Bool {
   claim result == any link in 0..links.capacities.size {
