@@ -49,17 +49,19 @@ fn Exchange.visit_tables(edit self, edit visitor: Visitor) {
   @backlog.visit_tables(edit visitor)
 }
 
-fn Exchange.new(sites: [Site], last_entry: Int, last_call: CallId) -> Exchange {
+fn Exchange.new(sites: [Site], capacities: [Rate], last_entry: Int, last_call: CallId) -> Exchange {
   Exchange {
     sites: Frozen.of(copy sites),
-    board: Frozen.of(Board(sites.map(site => site.capacity))),
+    board: Frozen.of(Board(capacities)),
     backlog: Backlog(last_entry),
     last_call,
   }
 }
 
 pub fn new(sites: [Site], saved: History) -> SharedState<Exchange> {
-  shared_state.new(Exchange(sites, saved.last_entry, saved.last_call), Exchange.visit_tables)
+  capacities = sites.map(site => saved.starting_capacity(site))
+  state = Exchange(sites, capacities, saved.last_entry, saved.last_call)
+  shared_state.new(state, Exchange.visit_tables)
 }
 
 fn Exchange.find_site(self, name: Str) -> SiteId? { @sites.find_where(site => site.name == name) }

@@ -17,7 +17,8 @@ fn Street.new(capacities: [Int], names: [Text] = letters) -> Street {
     operator: true,
   })
 
-  var street = Street { state: Exchange(all_sites, 0, 0), audit: Audit { capacities } }
+  state = Exchange(all_sites, all_sites.map(site => site.capacity), 0, 0)
+  var street = Street { state, audit: Audit { capacities } }
   for site in 0..capacities.size {
     phone = street.sign_in(site)
     street.phones.push(phone)

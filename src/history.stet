@@ -6,6 +6,7 @@ import server/store
 import ./calls { CallId }
 import ./notices { Culprit, Label }
 import ./protocol { page_size }
+import ./sites { Site }
 import ./units { Rate }
 
 pub data Entry { at: Moment, event: Event }
@@ -49,6 +50,9 @@ pub type History {
   // Numbering goes on from these after a restart, so that a number in the record has one meaning.
   pub readonly last_entry: Int = 0,
   pub readonly last_call: CallId = 0,
+
+  // The links that were last set below their listed capacities, by site.
+  faded_links: store.Table<Text, Rate> = store.Table(),
 }
 
 pub History is store.Tables
@@ -62,6 +66,12 @@ pub History is saved_state.Stored {
   }
 }
 
+// A restart doesn't mend a link.
+pub fn History.starting_capacity(self, site: Site) -> Rate {
+  last_set = @faded_links.get(site.name) else return site.capacity
+  min(last_set, site.capacity)
+}
+
 // Saves entries, which are in the order of their numbers. It's safe to repeat after a failure.
 pub fn save(batch: [(Int, Entry)]) {
   database.change(rules.no_caller(), (saved, _) => {
@@ -69,9 +79,14 @@ pub fn save(batch: [(Int, Entry)]) {
       if number <= saved.last_entry { continue }
       saved.entries.put(number, entry)
       saved.last_entry = number
-      if entry.event is :rate(change) {
-        saved.last_call = max(saved.last_call, change.call.id)
-        if change.by is some(:call(urgent)) { saved.last_call = max(saved.last_call, urgent.id) }
+      match entry.event {
+        :rate(change) => {
+          saved.last_call = max(saved.last_call, change.call.id)
+          if change.by is some(:call(urgent)) { saved.last_call = max(saved.last_call, urgent.id) }
+        }
+        :capacity(change) if change.capacity < change.listed_capacity =>
+          saved.faded_links.put(change.site, change.capacity)
+        :capacity(change) => saved.faded_links.remove(change.site)
       }
     }
   })

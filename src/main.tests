@@ -3,7 +3,7 @@ import sim
 import tasks
 import time
 import server/scenarios {
-  checkpoint, close, power_loss, send_sigterm, set_disk_fault, start, wait, write_bytes,
+  checkpoint, close, power_loss, send_sigterm, set_disk_fault, start, wait, write_bytes, write_file,
 }
 import ./scene { hello, receive, send, sign_in }
 
@@ -560,8 +560,10 @@ fn city_json(shelter_capacity: Int = 64) -> Text {
     """
 }
 
+const city_tokens: Text = "{scene.tokens},clinic:clinic-0123456789abcdef"
+
 fn with_city(scenario: fn()) {
-  with_files([("sites.json", city_json())], "{scene.tokens},clinic:clinic-0123456789abcdef", () => {
+  with_files([("sites.json", city_json())], city_tokens, () => {
     for site in ["center", "shelter", "depot", "clinic"] { sign_in(site, site) }
     scenario()
   })
@@ -677,5 +679,84 @@ test "whichever of two changes and a dial comes first, the call has what the lin
     expect entries.size == 2 and entries[0] == "ENTRY 1 CAPACITY shelter 64 {first} BY center"
     expect entries[1].ends_with("CAPACITY shelter {first} {last} BY center")
     expect send("clinic", "LINKS").has("LINK shelter {last} {last}")
+  })
+}
+
+// Starts the relay again, and returns the shelter's line in LINKS.
+fn restart_with_shelter(listed: Int) -> Text {
+  write_file("sites.json", city_json(listed))
+  start([])
+  for site in ["center", "shelter"] {
+    close(site)
+    sign_in(site, site)
+  }
+
+  send("center", "LINKS")[2]
+}
+
+test "a change is recorded ahead of what it did, and a restart doesn't mend the link" {
+  (listed, starting) = each((64, 48), (40, 40), (100, 48))
+  is_crash = each(true, false)
+  with_city(() => {
+    dial_from_shelter()
+    _ = set_shelter(48)
+    expected: List<Text> = [
+      "OK 2",
+      "ENTRY 1 CAPACITY shelter 64 48 BY center",
+      "ENTRY 2 SLOWED 2 shelter depot 1 32 16 BY LINK shelter",
+    ]
+    expect read_history("shelter") == expected
+    if is_crash { power_loss() } else { send_sigterm() }
+    expect restart_with_shelter(listed) == "LINK shelter 0 {starting}"
+    expect read_history("shelter") == expected
+  })
+}
+
+test "a link that was set back to its listed capacity starts as it's now listed" {
+  with_city(() => {
+    for rate in [48, 64] { _ = set_shelter(rate) }
+    send_sigterm()
+    expect restart_with_shelter(100) == "LINK shelter 0 100"
+  })
+}
+
+test "a change doesn't wait for the disk, and survives a shutdown" {
+  with_city(() => {
+    set_disk_fault(:slow(1s))
+    for rate in [48, 0] { _ = set_shelter(rate) }
+    send_sigterm()
+    set_disk_fault(:ok)
+    expect restart_with_shelter(64) == "LINK shelter 0 0"
+    expect set_shelter(64).is_empty()
+  })
+}
+
+test "a setting is ignored while its site isn't listed" {
+  with_city(() => {
+    _ = set_shelter(48)
+    send_sigterm()
+    write_file("sites.json", city_json().replace("shelter", "harbor"))
+    start([city_tokens.replace("shelter", "harbor")])
+    sign_in("harbor", "harbor")
+    expect send("harbor", "LINKS")[2] == "LINK harbor 0 64"
+  })
+}
+
+test "whatever fails, a link has the capacity of its last entry, and none that was shown is lost" {
+  with_city(() => {
+    shown = simulate(() => {
+      _ = send("center", "CAPACITY shelter 48")
+      read_history("center")
+    })
+
+    wait(10s)
+    power_loss()
+    link = restart_with_shelter(64)
+    entry: Text = "ENTRY 1 CAPACITY shelter 64 48 BY center"
+    if shown.has(entry) or link != "LINK shelter 0 64" {
+      expect link == "LINK shelter 0 48" and read_history("center") == ["OK 1", entry]
+    } else {
+      expect read_history("center") == ["OK 0"]
+    }
   })
 }
