@@ -23,6 +23,11 @@ pub data CapacityChange {
   operator: Text,
 }
 
+// The site whose capacity was set, or none if the entry is about a call.
+pub fn Entry.changed_link(self) -> Str? {
+  if @event is :capacity(change) { change.site } else { none }
+}
+
 pub Entry is store.Row {
   version = 2
 
