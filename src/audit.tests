@@ -12,14 +12,25 @@ pub data Known {
   rate: Int = 0,
   previous_rate: Int = 0,  // before this step
   best_rate: Int = 0,      // before this step
-  by: Int? = none,         // the call that this step's warning named
+  by: Int? = none,         // the call that this step's warning named, or `by_link`
 }
+
+pub const by_link = 0
 
 pub fn Known.ends(self) -> [Size; 2] { [@from, @to] }
 
 fn Known.has_started(self) -> Bool { @previous_rate == 0 and @rate > 0 }
 
-pub data Audit { capacities: List<Int>, calls: List<Known> = [] }
+pub data Audit {
+  capacities: List<Int>,
+  calls: List<Known> = [],
+  faded: Size? = none,  // the link that this step set to less than its calls held
+}
+
+pub fn Audit.set_capacity(edit self, link: Size, capacity: Int) {
+  @capacities[link] = capacity
+  if @room(link, call => call.previous_rate) < 0 { @faded = link }
+}
 
 // What a link would have free if each of its calls held this much.
 fn Audit.room(self, link: Size, held: fn(Known) -> Int) -> Int {
@@ -52,6 +63,13 @@ pub fn Audit.call(self, id: Int) -> Known {
   @calls.first_where(call => call.id == id) else panic("call {id} isn't in progress")
 }
 
+// A fade is held to the same rules as a call that has started on its link, and outranks them all.
+fn Audit.culprit(self, id: Int) -> Known {
+  if id != by_link { return @call(id) }
+  link = @faded else panic("a link is named, but none has faded")
+  Known { id, from: link, to: link, priority: 6, preferred: 1, minimum: 1, rate: 1 }
+}
+
 // Checks the step that has just ended, and begins the next.
 pub fn Audit.finish_step(edit self) {
   for link in 0..@capacities.size { expect @room(link, call => call.rate) >= 0 }
@@ -67,9 +85,10 @@ pub fn Audit.finish_step(edit self) {
     }
 
     expect (call.by is not none) == (call.rate < call.previous_rate)
-    if call.by is some(id) { @check_loss(call, @call(id)) }
+    if call.by is some(id) { @check_loss(call, @culprit(id)) }
   }
 
+  @faded = none
   for edit call in @calls {
     call.previous_rate = call.rate
     call.best_rate = max(call.best_rate, call.rate)
@@ -85,6 +104,9 @@ fn Audit.check_loss(self, call: Known, urgent: Known) {
   if call.rate == 0 {
     expect in_common.any(link => @room_by_slowing(link, call, urgent) < call.minimum)  // rule 4
     expect in_common.any(link => @fair_room(link, call) < call.minimum)                // rule 2
+    if @faded is some(link) and call.ends().has(link) and not @fits_if_none_resumed(link, call) {
+      expect urgent.id == by_link
+    }
   } else {
     full = call.ends().filter(link => @fair_room(link, call) == 0)
     expect not full.is_empty() or @calls.any(lesser => @was_spared(lesser, call))  // rule 2
@@ -104,6 +126,13 @@ fn Audit.room_by_slowing(self, link: Size, call: Known, urgent: Known) -> Int {
     if other.priority == call.priority and other.has_started() { return 0 }
     if other.priority < urgent.priority or other.has_started() { return other.minimum }
     min(other.rate, other.previous_rate)
+  })
+}
+
+fn Audit.fits_if_none_resumed(self, link: Size, call: Known) -> Bool {
+  call.minimum <= @room(link, other => {
+    runs_on = other.previous_rate > 0 and other.rate > 0
+    if runs_on and other.priority >= call.priority { other.minimum } else { 0 }
   })
 }
 
@@ -136,8 +165,8 @@ fn Audit.was_spared(self, lesser: Known, call: Known) -> Bool {
   if lesser.priority >= call.priority or lesser.previous_rate == 0 { return false }
   if lesser.rate == 0 and lesser.by is some(id) {
     // It has since lost its place, but not because of the calls that outrank the slowed one.
-    return @call(id).priority <= call.priority
-      or lesser.ends().all(link => @room_by_slowing(link, call, @call(id)) >= lesser.minimum)
+    return @culprit(id).priority <= call.priority
+      or lesser.ends().all(link => @room_by_slowing(link, call, @culprit(id)) >= lesser.minimum)
   }
 
   full = lesser.ends().filter(link => @room(link, other => other.rate) == 0)

@@ -2,7 +2,8 @@
 // nothing from the board, so it also covers the code between the board and the wire.
 import sim
 import tasks
-import ./audit { Audit, Known }
+import ./audit { Audit, Known, by_link }
+import ./history { Event }
 
 const letters: List<Text> = ["a", "b", "c", "d", "e", "f", "g", "h"]
 
@@ -54,11 +55,18 @@ fn Street.label(self, call: Known) -> Label {
   Label { id: call.id, from: @name(call.from), to: @name(call.to), priority: call.priority }
 }
 
+fn Street.culprit(self, id: Int) -> Culprit {
+  if id != by_link { return :call(@label(@audit.call(id))) }
+  :link(@name(@audit.faded else panic("a link is named, but none has faded")))
+}
+
 fn Street.expected_notice(self, call: Known) -> Text {
   if call.by is some(id) {
-    by = @label(@audit.call(id))
     effect = if call.rate == 0 { "SUSPENDED" } else { "SLOWED" }
-    return "{effect} {call.id} {call.rate} BY {id} {by.from} {by.to} {by.priority}"
+    return match @culprit(id) {
+      :call(by) => "{effect} {call.id} {call.rate} BY {id} {by.from} {by.to} {by.priority}"
+      :link(site) => "{effect} {call.id} {call.rate} BY LINK {site}"
+    }
   }
 
   "{if call.previous_rate == 0 { "RESUMED" } else { "RAISED" }} {call.id} {call.rate}"
@@ -76,9 +84,10 @@ fn Street.listen(edit self, site: Size) -> List<Text> {
         edit call = @audit.calls.first_where(each => each.id == number(id))
           else panic("a notice is about a call in progress")
         call.rate = number(rate)
-        call.by = words.get(4).map(word => number(word))
+        call.by = words.get(4).map(word => if word == "LINK" { by_link } else { number(word) })
         if words[0] != "OK" { heard.push(line) }
       }
+      ["CAPACITY", ..] => heard.push(line)
       else => {}
     }
   }
@@ -87,29 +96,31 @@ fn Street.listen(edit self, site: Size) -> List<Text> {
 }
 
 // Both ends and nobody else must hear of each change once, and the history must say the same.
-fn Street.finish_step(edit self, dialed: CallId? = none) {
+fn Street.finish_step(edit self, dialed: CallId? = none, set: CapacityChange? = none) {
   var heard = List<List<Text>>()
   for site in 0..@phones.size { heard.push(@listen(site)) }
   changed = @audit.calls.filter(call => call.rate != call.previous_rate and call.id != dialed)
   for site, lines in heard {
     theirs = changed.filter(call => call.ends().has(site))
-    expect lines == theirs.map(call => @expected_notice(call))
+    var expected = theirs.map(call => @expected_notice(call))
+    if set is some(change) and change.site == @name(site) {
+      expected.insert(0, "CAPACITY {change.site} {change.capacity}")
+    }
+
+    expect lines == expected
   }
 
+  var events = changed.map(call => Event.rate(RateChange {
+    call: @label(call),
+    previous_rate: call.previous_rate,
+    rate: call.rate,
+    by: call.by.map(id => @culprit(id)),
+  }))
+
+  if set is some(change) { events.insert(0, :capacity(change)) }
   entries = List.filled_by(
-    changed.size,
-    at => (
-      @entry_count + at + 1,
-      Entry {
-        at: Clock.now(),
-        event: :rate(RateChange {
-          call: @label(changed[at]),
-          previous_rate: changed[at].previous_rate,
-          rate: changed[at].rate,
-          by: changed[at].by.map(id => Culprit.call(@label(@audit.call(id)))),
-        }),
-      },
-    ),
+    events.size,
+    at => (@entry_count + at + 1, Entry { at: Clock.now(), event: events[at] }),
   )
   expect @state.backlog.next_batch() == entries
   var tx = Tx.for_test()
@@ -132,7 +143,9 @@ fn Street.dial(edit self, terms: Terms) {
   call = Known { id: @state.last_call + 1, from, to, priority, preferred, minimum }
   has_right = @audit.has_right_to_run(call)
   @send(from, "DIAL {@name(to)} {priority} {preferred} {minimum}") catch refusal {
-    expect refusal is :busy and not has_right and @state.backlog.is_empty()
+    is_down = call.ends().any(link => @audit.capacities[link] == 0)
+    expect refusal == if is_down { Refusal.link_down } else { Refusal.busy }
+    expect not has_right and @state.backlog.is_empty()
     return @finish_step()
   }
 
@@ -147,6 +160,25 @@ fn Street.hang_up(edit self, id: CallId) {
   @send(@audit.call(id).to, "HANGUP {id}")
   @finish_step()
   expect @audit.calls.all(call => call.id != id)
+}
+
+fn Street.set_capacity(edit self, link: Size, capacity: Int) {
+  operator = Sim.below(@phones.size)
+  change = CapacityChange {
+    site: @name(link),
+    previous_capacity: @audit.capacities[link],
+    capacity,
+    listed_capacity: @state.sites[link].capacity,
+    operator: @name(operator),
+  }
+
+  before = @rates()
+  @send(operator, "CAPACITY {@name(link)} {capacity}")
+  @audit.set_capacity(link, capacity)
+  is_harmless = capacity <= change.previous_capacity and @audit.faded is none
+  @finish_step(set: if capacity == change.previous_capacity { none } else { change })
+  expect @audit.calls.size == before.size
+  if is_harmless { expect @rates() == before }
 }
 
 fn Street.reconnect(edit self, site: Size) {
@@ -290,9 +322,24 @@ test "what callers are told always keeps the rules, and all of it is recorded" (
   for _ in 0..80 { street.take_any_step(crowd) }
 }
 
+fn Street.set_any_capacity(edit self) {
+  link = Sim.below(@phones.size)
+  listed = @state.sites[link].capacity
+  @set_capacity(link, min(Sim.below(listed * 3 / 2), listed))
+}
+
+test "the rules hold while links fade and come back" (crowd: Crowd) {
+  var street = Street([24, 16, 12, 20])
+  for _ in 0..80 {
+    street.take_any_step(crowd)
+    if Sim.below(2) == 0 { street.set_any_capacity() }
+  }
+}
+
 // Traffic that's spread evenly seldom sets off a chain. This fills the links, leaves calls waiting
 // at every priority, lets lesser calls take the room at their far ends, and then dials urgently.
 test "the rules hold for steps that set off chains of displacements" (crowd: Crowd) {
+  changes_per_round = each(0, 10)
   site_count = 5 + Sim.below(4)
   var street = Street(List.filled_by(site_count, _ => 4 + Sim.below(crowd)))
   for _ in 0..4 {
@@ -302,6 +349,7 @@ test "the rules hold for steps that set off chains of displacements" (crowd: Cro
       }
     }
 
+    for _ in 0..changes_per_round { street.set_any_capacity() }
     for call in copy street.audit.calls {
       if call.priority > 2 + Sim.below(3) { street.hang_up(call.id) }
     }
