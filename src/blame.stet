@@ -4,7 +4,7 @@ part proofs/blame
 
 import ./calls { Call }
 import ./fairness {
-  accounts_for, capacity, could_keep, firm_load, is_between_moves, is_displaced_by,
+  accounts_for, capacity, could_keep, firm_load, has_faded, is_between_moves, is_displaced_by,
   is_displaced_by_fade, is_modest, is_on, wanted_load,
 }
 import ./links { Links }
@@ -19,13 +19,16 @@ pub type Blame =
   | faded(SiteId)       // the link that no longer has room for it
   | needless(Leeway)    // It's suspended, but could be spared.
 
-// Each call that has lost something names a call that displaced it.
+// Each call that has lost something names a call or a link that displaced it.
 pub spec fn explain_losses(links: Links, blames: [Blame]) -> Bool {
   blames.size == links.calls.size and every at, call in links.calls {
     if call.rate < call.previous_rate {
-      blames[at] is :displaced_by(urgent)
-        and urgent < links.calls.size
-        and is_displaced_by(links, call, links.calls[urgent])
+      match blames[at] {
+        :displaced_by(urgent) =>
+          urgent < links.calls.size and is_displaced_by(links, call, links.calls[urgent])
+        :faded(link) => is_displaced_by_fade(links, call, link)
+        :no_loss | :needless(_) => false
+      }
     }
   }
 }
@@ -55,9 +58,11 @@ pub spec fn is_needless(links: Links, call: Call, leeway: Leeway) -> Bool {
 }
 
 spec fn is_leeway(links: Links, link: Int, priority: Int, leeway: Int) -> Bool {
-  (leeway == priority or any call in links.calls {
-    presses_on(call, link, priority) and call.request.priority == leeway
-  })
+  (leeway == priority
+      or (leeway == fade_priority and has_faded(links, link))
+      or any call in links.calls {
+        presses_on(call, link, priority) and call.request.priority == leeway
+      })
     and every call in links.calls {
       if presses_on(call, link, priority) { call.request.priority >= leeway }
     }
@@ -99,6 +104,8 @@ pub fn assign(links: Links) -> List<Blame> {
 // did, so this names the link in their place.
 pub fn name_fade(links: Links, link: SiteId, edit blames: List<Blame>) {
   require link < links.capacities.size and blames.size == links.calls.size
+  proved require explain_losses(links, blames) and has_faded(links, link)
+  claim explain_losses(links, blames)
 
   for priority in 1..top_priority + 1 {
     kept = add_up(links, (call, _) => {
@@ -135,7 +142,13 @@ data Pressure {
 spec fn Pressure.describes(self, links: Links, link: Int, priority: Int) -> Bool {
   is_displacer(links.calls, links.calls.size, link, priority, @displacer)
     and @leeway
-      == (if @displacer is some(at) { links.calls[at].request.priority } else { priority })
+      == (if @displacer is some(at) {
+        links.calls[at].request.priority
+      } else if has_faded(links, link) {
+        fade_priority
+      } else {
+        priority
+      })
     and @room_by_slowing == capacity(links, link) - firm_load(links.calls, link, priority, @leeway)
     and @shortfall == wanted_load(links.calls, link, priority) - capacity(links, link)
 }

@@ -1,11 +1,13 @@
 // The switchboard, which decides every call's rate. Calls come and go only through `dial` and
 // `end`.
 import ./blame { Blame, stay_explained }
-import ./calls { CallId, Request, began_with, owed }
+import ./calls { CallId, Request, began_with, load, owed }
 import ./changes { Change, are_reported, are_truthful }
 import ./choosing
 import ./displacing { can_place }
-import ./fairness { is_fair, is_on }
+import ./fairness {
+  is_between_moves, is_fair, is_on, is_same_step, nobody_profits, none_has_faded, same_fades,
+}
 import ./links { Links }
 import ./restoring { is_settled, settle, speed_up, stays_blocked }
 import ./sharing
@@ -78,7 +80,7 @@ pub fn Board.dial(edit self, id: CallId, request: Request) -> List<Change> {
   }
 
   // **Sparing.** By the end of the step, nobody has lost what they could have kept.
-  claim if succeeds { is_fair(@links) }
+  claim if succeeds { is_fair(@links) and none_has_faded(@links) }
 
   // **Reporting.** Every change is reported and no other, and each loss names its cause.
   claim if succeeds { are_reported(before.calls, @links.calls, result) }
@@ -90,10 +92,12 @@ pub fn Board.dial(edit self, id: CallId, request: Request) -> List<Change> {
   @links.add(id, request)
   spec added = @links
   prove began_with(before.calls, added.calls)
+  prove none_has_faded(added)
   starting.start(edit @links, newest)
   spec lowest_kept = if before.has_room(request, request.minimum, 1) { 1 } else { request.priority }
   proof stays_blocked(added, @links, lowest_kept)
   prove restoring.none_can_start(@links, lowest_kept)
+  proof same_fades(added, @links)
   blames = settle(edit @links, request.priority)
   spec settled = @links
 
@@ -104,6 +108,7 @@ pub fn Board.dial(edit self, id: CallId, request: Request) -> List<Change> {
   speed_up(edit @links, targets)
   proof gain_leaves_less(settled, @links, newest)
   proof stay_explained(settled, @links, blames)
+  proof same_fades(added, @links)
   changes.report(@links, blames, newest)
 }
 
@@ -139,7 +144,7 @@ fn unowed_room(links: Links, link: SiteId, lowest: Priority) -> Int {
 
 // What one call gains beyond its best rate comes out of the surplus on both of its links.
 proof fn gain_leaves_less(before: Links, after: Links, at: Size) {
-  require fairness.is_same_step(before, after) and at < before.calls.size
+  require is_same_step(before, after) and at < before.calls.size
   require every other, call in before.calls { other == at or after.calls[other] == call }
 
   spec request = before.calls[at].request
@@ -169,7 +174,7 @@ pub fn Board.end(edit self, ids: Set<CallId>) -> List<Change> {
   claim began_with(kept, @links.calls)
   claim are_reported(kept, @links.calls, result)
   claim are_truthful(@links, kept.size, result)
-  claim is_fair(@links)
+  claim is_fair(@links) and none_has_faded(@links)
 
   // A call loses something only if a more urgent one resumes on one of its links.
   claim every at, call in kept {
@@ -185,13 +190,38 @@ pub fn Board.end(edit self, ids: Set<CallId>) -> List<Change> {
 
   @links.remove(ids)
   @links.begin_step()
+  spec begun = @links
+  prove none_has_faded(begun)
   blames = give_out_room(edit @links)
+  proof same_fades(begun, @links)
   changes.report(@links, blames, blames.size)
 }
 
 // Sets what a link carries now, and returns what that did to the calls.
 pub fn Board.set_capacity(edit self, link: SiteId, capacity: Rate) -> List<Change> {
   require link < @links.capacities.size
+  spec before = old @links
+
+  claim terminates
+  claim never panics except [
+    blame.add_up,
+    choosing.most_that_fit,
+    choosing.Group.new,
+    choosing.Group.count_within,
+    choosing.Group.smallest,
+    sharing.raise_each,
+    growth_targets,
+  ]
+  claim @links.capacities == before.capacities.with_item_at(link, capacity)
+
+  // **Fading.** No call is ended, and none loses what it could have kept.
+  claim @links.calls.size == before.calls.size and began_with(before.calls, @links.calls)
+  claim is_fair(@links)
+  claim are_reported(before.calls, @links.calls, result)
+  claim are_truthful(@links, before.calls.size, result)
+
+  // A fall that the rates still fit changes no call.
+  claim if load(before.calls, link, 1) <= capacity <= before.capacities[link] { result.is_empty() }
 
   has_risen = capacity > @links.capacities[link]
   has_faded = capacity < @links.used_on(link)
@@ -210,6 +240,10 @@ pub fn Board.set_capacity(edit self, link: SiteId, capacity: Rate) -> List<Chang
 
 // Calls resume, are restored, and then grow. Returns who is to blame for each call's loss.
 fn give_out_room(edit links: Links) -> List<Blame> {
+  proved require is_between_moves(links)
+  claim is_same_step(old links, links) and is_settled(links)
+  claim blame.explain_losses(links, result) and nobody_profits(links)
+
   blames = settle(edit links)
   spec settled = links
   targets = growth_targets(links)

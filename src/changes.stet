@@ -1,7 +1,7 @@
 // Reports what one step did to the calls that were in progress.
 import ./blame { Blame }
 import ./calls { Call }
-import ./fairness { is_displaced_by }
+import ./fairness { is_displaced_by, is_displaced_by_fade }
 import ./links { Links }
 import ./units { Rate, SiteId }
 
@@ -29,14 +29,17 @@ pub spec fn are_reported(before: [Call], after: [Call], changes: [Change]) -> Bo
 }
 
 // The changes are those of the first `count` calls, once each and in order, and each loss names a
-// call that displaced it.
+// call or a link that displaced it.
 pub spec fn are_truthful(links: Links, count: Int, changes: [Change]) -> Bool {
   0 <= count <= links.calls.size
     and changes.map(change => change.call)
       == links.calls[..count].filter(call => call.rate != call.previous_rate)
     and every change in changes {
-      if change.by is some(:call(urgent)) {
-        links.calls.has(urgent) and is_displaced_by(links, change.call, urgent)
+      match change.by {
+        some(:call(urgent)) =>
+          links.calls.has(urgent) and is_displaced_by(links, change.call, urgent)
+        some(:link(link)) => is_displaced_by_fade(links, change.call, link)
+        none => true
       }
     }
 }

@@ -62,6 +62,9 @@ pub fn place(edit links: Links, at: Size) {
 // Lowers a link's capacity, and takes the room as `place` would for a call that outranked them all.
 pub fn shrink(edit links: Links, link: SiteId, capacity: Rate) {
   require link < links.capacities.size
+  claim links.capacities == (old links.capacities).with_item_at(link, capacity)
+  claim same_calls(old links.calls, links.calls)
+  claim every at, call in old links.calls { links.calls[at].rate <= call.rate }
 
   minimums = running_minimums(links)
   rates = links.calls.map(call => call.rate)

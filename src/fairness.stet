@@ -5,11 +5,13 @@ import ./links { Links }
 import ./units { fade_priority, top_priority }
 
 // **Precedence and sparing.** Each call that has lost something had to lose it to a more urgent
-// one.
+// one, or to a link that faded.
 pub spec fn is_fair(links: Links) -> Bool {
   nobody_profits(links) and every call in links.calls {
     if call.rate < call.previous_rate {
       any urgent in links.calls { is_displaced_by(links, call, urgent) }
+        or is_displaced_by_fade(links, call, call.request.from)
+        or is_displaced_by_fade(links, call, call.request.to)
     }
   }
 }
@@ -47,6 +49,10 @@ pub spec fn is_displaced_by_fade(links: Links, call: Call, link: Int) -> Bool {
 // A link now carries less than its calls held when this step began.
 pub spec fn has_faded(links: Links, link: Int) -> Bool {
   previous_load(links.calls, link) > capacity(links, link)
+}
+
+pub spec fn none_has_faded(links: Links) -> Bool {
+  every link in 0..links.capacities.size { not has_faded(links, link) }
 }
 
 pub spec fn is_on(call: Call, link: Int) -> Bool {
@@ -112,6 +118,11 @@ pub spec fn nobody_profits(links: Links) -> Bool {
 }
 
 // ## What holds between the moves of a step
+
+// The step has made no move yet.
+pub spec fn is_unmoved(links: Links) -> Bool {
+  every call in links.calls { call.rate == call.previous_rate }
+}
 
 // No call has sped up, and those that started have only their minimums.
 pub spec fn is_modest(links: Links) -> Bool {
@@ -205,6 +216,19 @@ pub proof fn stays_displaced(before: Links, after: Links, at: Size, urgent: Size
   require at < before.calls.size and urgent < before.calls.size
   require is_displaced_by(before, before.calls[at], before.calls[urgent])
   claim is_displaced_by(after, after.calls[at], after.calls[urgent])
+}
+
+pub proof fn stays_displaced_by_fade(before: Links, after: Links, at: Size, link: Int) {
+  require is_undisturbed(before, after, 1) and none_put_back(before, after, 1)
+  require at < before.calls.size and is_displaced_by_fade(before, before.calls[at], link)
+  claim is_displaced_by_fade(after, after.calls[at], link)
+}
+
+pub proof fn same_fades(before: Links, after: Links) {
+  require is_same_step(before, after)
+  claim every link in 0..before.capacities.size {
+    has_faded(after, link) == has_faded(before, link)
+  }
 }
 
 pub proof fn nobody_has_sped_up(links: Links) {

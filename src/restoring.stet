@@ -6,7 +6,8 @@ import ./blame { Blame, Leeway, explain_losses }
 import ./calls { Call, restored_rate, same_calls }
 import ./displacing { can_place }
 import ./fairness {
-  is_between_moves, is_undisturbed, nobody_profits, none_put_back, rank, still_run, top_rank,
+  is_between_moves, is_undisturbed, nobody_profits, none_has_faded, none_put_back, rank, still_run,
+  top_rank,
 }
 import ./links { Links }
 import ./sharing { hand_out, is_stuck }
@@ -33,8 +34,9 @@ pub spec fn is_settled(links: Links) -> Bool {
 }
 
 // The calls from `ceiling` up have nothing at stake in this step: none has lost anything or can
-// start, and none that has started outranks another.
+// start, and none that has started outranks another. A fade puts every call at stake.
 pub spec fn is_decided(links: Links, ceiling: Int) -> Bool {
+  if ceiling < fade_priority and not none_has_faded(links) { return false }
   none_can_start(links, ceiling) and every call in links.calls {
     (call.request.priority < ceiling or call.rate >= call.previous_rate)
       and (call.request.priority <= ceiling or not call.has_started())

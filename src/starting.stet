@@ -17,6 +17,9 @@ import ./units { Priority, Rate, SiteId, Urgency, fade_priority, top_priority }
 // Lowers a link's capacity to less than its calls hold. This can only be a step's first move.
 pub fn fade(edit links: Links, link: SiteId, rate: Rate) {
   require link < links.capacities.size
+  proved require fairness.is_unmoved(links)
+  claim links.capacities == (old links.capacities).with_item_at(link, rate)
+  claim calls.same_calls(old links.calls, links.calls) and is_between_moves(links)
 
   displacing.shrink(edit links, link, rate)
   give_back(edit links, fade_priority)

@@ -1,9 +1,10 @@
 part of blame
 
-// Everyone fitted when the step began, so a link is only short if a more urgent call has started.
+// A link that hasn't faded is only short if a more urgent call has started.
 proof fn only_a_start_is_short(links: Links, call: Call, link: Int) {
   require links.calls.has(call) and is_on(call, link) and call.has_lost()
-  claim if every other in links.calls { not presses_on(other, link, call.request.priority) } {
+  claim if not has_faded(links, link)
+      and every other in links.calls { not presses_on(other, link, call.request.priority) } {
     not accounts_for(links, call, link)
       and (call.rate > 0 or could_keep(links, call, link, call.request.priority))
   }
@@ -21,5 +22,11 @@ pub proof fn stay_explained(before: Links, after: Links, blames: [Blame]) {
     }
   } by {
     if blames[at] is :displaced_by(named) { fairness.stays_displaced(before, after, at, named) }
+  }
+
+  prove every at, call in after.calls {
+    if call.has_lost() and blames[at] is :faded(link) { is_displaced_by_fade(after, call, link) }
+  } by {
+    if blames[at] is :faded(named) { fairness.stays_displaced_by_fade(before, after, at, named) }
   }
 }

@@ -18,6 +18,7 @@ proof fn stays_decided(before: Links, after: Links, ceiling: Int) {
   claim is_decided(after, ceiling)
 
   stays_blocked(before, after, ceiling)
+  fairness.same_fades(before, after)
 }
 
 // A call that slowing couldn't spare can't start without it either.
