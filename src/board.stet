@@ -1,13 +1,16 @@
 // The switchboard, which decides every call's rate. Calls come and go only through `dial` and
 // `end`.
+part proofs/board
+
 import ./blame { Blame, stay_explained }
-import ./calls { CallId, Request, began_with, load, owed }
+import ./calls { CallId, Request, began_with, load, owed, same_best_rates }
 import ./changes { Change, are_reported, are_truthful }
 import ./choosing
 import ./displacing { can_place }
 import ./fairness {
   is_between_moves, is_fair, is_on, is_same_step, nobody_profits, none_has_faded, same_fades,
 }
+import ./growing { are_grown, grow, stay_at_limit }
 import ./links { Links }
 import ./restoring { is_settled, settle, speed_up, stays_blocked }
 import ./sharing
@@ -18,6 +21,9 @@ pub type Board { pub readonly links: Links }
   // **Restoring.** No call stays suspended if it would fit beside the calls of its own priority and
   // above, and none stays slowed while both of its links have room.
   claim is_settled(@links)
+
+  // **Growing.** A call has had its preferred rate, unless one of its links is all held or owed.
+  claim are_grown(@links.capacities, @links.calls)
 
   // **Rates.** A running call has at least its minimum, and at most its preferred rate.
   claim every call in @links.calls {
@@ -109,6 +115,8 @@ pub fn Board.dial(edit self, id: CallId, request: Request) -> List<Change> {
   proof gain_leaves_less(settled, @links, newest)
   proof stay_explained(settled, @links, blames)
   proof same_fades(added, @links)
+  proof stay_at_limit(@links.capacities, before.calls, @links.calls)
+  proof no_surplus_is_limit(@links, @links.calls[newest])
   changes.report(@links, blames, newest)
 }
 
@@ -168,7 +176,7 @@ pub fn Board.end(edit self, ids: Set<CallId>) -> List<Change> {
     choosing.Group.count_within,
     choosing.Group.smallest,
     sharing.raise_each,
-    growth_targets,
+    growing.promise_room,
   ]
   claim @links.capacities == old @links.capacities and @links.calls.size == kept.size
   claim began_with(kept, @links.calls)
@@ -210,7 +218,7 @@ pub fn Board.set_capacity(edit self, link: SiteId, capacity: Rate) -> List<Chang
     choosing.Group.count_within,
     choosing.Group.smallest,
     sharing.raise_each,
-    growth_targets,
+    growing.promise_room,
   ]
   claim @links.capacities == before.capacities.with_item_at(link, capacity)
 
@@ -223,6 +231,11 @@ pub fn Board.set_capacity(edit self, link: SiteId, capacity: Rate) -> List<Chang
   // A fall that the rates still fit changes no call.
   claim if load(before.calls, link, 1) <= capacity <= before.capacities[link] { result.is_empty() }
 
+  // No call grows, unless the new capacity leaves room that nobody holds or is owed.
+  claim if are_grown(@links.capacities, before.calls) {
+    same_best_rates(before.calls, @links.calls)
+  }
+
   has_risen = capacity > @links.capacities[link]
   has_faded = capacity < @links.used_on(link)
   @links.begin_step()
@@ -233,6 +246,8 @@ pub fn Board.set_capacity(edit self, link: SiteId, capacity: Rate) -> List<Chang
     if not has_risen { return [] }
   }
 
+  prove same_best_rates(before.calls, @links.calls)
+  proof stay_at_limit(@links.capacities, before.calls, @links.calls)
   var blames = give_out_room(edit @links)
   if has_faded { blame.name_fade(@links, link, edit blames) }
   changes.report(@links, blames, blames.size)
@@ -241,39 +256,17 @@ pub fn Board.set_capacity(edit self, link: SiteId, capacity: Rate) -> List<Chang
 // Calls resume, are restored, and then grow. Returns who is to blame for each call's loss.
 fn give_out_room(edit links: Links) -> List<Blame> {
   proved require is_between_moves(links)
+    and every call in links.calls { call.best_rate >= max(call.previous_rate, 1) }
   claim is_same_step(old links, links) and is_settled(links)
   claim blame.explain_losses(links, result) and nobody_profits(links)
+  claim are_grown(links.capacities, links.calls)
+  claim if are_grown(links.capacities, old links.calls) {
+    same_best_rates(old links.calls, links.calls)
+  }
 
   blames = settle(edit links)
   spec settled = links
-  targets = growth_targets(links)
-  speed_up(edit links, targets)
+  grow(edit links)
   proof stay_explained(settled, links, blames)
   blames
-}
-
-// A call that began below its preferred rate may grow, but not into room that a displaced call once
-// had. It couldn't be made to give that back to an equal, who might then never be restored.
-fn growth_targets(links: Links) -> List<Rate> {
-  claim sharing.are_allowed(links, result)
-
-  var unclaimed: List<Int> = links.capacities.map(capacity => Int(capacity))
-  for call in links.calls {
-    unclaimed[call.request.from] -= call.best_rate
-    unclaimed[call.request.to] -= call.best_rate
-  }
-
-  var targets = links.calls.map(call => call.best_rate)
-  positions = List.filled_by(targets.size, at => at)
-  for at in positions.sorted_by(at => -links.calls[at].request.priority) {
-    call = links.calls[at]
-    room = min(unclaimed[call.request.from], unclaimed[call.request.to])
-    extra = min(room, call.request.preferred - call.best_rate)
-    if extra <= 0 or not call.is_running() { continue }
-    targets[at] = call.best_rate + extra
-    unclaimed[call.request.from] -= extra
-    unclaimed[call.request.to] -= extra
-  }
-
-  targets
 }

@@ -53,6 +53,21 @@ pub spec fn owed_to(call: Call, link: Int, lowest: Int) -> Int {
   if crosses and call.request.priority >= lowest { call.best_rate - call.rate } else { 0 }
 }
 
+// What calls would hold on a link if each had its best rate.
+pub spec fn best_load(calls: [Call], link: Int) -> Int { calls.sum(call => best_share(call, link)) }
+
+pub spec fn best_share(call: Call, link: Int) -> Int {
+  share(call, link, 1) + owed_to(call, link, 1)
+}
+
+pub spec fn same_best_rates(before: [Call], after: [Call]) -> Bool {
+  before.size == after.size and every at, call in before {
+    after[at].id == call.id
+      and after[at].request == call.request
+      and after[at].best_rate == call.best_rate
+  }
+}
+
 // The total rate that calls held on a link when this step began.
 pub spec fn previous_load(calls: [Call], link: Int) -> Int {
   calls.sum(call => previous_share(call, link))
