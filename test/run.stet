@@ -1,5 +1,6 @@
 // Runs the built relay with a full quota of calls at each of four priorities. One urgent call
-// suspends them all, its end restores them all, and the history of that survives a kill.
+// suspends them all, and its end restores them all. Then their link fails and half comes back. Its
+// capacity and the history survive a kill.
 //
 // It starts in an empty folder, with the program's path in PROGRAM and a free port in PORT.
 import exec
@@ -9,10 +10,11 @@ import settings
 import server/listener { Connection }
 
 const call_count = 4 * 256
+const half = call_count / 2
 const tokens = "center:center-0123456789abcdef,depot:depot-0123456789abcdef"
 
 fn site(name: Str) -> Text {
-  "\{\"name\": \"{name}\", \"capacity\": {call_count}, \"max_priority\": 5}"
+  "\{\"name\": \"{name}\", \"capacity\": {call_count}, \"max_priority\": 5, \"operator\": true}"
 }
 
 fn start_relay(port: net.Port) -> exec.Child {
@@ -47,9 +49,11 @@ fn sign_in(socket: net.Conn, name: Str) -> Connection {
   connection
 }
 
+fn priority_of(id: Int) -> Int { 1 + id % 4 }
+
 fn displace_everyone(edit center: Connection, edit depot: Connection) {
   for id in 1..=call_count {
-    priority = 1 + id % 4
+    priority = priority_of(id)
     ask(edit depot, "DIAL center {priority} 1 1", "OK {id} 1")
     expect_line(edit center, "RING {id} depot {priority} 1")
     ask(edit center, "ANSWER {id}", "OK")
@@ -69,12 +73,27 @@ fn displace_everyone(edit center: Connection, edit depot: Connection) {
   for id in 1..=call_count { expect_line(edit depot, "RESUMED {id} 1") }
 }
 
-// There should be exactly two entries for each call. A slow disk may need a few tries.
-fn check_history(edit connection: Connection) {
+fn fail_and_half_mend(edit depot: Connection) {
+  depot.send("CAPACITY center 0\nCAPACITY center {half}\n")
+  for id in 1..=call_count { expect_line(edit depot, "SUSPENDED {id} 0 BY LINK center") }
+  expect_line(edit depot, "OK")
+  for id in 1..=call_count {
+    if priority_of(id) > 2 { expect_line(edit depot, "RESUMED {id} 1") }
+  }
+
+  expect_line(edit depot, "OK")
+}
+
+// There should be exactly `count` entries. A slow disk may need a few tries.
+fn check_history(edit connection: Connection, count: Int) {
   for _ in 0..20 {
-    connection.send("HISTORY {2 * call_count - 1}\n")
+    connection.send("HISTORY {count - 1}\n")
     reply = connection.read_line(2_000).utf8_lossy()
-    if reply == "OK 1" { return }
+    if reply == "OK 1" {
+      _ = connection.read_line(2_000)
+      return
+    }
+
     if reply != "ERR try_later" { panic("the history's last page began with {reply}") }
   }
 
@@ -90,12 +109,17 @@ fn main() {
   depot_socket = net.connect("127.0.0.1", port)
   var center = sign_in(center_socket, "center"), depot = sign_in(depot_socket, "depot")
   displace_everyone(edit center, edit depot)
-  check_history(edit depot)
+  check_history(edit depot, 2 * call_count)
+  fail_and_half_mend(edit depot)
+  entry_count = 2 * call_count + (1 + call_count) + (1 + half)
+  check_history(edit depot, entry_count)
   _ = exec.stop(relay, :kill, 10s)
 
   restarted = start_relay(port)
   reader_socket = net.connect("127.0.0.1", port)
   var reader = sign_in(reader_socket, "center")
-  check_history(edit reader)
+  check_history(edit reader, entry_count)
+  ask(edit reader, "LINKS", "OK 2")
+  expect_line(edit reader, "LINK center 0 {half}")
   if exec.stop(restarted, :term, 10s) is not :exited(0) { panic("the relay didn't stop cleanly") }
 }
