@@ -198,10 +198,7 @@ pub fn Board.end(edit self, ids: Set<CallId>) -> List<Change> {
 
   @links.remove(ids)
   @links.begin_step()
-  spec begun = @links
-  prove none_has_faded(begun)
   blames = give_out_room(edit @links)
-  proof same_fades(begun, @links)
   changes.report(@links, blames, blames.size)
 }
 

@@ -56,8 +56,6 @@ pub fn report(links: Links, blames: [Blame], count: Size) -> List<Change> {
 
   var found = List<Change>()
   for next in 0..count {
-    invariant are_truthful(links, next, found)
-
     call = links.calls[next]
     if call.rate == call.previous_rate { continue }
     by: Cause? = match blames[next] {

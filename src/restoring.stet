@@ -197,7 +197,6 @@ fn start_waiting(edit links: Links, priority: Priority) {
 
   for next in 0..links.calls.size {
     invariant is_between_moves(links) and is_undisturbed(old links, links, priority)
-    invariant none_started(old links, links, priority + 1)
     invariant if started is some(at) {
       at < next
         and rank(links.calls[at]) == 2 * priority

@@ -14,7 +14,11 @@ proof fn promise_is_kept(links: Links, promised: [Call], at: Size) {
   }
 
   lesser = promised.with_item_at(at, call)
+
+  // What the call lacks of its promise is free at the dialer's end,
   prove load(links.calls, call.request.from, 1) <= best_load(lesser, call.request.from)
+
+  // and at the other.
   prove load(links.calls, call.request.to, 1) <= best_load(lesser, call.request.to)
 }
 

@@ -117,6 +117,8 @@ proof fn slowed_to_spare(links: Links, at: Size, spared: Size, link: Int) {
 
   priority = links.calls[at].request.priority
   lowest = links.calls[spared].request.priority
+
+  // What's wanted exceeds what's held by the slowed call's loss and the spared call's minimum.
   two_gaps_in_sums(
     links.calls,
     call => share(call, link, lowest),
