@@ -1,6 +1,6 @@
 # Urgent Calls Take the Line
 
-A relay for an emergency center's thin links. Each site has one link, and a call takes its rate from the links at both of its ends. When those are full, a more urgent call first slows lesser ones, and then suspends a few. They're restored as room returns, and the relay records who was displaced by whom.
+A relay for an emergency center's thin links. Each site has one link, and a call takes its rate from the links at both of its ends. When those are full, a more urgent call first slows lesser ones, and then suspends a few. They're restored as room returns, and the relay records who was displaced by whom. An operator can tell it that a link has faded, failed or come back, while calls go on.
 
 ## Running it
 
@@ -8,7 +8,7 @@ A relay for an emergency center's thin links. Each site has one link, and a call
     export TOKENS=center:change-me-center-0001,shelter:change-me-shelter-002,depot:change-me-depot-00003
     tmp/main --listen 127.0.0.1:9000 --sites sites.json --data data
 
-sites.json gives each site's name, the capacity of its link, and the highest priority that it may dial at. Priorities go from 1 to 5, the most urgent. Rates are in kbit/s each way, up to 10,000,000. TOKENS has a token for each site, which should be random. Nothing is encrypted, so keep the relay on a private network or in a tunnel.
+sites.json gives each site's name, the capacity of its link, and the highest priority that it may dial at. With `"operator": true`, its callers may set capacities too. Priorities go from 1 to 5, the most urgent. Rates are in kbit/s each way, up to 10,000,000. TOKENS has a token for each site, which should be random. Nothing is encrypted, so keep the relay on a private network or in a tunnel.
 
 The protocol is lines of text over TCP, so `nc 127.0.0.1 9000` will do for a phone. Here are three callers, with `>` for what each sends and `<` for what it gets:
 
@@ -42,7 +42,7 @@ The protocol is lines of text over TCP, so `nc 127.0.0.1 9000` will do for a pho
 
 ## The protocol
 
-Each command gets one reply, `OK …` or `ERR reason`, in order. A listing is `OK n` and then n lines. Below, a *label* is `call from to priority`.
+Each command gets one reply, `OK …` or `ERR reason`, in order. A listing is `OK n` and then n lines. Below, a *label* is `call from to priority`, and a *cause* is a label or `LINK site`.
 
 | Command | What it does |
 |-|-|
@@ -51,9 +51,10 @@ Each command gets one reply, `OK …` or `ERR reason`, in order. A listing is `O
 | `ANSWER call` | Takes a ringing call. |
 | `SAY call words` | Sends UTF-8 text without control characters to the other end. Use base64 for anything else. |
 | `HANGUP call` | Ends a call, or declines one that's ringing. |
-| `LINKS` | Lists `LINK site used capacity`. |
+| `CAPACITY site rate` | Sets what that site's link carries now, from 0 to its listed capacity. It's for callers at an operator's site. |
+| `LINKS` | Lists `LINK site used capacity`, with the present capacity. |
 | `CALLS [after]` | Lists the next 100 of `CALL label rate preferred minimum`. |
-| `HISTORY [after]` | Lists the next 100 of `ENTRY number time effect label old-rate new-rate [BY label]`. Ask until a page is empty. |
+| `HISTORY [after]` | Lists the next 100 of `ENTRY number time effect label old-rate new-rate [BY cause]` and `ENTRY number time CAPACITY site old new BY operator`. Ask until a page is empty. |
 | `PING` | Keeps the connection open. A caller who is silent for two minutes is dropped, with their calls. |
 
 Notices can arrive before or after any reply, but not inside a listing.
@@ -62,7 +63,8 @@ Notices can arrive before or after any reply, but not inside a listing.
 |-|-|
 | `RING call from priority rate`, `ANSWERED call` | There's a call for your site, or yours was answered. |
 | `HEAR call words` | The other end spoke. |
-| `SLOWED call rate BY label`, `SUSPENDED call 0 BY label` | A warning that a more urgent call has taken some or all of your rate. Stay on the line. |
+| `CAPACITY site rate` | Your site's link has a new capacity. This comes ahead of what that did to your calls. |
+| `SLOWED call rate BY cause`, `SUSPENDED call 0 BY cause` | A warning that a more urgent call, or a fall in a link's capacity, has taken some or all of your rate. Stay on the line. |
 | `RESUMED call rate`, `RAISED call rate` | Room has returned. |
 | `ENDED call reason` | `hung_up`, `disconnected`, `no_answer`, or `taken` by someone else at your site. |
 | `BYE reason` | The connection is closing: `hello_first`, `denied`, `try_later`, `full`, `idle`, `too_long`, `too_slow` or `shutdown`. |
@@ -70,30 +72,42 @@ Notices can arrive before or after any reply, but not inside a listing.
 | Refusal | What it means |
 |-|-|
 | `busy` | Your minimum wouldn't fit even if every lesser call gave way. |
-| `not_allowed` | The priority is above your site's. |
+| `not_allowed` | The priority is above your site's, or your site isn't an operator. |
+| `link_down` | Your link or the other site's is at 0. Only dials are refused for that. |
 | `no_such_site`, `same_site`, `unattended` | The site is unknown, is your own, or has nobody signed in. |
 | `no_such_call`, `unanswered`, `suspended` | The call isn't yours, or can't carry words now. |
 | `too_fast` | You're over the call's rate or the pace for dialing, your site's notices are crowding a more urgent call, or the other end isn't reading. Send it again later. |
 | `too_many_calls` | Your site has dialed 256 of the calls in progress at that priority. |
 | `try_later` | The history can't be read, or the entries that you asked for aren't saved yet. |
-| `syntax`, `bad_priority`, `bad_rate` | The line is malformed. A minimum has to be from 1 to the preferred rate. |
+| `syntax`, `bad_priority`, `bad_rate` | The line is malformed. A minimum has to be from 1 to the preferred rate, and a capacity no more than is listed. |
 
 A line may have 1,024 bytes, and a site 256 callers. Calls end when the relay stops, and the history stays.
 
-Notices count against the site whose dial set them off, or whose call's ending did, by priority and link. Each count drains at a quarter of the link's capacity. While one is over 16,384 bytes, and a more urgent call is running on that link, the site's dials at that priority get `too_fast`. That has a limit: lines arrive in turn, so urgent words can still be late if several sites flood together, or if a caller reads more slowly than their link's capacity. They also wait behind notices that were sent before their call began, and behind all those of one large step.
+Notices count against the site whose dial set them off, or whose call's ending did, by priority and link. Each count drains at a quarter of the capacity that the link has at each moment. While one is over 16,384 bytes, and a more urgent call is running on that link, the site's dials at that priority get `too_fast`. That has a limit: lines arrive in turn, so urgent words can still be late if several sites flood together, or if a caller reads more slowly than their link's capacity. They also wait behind notices that were sent before their call began, and behind all those of one large step.
+
+## Links that fade
+
+If a link is set to less than its calls hold, the room is taken as a call more urgent than any would take it. So even priority 5 can be slowed or suspended, but no call is ended. When the link comes back, calls resume, are restored and grow, as after a hang-up. None of these notices count against anyone's dialing.
+
+A restart doesn't mend a link. One that was last set below its listed capacity starts at that rate, or at what's now listed if that's less. A change survives a shutdown, and survives a crash once `HISTORY` has shown it. Older histories open as they are, but an older build can't open one that this build has written, so take a backup before you upgrade.
+
+There are two limits. The relay doesn't measure links itself, so it goes on granting what it was last told. And it doesn't hold back an operator who keeps changing one. Those notices can make urgent words late. A flood of changes can also put a caller so far behind that they're dropped, or outrun the disk, which leaves gaps in the history. Each link's latest change is still saved.
 
 ## What's proved
 
 These are about the switchboard (src/board.stet and what it imports), which decides every rate.
-- The rates granted on a link never add up to more than its capacity.
+- The rates granted on a link never add up to more than the capacity that it has now.
 - A running call's rate is between its minimum and its preferred rate.
 - The board admits a call exactly when its minimum fits beside the calls of its own priority and above. If it refuses, nothing changes.
 - A new call that's given more than its minimum leaves free, on both of its links, all that slowed and suspended calls of its priority and above are *owed*: the best rate that each has had, less its present one. If it's given less than it prefers, one of its links has no more free than that. That it doesn't grow into owed room later is only tested.
 - No call stays suspended if it would fit beside the calls of its own priority and above, and none stays below the best rate that it has had while both of its links have room. Room that a lesser call holds doesn't count for that, so a call may stay slowed behind one.
+- A call has had its preferred rate, unless all of one of its links is held or owed.
+- If nobody was displaced, and links fade and come back to what they were, in any order, with no call dialed or ended meanwhile, every call has its old rate again. That doesn't cover a link that's set higher than it was on the way, since calls may then grow.
 
-The next are about a whole *step*: the net effect of a dial or a hang-up, with all that it sets off. src/fairness.stet defines their terms.
+The next are about a whole *step*: the net effect of a dial, a hang-up or a change of capacity, with all that it sets off. src/fairness.stet defines their terms.
 - A dial slows or suspends only calls of lower priority, and none if its minimum fits in the free room. A hang-up costs a call something only if a more urgent one resumes on one of its links. Neither drops any other call.
-- The board reports each other call whose rate has changed, once, with its old and new rates, and reports nothing else. For each loss it names a more urgent call that started or resumed in that step, on a link that the two share.
+- A change of capacity sets just that link's, and ends no call. A fall that the granted rates still fit changes no call.
+- The board reports each other call whose rate has changed, once, with its old and new rates, and reports nothing else. For each loss it names a more urgent call that started or resumed in that step, on a link that the two share, or else one of the call's links, which now carries less than its calls held. Below, such a link counts as a call that's more urgent than any.
 - A call that's suspended wouldn't fit on that link even if every call below the named one were slowed to its minimum, every lesser call gave way, no equal had resumed, and nobody had sped up.
 - A call that's slowed has a link that's full, not counting what anyone gained by speeding up. It loses no more than the more urgent calls would have lacked on the link that it shares with the named one, had every lesser call run on at its minimum and no equal or lesser call resumed. That bound counts lesser calls that were in fact suspended, so it doesn't rule out that an equal resumes in room that the slowed call could have used.
 - Every step comes to an end. It can't panic, except perhaps while it chooses among equals, adds up rates in `blame.add_up`, or works out who may grow.
@@ -102,21 +116,22 @@ Two more are about the counts of notices (src/notice_counts.stet).
 - They hold a dial back exactly when one for its site and priority is over the limit, on a link with a more urgent call running.
 - Adding to a count never changes that answer for another site or another priority.
 
-The proofs stop there. Parsing a dial, turning the board's report into notices and history, whose count each notice goes to, and the counts' limit and draining are only tested.
+The proofs stop there. Parsing a command, who may set a capacity, the capacities after a restart, turning the board's report into notices and history, whose count each notice goes to, and the counts' limit and draining are only tested.
 
 ## What's tested or checked
 
 - Tested, on generated steps: an equal or lesser call resumes in room that a slowed call could have used only if that call, or one beside it, may have been slowed to spare a lesser one.
 - Tested, for one call's placement: the fewest calls are suspended when the candidates are all of one priority (against trying every set), and who is slowed first. Across several priorities, or when several calls start in one step, the set is only one that nobody could be spared from, and in such a step a lesser call may keep more than its minimum beside a slowed one.
-- Tested, on generated traffic: both ends and nobody else are told of each change, and each entry for the history has the right call, rates, cause and time. Which call is named, when several could be, is tested too.
-- Tested: an entry that HISTORY has shown survives crashes, power failures and a bad disk. A shutdown adds no entries, one site's burst of dials loses none, and a loss leaves a gap in their numbers.
-- Tested, on generated floods: a caller who reads at their link's capacity, with a more urgent call running, falls only a fixed amount behind on one site's notices. A dial is held back exactly when a count of what callers received says so. In one five-minute flood, every urgent line arrives within two seconds.
+- Tested, on generated calls: a fade leaves the same rates as a more urgent call on that link would.
+- Tested, on generated traffic, with and without fades: both ends and nobody else are told of each change, and each entry for the history has the right call, rates, cause and time. Which call is named, when several could be, is tested too.
+- Tested: an entry that HISTORY has shown survives crashes, power failures and a bad disk. A shutdown adds no entries, one site's burst of dials loses none, and a loss leaves a gap in their numbers. A link restarts with the capacity of its last saved entry, and a history that the first version saved still opens.
+- Tested, on generated floods: a caller who reads at their link's capacity, with a more urgent call running, falls only a fixed amount behind on one site's notices. A dial is held back exactly when a count of what callers received says so, while capacities change too. In one five-minute flood, every urgent line arrives within two seconds.
 - Tested, on generated talk: neither notices nor lesser calls' words get a speaker refused.
 - Tested: the order in which calls are restored and spared, growth toward a preferred rate, sign-in, parsing, quotas, the metering of speech, and callers who act at once.
 - Checked on every save: no entry in the history is changed or removed.
 - Other panics aren't ruled out. One in a command ends that connection, and the command has no effect.
 
-The slowest step that was measured is a hang-up after which half of the calls resume, each displacing another. It took 50 to 80 ms with 2,000 calls in progress, and grows with their square, to 6 to 8 s with 20,000. Everyone waits meanwhile, and the step is never cut short. slow/long_step.stet tests that with 41,000 calls. The gate doesn't run it, so after `stet build`, run:
+The slowest step that was measured is a hang-up after which half of the calls resume, each displacing another. It took 50 to 80 ms with 2,000 calls in progress, and grows with their square, to 6 to 8 s with 20,000. A link that comes back can set off the same step, which took 50 s with 41,000 calls, where a fade took 40 ms. Everyone waits meanwhile, and the step is never cut short. slow/long_step.stet tests the hang-up with 41,000 calls. The gate doesn't run it, so after `stet build`, run:
 
     stet build slow/long_step.stet -o tmp/long_step
     top=$PWD; (cd "$(mktemp -d)" && PROGRAM=$top/tmp/main PORT=9100 $top/tmp/long_step)
