@@ -1,10 +1,10 @@
 # Notes
 
 ## Open questions
-- **Who is named when a fall in capacity and a call that resumes in that step both leave my call short?** The ticket gives each its own words, and doesn't say which wins. Here a suspended call is told `BY LINK` if it wouldn't fit on that link even had nobody resumed. Otherwise the resuming call is named.
+- **May a change of priority get `too_fast`?** Its ticket lists no such refusal. But a caller who kept changing one back and forth could then bury an urgent call in notices, and make the history lose entries. Rules 7 and 9 are kept, so a change gets `too_fast` in the two cases under "Other rules", after every refusal that the ticket lists.
 
 ## Rules that always hold
-They hold for the net effect of each *step*: a dial, a hang-up or a change of capacity, with all that it sets off.
+They hold for the net effect of each *step*: a dial, a hang-up, or a change of capacity or priority, with all that it sets off.
 1. The rates granted on a link never add up to more than the capacity that it has now.
 2. My call is never slowed or suspended for one of equal or lower priority.
 3. Nobody is disturbed unless the new call then fits, and a call is never told that the links are busy while lesser calls hold the room it needs.
@@ -13,10 +13,12 @@ They hold for the net effect of each *step*: a dial, a hang-up or a change of ca
 6. My call gets its place back as soon as lesser calls can make room, and its rate as soon as there's free room.
 7. If my call is displaced, I'm told, and the record says by whom, or by which link.
 8. A call of my priority or less that's dialed while I'm displaced takes none of the room that I'm owed, except to reach its minimum.
-9. One site's lesser dialing can't keep sending notices to my running call's link faster than that link can carry them.
+9. One site's lesser dialing, or its changing calls to a lesser priority, can't keep sending notices to my running call's link faster than that link can carry them.
 10. My dial is never refused for the notices that another site's calls, or calls of another priority, set off. The one exception is when several calls end together. Their changes all count for the call whose dial changed the most others, and among equals the oldest.
 11. A change of capacity never ends my call, and suspends it only if slowing wasn't enough and lesser calls can't make room for it.
 12. If nobody was displaced, and links fade and come back to what they were, with no call dialed or ended meanwhile, every call has its old rate again.
+13. Only I can change the priority of a call that I dialed, and never to more than my site may dial at.
+14. A change of priority ends no call, and changes no other call's priority.
 
 ## Other rules
 - A slowed or suspended call is *owed* its best rate less its present one, on both of its links.
@@ -32,13 +34,18 @@ They hold for the net effect of each *step*: a dial, a hang-up or a change of ca
 - A suspended call has the rights of a new one, so it slows or suspends lesser calls in order to resume. It waits for as long as its callers stay on the line.
 - A call is restored to the best rate that it has had. One that began below its preferred rate grows only into room that no displaced call is owed.
 - Callers and the history get only the net effect of each step. If two calls that start in one step both leave a third short, the less urgent is named, and among equals the newer.
+- If a fall in capacity and a call that resumes both leave a call short, a suspended call is told `BY LINK` if it wouldn't fit on that link even had nobody resumed. Otherwise the resuming call is named.
 - Room that's freed during a step goes first to the calls that the step has slowed or suspended. If only some can be spared by slowing others, the most urgent are, and then the smallest.
 - Speech is counted as the bytes of the HEAR line. Each end starts with an allowance of one full line, and can save up a second's worth, or one line if that's more.
 - A site may dial 256 calls at once at each priority, and then five a second. A dial that changes more than 32 other calls counts as several, in proportion, but this pace never makes the next wait more than a fifth of a second. Refused dials don't count.
-- There's a count for each dialing site, priority and link: the bytes of the notices that those dials, and those calls' endings, send over that link. A line counts once, with its newline, if any caller there gets it. An ENDED always counts for its own call. What an ANSWER, a sign-in or a change of capacity sends isn't counted.
+- There's a count for each dialing site, priority and link: the bytes of the notices that those dials, changes to that priority, and those calls' endings, send over that link. A line counts once, with its newline, if any caller there gets it. An ENDED always counts for its own call. What an ANSWER, a sign-in or a change of capacity sends isn't counted.
 - A count drains at a quarter of the capacity that its link has at each moment, down to zero, so it doesn't drain while the link is down. It has no upper limit, and grows even while the link has no more urgent call.
 - While a count is over 16,384 bytes, and its link has a running call of higher priority, answered or not, that site's dials at that priority get `too_fast`. A dial that's malformed, or is to a site that can't be called, still gets its own refusal. No hang-up is refused, and no notice is dropped, merged or reordered.
-- A speaker is held back while the hearer is 64 KB behind on speech of that priority and above. Words that are accepted still arrive in turn, behind any lesser ones.
+- A change of priority takes effect in its own step. A suspended call that's raised resumes if lesser calls can now make room, and one that's lowered gives way to suspended calls that now outrank it. The `PRIORITY` notice comes ahead of those changes.
+- A call that's lowered keeps its rate until a more urgent one needs it for a minimum, even if a slowed call is owed that room.
+- A change of priority gets `too_fast` while a count would hold back that site's dial at the new priority. The call isn't counted as more urgent than itself.
+- Each rate that a change of priority alters counts as a 32nd of a dial, toward its site's pace at the new priority. While that pace would hold back a dial, a change that would alter a rate gets `too_fast`. Other changes aren't paced.
+- A speaker is held back while the hearer is 64 KB behind on speech of that priority and above. Words count at the priority that their call had when they were said. Words that are accepted still arrive in turn, behind any lesser ones.
 - A caller is disconnected if they're 8 MB behind on notices, read nothing of what's waiting for a minute, or take 30 seconds over one line.
 - A caller who signs in while a call is ringing gets its RING with the rate that it has then, which is 0 if it's suspended.
 - A `CAPACITY` with several faults gets the first of `syntax`, `not_allowed`, `no_such_site` and `bad_rate`. As in a dial, a number too large for 64 bits is malformed.
