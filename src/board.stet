@@ -250,6 +250,18 @@ pub fn Board.set_capacity(edit self, link: SiteId, capacity: Rate) -> List<Chang
   changes.report(@links, blames, blames.size)
 }
 
+// Gives a call a new priority, and returns what that did to the calls, itself included.
+pub fn Board.set_priority(edit self, at: Size, priority: Priority) -> List<Change> {
+  require at < @links.calls.size
+
+  @links.set_priority(at, priority)
+  @links.begin_step()
+
+  // Nobody can grow, since as much of each link is held or owed as before.
+  blames = settle(edit @links)
+  changes.report(@links, blames, blames.size)
+}
+
 // Calls resume, are restored, and then grow. Returns who is to blame for each call's loss.
 fn give_out_room(edit links: Links) -> List<Blame> {
   proved require is_between_moves(links)

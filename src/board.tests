@@ -124,6 +124,43 @@ test "a call on a failed link names it, though another resumes in its room at th
     == ["1: 0 to 32", "2: 32 to 0 by link 0", "3: 32 to 0 by link 0"]
 }
 
+// ## Changes of priority
+
+test "a suspended call resumes once it outranks the call in its way, whichever of them changes" {
+  var board = board_with([64, 64], [request(0, 1, 2, 48, 32), request(0, 1, 3, 64, 40)])
+  (at, priority): (Size, Priority) = each((0, 4), (1, 1))
+  expect summaries(board.set_priority(at, priority)) == ["1: 0 to 48", "2: 64 to 0 by 1"]
+}
+
+test "calls that become equals stay as they are" {
+  var board = board_with([64, 64], [request(0, 1, 2, 48, 32), request(0, 1, 3, 64, 40)])
+  (at, priority): (Size, Priority) = each((0, 3), (1, 2))
+  expect board.set_priority(at, priority).is_empty()
+}
+
+test "a slowed call that comes to outrank another doesn't slow it, and is still owed its rate" {
+  var board = board_with([64, 64], [request(0, 1, 2, 48, 16), request(0, 1, 3, 40, 40)])
+  (at, priority): (Size, Priority) = each((0, 5), (1, 1))
+  expect board.set_priority(at, priority).is_empty()
+  expect board.links.calls[0].best_rate == 48
+  expect summaries(board.end(Set.of([2]))) == ["1: 24 to 48"]
+}
+
+test "a raised call disturbs nobody unless it then fits" {
+  var board = board_with([64, 64], [request(0, 1, 1, 48, 32), request(0, 1, 3, 40, 40)])
+  _ = board.dial(3, request(0, 1, 3, 24, 8))
+  expect board.set_priority(1, 5).is_empty()
+  expect board.set_priority(0, 4).is_empty()  // Suspending call 3 wouldn't be enough.
+}
+
+test "a raised call slows another only for its minimum" {
+  var board = board_with([64, 64, 64], [request(0, 1, 1, 48, 32)])
+  _ = board.set_capacity(0, 0)
+  _ = board.dial(2, request(2, 1, 3, 64, 8))
+  _ = board.set_capacity(0, 64)
+  expect summaries(board.set_priority(0, 4)) == ["1: 0 to 32", "2: 64 to 32 by 1"]
+}
+
 // ## Generated traffic
 
 const thin_links: [Rate; 4] = [24, 16, 12, 20]

@@ -3,7 +3,7 @@ import ./units { Priority, Rate, SiteId }
 
 pub type CallId = Int
 
-// What a caller asked for. It never changes during the call.
+// What a caller asked for. Only its priority can change during the call.
 pub data Request { from: SiteId, to: SiteId, priority: Priority, preferred: Rate, minimum: Rate }
   where from != to and 1 <= minimum <= preferred
 
@@ -23,6 +23,10 @@ pub data Call {
     and request.accepts(rate)
     and request.accepts(best_rate)
     and request.accepts(previous_rate)
+
+pub fn Call.with_priority(self, priority: Priority) -> Call {
+  Call { ..self, request: Request { ..@request, priority } }
+}
 
 pub fn Call.is_running(self) -> Bool { @rate > 0 }
 

@@ -108,6 +108,17 @@ pub fn Links.set_rate(edit self, at: Size, rate: Rate) {
   @calls[at] = Call { ..call, rate, best_rate: max(call.best_rate, rate) }
 }
 
+pub fn Links.set_priority(edit self, at: Size, priority: Priority) {
+  require at < @calls.size
+  claim @capacities == old @capacities
+  claim @calls == (old @calls).with_item_at(at, (old @calls[at]).with_priority(priority))
+
+  call = @calls[at]
+  @set_rate(at, 0)
+  @calls[at] = @calls[at].with_priority(priority)
+  @set_rate(at, call.rate)
+}
+
 fn add_load(edit loads: [Int; top_priority], priority: Priority, change: Int) {
   claim every level in 0..top_priority {
     loads[level] == (old loads)[level] + if level < priority { change } else { 0 }
