@@ -13,7 +13,7 @@ import ./notices { Culprit, Ending, Label }
 import ./protocol { Command, Dial, Refusal, listing, page_size }
 import ./quotas { Quotas }
 import ./sites { Site }
-import ./units { Rate, SiteId }
+import ./units { Priority, Rate, SiteId }
 
 const ring_time = 60s
 
@@ -68,9 +68,11 @@ fn Exchange.find_site(self, name: Str) -> SiteId? { @sites.find_where(site => si
 
 fn Exchange.capacity(self, link: SiteId) -> Rate { @board.links.capacities[link] }
 
-fn Exchange.call(self, id: CallId) -> Call {
-  @board.links.calls[@board.links.find(id) else panic("every conversation has a call")]
+fn Exchange.position(self, id: CallId) -> Size {
+  @board.links.find(id) else panic("every conversation has a call")
 }
+
+fn Exchange.call(self, id: CallId) -> Call { @board.links.calls[@position(id)] }
 
 // ## Callers
 
@@ -111,6 +113,7 @@ pub fn Exchange.run(
     :answer(id) => @answer(edit tx, caller, id)
     :say(id, words) => @say(edit tx, caller, id, words, now)
     :hang_up(id) => @hang_up(edit tx, caller, id, now)
+    :set_priority(id, priority) => @set_priority(edit tx, caller, id, priority, now)
     :set_capacity(site, rate) => @set_capacity(edit tx, caller, site, rate, now)
     :ping => {}
     :list_links => reply = listing(@link_lines())
@@ -204,6 +207,28 @@ fn Exchange.say(
   if not @callers.pass_speech(edit tx, hearer, call.request.priority, line) {
     fail Refusal.too_fast
   }
+}
+
+fn Exchange.set_priority(
+  edit self,
+  edit tx: Tx,
+  caller: CallerId,
+  id: CallId,
+  priority: Priority,
+  now: MonotonicTime,
+) {
+  @check_party(caller, id)
+  call = @call(id).with_priority(priority)
+  request = call.request
+  if caller != @conversations.at(id).dialer { fail Refusal.not_allowed }
+  if priority > @sites[request.from].max_priority { fail Refusal.not_allowed }
+  if priority == @call(id).request.priority { return }
+  quotas.check_call_count(request, @board.links.calls)
+
+  at = @position(id)
+  changed = @board.edit_value(next => next.set_priority(at, priority))
+  @notify(edit tx, @parties(id), notices.priority(call), none, now)
+  @announce(edit tx, changed, none, now)
 }
 
 fn Exchange.hang_up(edit self, edit tx: Tx, caller: CallerId, id: CallId, now: MonotonicTime) {

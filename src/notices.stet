@@ -55,6 +55,8 @@ pub fn hear(id: CallId, words: Str) -> Text { "HEAR {id} {words}" }
 
 pub fn ended(id: CallId, ending: Ending) -> Text { "ENDED {id} {ending.name}" }
 
+pub fn priority(call: Call) -> Text { "PRIORITY {call.id} {call.request.priority}" }
+
 pub fn capacity(site: Str, rate: Int) -> Text { "CAPACITY {site} {rate}" }
 
 pub fn changed(all_sites: [Site], change: Change) -> Text {

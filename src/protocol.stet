@@ -13,6 +13,7 @@ pub type Command =
   | answer(CallId)
   | say(call: CallId, words: Text)
   | hang_up(CallId)
+  | set_priority(call: CallId, priority: Priority)
   // The rate is judged once the caller and the site have been.
   | set_capacity(site: Text, rate: Int)
   | ping
@@ -56,6 +57,7 @@ fn parse_command(text: Str) -> Command {
       :dial(parse_dial(to, priority, preferred, minimum))
     ["ANSWER", call] => :answer(parse_number(call))
     ["HANGUP", call] => :hang_up(parse_number(call))
+    ["PRIORITY", call, priority] => :set_priority(parse_number(call), parse_priority(priority))
     ["CAPACITY", site, rate] => :set_capacity(site, parse_number(rate))
     ["PING"] => :ping
     ["LINKS"] => :list_links
@@ -67,10 +69,14 @@ fn parse_command(text: Str) -> Command {
 
 fn parse_number(word: Str) -> Int { word.parse_digits(10) else fail Refusal.syntax }
 
+fn parse_priority(word: Str) -> Priority {
+  Priority.of(parse_number(word)) else fail Refusal.bad_priority
+}
+
 fn parse_rate(word: Str) -> Rate { Rate.of(parse_number(word)) else fail Refusal.bad_rate }
 
 fn parse_dial(to: Str, priority_word: Str, preferred_word: Str, minimum_word: Str) -> Dial {
-  priority = Priority.of(parse_number(priority_word)) else fail Refusal.bad_priority
+  priority = parse_priority(priority_word)
   preferred = parse_rate(preferred_word)
   minimum = parse_rate(minimum_word)
   if not (1 <= minimum <= preferred) { fail Refusal.bad_rate }

@@ -19,14 +19,18 @@ pub fn Quotas.new() -> Quotas { Quotas {} }
 
 pub fn Quotas.visit_tables(edit self, edit visitor: Visitor) { @buckets.visit(edit visitor) }
 
-// Counts a new call beside those in progress, or refuses it.
-pub fn Quotas.spend(edit self, request: Request, in_progress: [Call], now: MonotonicTime) {
+// Refuses one more call if its site has too many in progress at its priority.
+pub fn check_call_count(request: Request, in_progress: [Call]) {
   key = (request.from, request.priority)
   if in_progress.count(call => (call.request.from, call.request.priority) == key) >= max_calls {
     fail Refusal.too_many_calls
   }
+}
 
-  edit bucket = @buckets.get_or_insert(key, Bucket.full(pace, now))
+// Counts a new call beside those in progress, or refuses it.
+pub fn Quotas.spend(edit self, request: Request, in_progress: [Call], now: MonotonicTime) {
+  check_call_count(request, in_progress)
+  edit bucket = @buckets.get_or_insert((request.from, request.priority), Bucket.full(pace, now))
   if bucket.remaining(pace, now) < dial_cost { fail Refusal.too_fast }
   use_up(edit bucket, dial_cost, now)
 }
