@@ -87,7 +87,7 @@ fn Street.listen(edit self, site: Size) -> List<Text> {
         call.by = words.get(4).map(word => if word == "LINK" { by_link } else { number(word) })
         if words[0] != "OK" { heard.push(line) }
       }
-      ["CAPACITY", ..] => heard.push(line)
+      ["CAPACITY" | "PRIORITY", ..] => heard.push(line)
       else => {}
     }
   }
@@ -96,7 +96,12 @@ fn Street.listen(edit self, site: Size) -> List<Text> {
 }
 
 // Both ends and nobody else must hear of each change once, and the history must say the same.
-fn Street.finish_step(edit self, dialed: CallId? = none, set: CapacityChange? = none) {
+fn Street.finish_step(
+  edit self,
+  dialed: CallId? = none,
+  set: CapacityChange? = none,
+  relabeled: Known? = none,
+) {
   var heard = List<List<Text>>()
   for site in 0..@phones.size { heard.push(@listen(site)) }
   changed = @audit.calls.filter(call => call.rate != call.previous_rate and call.id != dialed)
@@ -105,6 +110,10 @@ fn Street.finish_step(edit self, dialed: CallId? = none, set: CapacityChange? = 
     var expected = theirs.map(call => @expected_notice(call))
     if set is some(change) and change.site == @name(site) {
       expected.insert(0, "CAPACITY {change.site} {change.capacity}")
+    }
+
+    if relabeled is some(call) and call.ends().has(site) {
+      expected.insert(0, "PRIORITY {call.id} {call.priority}")
     }
 
     expect lines == expected
@@ -179,6 +188,16 @@ fn Street.set_capacity(edit self, link: Size, capacity: Int) {
   @finish_step(set: if capacity == change.previous_capacity { none } else { change })
   expect @audit.calls.size == before.size
   if is_harmless { expect @rates() == before }
+}
+
+fn Street.set_priority(edit self, id: CallId, priority: Int) {
+  before = @audit.calls
+  at = before.find_where(call => call.id == id) else panic("the call is in progress")
+  @send(before[at].from, "PRIORITY {id} {priority}")
+  @audit.calls[at].priority = priority
+  @finish_step(relabeled: if priority == before[at].priority { none } else { @audit.call(id) })
+  expect @audit.calls.map(call => (call.id, call.best_rate))
+    == before.map(call => (call.id, call.best_rate))
 }
 
 fn Street.reconnect(edit self, site: Size) {
@@ -336,10 +355,36 @@ test "the rules hold while links fade and come back" (crowd: Crowd) {
   }
 }
 
+// The call's dialer changes it, after everyone else has been refused.
+fn Street.set_any_priority(edit self) {
+  if @audit.calls.is_empty() { return }
+  call = sim.one_of(@audit.calls)
+  for site in 0..@phones.size {
+    if site == call.from { continue }
+    line = "PRIORITY {call.id} {1 + Sim.below(5)}"
+    if site == call.to {
+      expect @send(site, line) fails :not_allowed
+    } else {
+      expect @send(site, line) fails :no_such_call
+    }
+  }
+
+  @set_priority(call.id, 1 + Sim.below(5))
+}
+
+test "the rules hold while priorities change" (crowd: Crowd) {
+  var street = Street([24, 16, 12, 20])
+  for _ in 0..80 {
+    street.take_any_step(crowd)
+    street.set_any_priority()
+    if Sim.below(8) == 0 { street.set_any_capacity() }
+  }
+}
+
 // Traffic that's spread evenly seldom sets off a chain. This fills the links, leaves calls waiting
 // at every priority, lets lesser calls take the room at their far ends, and then dials urgently.
 test "the rules hold for steps that set off chains of displacements" (crowd: Crowd) {
-  changes_per_round = each(0, 10)
+  (capacity_changes, priority_changes) = each((0, 0), (10, 0), (2, 20))
   site_count = 5 + Sim.below(4)
   var street = Street(List.filled_by(site_count, _ => 4 + Sim.below(crowd)))
   for _ in 0..4 {
@@ -349,7 +394,8 @@ test "the rules hold for steps that set off chains of displacements" (crowd: Cro
       }
     }
 
-    for _ in 0..changes_per_round { street.set_any_capacity() }
+    for _ in 0..capacity_changes { street.set_any_capacity() }
+    for _ in 0..priority_changes { street.set_any_priority() }
     for call in copy street.audit.calls {
       if call.priority > 2 + Sim.below(3) { street.hang_up(call.id) }
     }
