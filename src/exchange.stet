@@ -225,10 +225,15 @@ fn Exchange.set_priority(
   if priority == @call(id).request.priority { return }
   quotas.check_call_count(request, @board.links.calls)
 
+  // It's judged at its new priority, so a call that's lowered isn't held back for its own sake.
   at = @position(id)
+  var proposed = copy @board.links
+  proposed.set_priority(at, priority)
+  if @notice_counts.holds_back(proposed, request, now) { fail Refusal.too_fast }
+
   changed = @board.edit_value(next => next.set_priority(at, priority))
-  @notify(edit tx, @parties(id), notices.priority(call), none, now)
-  @announce(edit tx, changed, none, now)
+  @notify(edit tx, @parties(id), notices.priority(call), request, now)
+  @announce(edit tx, changed, request, now)
 }
 
 fn Exchange.hang_up(edit self, edit tx: Tx, caller: CallerId, id: CallId, now: MonotonicTime) {
@@ -307,8 +312,8 @@ fn Exchange.parties(self, id: CallId) -> List<CallerId> {
   @callers.at_site(conversation.to) + [conversation.dialer]
 }
 
-// Sends a notice. If the dial or the ending of a call, `cause`, has set it off, it's counted once
-// for each link that it crosses.
+// Sends a notice. If a call, `cause`, has set it off by being dialed, changed or ended, it's
+// counted once for each link that it crosses.
 fn Exchange.notify(
   edit self,
   edit tx: Tx,

@@ -533,18 +533,16 @@ test "the notices of a change of capacity hold nobody back" {
   street.send(each(center, shelter, depot), "DIAL clinic {each(1..=5)} 1 1")
 }
 
-test "urgent words arrive within two seconds while a lesser site floods for five minutes" {
+// For five minutes, `flood` runs ten times a second, and call 1's words have to arrive within two.
+fn Street.talk_through(edit self, flood: fn(edit Street)) {
   bytes_per_second = 32_000
-  var street = crowded_city(), unread = 0
+  var unread = 0
   for _ in 0..3_000 {
-    loop {
-      street.make_round() catch :too_fast { break }
-    }
+    flood(edit self)
+    _ = @receive(depot)
 
-    _ = street.receive(depot)
-
-    street.send(shelter, "SAY 1 the roof is down")
-    sent = street.receive(center)
+    @send(shelter, "SAY 1 the roof is down")
+    sent = @receive(center)
     unread += sent.size
     expect sent.ends_with("HEAR 1 the roof is down\n")
     expect unread <= 2 * bytes_per_second
@@ -552,6 +550,67 @@ test "urgent words arrive within two seconds while a lesser site floods for five
     _ = tasks.sleep(100ms)
     unread = max(unread - bytes_per_second / 10, 0)
   }
+}
+
+test "urgent words arrive within two seconds while a lesser site floods for five minutes" {
+  var street = crowded_city()
+  street.talk_through(city => {
+    loop {
+      city.make_round() catch :too_fast { break }
+    }
+  })
+}
+
+// Depot's call 258 is at priority 1, and suspended. At 3 it suspends all 256 of clinic's.
+fn city_with_seesaw() -> Street {
+  var street = Street([264, 64, 256, 256], city_names)
+  street.send(shelter, "DIAL center 5 8 8")
+  for _ in 0..256 { street.send(clinic, "DIAL center 2 1 1") }
+  street.send(depot, "DIAL center 3 256 256")
+  street.send(depot, "PRIORITY 258 1")
+  for id in 1..=258 { street.send(center, "ANSWER {id}") }
+  _ = tasks.sleep(1m)
+  _ = street.receive(center)
+  street
+}
+
+test "urgent words arrive within two seconds while a lesser call keeps changing its priority" {
+  higher = each(2, 3)  // At 2 it displaces nobody, and only its own notices flood the link.
+  var street = city_with_seesaw()
+  street.talk_through(city => {
+    for _ in 0..1_000 {
+      priority = if city.state.call(258).request.priority == 1 { higher } else { 1 }
+      city.send(depot, "PRIORITY 258 {priority}") catch :too_fast { break }
+    }
+
+    _ = city.receive(clinic)
+  })
+}
+
+test "a change's notices hold back only its own site, at the priority that it asked for" {
+  var street = city_with_seesaw()
+  for priority in [3, 1, 3, 1] { street.send(depot, "PRIORITY 258 {priority}") }
+  _ = street.receive(center)
+  before = street.state.board.links.calls
+  expect street.send(depot, "PRIORITY 258 3") fails :too_fast
+  expect street.send(depot, "DIAL shelter 3 1 1") fails :too_fast
+  expect street.receive(center).is_empty() and street.state.board.links.calls == before
+
+  street.send(clinic, "PRIORITY 2 3")
+  street.send(clinic, "DIAL shelter 3 1 1")
+  priority = each(1, 2, 4, 5)
+  street.send(depot, "DIAL shelter {priority} 1 1")
+  street.send(depot, "PRIORITY 258 {priority}")
+}
+
+test "a call that's lowered isn't held back for its own sake" {
+  var street = Street([1, 1])
+  street.send(a, "DIAL b 5 1 1")
+  for _ in 0..2_000 {
+    for priority in [1, 5] { street.send(a, "PRIORITY 1 {priority}") }
+  }
+
+  expect street.receive(b).size > 2 * 16_384
 }
 
 // The longest names make the longest notices, so that a few calls are enough for a flood.
@@ -655,18 +714,31 @@ fn Street.set_uncounted(edit self, link: Size, rate: Int) {
   for site in 0..@phones.size { _ = @receive(site) }
 }
 
-fn Street.must_wait(self, tally: Tally, from: Size, priority: Int) -> Bool {
+fn Street.must_wait(self, tally: Tally, from: Size, priority: Int, own: CallId? = none) -> Bool {
   @state.board.links.calls.any(call => {
     ends = [call.request.from, call.request.to]
     call.rate > 0
+      and call.id != own
       and call.request.priority > priority
       and ends.any(link => (tally.get((from, priority, link)) else 0) > 16_384)
   })
 }
 
+fn Street.set_counted_priority(edit self, edit tally: Tally, call: Call, priority: Int) {
+  from = call.request.from
+  line = "PRIORITY {call.id} {priority}"
+  if priority != call.request.priority and @must_wait(tally, from, priority, call.id) {
+    expect @send(from, line) fails :too_fast
+  } else {
+    @send(from, line)
+  }
+
+  @count_notices(edit tally, from, priority)
+}
+
 // No site dials often enough here to meet the pace for dialing.
 test "a dial waits exactly when its own notices are crowding a more urgent call" (crowd: Crowd) {
-  do_links_fade = each(false, true)
+  (do_links_fade, do_priorities_change) = each((false, false), (true, false), (true, true))
   var street = Street([40, 40, 40, 40], long_names), tally = Tally()
   for site in 0..4 { _ = street.sign_in(site) }  // Each call rings for two callers.
 
@@ -691,6 +763,12 @@ test "a dial waits exactly when its own notices are crowding a more urgent call"
       if Sim.below(40) > call.request.minimum + 2 { continue }
       street.send(sim.one_of([call.request.from, call.request.to]), "HANGUP {call.id}")
       street.count_notices(edit tally, call.request.from, call.request.priority)
+    }
+
+    if do_priorities_change {
+      for call in street.state.board.links.calls.filter(call => call.id > crowd) {
+        street.set_counted_priority(edit tally, call, 1 + Sim.below(4))
+      }
     }
 
     street.drain(edit tally, Sim.below(6))

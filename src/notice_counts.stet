@@ -32,7 +32,7 @@ fn NoticeCounts.parts_left(self, account: Account, capacity: Rate, now: Monotoni
   max(count.parts - i128(capacity) * (now - count.at).micros(), 0)
 }
 
-// Counts bytes that were sent over a link because the call `cause` was dialed or ended.
+// Counts bytes that were sent over a link because the call `cause` was dialed, changed or ended.
 pub fn NoticeCounts.add(
   edit self,
   links: Links,
@@ -70,7 +70,7 @@ pub fn NoticeCounts.drain(edit self, links: Links, link: SiteId, now: MonotonicT
   }
 }
 
-// Whether a dial has to wait until one of its site's counts has drained.
+// Whether a dial or a change of priority has to wait until one of its site's counts has drained.
 pub fn NoticeCounts.holds_back(self, links: Links, request: Request, now: MonotonicTime) -> Bool {
   claim result == any link in 0..links.capacities.size {
     load(links.calls, link, request.priority + 1) > 0
