@@ -44,7 +44,7 @@ They hold for the net effect of each *step*: a dial, a hang-up, or a change of c
 - A change of priority takes effect in its own step. A suspended call that's raised resumes if lesser calls can now make room, and one that's lowered gives way to suspended calls that now outrank it. The `PRIORITY` notice comes ahead of those changes.
 - A call that's lowered keeps its rate until a more urgent one needs it for a minimum, even if a slowed call is owed that room.
 - A change of priority gets `too_fast` while a count would hold back that site's dial at the new priority. The call isn't counted as more urgent than itself.
-- Each rate that a change of priority alters counts as a 32nd of a dial, toward its site's pace at the new priority. While that pace would hold back a dial, a change that would alter a rate gets `too_fast`. Other changes aren't paced.
+- A change of priority that would alter a rate gets `too_fast` once its site's dials at that priority, and changes to it, have altered about 8,192 at once, and then 160 a second. That never makes it wait more than a fifth of a second. Each rate that it alters also counts as a 32nd of a dial at its new priority.
 - A speaker is held back while the hearer is 64 KB behind on speech of that priority and above. Words count at the priority that their call had when they were said. Words that are accepted still arrive in turn, behind any lesser ones.
 - A caller is disconnected if they're 8 MB behind on notices, read nothing of what's waiting for a minute, or take 30 seconds over one line.
 - A caller who signs in while a call is ringing gets its RING with the rate that it has then, which is 0 if it's suspended.

@@ -12,6 +12,7 @@ import ./notice_counts { NoticeCounts }
 import ./notices { Culprit, Ending, Label }
 import ./protocol { Command, Dial, Refusal, listing, page_size }
 import ./quotas { Quotas }
+import ./restoring
 import ./sites { Site }
 import ./units { Priority, Rate, SiteId }
 
@@ -231,7 +232,11 @@ fn Exchange.set_priority(
   proposed.set_priority(at, priority)
   if @notice_counts.holds_back(proposed, request, now) { fail Refusal.too_fast }
 
+  // The pace protects the history, so a change that adds nothing to it needn't wait.
+  if restoring.can_any_resume(proposed) { @quotas.check_change(request, now) }
+
   changed = @board.edit_value(next => next.set_priority(at, priority))
+  @quotas.count_changes(request, changed.size, now, paid: 0)
   @notify(edit tx, @parties(id), notices.priority(call), request, now)
   @announce(edit tx, changed, request, now)
 }

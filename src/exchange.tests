@@ -459,6 +459,44 @@ test "a site displaces 8,192 calls in one burst, give or take a dial" (throng: T
   street.send(b, "DIAL a 2 1 1")
 }
 
+test "changes to a priority alter 8,192 rates in one burst, give or take one" (throng: Throng) {
+  var street = Street([throng, throng + 1, 1])
+  for _ in 0..throng { street.send(a, "DIAL b 4 1 1") }
+  (large, small) = (throng + 1, throng + 2)
+  street.send(b, "DIAL a 5 {throng} {throng}")
+  street.send(b, "DIAL c 1 1 1")
+
+  var altered = throng
+  loop {
+    street.send(b, "PRIORITY {large} 3")
+    street.send(b, "PRIORITY {large} 5") catch :too_fast { break }
+    altered += throng + 1  // The call itself resumes.
+    expect altered < 8_192 + throng
+  }
+
+  expect altered > 8_192 - 32 and street.state.call(large).request.priority == 3
+
+  // A change that alters no rate doesn't wait, and one that does waits no longer than a dial.
+  street.send(b, "PRIORITY {small} 5")
+  _ = tasks.sleep(200ms)
+  street.send(b, "PRIORITY {large} 5")
+}
+
+test "changes and dials that alter no rate don't hold each other back" {
+  var street = Street([2, 2])
+  street.send(a, "DIAL b 1 1 1")
+  for turn in 0..600 { street.send(a, "PRIORITY 1 {2 - turn % 2}") }
+  for id in 2..258 {
+    street.send(a, "DIAL b 2 1 1")
+    street.send(a, "HANGUP {id}")
+  }
+
+  street.send(b, "DIAL a 3 2 2")
+  street.send(b, "PRIORITY 258 1")
+  street.send(a, "PRIORITY 1 2")
+  expect street.receive(a).contains("PRIORITY 1 2\nRESUMED 1 1\n")
+}
+
 // ## Notices on an urgent call's link
 
 fn Street.receive(edit self, site: Size) -> Text { @state.callers.take_output(@phones[site]).text }

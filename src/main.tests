@@ -547,6 +547,24 @@ test "a site that displaces a crowd again and again can't make the history lose 
   })
 }
 
+test "a site that keeps changing a call's priority can't make the history lose entries" {
+  crowd = 3 * 256
+  with_sites(scene.sites_json.replace("64", "{crowd}"), () => {
+    for site in ["center", "shelter"] { sign_in(site, site) }
+    _ = send("shelter", List.filled_by(crowd, at => "DIAL center {2 + at % 3} 1 1").join("\n"))
+    _ = send("center", "DIAL shelter 5 {crowd} {crowd}")
+
+    since = checkpoint()
+    set_disk_fault(:slow(10ms))
+    flood = List.filled_by(160, at => "PRIORITY {crowd + 1} {1 + at % 2 * 4}")
+    changes = send("center", flood.join("\n")).count(line => line.starts_with("PRIORITY"))
+    wait(10s)
+    expect not since.was_logged("is lost")
+    entry_count = crowd + changes * (crowd + 1)  // Each change alters the call's own rate too.
+    expect read_history("center", "HISTORY {entry_count - 1}").first() == "OK 1"
+  })
+}
+
 // ## Links that fade
 
 fn city_json(shelter_capacity: Int = 64) -> Text {

@@ -13,11 +13,19 @@ const max_calls = 256
 const dial_cost = 32
 const pace = BucketLimit { n: 5 * dial_cost, per: 1s, burst: max_calls * dial_cost }
 
-pub type Quotas { buckets: Table<(SiteId, Priority), Bucket> = Table() }
+// Each rate that's altered comes out of both. A change of priority is judged by the second, so that
+// dials that disturbed nobody don't hold it back.
+type Allowance { for_dials: Bucket, for_changes: Bucket }
+
+fn Allowance.new(now: MonotonicTime) -> Allowance {
+  Allowance { for_dials: Bucket.full(pace, now), for_changes: Bucket.full(pace, now) }
+}
+
+pub type Quotas { allowances: Table<(SiteId, Priority), Allowance> = Table() }
 
 pub fn Quotas.new() -> Quotas { Quotas {} }
 
-pub fn Quotas.visit_tables(edit self, edit visitor: Visitor) { @buckets.visit(edit visitor) }
+pub fn Quotas.visit_tables(edit self, edit visitor: Visitor) { @allowances.visit(edit visitor) }
 
 // Refuses one more call if its site has too many in progress at its priority.
 pub fn check_call_count(request: Request, in_progress: [Call]) {
@@ -30,16 +38,33 @@ pub fn check_call_count(request: Request, in_progress: [Call]) {
 // Counts a new call beside those in progress, or refuses it.
 pub fn Quotas.spend(edit self, request: Request, in_progress: [Call], now: MonotonicTime) {
   check_call_count(request, in_progress)
-  edit bucket = @buckets.get_or_insert((request.from, request.priority), Bucket.full(pace, now))
-  if bucket.remaining(pace, now) < dial_cost { fail Refusal.too_fast }
-  use_up(edit bucket, dial_cost, now)
+  edit left = @allowances.get_or_insert((request.from, request.priority), Allowance(now))
+  check_remaining(left.for_dials, now)
+  use_up(edit left.for_dials, dial_cost, now)
 }
 
-// Counts the rest of what a dial has changed. A site never goes into debt, so however many calls it
-// has displaced, this pace makes its next dial wait no longer than usual.
-pub fn Quotas.count_changes(edit self, request: Request, count: Size, now: MonotonicTime) {
-  edit bucket = @buckets.at_to_edit((request.from, request.priority))
-  use_up(edit bucket, count - dial_cost, now)
+// Refuses a change of priority that would alter rates, if its site has altered too many.
+pub fn Quotas.check_change(self, request: Request, now: MonotonicTime) {
+  left = @allowances.get((request.from, request.priority)) else return
+  check_remaining(left.for_changes, now)
+}
+
+// Counts the rates that a step has altered, of which `spend` has counted `paid`. A site never goes
+// into debt, so however many calls it has displaced, this pace makes it wait no longer than usual.
+pub fn Quotas.count_changes(
+  edit self,
+  request: Request,
+  count: Size,
+  now: MonotonicTime,
+  paid: Size = dial_cost,
+) {
+  edit left = @allowances.get_or_insert((request.from, request.priority), Allowance(now))
+  use_up(edit left.for_dials, count - paid, now)
+  use_up(edit left.for_changes, count, now)
+}
+
+fn check_remaining(bucket: Bucket, now: MonotonicTime) {
+  if bucket.remaining(pace, now) < dial_cost { fail Refusal.too_fast }
 }
 
 fn use_up(edit bucket: Bucket, amount: Int, now: MonotonicTime) {

@@ -27,6 +27,12 @@ pub spec fn none_can_start(links: Links, lowest: Int) -> Bool {
   }
 }
 
+pub fn can_any_resume(links: Links) -> Bool {
+  claim result == not none_can_start(links, 1)
+
+  links.calls.any(call => not call.is_running() and can_place(links, call.request))
+}
+
 // There's nothing left to restore.
 pub spec fn is_settled(links: Links) -> Bool {
   none_can_start(links, 1)

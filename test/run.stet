@@ -1,6 +1,6 @@
 // Runs the built relay with a full quota of calls at each of four priorities. One urgent call
-// suspends them all, and its end restores them all. Then their link fails and half comes back. Its
-// capacity and the history survive a kill.
+// suspends them all, and its end restores them all. Then their link fails and half comes back, and
+// a call changes its priority. The link's capacity and the history survive a kill.
 //
 // It starts in an empty folder, with the program's path in PROGRAM and a free port in PORT.
 import exec
@@ -84,6 +84,24 @@ fn fail_and_half_mend(edit depot: Connection) {
   expect_line(edit depot, "OK")
 }
 
+// Call 1 is suspended, and takes the place of the newest of the least urgent that are running.
+fn raise_and_lower(edit depot: Connection) {
+  least = call_count - 2
+  depot.send("PRIORITY 1 4\nPRIORITY 1 5\nPRIORITY 1 2\n")
+  expected: List<Text> = [
+    "ERR too_many_calls",
+    "PRIORITY 1 5",
+    "RESUMED 1 1",
+    "SUSPENDED {least} 0 BY 1 depot center 5",
+    "OK",
+    "PRIORITY 1 2",
+    "SUSPENDED 1 0 BY {least} depot center 3",
+    "RESUMED {least} 1",
+    "OK",
+  ]
+  for line in expected { expect_line(edit depot, line) }
+}
+
 // There should be exactly `count` entries. A slow disk may need a few tries.
 fn check_history(edit connection: Connection, count: Int) {
   for _ in 0..20 {
@@ -111,7 +129,8 @@ fn main() {
   displace_everyone(edit center, edit depot)
   check_history(edit depot, 2 * call_count)
   fail_and_half_mend(edit depot)
-  entry_count = 2 * call_count + (1 + call_count) + (1 + half)
+  raise_and_lower(edit depot)
+  entry_count = 2 * call_count + (1 + call_count) + (1 + half) + 4
   check_history(edit depot, entry_count)
   _ = exec.stop(relay, :kill, 10s)
 
