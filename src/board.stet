@@ -253,12 +253,44 @@ pub fn Board.set_capacity(edit self, link: SiteId, capacity: Rate) -> List<Chang
 // Gives a call a new priority, and returns what that did to the calls, itself included.
 pub fn Board.set_priority(edit self, at: Size, priority: Priority) -> List<Change> {
   require at < @links.calls.size
+  spec before = old @links.calls
+
+  claim terminates
+  claim never panics except [
+    blame.add_up,
+    choosing.most_that_fit,
+    choosing.Group.new,
+    choosing.Group.count_within,
+    choosing.Group.smallest,
+    sharing.raise_each,
+  ]
+
+  // **Changing priority.** No call is ended, and no other call's priority changes. Each keeps its
+  // number, its age, the rest of its request, and the rate that it's restored to.
+  claim @links.capacities == old @links.capacities and @links.calls.size == before.size
+  claim every other, call in before {
+    kept = @links.calls[other]
+    kept.id == call.id
+      and kept.request
+        == if other == at { Request { ..call.request, priority } } else { call.request }
+      and kept.best_rate == call.best_rate
+      and kept.previous_rate == call.rate
+  }
+
+  // A call loses something only to one that resumes and now outranks it, and no more than it must.
+  claim is_fair(@links) and none_has_faded(@links)
+  claim are_reported(before, @links.calls, result)
+  claim are_truthful(@links, before.size, result)
 
   @links.set_priority(at, priority)
   @links.begin_step()
+  spec begun = @links
+  prove none_has_faded(begun)
 
   // Nobody can grow, since as much of each link is held or owed as before.
   blames = settle(edit @links)
+  proof same_fades(begun, @links)
+  proof stay_at_limit(@links.capacities, before, @links.calls)
   changes.report(@links, blames, blames.size)
 }
 

@@ -9,6 +9,14 @@ pub data Request { from: SiteId, to: SiteId, priority: Priority, preferred: Rate
 
 pub fn Request.crosses(self, link: SiteId) -> Bool { @from == link or @to == link }
 
+// The two differ in nothing but their priorities.
+pub spec fn Request.has_terms_of(self, other: Request) -> Bool {
+  @from == other.from
+    and @to == other.to
+    and @preferred == other.preferred
+    and @minimum == other.minimum
+}
+
 // Whether a call may be given this rate. A rate of 0 suspends it.
 pub fn Request.accepts(self, rate: Rate) -> Bool { rate == 0 or @minimum <= rate <= @preferred }
 

@@ -218,6 +218,27 @@ fn Exchange.set_priority(
   priority: Priority,
   now: MonotonicTime,
 ) {
+  spec before = old @board.links.calls
+
+  // **Own call.** A priority changes only for the caller who dialed that call, and to no more than
+  // their site may dial at. No call is ended.
+  claim @board.links.calls.size == before.size
+  claim every place, each in before {
+    after = @board.links.calls[place]
+    after.id == each.id
+      and if after.request.priority != each.request.priority {
+        each.id == id
+          and (old @conversations).get(id)?.dialer == caller
+          and after.request.priority <= @sites[each.request.from].max_priority
+      }
+  }
+
+  claim if succeeds {
+    any each in @board.links.calls { each.id == id and each.request.priority == priority }
+  }
+
+  claim if fails { identical(self, old self) }
+
   @check_party(caller, id)
   call = @call(id).with_priority(priority)
   request = call.request

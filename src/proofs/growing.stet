@@ -26,7 +26,7 @@ proof fn promise_is_kept(links: Links, promised: [Call], at: Size) {
 pub proof fn stay_at_limit(capacities: [Rate], before: [Call], after: [Call]) {
   require before.size <= after.size
   require every at, call in before {
-    after[at].request == call.request and after[at].best_rate >= call.best_rate
+    after[at].request.has_terms_of(call.request) and after[at].best_rate >= call.best_rate
   }
 
   claim every at, call in before {
