@@ -1,6 +1,6 @@
 # Urgent Calls Take the Line
 
-A relay for an emergency center's thin links. Each site has one link, and a call takes its rate from the links at both of its ends. When those are full, a more urgent call first slows lesser ones, and then suspends a few. They're restored as room returns, and the relay records who was displaced by whom. An operator can tell it that a link has faded, failed or come back, while calls go on.
+A relay for an emergency center's thin links. Each site has one link, and a call takes its rate from the links at both of its ends. When those are full, a more urgent call first slows lesser ones, and then suspends a few. They're restored as room returns, and the relay records who was displaced by whom. An operator can tell it that a link has faded, failed or come back, while calls go on. A caller can change a call's priority without hanging up.
 
 ## Running it
 
@@ -51,6 +51,7 @@ Each command gets one reply, `OK …` or `ERR reason`, in order. A listing is `O
 | `ANSWER call` | Takes a ringing call. |
 | `SAY call words` | Sends UTF-8 text without control characters to the other end. Use base64 for anything else. |
 | `HANGUP call` | Ends a call, or declines one that's ringing. |
+| `PRIORITY call priority` | Changes the priority of a call that you dialed, answered or not. |
 | `CAPACITY site rate` | Sets what that site's link carries now, from 0 to its listed capacity. It's for callers at an operator's site. |
 | `LINKS` | Lists `LINK site used capacity`, with the present capacity. |
 | `CALLS [after]` | Lists the next 100 of `CALL label rate preferred minimum`. |
@@ -63,6 +64,7 @@ Notices can arrive before or after any reply, but not inside a listing.
 |-|-|
 | `RING call from priority rate`, `ANSWERED call` | There's a call for your site, or yours was answered. |
 | `HEAR call words` | The other end spoke. |
+| `PRIORITY call priority` | Your call, or one that's ringing for your site, has a new priority. This comes ahead of what that did to your calls. |
 | `CAPACITY site rate` | Your site's link has a new capacity. This comes ahead of what that did to your calls. |
 | `SLOWED call rate BY cause`, `SUSPENDED call 0 BY cause` | A warning that a more urgent call, or a fall in a link's capacity, has taken some or all of your rate. Stay on the line. |
 | `RESUMED call rate`, `RAISED call rate` | Room has returned. |
@@ -72,18 +74,24 @@ Notices can arrive before or after any reply, but not inside a listing.
 | Refusal | What it means |
 |-|-|
 | `busy` | Your minimum wouldn't fit even if every lesser call gave way. |
-| `not_allowed` | The priority is above your site's, or your site isn't an operator. |
+| `not_allowed` | The priority is above your site's, you're at the called end of the call that you'd change, or your site isn't an operator. |
 | `link_down` | Your link or the other site's is at 0. Only dials are refused for that. |
 | `no_such_site`, `same_site`, `unattended` | The site is unknown, is your own, or has nobody signed in. |
 | `no_such_call`, `unanswered`, `suspended` | The call isn't yours, or can't carry words now. |
-| `too_fast` | You're over the call's rate or the pace for dialing, your site's notices are crowding a more urgent call, or the other end isn't reading. Send it again later. |
+| `too_fast` | You're over the call's rate or the pace for dialing or changing priorities, your site's notices are crowding a more urgent call, or the other end isn't reading. Send it again later. |
 | `too_many_calls` | Your site has dialed 256 of the calls in progress at that priority. |
 | `try_later` | The history can't be read, or the entries that you asked for aren't saved yet. |
 | `syntax`, `bad_priority`, `bad_rate` | The line is malformed. A minimum has to be from 1 to the preferred rate, and a capacity no more than is listed. |
 
 A line may have 1,024 bytes, and a site 256 callers. Calls end when the relay stops, and the history stays.
 
-Notices count against the site whose dial set them off, or whose call's ending did, by priority and link. Each count drains at a quarter of the capacity that the link has at each moment. While one is over 16,384 bytes, and a more urgent call is running on that link, the site's dials at that priority get `too_fast`. That has a limit: lines arrive in turn, so urgent words can still be late if several sites flood together, or if a caller reads more slowly than their link's capacity. They also wait behind notices that were sent before their call began, and behind all those of one large step.
+Notices count against the site whose dial or change of priority set them off, or whose call's ending did, by priority and link. Each count drains at a quarter of the capacity that the link has at each moment. While one is over 16,384 bytes, and a more urgent call is running on that link, the site's dials at that priority get `too_fast`. That has a limit: lines arrive in turn, so urgent words can still be late if several sites flood together, or if a caller reads more slowly than their link's capacity. They also wait behind notices that were sent before their call began, and behind all those of one large step.
+
+## Changing a priority
+
+The call keeps its number, its age, its preferred and minimum rates, and what it's owed, and a ringing call's minute goes on. From then on it counts as one of its new priority. So a suspended call that's raised resumes at once if lesser calls can make room, and one that's lowered gives way to suspended calls that now outrank it. Nobody is slowed just so that a call can speed up. The history has the rates that this alters, but not the change itself. Asking for the priority that a call already has does nothing.
+
+A refusal is the first that applies of `syntax`, `bad_priority`, `no_such_call`, `not_allowed`, `too_many_calls` and `too_fast`. The last is only for floods, at the priority that you ask for. A change's notices count at that priority, and it's held back by them as a dial is. And once a site's dials and changes have altered about 8,192 rates at once, a change that would alter more has to wait up to a fifth of a second, so that the history keeps up.
 
 ## Links that fade
 
@@ -102,11 +110,12 @@ These are about the switchboard (src/board.stet and what it imports), which deci
 - A new call that's given more than its minimum leaves free, on both of its links, all that slowed and suspended calls of its priority and above are *owed*: the best rate that each has had, less its present one. If it's given less than it prefers, one of its links has no more free than that. That it doesn't grow into owed room later is only tested.
 - No call stays suspended if it would fit beside the calls of its own priority and above, and none stays below the best rate that it has had while both of its links have room. Room that a lesser call holds doesn't count for that, so a call may stay slowed behind one.
 - A call has had its preferred rate, unless all of one of its links is held or owed.
-- If nobody was displaced, and links fade and come back to what they were, in any order, with no call dialed or ended meanwhile, every call has its old rate again. That doesn't cover a link that's set higher than it was on the way, since calls may then grow.
+- If nobody was displaced, and links fade and come back to what they were, in any order, with no call dialed or ended meanwhile, every call has its old rate again, even if priorities have changed. That doesn't cover a link that's set higher than it was on the way, since calls may then grow.
 
-The next are about a whole *step*: the net effect of a dial, a hang-up or a change of capacity, with all that it sets off. src/fairness.stet defines their terms.
+The next are about a whole *step*: the net effect of a dial, a hang-up, or a change of capacity or priority, with all that it sets off. src/fairness.stet defines their terms.
 - A dial slows or suspends only calls of lower priority, and none if its minimum fits in the free room. A hang-up costs a call something only if a more urgent one resumes on one of its links. Neither drops any other call.
 - A change of capacity sets just that link's, and ends no call. A fall that the granted rates still fit changes no call.
+- A change of priority sets just that call's, and ends no call. Every call keeps its number, its age, its preferred and minimum rates, and the rate that it's restored to. Below, the step is judged by the new priority, and the call's own rate is reported too.
 - The board reports each other call whose rate has changed, once, with its old and new rates, and reports nothing else. For each loss it names a more urgent call that started or resumed in that step, on a link that the two share, or else one of the call's links, which now carries less than its calls held. Below, such a link counts as a call that's more urgent than any.
 - A call that's suspended wouldn't fit on that link even if every call below the named one were slowed to its minimum, every lesser call gave way, no equal had resumed, and nobody had sped up.
 - A call that's slowed has a link that's full, not counting what anyone gained by speeding up. It loses no more than the more urgent calls would have lacked on the link that it shares with the named one, had every lesser call run on at its minimum and no equal or lesser call resumed. That bound counts lesser calls that were in fact suspended, so it doesn't rule out that an equal resumes in room that the slowed call could have used.
@@ -116,22 +125,25 @@ Two more are about the counts of notices (src/notice_counts.stet).
 - They hold a dial back exactly when one for its site and priority is over the limit, on a link with a more urgent call running.
 - Adding to a count never changes that answer for another site or another priority.
 
-The proofs stop there. Parsing a command, who may set a capacity, the capacities after a restart, turning the board's report into notices and history, whose count each notice goes to, and the counts' limit and draining are only tested.
+One is about the `PRIORITY` command (src/exchange.stet).
+- It changes a priority only for the caller who is recorded as that call's dialer, and to no more than the dialing site may dial at. If it's accepted, the call has that priority, and if it's refused, nothing changes.
+
+The proofs stop there. Parsing a command, recording who dialed, that a proper change of priority is accepted, who may set a capacity, the capacities after a restart, turning the board's report into notices and history, whose count each notice goes to, and the counts' limit and draining are only tested.
 
 ## What's tested or checked
 
 - Tested, on generated steps: an equal or lesser call resumes in room that a slowed call could have used only if that call, or one beside it, may have been slowed to spare a lesser one.
 - Tested, for one call's placement: the fewest calls are suspended when the candidates are all of one priority (against trying every set), and who is slowed first. Across several priorities, or when several calls start in one step, the set is only one that nobody could be spared from, and in such a step a lesser call may keep more than its minimum beside a slowed one.
 - Tested, on generated calls: a fade leaves the same rates as a more urgent call on that link would.
-- Tested, on generated traffic, with and without fades: both ends and nobody else are told of each change, and each entry for the history has the right call, rates, cause and time. Which call is named, when several could be, is tested too.
-- Tested: an entry that HISTORY has shown survives crashes, power failures and a bad disk. A shutdown adds no entries, one site's burst of dials loses none, and a loss leaves a gap in their numbers. A link restarts with the capacity of its last saved entry, and a history that the first version saved still opens.
-- Tested, on generated floods: a caller who reads at their link's capacity, with a more urgent call running, falls only a fixed amount behind on one site's notices. A dial is held back exactly when a count of what callers received says so, while capacities change too. In one five-minute flood, every urgent line arrives within two seconds.
+- Tested, on generated traffic, with and without fades and changes of priority: both ends and nobody else are told of each change, and each entry for the history has the right call, rates, cause and time. Which call is named, when several could be, is tested too.
+- Tested: an entry that HISTORY has shown survives crashes, power failures and a bad disk. A shutdown adds no entries, one site's burst of dials or changes of priority loses none, and a loss leaves a gap in their numbers. A link restarts with the capacity of its last saved entry, and a history that the first version saved still opens.
+- Tested, on generated floods: a caller who reads at their link's capacity, with a more urgent call running, falls only a fixed amount behind on one site's notices. Within the pace, a dial or a change of priority is held back exactly when a count of what callers received says so, while capacities change too. In five-minute floods of either, every urgent line arrives within two seconds.
 - Tested, on generated talk: neither notices nor lesser calls' words get a speaker refused.
 - Tested: the order in which calls are restored and spared, growth toward a preferred rate, sign-in, parsing, quotas, the metering of speech, and callers who act at once.
 - Checked on every save: no entry in the history is changed or removed.
 - Other panics aren't ruled out. One in a command ends that connection, and the command has no effect.
 
-The slowest step that was measured is a hang-up after which half of the calls resume, each displacing another. It took 50 to 80 ms with 2,000 calls in progress, and grows with their square, to 6 to 8 s with 20,000. A link that comes back can set off the same step, which took 50 s with 41,000 calls, where a fade took 40 ms. Everyone waits meanwhile, and the step is never cut short. slow/long_step.stet tests the hang-up with 41,000 calls. The gate doesn't run it, so after `stet build`, run:
+The slowest step that was measured is a hang-up after which half of the calls resume, each displacing another. It took 50 to 80 ms with 2,000 calls in progress, and grows with their square, to 6 to 8 s with 20,000. A link that comes back can set off the same step, which took 50 s with 41,000 calls, where a fade took 40 ms. So can a change of priority, which takes as long as the hang-up. Everyone waits meanwhile, and the step is never cut short. slow/long_step.stet tests the hang-up with 41,000 calls. The gate doesn't run it, so after `stet build`, run:
 
     stet build slow/long_step.stet -o tmp/long_step
     top=$PWD; (cd "$(mktemp -d)" && PROGRAM=$top/tmp/main PORT=9100 $top/tmp/long_step)
