@@ -91,7 +91,7 @@ Notices count against the site whose dial or change of priority set them off, or
 
 The call keeps its number, its age, its preferred and minimum rates, and what it's owed, and a ringing call's minute goes on. From then on it counts as one of its new priority. So a suspended call that's raised resumes at once if lesser calls can make room, and one that's lowered gives way to suspended calls that now outrank it. Nobody is slowed just so that a call can speed up. The history has the rates that this alters, but not the change itself. Asking for the priority that a call already has does nothing.
 
-A refusal is the first that applies of `syntax`, `bad_priority`, `no_such_call`, `not_allowed`, `too_many_calls` and `too_fast`. The last is only for floods, at the priority that you ask for. A change's notices count at that priority, and it's held back by them as a dial is. And once a site's dials and changes have altered about 8,192 rates at once, a change that would alter more has to wait up to a fifth of a second, so that the history keeps up.
+A refusal is the first that applies of `syntax`, `bad_priority`, `no_such_call`, `not_allowed`, `too_many_calls` and `too_fast`. The last is only for floods, at the priority that you ask for. A change's notices count at that priority, and it's held back by them as a dial is. And once a site's dials and changes have altered about 8,192 rates at once, a change that would alter more has to wait up to a fifth of a second, so that the history keeps up. Changes that alter no rate aren't paced. So where no more urgent call is running, a flood of them can put the other end so far behind that it's dropped.
 
 ## Links that fade
 
