@@ -103,32 +103,40 @@ There are two limits. The relay doesn't measure links itself, so it goes on gran
 
 ## What's proved
 
-These are about the switchboard (src/board.stet and what it imports), which decides every rate.
-- The rates granted on a link never add up to more than the capacity that it has now.
+Most of the proofs are about the switchboard (src/board.stet and what it imports), which decides every rate. A slowed or suspended call is *owed* the best rate that it has had, less its present one.
+- The rates granted on a link never add up to more than the capacity that it has now. Notices are sent on top of those rates.
 - A running call's rate is between its minimum and its preferred rate.
 - The board admits a call exactly when its minimum fits beside the calls of its own priority and above. If it refuses, nothing changes.
-- A new call that's given more than its minimum leaves free, on both of its links, all that slowed and suspended calls of its priority and above are *owed*: the best rate that each has had, less its present one. If it's given less than it prefers, one of its links has no more free than that. That it doesn't grow into owed room later is only tested.
-- No call stays suspended if it would fit beside the calls of its own priority and above, and none stays below the best rate that it has had while both of its links have room. Room that a lesser call holds doesn't count for that, so a call may stay slowed behind one.
+- Beyond its minimum, a new call takes none of the room that calls of its priority and above are owed. It gets the rest of the free room, up to its preferred rate. That it doesn't grow into owed room later is only tested.
+- No call stays suspended if it would fit beside the calls of its own priority and above, and none stays slowed while both of its links have free room. A call may stay slowed while a lesser one holds the room.
 - A call has had its preferred rate, unless all of one of its links is held or owed.
-- If nobody was displaced, and links fade and come back to what they were, in any order, with no call dialed or ended meanwhile, every call has its old rate again, even if priorities have changed. That doesn't cover a link that's set higher than it was on the way, since calls may then grow.
+- If no call is slowed or suspended, and links then fade and come back to what they were, every call has its old rate again, even if priorities have changed. That's so long as no call is dialed or ended meanwhile, and no link is set higher than it began.
 
-The next are about a whole *step*: the net effect of a dial, a hang-up, or a change of capacity or priority, with all that it sets off. src/fairness.stet defines their terms.
-- A dial slows or suspends only calls of lower priority, and none if its minimum fits in the free room. A hang-up costs a call something only if a more urgent one resumes on one of its links. Neither drops any other call.
+The next are about what the board does in one *step*: the net effect of a dial, a hang-up, or a change of capacity or priority. src/fairness.stet defines their terms.
+- A dial slows or suspends only calls of lower priority, and none if its minimum fits in the free room. A hang-up costs a call something only if a more urgent one resumes on one of its links. Neither ends any other call.
 - A change of capacity sets just that link's, and ends no call. A fall that the granted rates still fit changes no call.
-- A change of priority sets just that call's, and ends no call. Every call keeps its number, its age, its preferred and minimum rates, and the rate that it's restored to. Below, the step is judged by the new priority, and the call's own rate is reported too.
-- The board reports each other call whose rate has changed, once, with its old and new rates, and reports nothing else. For each loss it names a more urgent call that started or resumed in that step, on a link that the two share, or else one of the call's links, which now carries less than its calls held. Below, such a link counts as a call that's more urgent than any.
-- A call that's suspended wouldn't fit on that link even if every call below the named one were slowed to its minimum, every lesser call gave way, no equal had resumed, and nobody had sped up.
-- A call that's slowed has a link that's full, not counting what anyone gained by speeding up. It loses no more than the more urgent calls would have lacked on the link that it shares with the named one, had every lesser call run on at its minimum and no equal or lesser call resumed. That bound counts lesser calls that were in fact suspended, so it doesn't rule out that an equal resumes in room that the slowed call could have used.
-- Every step comes to an end. It can't panic, except perhaps while it chooses among equals, adds up rates in `blame.add_up`, or works out who may grow.
+- A change of priority sets just that call's, and ends no call. Every call keeps its number, its age, its preferred and minimum rates, and the rate that it's restored to. The rules below go by the new priority.
+- Of the calls that were already in progress and go on, the board reports just those whose rates have changed, once each, with their old and new rates.
+- Each loss names its cause. That's a more urgent call that started or resumed in that step, on a link that the two share, or one of the call's links, which now carries less than its calls held. Below, such a link counts as a call that's more urgent than any.
+- A call is suspended only if slowing wasn't enough. It wouldn't fit on that link even if every call less urgent than the cause were at its minimum, every call less urgent than itself gave way, no equal had resumed, and nobody had sped up.
+- A call is slowed only if one of its links is full, not counting what anyone gained by speeding up. It loses no more than the link that it shares with the cause would have lacked, had every lesser call run on at its minimum and no equal or lesser call resumed. This doesn't rule out that an equal resumes in room that the slowed call could have used.
+- Every step comes to an end, though no time limit is proved. It can't panic, except perhaps while it chooses among equals, adds up rates to find a cause, or works out who may grow.
 
 Two more are about the counts of notices (src/notice_counts.stet).
-- They hold a dial back exactly when one for its site and priority is over the limit, on a link with a more urgent call running.
+- They say to hold back a dial or a change of priority exactly when a count for its site and priority is over the limit, on a link with a more urgent call running.
 - Adding to a count never changes that answer for another site or another priority.
 
 One is about the `PRIORITY` command (src/exchange.stet).
 - It changes a priority only for the caller who is recorded as that call's dialer, and to no more than the dialing site may dial at. If it's accepted, the call has that priority, and if it's refused, nothing changes.
 
-The proofs stop there. Parsing a command, recording who dialed, that a proper change of priority is accepted, who may set a capacity, the capacities after a restart, turning the board's report into notices and history, whose count each notice goes to, and the counts' limit and draining are only tested.
+The proofs stop there. These are only tested:
+- Reading a command and passing it to the board, recording who dialed, and accepting a proper change of priority.
+- That a site dials no higher than it may, and who may answer, hang up or set a capacity.
+- That speech keeps to its granted rate, and that the board's report becomes the right notices and history.
+- Whose count each notice goes to, the counts' limit and draining, and that commands obey them.
+- The capacities after a restart.
+
+Three things aren't proved, and don't always hold: that as few calls as possible are disturbed, that urgent words arrive on time, and that a flood of notices never costs a caller their calls. REVIEWS.md has examples.
 
 ## What's tested or checked
 
@@ -137,7 +145,7 @@ The proofs stop there. Parsing a command, recording who dialed, that a proper ch
 - Tested, on generated calls: a fade leaves the same rates as a more urgent call on that link would.
 - Tested, on generated traffic, with and without fades and changes of priority: both ends and nobody else are told of each change, and each entry for the history has the right call, rates, cause and time. Which call is named, when several could be, is tested too.
 - Tested: an entry that HISTORY has shown survives crashes, power failures and a bad disk. A shutdown adds no entries, one site's burst of dials or changes of priority loses none, and a loss leaves a gap in their numbers. A link restarts with the capacity of its last saved entry, and a history that the first version saved still opens.
-- Tested, on generated floods: a caller who reads at their link's capacity, with a more urgent call running, falls only a fixed amount behind on one site's notices. Within the pace, a dial or a change of priority is held back exactly when a count of what callers received says so, while capacities change too. In five-minute floods of either, every urgent line arrives within two seconds.
+- Tested, on generated floods: a caller who reads at their link's capacity, with a more urgent call running, falls only a fixed amount behind on one site's notices. Within the pace, a dial or a change of priority is held back exactly when a count of what callers received says so, while capacities change too. In five-minute floods of either, on a link of 264 with little speech, every urgent line arrives within two seconds.
 - Tested, on generated talk: neither notices nor lesser calls' words get a speaker refused.
 - Tested: the order in which calls are restored and spared, growth toward a preferred rate, sign-in, parsing, quotas, the metering of speech, and callers who act at once.
 - Checked on every save: no entry in the history is changed or removed.
