@@ -45,3 +45,54 @@ README.md or NOTES.md names each of these, and each was seen.
 - **A long step stops everyone.** One `PRIORITY` took 0.1 s with 2,000 calls, 5 s with 20,000, and 183 s with 72,000.
 - **An operator's flood loses history.** 300 changes at once, with 1,280 calls, lost 114,299 of 384,300 entries.
 - **A crash can undo a `CAPACITY` that got `OK`.** After an immediate SIGKILL or SIGHUP, the link restarted at its full capacity.
+
+## 2027-01-08, of 35ca6c0
+
+The code is the same as in the review above, so this one looked elsewhere. Tried on the built relay, over TCP:
+- 431,000 random steps, judged by NOTES.md's rules on who is slowed, resumed and sped up first, on growth into owed room, and on which cause is named. Small boards were compared with every set that could have been suspended. Bugs 2 and 3 came from this. The order of restoring held, and no call grew into owed room.
+- Speech against a hearer who is slow or has stopped, both ends talking at their full rate, 250 speakers at once, redialing for a fresh allowance, and other scripts and emoji.
+- Half-sent lines while words arrive, a half-closed connection, words during a shutdown, and the timeouts during a five-minute step. Nobody who kept sending `PING` was dropped in that step.
+- 255 callers at one site flooding listings, typos or refused dials. Another site's `PING` never took over 9 ms, and no entry was lost.
+- A history of 6 million entries, killed and read back. It restarted in 0.1 s, and had no gap.
+- Odd tokens and sites files, and the longest names.
+
+The sites are those of sites.json, with clinic listed at 64 and priority 5 where it's named. Every call is answered unless it says otherwise. A slow reader has an 8 KB receive buffer, and keeps sending `PING`.
+
+### Bugs, worst first
+
+1. **A speaker isn't held back when the hearer is 64 KB behind, so routine talk can make an urgent call ring out unheard.** It takes no flood.
+   - Input: depot sends `DIAL center 1 48 16`, and then five 1,000-byte lines a second, which is within its rate. Center reads 2,000 bytes a second, as if its link had faded to 16. After two minutes depot stops, an operator sends `CAPACITY center 16`, and shelter sends `DIAL center 4 16 16`. Center answers as soon as it sees the `RING`.
+   - Right: depot gets `too_fast` once center is about 64 KB behind, as NOTES.md says. The `RING` then arrives within about 40 s, in time to be answered.
+   - Seen: all 600 lines got `OK`, which left center 360 KB behind. Shelter got `ENDED 2 no_answer`, and the `RING` reached center three minutes after the dial. It was the same with 1,400-byte TCP segments.
+   - Also seen: a hearer who read nothing at all, with default buffers, was still connected after 500 s, where NOTES.md says a minute. Their speaker had got `OK` for all 3.8 MB, and no warning.
+
+2. **A priority-5 call loses half its rate to a priority-2 call, and doesn't get it back when the fade ends.**
+   - Input: center sends `DIAL depot 5 32 8`, and depot sends `DIAL center 2 16 16`. Shelter sends `DIAL depot 4 16 16`, which suspends call 2, and then `DIAL center 1 32 32`. Center sends `CAPACITY center 48`, and then `CAPACITY center 64`.
+   - Right: the fade either slows call 1 and leaves call 4 running, or suspends call 4 and leaves call 1 alone. Each is enough, and either way call 1 ends at 32. SPEC.md says that a call is never displaced by one of lower priority, and rule 2 says so of a step's net effect.
+   - Seen: it does both, with `SLOWED 1 16 BY LINK center`, `RESUMED 2 16` and `SUSPENDED 4 0 BY 2 depot center 2`. The link that's blamed then has 16 free, and what holds call 1 down is call 2, on depot's link. After the fade, calls 2 and 4 have their full rates, and call 1 stays at 16.
+   - A dial does it too: make call 1 priority 4, and replace the fade with clinic's `DIAL center 5 16 16` and its hang-up. The review above saw this between equals, which NOTES.md allows. README.md also allows a lesser call to resume where a call was slowed to spare another, but here nobody is spared.
+
+3. **25 calls are suspended where one would do.**
+   - Input: shelter sends `DIAL center 2 8 8`, and depot sends `DIAL center 2 32 32`. Shelter sends `DIAL center 1 1 1` 24 times, and then `DIAL center 4 32 32`.
+   - Right: only call 2 is suspended. Only center's link is short, and one priority-2 call has to go either way. SPEC.md asks for the least disruption and a small set. The relay does just that if clinic makes the last dial.
+   - Seen: call 1 and all 24 routine calls are suspended, whichever of the first two dials comes first. README.md admits that the set may not be the smallest across priorities. This resembles bug 4 above, which only picked the wrong one of two.
+
+4. **A shutdown drops words that got `OK`, though the hearer is reading.** The window is short.
+   - Input: shelter sends `DIAL center 4 64 64`, waits a second, and sends 500 lines of `SAY 1 hello` at once, which its allowance covers. The relay gets SIGTERM a millisecond later.
+   - Right: each line is refused or is heard before `BYE shutdown`. NOTES.md says that words that are accepted still arrive.
+   - Seen: words were lost in 40 of 40 runs. In the first, 330 lines got `OK`, and center heard 139. With a single line, none was lost in 150 runs.
+
+5. **The relay starts with a token that can never sign in.** This is minor.
+   - Input: center's token in TOKENS is `center correct horse battery staple`, and center sends `HELLO center` with it.
+   - Right: center signs in, or the relay refuses to start and says why, as it does for a site with no token.
+   - Seen: it starts with no warning about the token, and center gets `BYE hello_first`.
+
+### Gaps that could hurt, for the owner to decide
+
+Each was seen, and none is in the list above.
+- **A link that's down for two minutes ends its calls.** Its callers can't send `PING` over it. After `CAPACITY shelter 0` and silence from shelter, its suspended priority-4 call got `ENDED 1 disconnected` at 120 s. Rule 11 holds only to the letter.
+- **Replies aren't counted in any rate.** Both ends of a 64 kbit/s call talked at that rate, and read at their links' capacity. After five minutes their words were 5 s late with 160-byte lines, and 21 s late with 40-byte lines, and still falling behind.
+- **Each new call brings a free line.** Eight callers at depot kept dialing at a rate of 1, saying 1,000 bytes and hanging up. They sent 12 kbit/s where they held at most 8, and a priority-4 call's words stayed 5 s late.
+- **One step can be over 8 MB of notices.** With 64-byte site names, a priority-5 dial suspended 54,272 calls. Their answerer, who was reading at full speed, got `BYE too_slow` and never the `RING`, and all those calls ended.
+- **A long step uses up a ringing call's minute.** During a 324 s step with 76,800 calls, a priority-5 call between two other sites was answered 2 s after its dial. It got `no_such_call` and `no_answer`.
+- **Right-to-left text can be refused.** Hebrew with U+200F, or Arabic between U+2067 and U+2069, gets `ERR syntax`. README.md mentions only control characters.
