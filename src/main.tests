@@ -335,6 +335,20 @@ test "talk on a lesser call doesn't silence an urgent one" {
   })
 }
 
+test "a caller who reads nothing has a minute, or two if their link is down" {
+  (capacity, limit) = each((32, 1m), (0, 2m))
+  with_sites(scene.sites_json.replace("48", "{capacity}"), () => {
+    sign_in("depot", "depot")
+
+    // The simulated network would say that everything has arrived.
+    for _ in 0..200 { Net.unacked_bytes.answer_next(1) }
+    wait(limit - 2s)
+    expect not write_bytes("depot", "", 200ms).is_closed()
+    wait(4s)
+    expect write_bytes("depot", "", 200ms).is_closed()
+  })
+}
+
 // ## The history
 
 // Sends a HISTORY command, and returns its reply without the entries' times.

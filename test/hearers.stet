@@ -1,6 +1,7 @@
 // Checks, on the built relay and real connections, what becomes of words that got OK.
 //
 // It starts in an empty folder, with the program's path in PROGRAM and a free port in PORT.
+import random
 import tasks
 import ./rig/relay { Relay, speech }
 
@@ -24,4 +25,42 @@ fn speaker_waits_for_hearer(relay: Relay) {
   depot.expect_reply("SAY 1 still there?", "OK")
 }
 
-fn main() { speaker_waits_for_hearer(Relay(scale: 1_000)) }
+// Calls of every priority talk at random, while the hearer reads in fits and gets replies of every
+// kind. The relay can't know what has been read from the hearer's own buffer, which Linux doubles.
+fn any_talk_is_held_at_the_limit(relay: Relay) {
+  (limit, buffer) = (64 << 10, 16 << 10)
+  var center = relay.sign_in("center"), shelter = relay.sign_in("shelter")
+  for priority in 1..=5 {
+    shelter.expect_reply("DIAL center {priority} 1000000 1", "OK {priority} 1000000")
+    center.expect_reply("ANSWER {priority}", "OK")
+  }
+
+  var rng = random.new(1), unread = [0; 5]
+  for _ in 0..20 {
+    _ = tasks.sleep(10ms)  // This keeps the speaker within their rate.
+    for _ in 0..200 {
+      (level, size) = (rng.below(5), 10 + rng.below(1_000))
+      behind = unread[level..].sum()
+      if shelter.ask(speech(level + 1, size)) == "OK" {
+        if behind >= limit + buffer { panic("words got OK behind {behind} bytes") }
+        unread[level] += size + 1
+      } else if behind < limit - buffer {
+        panic("words were refused behind only {behind} bytes")
+      }
+    }
+
+    center.send("typo\nHISTORY\nLINKS\n".repeat(rng.below(400)) + "PING")
+    left = rng.below(unread.sum() + 1)
+    while unread.sum() > left {
+      line = center.next_line() else panic("the hearer was dropped")
+      if line.words().list() is ["HEAR", call, _] and call.to_int() is some(priority) {
+        unread[priority - 1] -= line.size + 1
+      }
+    }
+  }
+}
+
+fn main() {
+  speaker_waits_for_hearer(Relay(scale: 1_000))
+  any_talk_is_held_at_the_limit(Relay(1, scale: 100_000))
+}

@@ -86,7 +86,9 @@ pub fn Phone.ask(edit self, command: Str) -> Text {
 
 pub fn Phone.expect_reply(edit self, command: Str, expected: Str) {
   reply = @ask(command)
-  if reply != expected { panic("{command.first_bytes(30)} got {reply}, and not {expected}") }
+  if reply != expected {
+    panic("{command.first_bytes(30)} got {reply}, and not {expected}")
+  }
 }
 
 // Returns a SAY command that has this many bytes with its newline.
