@@ -19,6 +19,7 @@ They hold for the net effect of each *step*: a dial, a hang-up, or a change of c
 12. If nobody was displaced, and links fade and come back to what they were, with no call dialed or ended meanwhile, every call has its old rate again.
 13. Only I can change the priority of a call that I dialed, and never to more than my site may dial at.
 14. A change of priority ends no call, and changes no other call's priority.
+15. A speaker is held back once I'm 64 KB behind on words of their priority and above.
 
 ## Other rules
 - A slowed or suspended call is *owed* its best rate less its present one, on both of its links.
@@ -45,8 +46,8 @@ They hold for the net effect of each *step*: a dial, a hang-up, or a change of c
 - A call that's lowered keeps its rate until a more urgent one needs it for a minimum, even if a slowed call is owed that room.
 - A change of priority gets `too_fast` while a count would hold back that site's dial at the new priority. The call isn't counted as more urgent than itself.
 - A change of priority that would alter a rate gets `too_fast` once its site's dials at that priority, and changes to it, have altered about 8,192 at once, and then 160 a second. That never makes it wait more than a fifth of a second. Each rate that it alters also counts as a 32nd of a dial at its new priority.
-- A speaker is held back while the hearer is 64 KB behind on speech of that priority and above. Words count at the priority that their call had when they were said. Words that are accepted still arrive in turn, behind any lesser ones.
-- A caller is disconnected if they're 8 MB behind on notices, read nothing of what's waiting for a minute, or take 30 seconds over one line.
+- A hearer is behind on all the words that their machine hasn't acknowledged, though up to 4 KB that's partly written may be missed. Words count at the priority that their call had when they were said. Words that are accepted still arrive in turn, behind any lesser ones.
+- A caller is disconnected if they're 8 MB behind on notices, take 30 seconds over one line, or their machine takes nothing of what's waiting for a minute. That's two minutes while their link is at 0, and the time starts again when it goes to 0 or comes back.
 - A caller who signs in while a call is ringing gets its RING with the rate that it has then, which is 0 if it's suspended.
 - A `CAPACITY` with several faults gets the first of `syntax`, `not_allowed`, `no_such_site` and `bad_rate`. As in a dial, a number too large for 64 bits is malformed.
 - A link that's listed with 0 is down, like one that's set to 0.

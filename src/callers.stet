@@ -13,16 +13,30 @@ pub type CallerId = distinct Int
 // If `is_last` is set, the connection ends once the text is sent.
 pub data Output { text: Text, is_last: Bool }
 
+// A HEAR line. `end` is how many bytes the caller has been sent once it's complete.
+data Speech { priority: Priority, size: Int, end: Int }
+
 type Caller {
   site: SiteId,
   outbox: Queue<Text> = Queue(),
+  notice_size: Int = 0,  // the outbox's bytes, apart from speech
+  total_size: Int = 0,   // all the bytes that have ever been put in the outbox
 
-  // The outbox's bytes. Those of speech at priority p are in `speech_sizes[p - 1]`.
-  notice_size: Int = 0,
+  // The speech that isn't known to have reached the caller's machine, oldest first. Its bytes at
+  // priority p are in `speech_sizes[p - 1]`.
+  unheard: Queue<Speech> = Queue(),
   speech_sizes: [Int; top_priority] = [0; top_priority],
 }
 
-fn Caller.visit_tables(edit self, edit visitor: Visitor) { @outbox.visit(edit visitor) }
+fn Caller.visit_tables(edit self, edit visitor: Visitor) {
+  @outbox.visit(edit visitor)
+  @unheard.visit(edit visitor)
+}
+
+fn Caller.add_line(edit self, line: Str) {
+  @total_size += line.size + 1
+  @outbox.push_back(line)
+}
 
 fn Caller.is_too_far_behind(self) -> Bool { @notice_size > max_notice_backlog }
 
@@ -68,7 +82,7 @@ pub fn Callers.tell(edit self, edit tx: Tx, id: CallerId, line: Str) {
   edit caller = @by_id.at_to_edit(id)
   if caller.is_too_far_behind() { return }
   caller.notice_size += line.size + 1
-  caller.outbox.push_back(if caller.is_too_far_behind() { "BYE too_slow" } else { line })
+  caller.add_line(if caller.is_too_far_behind() { "BYE too_slow" } else { line })
   tx.wake_all(output_added_for(id))
 }
 
@@ -86,9 +100,19 @@ pub fn Callers.pass_speech(
   ahead = hearer.speech_sizes[priority - 1..].sum()
   if ahead >= max_speech_backlog or hearer.is_too_far_behind() { return false }
   hearer.speech_sizes[priority - 1] += line.size + 1
-  hearer.outbox.push_back(line)
+  hearer.add_line(line)
+  hearer.unheard.push_back(Speech { priority, size: line.size + 1, end: hearer.total_size })
   tx.wake_all(output_added_for(id))
   true
+}
+
+// Notes that the first `count` bytes of a caller's output have reached their machine.
+pub fn Callers.note_received(edit self, id: CallerId, count: Int) {
+  edit hearer = @by_id.at_to_edit(id)
+  while hearer.unheard.first() is some(speech) and speech.end <= count {
+    hearer.speech_sizes[speech.priority - 1] -= speech.size
+    hearer.unheard.pop_front()
+  }
 }
 
 pub fn output_added_for(id: CallerId) -> tasks.Notify { output_added.derive(Int(id)) }
@@ -101,6 +125,5 @@ pub fn Callers.take_output(edit self, id: CallerId) -> Output {
   while caller.outbox.pop_front() is some(line) { text.add("{line}\n") }
   is_last = caller.is_too_far_behind()
   caller.notice_size = 0
-  caller.speech_sizes = [0; top_priority]
   Output { text, is_last }
 }

@@ -16,3 +16,16 @@ test "a caller who falls too far behind gets a goodbye, and nothing after it" {
   expect not callers.pass_speech(edit tx, id, 5, "lost")
   expect callers.take_output(id) == Output { text: "{long_line}\nBYE too_slow\n", is_last: true }
 }
+
+test "words count until their last byte has been received, though they've left the outbox" {
+  var callers = Callers(), tx = Tx.for_test()
+  id = callers.join(0) else panic("the site is empty")
+  callers.tell(edit tx, id, "OK")
+  expect callers.pass_speech(edit tx, id, 2, "x".repeat(max_speech_backlog - 1))
+  sent = callers.take_output(id).text.size
+
+  callers.note_received(id, sent - 1)
+  expect not callers.pass_speech(edit tx, id, 2, "more")
+  callers.note_received(id, sent)
+  expect callers.pass_speech(edit tx, id, 2, "more")
+}

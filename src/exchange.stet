@@ -1,5 +1,6 @@
 // The state that all connections share, and what each command does to it. Nothing here waits. A
 // command runs on a draft, so one that's refused changes nothing.
+import net
 import shared_state { SharedState, Table, Tx, Visitor }
 import ./backlog { Backlog }
 import ./board { Board }
@@ -35,6 +36,7 @@ pub type Exchange {
   sites: Frozen<List<Site>>,
   board: Frozen<Board>,  // frozen, so that only the commands that change it copy it
   pub callers: Callers = Callers(),
+  pub sockets: Table<CallerId, net.ConnKey> = Table(),
   conversations: Table<CallId, Conversation> = Table(),  // one for each call on the board
   quotas: Quotas = Quotas(),
   notice_counts: NoticeCounts = NoticeCounts(),
@@ -44,6 +46,7 @@ pub type Exchange {
 
 fn Exchange.visit_tables(edit self, edit visitor: Visitor) {
   @callers.visit_tables(edit visitor)
+  @sockets.visit(edit visitor)
   @conversations.visit(edit visitor)
   @quotas.visit_tables(edit visitor)
   @notice_counts.visit_tables(edit visitor)
@@ -94,7 +97,12 @@ pub fn Exchange.join(edit self, edit tx: Tx, site_name: Str) -> CallerId? {
 pub fn Exchange.leave(edit self, edit tx: Tx, caller: CallerId, now: MonotonicTime) {
   theirs = @conversations.keys_where((_, each) => each.dialer == caller or each.answerer == caller)
   @callers.leave(caller)  // This comes first, so that no notice is counted as sent to them.
+  @sockets.remove(caller)
   @end_calls(edit tx, theirs, :disconnected, now)
+}
+
+pub fn Exchange.is_link_down(self, caller: CallerId) -> Bool {
+  @capacity(@callers.site_of(caller)) == 0
 }
 
 // The reply goes in the caller's outbox, so that it's in order with their notices.
@@ -182,6 +190,13 @@ fn Exchange.check_party(self, caller: CallerId, id: CallId) {
   if not (@conversations.has(id) and @parties(id).has(caller)) { fail Refusal.no_such_call }
 }
 
+// Returns none unless the call has been answered, and the speaker is at one end of it.
+pub fn Exchange.hearer_of(self, speaker: CallerId, id: CallId) -> CallerId? {
+  conversation = try @conversations.get(id)
+  if conversation.dialer == speaker { return conversation.answerer }
+  if conversation.answerer == speaker { conversation.dialer } else { none }
+}
+
 fn Exchange.say(
   edit self,
   edit tx: Tx,
@@ -192,13 +207,12 @@ fn Exchange.say(
 ) {
   @check_party(caller, id)
   call = @call(id)
-  edit conversation = @conversations.at_to_edit(id)
-  answerer = conversation.answerer else fail Refusal.unanswered
+  hearer = @hearer_of(caller, id) else fail Refusal.unanswered
   if not call.is_running() { fail Refusal.suspended }
 
   line = notices.hear(id, words)
-  hearer = if caller == answerer { conversation.dialer } else { answerer }
-  edit speaker = if caller == answerer {
+  edit conversation = @conversations.at_to_edit(id)
+  edit speaker = if conversation.answerer == caller {
     conversation.answerer_meter
   } else {
     conversation.dialer_meter

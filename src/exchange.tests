@@ -49,6 +49,12 @@ fn Street.send(edit self, site: Size, line: Str) {
   @state.run(edit tx, @phones[site], command, Clock.monotonic())
 }
 
+// Has a site's caller read all that's waiting for them.
+fn Street.receive(edit self, site: Size) -> Text {
+  @state.callers.note_received(@phones[site], Int.max_value())
+  @state.callers.take_output(@phones[site]).text
+}
+
 // ## Following a step
 
 fn Street.label(self, call: Known) -> Label {
@@ -428,7 +434,7 @@ test "a speaker is held back only by unread words of their own priority and abov
     street.send(a, "DIAL b 1 1 1")
     street.send(a, "HANGUP {street.state.last_call}")
     if Sim.below(200) == 0 {
-      _ = street.state.callers.take_output(street.phones[b])
+      _ = street.receive(b)
       unread.clear()
     }
   }
@@ -498,8 +504,6 @@ test "changes and dials that alter no rate don't hold each other back" {
 }
 
 // ## Notices on an urgent call's link
-
-fn Street.receive(edit self, site: Size) -> Text { @state.callers.take_output(@phones[site]).text }
 
 // Call 1 is an urgent one to the center, and depot's routine calls fill the rest of that link.
 fn crowded_city() -> Street {

@@ -11,6 +11,7 @@ import server/config
 import server/listener
 import server/saved_state
 import server/saved_state_disk
+import ./delivery
 import ./exchange { Shared }
 import ./history { database }
 import ./recorder
@@ -41,7 +42,9 @@ fn serve(address: net.Address, tokens: config.Tokens) {
     port => Console.line("listening on {address.line_with_port(port)}"),
     connection => talk.handle_connection(edit connection, tokens),
     talk.send_goodbye,
-    background: () => { _ = tasks.all(end_unanswered_calls, recorder.run) },
+    background: () => {
+      _ = tasks.all(end_unanswered_calls, delivery.drop_stalled_callers, recorder.run)
+    },
   )
   if not has_listened { tasks.quit(1) }
   recorder.save_backlog()

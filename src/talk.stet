@@ -6,6 +6,7 @@ import server/auth_throttle
 import server/config
 import server/listener
 import ./callers { CallerId, output_added_for }
+import ./delivery { Writer }
 import ./exchange { Shared }
 import ./protocol { Refusal, max_line_size }
 import ./recorder
@@ -13,6 +14,9 @@ import ./recorder
 pub const options: listener.Options = listener.Options {
   idle_timeout: 2m,
   request_read_timeout: 30s,
+
+  // Stalled callers are dropped before this, unless the system doesn't say what they've received.
+  write_timeout: delivery.max_stall + delivery.max_stall_when_down,
   shutdown_timeout: 4s,
   files_per_connection: 0,
 
@@ -36,13 +40,17 @@ pub fn handle_connection(edit connection: listener.Connection, tokens: config.To
   site = sign_in(edit connection, tokens) else return
   joined = shared_state.change(Shared, (state, tx) => state.join(edit tx, site))
   presence = Presence { caller: joined else return connection.send("BYE full\n") }
+  socket = connection.socket.key()
+  shared_state.change(Shared, (state, _) => state.sockets.put(presence.caller, socket))
   serve_caller(edit connection, presence.caller)
 }
 
+// Every line goes through the outbox, so that its count of bytes matches the socket's.
 fn serve_caller(edit connection: listener.Connection, caller: CallerId) {
+  var writer = Writer()
   loop {
     output = shared_state.change(Shared, (state, _) => state.callers.take_output(caller))
-    connection.send(output.text)
+    writer.send(edit connection, output.text)
     if output.is_last { return }
 
     connection.mark_idle()  // A shutdown doesn't wait for a connection that is between requests.
@@ -54,19 +62,26 @@ fn serve_caller(edit connection: listener.Connection, caller: CallerId) {
 
     // A bad line doesn't close the connection, since a typo would then end the caller's calls.
     run_command(edit connection, caller, line) catch Refusal(refusal) {
-      connection.send("ERR {refusal.name}\n")
+      reply(caller, "ERR {refusal.name}")
     }
   }
 }
 
+fn reply(caller: CallerId, text: Str) {
+  shared_state.change(Shared, (state, tx) => state.callers.tell(edit tx, caller, text))
+}
+
 fn run_command(edit connection: listener.Connection, caller: CallerId, line: [u8]) {
   match protocol.parse(line) {
-    :command(command) => shared_state.change(Shared, (state, tx) => {
-      state.run(edit tx, caller, command, Clock.monotonic())
-    })
+    :command(command) => {
+      if command is :say(call, _) { delivery.check_on_hearer(caller, call) }
+      shared_state.change(Shared, (state, tx) => {
+        state.run(edit tx, caller, command, Clock.monotonic())
+      })
+    }
     :read_history(after) => {
       connection.flush()
-      connection.send("{protocol.listing(recorder.read_page(after))}\n")
+      reply(caller, protocol.listing(recorder.read_page(after)))
     }
   }
 }
