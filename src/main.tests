@@ -928,3 +928,71 @@ test "whichever of two changes and a dial comes first, the most urgent call has 
       == ["CALL 1 shelter center 4 64 64 64", "CALL 2 clinic center 2 0 64 64"]
   })
 }
+
+// ## Who gives way
+
+fn district_json(center_capacity: Int) -> Text {
+  """
+    [
+      \{ "name": "center", "capacity": {center_capacity}, "max_priority": 5, "operator": true },
+      \{ "name": "shelter", "capacity": 64, "max_priority": 5 },
+      \{ "name": "depot", "capacity": 48, "max_priority": 2 },
+      \{ "name": "clinic", "capacity": 64, "max_priority": 5 }
+    ]
+    """
+}
+
+// Runs `scenario` once these calls, each given as its two sites and its terms, have been answered.
+fn with_calls(dials: [(Str, Str, Str)], center_capacity: Int = 64, scenario: fn()) {
+  with_files([("sites.json", district_json(center_capacity))], city_tokens, () => {
+    names = ["center", "shelter", "depot", "clinic"]
+    for site in names { sign_in(site, site) }
+    for at, (from, to, terms) in dials {
+      expect send(from, "DIAL {to} {terms}").any(line => line.starts_with("OK {at + 1} "))
+      expect send(to, "ANSWER {at + 1}").last() == "OK"
+    }
+
+    for site in names { _ = receive(site) }
+    scenario()
+  })
+}
+
+// Call 2 is left waiting for the room at the depot that slowing call 1 would free.
+fn with_call_waiting(first_priority: Int, scenario: fn()) {
+  first_terms = "{first_priority} 32 8"
+  dials = [
+    ("center", "depot", first_terms[..]),
+    ("depot", "center", "2 16 16"),
+    ("shelter", "depot", "4 16 16"),
+    ("shelter", "center", "1 32 32"),
+  ]
+  with_calls(dials, scenario)
+}
+
+test "a fade doesn't slow a call if a lesser one would resume in its room" {
+  with_call_waiting(5, () => {
+    expect send("center", "CAPACITY center 48")
+      == ["CAPACITY center 48", "SUSPENDED 4 0 BY LINK center", "OK"]
+    expect send("center", "CAPACITY center 64") == ["CAPACITY center 64", "RESUMED 4 32", "OK"]
+    expect receive("depot").is_empty()
+  })
+}
+
+test "a dial doesn't slow a call if a lesser one would resume in its room" {
+  with_call_waiting(4, () => {
+    expect send("clinic", "DIAL center 5 16 16") == ["OK 5 16"]
+    expect receive("center") == ["SUSPENDED 4 0 BY 5 clinic center 5", "RING 5 clinic 5 16"]
+    _ = send("clinic", "HANGUP 5")
+    expect receive("center") == ["ENDED 5 hung_up", "RESUMED 4 32"]
+    expect receive("depot").is_empty()
+  })
+}
+
+test "with no lesser call waiting for its room, slowing a call still comes first" {
+  with_call_waiting(4, () => {
+    _ = send("depot", "HANGUP 2")
+    expect send("clinic", "DIAL center 5 16 16") == ["OK 5 16"]
+    expect receive("center")
+      == ["ENDED 2 hung_up", "SLOWED 1 16 BY 5 clinic center 5", "RING 5 clinic 5 16"]
+  })
+}
