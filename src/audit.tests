@@ -19,6 +19,8 @@ pub const by_link = 0
 
 pub fn Known.ends(self) -> [Size; 2] { [@from, @to] }
 
+fn Known.is_beside(self, other: Known) -> Bool { @ends().any(link => other.ends().has(link)) }
+
 fn Known.has_started(self) -> Bool { @previous_rate == 0 and @rate > 0 }
 
 pub data Audit {
@@ -110,6 +112,7 @@ fn Audit.check_loss(self, call: Known, urgent: Known) {
   } else {
     full = call.ends().filter(link => @fair_room(link, call) == 0)
     expect not full.is_empty() or @calls.any(lesser => @was_spared(lesser, call))  // rule 2
+    expect not @is_undercut(call)                                                  // rule 16
     expect in_common.any(link => @shortfall(link, call) >= call.previous_rate - call.rate)
 
     // If a link holds it back, with no lesser call there left to slow, the named call is on one.
@@ -150,6 +153,23 @@ fn Audit.shortfall(self, link: Size, call: Known) -> Int {
     if other.priority < call.priority { return min(other.previous_rate, other.minimum) }
     if other.has_started() and other.priority > call.priority { return other.minimum }
     if other.rate > 0 { other.previous_rate } else { 0 }
+  })
+}
+
+// Whether a lesser call has resumed beside this slowed one, which could otherwise have more.
+fn Audit.is_undercut(self, call: Known) -> Bool {
+  has_rival = @calls.any(other => {
+    other.has_started() and other.priority < call.priority and other.is_beside(call)
+  })
+
+  has_rival and call.ends().all(link => {
+    0 < @room(link, other => {
+      if other.priority < call.priority {
+        return min(min(other.rate, other.previous_rate), other.minimum)
+      }
+
+      if other.has_started() { other.minimum } else { min(other.rate, other.previous_rate) }
+    })
   })
 }
 

@@ -1,6 +1,6 @@
 // The terms in which a whole step is judged. They compare each call's rate with the one that it
 // began the step with, which is all that callers see.
-import ./calls { Call, previous_load, same_calls, share }
+import ./calls { Call, Request, previous_load, same_calls, share }
 import ./links { Links }
 import ./units { fade_priority, top_priority }
 
@@ -107,14 +107,54 @@ pub spec fn wanted_share(call: Call, link: Int, priority: Int) -> Int {
   }
 }
 
-// Each slowed call has a link that's full even without what anyone gained by speeding up.
+// Each slowed call has a link that's full even without what anyone gained by speeding up, and it
+// isn't undercut.
 pub spec fn nobody_profits(links: Links) -> Bool {
-  every call in links.calls {
+  none_is_undercut(links) and every call in links.calls {
     if 0 < call.rate < call.previous_rate {
       firm_load(links.calls, call.request.from, 0, 0) >= capacity(links, call.request.from)
         or firm_load(links.calls, call.request.to, 0, 0) >= capacity(links, call.request.to)
     }
   }
+}
+
+// **Undercutting.** No call is slowed while a lesser one resumes in room that it could have kept.
+pub spec fn none_is_undercut(links: Links) -> Bool {
+  every call in links.calls {
+    if 0 < call.rate < call.previous_rate { not is_exposed(links, call.request) }
+  }
+}
+
+// A lesser call has resumed on one of these links, and only lesser calls could be filling either.
+pub spec fn is_exposed(links: Links, request: Request) -> Bool {
+  (from, to, priority) = (request.from, request.to, request.priority)
+  (resumed_below(links.calls, from, priority) > 0 or resumed_below(links.calls, to, priority) > 0)
+    and due_load(links.calls, from, priority) < capacity(links, from)
+    and due_load(links.calls, to, priority) < capacity(links, to)
+}
+
+// The number of calls below this priority that have started on a link.
+pub spec fn resumed_below(all: [Call], link: Int, priority: Int) -> Int {
+  all.sum(call => {
+    has_started = call.previous_rate == 0 and call.rate > 0
+    if has_started and is_on(call, link) and call.request.priority < priority { 1 } else { 0 }
+  })
+}
+
+// What a link would carry if no call below this priority had resumed or had more than its minimum,
+// and nobody had sped up.
+pub spec fn due_load(all: [Call], link: Int, priority: Int) -> Int {
+  all.sum(call => due_share(call, link, priority))
+}
+
+pub spec fn due_share(call: Call, link: Int, priority: Int) -> Int {
+  due = if call.request.priority < priority {
+    min(call.previous_rate, call.request.minimum)
+  } else {
+    max(call.previous_rate, call.request.minimum)
+  }
+
+  min(share(call, link, 1), due)
 }
 
 // ## What holds between the moves of a step

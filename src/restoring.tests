@@ -224,13 +224,13 @@ test "such a call still names the one that slowed it, and not one at its other e
 }
 
 // Traffic seldom leaves many calls able to resume at once, so this begins with any rates that fit.
-fn any_links(site_count: Int, scale: Int) -> Links {
+fn any_links(site_count: Int, scale: Int, spread: Int) -> Links {
   var links = Links(List<Rate>.filled_by(site_count, _ => scale + Sim.below(4 * scale)))
   for at in 0..4 + Sim.below(24) {
     from = Sim.below(site_count)
     to = (from + 1 + Sim.below(site_count - 1)) % site_count
     minimum = 1 + Sim.below(scale)
-    terms = request(from, to, 1 + Sim.below(5), minimum + Sim.below(scale), minimum)
+    terms = request(from, to, 1 + Sim.below(5), minimum + Sim.below(spread), minimum)
     links.add(at + 1, terms)
     rate = min(terms.preferred, links.free_room(terms))
     if rate >= minimum and Sim.below(5) > 0 { links.set_rate(at, rate) }
@@ -245,5 +245,7 @@ test "however many calls can resume at once, the step keeps the rules" (
   site_count: Few,
   scale: Few,
 ) {
-  for _ in 0..40 { _ = audited(any_links(site_count, scale)) }
+  for spread in [scale, 4 * scale] {
+    for _ in 0..40 { _ = audited(any_links(site_count, scale, spread)) }
+  }
 }
