@@ -8,18 +8,19 @@ They hold for the net effect of each *step*: a dial, a hang-up, or a change of c
 1. The rates granted on a link never add up to more than the capacity that it has now.
 2. My call is never slowed or suspended for one of equal or lower priority.
 3. Nobody is disturbed unless the new call then fits, and a call is never told that the links are busy while lesser calls hold the room it needs.
-4. My call is suspended only if slowing wasn't enough, and never if it could have been spared on its own.
+4. My call is suspended only if slowing wasn't enough, or clashes with rule 16, and never if it could have been spared on its own.
 5. While my call runs, it has at least its minimum rate and at most its preferred one.
 6. My call gets its place back as soon as lesser calls can make room, and its rate as soon as there's free room.
 7. If my call is displaced, I'm told, and the record says by whom, or by which link.
 8. A call of my priority or less that's dialed while I'm displaced takes none of the room that I'm owed, except to reach its minimum.
 9. One site's lesser dialing, or its changing calls to a lesser priority, can't keep sending notices to my running call's link faster than that link can carry them.
 10. My dial is never refused for the notices that another site's calls, or calls of another priority, set off. The one exception is when several calls end together. Their changes all count for the call whose dial changed the most others, and among equals the oldest.
-11. A change of capacity never ends my call, and suspends it only if slowing wasn't enough and lesser calls can't make room for it.
+11. A change of capacity never ends my call, and suspends it only as rule 4 allows, and if lesser calls can't make room for it.
 12. If nobody was displaced, and links fade and come back to what they were, with no call dialed or ended meanwhile, every call has its old rate again.
 13. Only I can change the priority of a call that I dialed, and never to more than my site may dial at.
 14. A change of priority ends no call, and changes no other call's priority.
 15. A speaker is held back once I'm 64 KB behind on words of their priority and above.
+16. My call is never slowed in a step that resumes a lesser call in room that mine could have kept.
 
 ## Other rules
 - A slowed or suspended call is *owed* its best rate less its present one, on both of its links.
@@ -27,6 +28,7 @@ They hold for the net effect of each *step*: a dial, a hang-up, or a change of c
 - A call disturbs others only for its minimum, and nobody is slowed just so that another call can speed up.
 - A call is never suspended to spare lesser ones, however many they are.
 - To spare a call, only those below the least urgent starter that outranks it are slowed. A starter is a call that starts or resumes on its link in that step. A fall in that link's capacity counts as a starter that's more urgent than any call.
+- A slowed call *could have kept* room if a lesser call resumed on one of its links, and both would have room were no lesser call resumed or above its minimum. It then takes its rate back from lesser calls, and suspends only those that every call resuming beside it outranks. For the rest of that step, neither it nor a more urgent call on the same link is slowed to spare a lesser one, though an equal may be.
 - A call that was slowed for a more urgent one may stay slowed while its equal resumes.
 - A warning gives no time to finish. It's sent in the step that slows or suspends the call.
 - The lowest priority is slowed first, down to its minimums, before the next is touched. Among equals, as few calls as possible are disturbed, and of two that are alike, the newer one is.

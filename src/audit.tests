@@ -16,6 +16,7 @@ pub data Known {
 }
 
 pub const by_link = 0
+const no_rival = 6  // No call has this priority.
 
 pub fn Known.ends(self) -> [Size; 2] { [@from, @to] }
 
@@ -104,8 +105,9 @@ fn Audit.check_loss(self, call: Known, urgent: Known) {
   expect not in_common.is_empty()
 
   if call.rate == 0 {
-    expect in_common.any(link => @room_by_slowing(link, call, urgent) < call.minimum)  // rule 4
-    expect in_common.any(link => @fair_room(link, call) < call.minimum)                // rule 2
+    expect in_common.any(link => @room_by_slowing(link, call, urgent, 1) < call.minimum)  // rule 4
+    expect in_common.any(link => @fair_room(link, call) < call.minimum)                   // rule 2
+    expect @starters().any(cause => @had_to_go(call, cause))
     if @faded is some(link) and call.ends().has(link) and not @fits_if_none_resumed(link, call) {
       expect urgent.id == by_link
     }
@@ -122,13 +124,41 @@ fn Audit.check_loss(self, call: Known, urgent: Known) {
 }
 
 // The room for a call if all that `urgent` outranks were slowed, every lesser call gave way, and no
-// equal had resumed.
-fn Audit.room_by_slowing(self, link: Size, call: Known, urgent: Known) -> Int {
+// equal had resumed. A call isn't slowed if it may keep its rate from a rival, or outranks one that
+// may.
+fn Audit.room_by_slowing(self, link: Size, call: Known, urgent: Known, lowest_rival: Int) -> Int {
+  kept = @calls.filter(other => other.ends().has(link) and @may_keep_rate(other, lowest_rival))
   @room(link, other => {
     if other.rate == 0 or other.priority < call.priority { return 0 }
     if other.priority == call.priority and other.has_started() { return 0 }
-    if other.priority < urgent.priority or other.has_started() { return other.minimum }
-    min(other.rate, other.previous_rate)
+    if other.has_started() { return other.minimum }
+    is_slowed = other.priority < urgent.priority
+      and not kept.any(each => each == other or each.priority < other.priority)
+    if is_slowed { other.minimum } else { min(other.rate, other.previous_rate) }
+  })
+}
+
+fn Audit.starters(self) -> List<Known> {
+  var found = @calls.filter(call => call.has_started())
+  if @faded is not none { found.push(@culprit(by_link)) }
+  found
+}
+
+// Whether slowing wasn't enough for a call, or would have let a rival in that outranks it.
+fn Audit.had_to_go(self, call: Known, urgent: Known) -> Bool {
+  urgent.priority > call.priority and call.ends().any(link => {
+    urgent.ends().has(link)
+      and @room_by_slowing(link, call, urgent, call.priority + 1) < call.minimum
+  })
+}
+
+// Whether slowing a call could have let a lesser one, of this priority or above, resume beside it.
+// That may take a chain of other resumptions, which callers never see.
+fn Audit.may_keep_rate(self, call: Known, lowest_rival: Int) -> Bool {
+  call.previous_rate > call.minimum and @calls.any(waiting => {
+    waiting.previous_rate == 0
+      and lowest_rival <= waiting.priority < call.priority
+      and waiting.is_beside(call)
   })
 }
 
@@ -186,7 +216,8 @@ fn Audit.was_spared(self, lesser: Known, call: Known) -> Bool {
   if lesser.rate == 0 and lesser.by is some(id) {
     // It has since lost its place, but not because of the calls that outrank the slowed one.
     return @culprit(id).priority <= call.priority
-      or lesser.ends().all(link => @room_by_slowing(link, call, @culprit(id)) >= lesser.minimum)
+      or lesser.ends()
+        .all(link => @room_by_slowing(link, call, @culprit(id), no_rival) >= lesser.minimum)
   }
 
   full = lesser.ends().filter(link => @room(link, other => other.rate) == 0)

@@ -5,7 +5,7 @@ part proofs/blame
 import ./calls { Call }
 import ./fairness {
   accounts_for, capacity, could_keep, firm_load, has_faded, is_between_moves, is_displaced_by,
-  is_displaced_by_fade, is_modest, is_on, wanted_load,
+  is_displaced_by_fade, is_modest, is_on, stands_firm, wanted_load,
 }
 import ./links { Links }
 import ./units { Priority, Rate, SiteId, Urgency, fade_priority, top_priority }
@@ -58,14 +58,29 @@ pub spec fn is_needless(links: Links, call: Call, leeway: Leeway) -> Bool {
 }
 
 spec fn is_leeway(links: Links, link: Int, priority: Int, leeway: Int) -> Bool {
-  (leeway == priority
-      or (leeway == fade_priority and has_faded(links, link))
-      or any call in links.calls {
-        presses_on(call, link, priority) and call.request.priority == leeway
-      })
+  (leeway == priority or has_faded(links, link) or any call in links.calls {
+    presses_on(call, link, priority) and call.request.priority >= leeway
+  })
     and every call in links.calls {
       if presses_on(call, link, priority) { call.request.priority >= leeway }
     }
+    and stops_at_firm(links.calls, link, priority, leeway)
+}
+
+// No call below `leeway` outranks one on this link that stands firm against this priority.
+pub spec fn stops_at_firm(all: [Call], link: Int, priority: Int, leeway: Int) -> Bool {
+  every call in all {
+    if is_on(call, link) and stands_firm(call, priority) { leeway <= call.request.priority + 1 }
+  }
+}
+
+// `leeway` is `urgency`, or just as much lower as a firm call makes it.
+spec fn is_limited(all: [Call], link: Int, priority: Int, urgency: Int, leeway: Int) -> Bool {
+  leeway <= urgency
+    and stops_at_firm(all, link, priority, leeway)
+    and (leeway == urgency or any call in all {
+      is_on(call, link) and stands_firm(call, priority) and leeway == call.request.priority + 1
+    })
 }
 
 // A call above this priority has started on this link.
@@ -108,16 +123,23 @@ pub fn name_fade(links: Links, link: SiteId, edit blames: List<Blame>) {
   claim explain_losses(links, blames)
 
   for priority in 1..top_priority + 1 {
+    invariant explain_losses(links, blames)
+
     kept = add_up(links, (call, _) => {
-      if call.has_started() { 0 } else { firm_rate(call, priority, fade_priority) }
+      if call.has_started() or call.request.priority < priority { return 0 }
+      min(call.rate, call.request.minimum)
     })
 
+    prove kept[link] <= firm_load(links.calls, link, priority, fade_priority)
     for next, call in links.calls {
+      invariant explain_losses(links, blames)
+
       request = call.request
       if request.priority != priority or not request.crosses(link) { continue }
       if call.has_lost()
           and call.rate == 0
           and kept[link] > links.capacities[link] - request.minimum {
+        prove is_displaced_by_fade(links, call, link)
         blames[next] = :faded(link)
       }
     }
@@ -130,7 +152,7 @@ data Pressure {
   displacer: Size?,
 
   // Only calls below the displacer's priority may be slowed, or one would pay for its equal. If
-  // there's none and the link has faded, any call may.
+  // there's none and the link has faded, any call may. But none may that outranks a firm call.
   leeway: Urgency,
 
   room_by_slowing: Int,  // what that would leave for a call that this step suspended
@@ -141,14 +163,19 @@ data Pressure {
 
 spec fn Pressure.describes(self, links: Links, link: Int, priority: Int) -> Bool {
   is_displacer(links.calls, links.calls.size, link, priority, @displacer)
-    and @leeway
-      == (if @displacer is some(at) {
+    and is_limited(
+      links.calls,
+      link,
+      priority,
+      if @displacer is some(at) {
         links.calls[at].request.priority
       } else if has_faded(links, link) {
         fade_priority
       } else {
         priority
-      })
+      },
+      @leeway,
+    )
     and @room_by_slowing == capacity(links, link) - firm_load(links.calls, link, priority, @leeway)
     and @shortfall == wanted_load(links.calls, link, priority) - capacity(links, link)
 }
@@ -174,11 +201,12 @@ fn pressures_on(links: Links, priority: Priority) -> List<Pressure> {
 
   displacers = find_displacers(links, priority)
   held = add_up(links, (call, _) => call.previous_rate)
-  leeways = List<Urgency>.filled_by(links.capacities.size, link => match displacers[link] {
+  var leeways = List<Urgency>.filled_by(links.capacities.size, link => match displacers[link] {
     some(at) => links.calls[at].request.priority
     none => if held[link] > links.capacities[link] { fade_priority } else { priority }
   })
 
+  limit_leeways(links, priority, edit leeways)
   firm = add_up(links, (call, link) => firm_rate(call, priority, leeways[link]))
   fair = add_up(links, (call, _) => fair_rate(call, priority))
   wanted = add_up(links, (call, _) => wanted_rate(call, priority))
@@ -190,6 +218,25 @@ fn pressures_on(links: Links, priority: Priority) -> List<Pressure> {
     fair_room: links.capacities[link] - fair[link],
     shortfall: wanted[link] - links.capacities[link],
   })
+}
+
+fn limit_leeways(links: Links, priority: Priority, edit leeways: List<Urgency>) {
+  require leeways.size == links.capacities.size
+  claim leeways.size == links.capacities.size
+  claim every link, leeway in leeways {
+    is_limited(links.calls, link, priority, (old leeways)[link], leeway)
+  }
+
+  for next, call in links.calls {
+    invariant every link, leeway in leeways {
+      is_limited(links.calls[..next], link, priority, (old leeways)[link], leeway)
+    }
+
+    request = call.request
+    if not call.is_firm or request.priority <= priority { continue }
+    leeways[request.from] = min(leeways[request.from], request.priority + 1)
+    leeways[request.to] = min(leeways[request.to], request.priority + 1)
+  }
 }
 
 fn find_displacers(links: Links, priority: Priority) -> List<Size?> {
@@ -219,7 +266,7 @@ fn is_named_over(links: Links, at: Size, rival: Size?) -> Bool {
 }
 
 // Returns each link's total over the calls that cross it.
-fn add_up(links: Links, amount: fn(Call, SiteId) -> Rate) -> List<Int> {
+pub fn add_up(links: Links, amount: fn(Call, SiteId) -> Rate) -> List<Int> {
   claim result.size == links.capacities.size
   claim every link, total in result {
     total == links.calls.sum(call => if is_on(call, link) { amount(call, link) } else { 0 })
@@ -238,7 +285,11 @@ fn add_up(links: Links, amount: fn(Call, SiteId) -> Rate) -> List<Int> {
 fn firm_rate(call: Call, priority: Priority, leeway: Urgency) -> Rate {
   own = call.request.priority
   if own < priority or (own == priority and call.has_started()) { return 0 }
-  if own < leeway { min(call.rate, call.request.minimum) } else { call.rate }
+  if own < leeway and call.would_spare(priority) {
+    min(call.rate, call.request.minimum)
+  } else {
+    call.rate
+  }
 }
 
 fn fair_rate(call: Call, priority: Priority) -> Rate {

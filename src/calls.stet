@@ -23,9 +23,10 @@ pub fn Request.accepts(self, rate: Rate) -> Bool { rate == 0 or @minimum <= rate
 pub data Call {
   id: CallId,
   request: Request,
-  rate: Rate = 0,           // 0 while it's suspended
-  best_rate: Rate = 0,      // the highest that it has had, which is what it's restored to
+  rate: Rate = 0,  // 0 while it's suspended
+  best_rate: Rate = 0,  // the highest that it has had, which is what it's restored to
   previous_rate: Rate = 0,  // what it had when this step began
+  is_firm: Bool = false,  // This step found it undercut, so it isn't slowed to spare lesser calls.
 }
   where rate <= best_rate
     and request.accepts(rate)
@@ -43,6 +44,14 @@ pub fn Call.has_started(self) -> Bool { @previous_rate == 0 and @rate > 0 }
 
 // Whether this step has slowed or suspended it.
 pub fn Call.has_lost(self) -> Bool { @rate < @previous_rate }
+
+// Whether this step has slowed it, and left it running.
+pub fn Call.is_slowed(self) -> Bool { 0 < @rate < @previous_rate }
+
+// Whether it may be slowed so that a call of this priority needn't be suspended.
+pub fn Call.would_spare(self, priority: Priority) -> Bool {
+  not @is_firm or @request.priority <= priority
+}
 
 // The rate that a call holds on a link, if its priority is `lowest` or above.
 pub spec fn share(call: Call, link: Int, lowest: Int) -> Int {
@@ -107,9 +116,14 @@ pub spec fn same_calls(before: [Call], after: [Call]) -> Bool {
     before[at].id == after[at].id
       and before[at].request == after[at].request
       and before[at].previous_rate == after[at].previous_rate
+      and (after[at].is_firm or not before[at].is_firm)
       and before[at].best_rate <= after[at].best_rate
       and after[at].best_rate <= max(restored_rate(before[at]), after[at].rate)
   }
+}
+
+pub spec fn same_firm_calls(before: [Call], after: [Call]) -> Bool {
+  before.size == after.size and every at, call in before { after[at].is_firm == call.is_firm }
 }
 
 // The most that a call can be given without growing.

@@ -78,7 +78,7 @@ fn running_minimums(links: Links) -> List<Rate> {
   links.calls.map(call => if call.is_running() { call.request.minimum } else { 0 })
 }
 
-fn suspend_below(edit links: Links, priority: Urgency) {
+pub fn suspend_below(edit links: Links, priority: Urgency) {
   spec before = old links.calls
 
   claim links.capacities == old links.capacities and same_calls(before, links.calls)

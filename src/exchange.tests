@@ -321,13 +321,64 @@ test "a new call leaves its suspended equal the room to resume in" {
   expect street.rates() == [48, 16]
 }
 
+// ## Calls that would be slowed in vain
+
+// The center's link is full, and slowing call 1 would let call 2 resume at the depot.
+fn city_with_call_waiting(waiting_rate: Int, others: [Terms]) -> Street {
+  var street = Street([64, 99, 48, 99], city_names)
+  street.dial_all([(center, depot, 4, 32, 8), (depot, center, 2, waiting_rate, waiting_rate)])
+  street.dial((shelter, depot, 4, 16, 16))
+  street.dial_all(others)
+  street
+}
+
+// Takes 16 from the center's link in either way, and returns the rates of the earlier calls.
+fn Street.squeeze_center(edit self) -> List<Int> {
+  count = @audit.calls.size
+  if each(true, false) { @set_capacity(center, 48) } else { @dial((clinic, center, 5, 16, 16)) }
+  copy @rates()[..count]
+}
+
+test "the urgent call keeps all of its rate, though the waiting one would have taken less" {
+  var street = city_with_call_waiting(12, List.filled(8, (shelter, center, 1, 4, 4)))
+  expect street.squeeze_center() == [32, 0, 16, 4, 4, 4, 4, 0, 0, 0, 0]
+}
+
+test "once a call has taken its room back, an equal is slowed, but a more urgent call isn't" {
+  (priority, rates) = each((4, [30, 0, 16, 4, 14]), (5, [30, 0, 16, 18, 0]))
+  var street =
+    city_with_call_waiting(14, [(shelter, center, priority, 18, 2), (shelter, center, 1, 14, 14)])
+  expect street.squeeze_center() == rates
+}
+
+test "the urgent call is still slowed to spare one that the waiting call couldn't suspend" {
+  var street =
+    city_with_call_waiting(12, [(clinic, center, each(2, 3), 20, 20), (shelter, center, 1, 12, 12)])
+  expect street.squeeze_center() == [28, 0, 16, 20, 0]
+}
+
+test "a lesser call may resume in room that the slowed one couldn't have kept" {
+  var street = Street([64, 99, 48, 99], city_names)
+  street.dial_all([(center, depot, 4, 32, 8), (depot, shelter, 2, 16, 16)])
+  street.dial_all([(shelter, depot, 4, 16, 16), (shelter, center, 1, 32, 32)])
+  expect street.squeeze_center() == [16, 16, 16, 32]
+}
+
+test "a call that kept its rate in one step is slowed as usual in the next" {
+  var street = city_with_call_waiting(16, [(shelter, center, 1, 32, 32)])
+  for capacity in [48, 64] { street.set_capacity(center, capacity) }
+  street.hang_up(2)
+  expect street.state.board.links.calls.all(call => not call.is_firm)
+  expect street.squeeze_center() == [16, 16, 32]
+}
+
 // ## Generated traffic
 
-fn Street.dial_any(edit self, priority: Int, largest_minimum: Int) {
+fn Street.dial_any(edit self, priority: Int, largest_minimum: Int, stretch: Int = 1) {
   from = Sim.below(@phones.size)
   to = (from + 1 + Sim.below(@phones.size - 1)) % @phones.size
   minimum = 1 + Sim.below(largest_minimum)
-  @dial((from, to, priority, minimum + Sim.below(largest_minimum), minimum))
+  @dial((from, to, priority, minimum + Sim.below(stretch * largest_minimum), minimum))
 }
 
 // Takes a step that keeps about `crowd` calls in progress.
@@ -405,6 +456,17 @@ test "the rules hold for steps that set off chains of displacements" (crowd: Cro
     for call in copy street.audit.calls {
       if call.priority > 2 + Sim.below(3) { street.hang_up(call.id) }
     }
+  }
+}
+
+test "the rules hold where slowing urgent calls makes room for lesser ones" (crowd: Crowd) {
+  var street = Street([24, 16, 12, 20])
+  for _ in 0..25 {
+    street.dial_any(2 + Sim.below(2), 4)
+    street.dial_any(4 + Sim.below(2), 4, stretch: 3)
+    street.dial_any(1, 4)
+    street.set_any_capacity()
+    while street.audit.calls.size > 6 + crowd { street.hang_up(sim.one_of(street.audit.calls).id) }
   }
 }
 

@@ -29,7 +29,7 @@ pub spec fn is_displaced_by(links: Links, call: Call, urgent: Call) -> Bool {
 pub spec fn is_displaced_on(links: Links, call: Call, urgent: Call, link: Int) -> Bool {
   is_on(urgent, link)
     and if call.rate == 0 {
-      not could_keep(links, call, link, urgent.request.priority)
+      is_crowded_out(links, call, link, urgent.request.priority)
     } else {
       accounts_for(links, call, link)
     }
@@ -40,7 +40,7 @@ pub spec fn is_displaced_by_fade(links: Links, call: Call, link: Int) -> Bool {
   is_on(call, link)
     and has_faded(links, link)
     and if call.rate == 0 {
-      not could_keep(links, call, link, fade_priority)
+      is_crowded_out(links, call, link, fade_priority)
     } else {
       accounts_for(links, call, link)
     }
@@ -63,8 +63,23 @@ pub spec fn capacity(links: Links, link: Int) -> Int { links.capacities.get(link
 
 // ## Suspended calls
 
+// Slowing the calls below `urgency` wouldn't be enough. The lowest priority is slowed first, so if
+// a firm call on this link can't be, nor can any that's more urgent still.
+pub spec fn is_crowded_out(links: Links, call: Call, link: Int, urgency: Int) -> Bool {
+  not could_keep(links, call, link, urgency) or any other in links.calls {
+    is_on(other, link)
+      and stands_firm(other, call.request.priority)
+      and not could_keep(links, call, link, other.request.priority + 1)
+  }
+}
+
+// A call isn't slowed to spare one of this priority, since a lesser call would resume in its room.
+pub spec fn stands_firm(call: Call, priority: Int) -> Bool {
+  call.is_firm and call.request.priority > priority
+}
+
 // A suspended call would fit on this link if every call below `leeway` were slowed to its minimum,
-// every lesser call gave way, no equal had resumed, and nobody had sped up.
+// unless it stands firm, every lesser call gave way, no equal had resumed, and nobody had sped up.
 pub spec fn could_keep(links: Links, call: Call, link: Int, leeway: Int) -> Bool {
   firm_load(links.calls, link, call.request.priority, leeway) + call.request.minimum
     <= capacity(links, link)
@@ -76,7 +91,7 @@ pub spec fn firm_load(all: [Call], link: Int, priority: Int, leeway: Int) -> Int
 
 pub spec fn firm_share(call: Call, link: Int, priority: Int, leeway: Int) -> Int {
   if call.request.priority == priority and call.previous_rate == 0 { return 0 }
-  if call.request.priority < leeway {
+  if call.request.priority < leeway and not stands_firm(call, priority) {
     return min(share(call, link, priority), call.request.minimum)
   }
 
@@ -131,6 +146,12 @@ pub spec fn is_exposed(links: Links, request: Request) -> Bool {
   (resumed_below(links.calls, from, priority) > 0 or resumed_below(links.calls, to, priority) > 0)
     and due_load(links.calls, from, priority) < capacity(links, from)
     and due_load(links.calls, to, priority) < capacity(links, to)
+}
+
+pub spec fn are_exposed(links: Links, chosen: [Size]) -> Bool {
+  every at in chosen {
+    at < links.calls.size and is_exposed(links, links.calls[at].request)
+  }
 }
 
 // The number of calls below this priority that have started on a link.
@@ -209,6 +230,13 @@ pub spec fn none_put_back(before: Links, after: Links, lowest: Int) -> Bool {
   }
 }
 
+// Free room has been handed out to running calls, and nothing else has changed.
+pub spec fn were_only_raised(before: Links, after: Links) -> Bool {
+  is_undisturbed(before, after, 1) and every at, call in before.calls {
+    after.calls[at].is_firm == call.is_firm and (call.rate > 0 or after.calls[at].rate == 0)
+  }
+}
+
 pub const top_rank = 2 * top_priority + 1
 
 // A call's right to run. Among equals, one that was running when the step began has the better.
@@ -216,10 +244,13 @@ pub spec fn rank(call: Call) -> Int {
   2 * call.request.priority + if call.previous_rate > 0 { 1 } else { 0 }
 }
 
-// No call of rank `lowest` or above has been suspended.
+// No call of rank `lowest` or above has been suspended, or slowed if it stands firm against that
+// rank.
 pub spec fn still_run(before: Links, after: Links, lowest: Int) -> Bool {
   is_same_step(before, after) and every at, call in before.calls {
-    if rank(call) >= lowest and call.rate > 0 { after.calls[at].rate > 0 }
+    rate = after.calls[at].rate
+    (rank(call) < lowest or call.rate == 0 or rate > 0)
+      and if call.is_firm and 2 * call.request.priority >= lowest { rate >= call.rate }
   }
 }
 
@@ -252,16 +283,74 @@ pub proof fn stays_accounted_for(before: Links, after: Links, lowest: Int) {
 
 // Handing out free room leaves every loss as necessary as it was.
 pub proof fn stays_displaced(before: Links, after: Links, at: Size, urgent: Size) {
-  require is_undisturbed(before, after, 1) and none_put_back(before, after, 1)
+  require were_only_raised(before, after)
   require at < before.calls.size and urgent < before.calls.size
   require is_displaced_by(before, before.calls[at], before.calls[urgent])
   claim is_displaced_by(after, after.calls[at], after.calls[urgent])
+
+  call = before.calls[at]
+  stays_short(before, after, at, call.request.from, before.calls[urgent].request.priority)
+  stays_short(before, after, at, call.request.to, before.calls[urgent].request.priority)
 }
 
 pub proof fn stays_displaced_by_fade(before: Links, after: Links, at: Size, link: Int) {
-  require is_undisturbed(before, after, 1) and none_put_back(before, after, 1)
+  require were_only_raised(before, after)
   require at < before.calls.size and is_displaced_by_fade(before, before.calls[at], link)
   claim is_displaced_by_fade(after, after.calls[at], link)
+
+  stays_short(before, after, at, link, fade_priority)
+}
+
+proof fn stays_short(before: Links, after: Links, at: Size, link: Int, urgency: Int) {
+  require were_only_raised(before, after) and at < before.calls.size
+
+  spec was = before.calls[at]
+  spec now = after.calls[at]
+
+  claim if is_crowded_out(before, was, link, urgency) { is_crowded_out(after, now, link, urgency) }
+  claim if accounts_for(before, was, link) { accounts_for(after, now, link) }
+
+  prove every leeway: Int {
+    firm_load(before.calls, link, was.request.priority, leeway)
+      <= firm_load(after.calls, link, was.request.priority, leeway)
+  }
+
+  prove every other, call in before.calls {
+    if is_on(call, link)
+        and stands_firm(call, was.request.priority)
+        and not could_keep(before, was, link, call.request.priority + 1) {
+      is_on(after.calls[other], link) and is_crowded_out(after, now, link, urgency)
+    }
+  }
+}
+
+pub proof fn still_nobody_profits(before: Links, after: Links) {
+  require were_only_raised(before, after) and nobody_profits(before)
+  claim nobody_profits(after)
+
+  prove every link: Int {
+    firm_load(before.calls, link, 0, 0) <= firm_load(after.calls, link, 0, 0)
+  }
+
+  prove every call in after.calls {
+    if call.is_slowed() { not is_exposed(after, call.request) }
+  } by {
+    stays_unexposed(before, after, call.request)
+  }
+}
+
+proof fn stays_unexposed(before: Links, after: Links, request: Request) {
+  require were_only_raised(before, after)
+  claim is_exposed(before, request) or not is_exposed(after, request)
+
+  prove every link: Int {
+    resumed_below(after.calls, link, request.priority)
+      <= resumed_below(before.calls, link, request.priority)
+  }
+
+  prove every link: Int {
+    due_load(before.calls, link, request.priority) <= due_load(after.calls, link, request.priority)
+  }
 }
 
 pub proof fn same_fades(before: Links, after: Links) {
@@ -272,6 +361,6 @@ pub proof fn same_fades(before: Links, after: Links) {
 }
 
 pub proof fn nobody_has_sped_up(links: Links) {
-  require is_modest(links) and is_given_back(links)
+  require is_modest(links) and is_given_back(links) and none_is_undercut(links)
   claim nobody_profits(links)
 }

@@ -3,7 +3,7 @@
 part proofs/growing
 
 import ./calls { Call, best_load, best_share, gap_in_sums, load, share }
-import ./fairness { capacity, is_undisturbed, none_put_back }
+import ./fairness { capacity, were_only_raised }
 import ./links { Links }
 import ./restoring { is_settled, speed_up }
 import ./units { Rate }
@@ -29,7 +29,7 @@ spec fn unclaimed_room(capacities: [Rate], all: [Call], call: Call) -> Int {
 pub fn grow(edit links: Links) {
   proved require is_settled(links) and every call in links.calls { call.best_rate > 0 }
   claim is_settled(links) and are_grown(links.capacities, links.calls)
-  claim is_undisturbed(old links, links, 1) and none_put_back(old links, links, 1)
+  claim were_only_raised(old links, links)
   claim if are_grown(links.capacities, old links.calls) {
     calls.same_best_rates(old links.calls, links.calls)
   }

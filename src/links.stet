@@ -1,6 +1,7 @@
 // The links and the calls on them. Only this module can change a rate, and it can't overfill a
 // link.
 import ./calls { Call, CallId, Request, load, owed, same_calls }
+import ./fairness
 import ./units { Priority, Rate, SiteId, top_priority }
 
 pub type Links {
@@ -69,9 +70,25 @@ pub spec fn Links.surplus(self, link: Int, lowest: Int) -> Int {
 // Notes each call's rate, so that a step can be judged by its net effect.
 pub fn Links.begin_step(edit self) {
   claim @capacities == old @capacities
-  claim @calls == (old @calls).map(call => Call { ..call, previous_rate: call.rate })
+  claim @calls
+    == (old @calls).map(call => Call { ..call, previous_rate: call.rate, is_firm: false })
 
-  for edit call in @calls { call.previous_rate = call.rate }
+  for edit call in @calls {
+    call.previous_rate = call.rate
+    call.is_firm = false
+  }
+}
+
+// This is the only way for a call to be let off sparing lesser ones.
+pub fn Links.make_firm(edit self, chosen: [Size]) {
+  proved require fairness.are_exposed(self, chosen)
+  proved require any at in chosen { @calls[at].is_slowed() }
+  claim @capacities == old @capacities and @calls.size == old @calls.size
+  claim every at, call in old @calls {
+    @calls[at] == Call { ..call, is_firm: call.is_firm or chosen.has(at) }
+  }
+
+  for next in chosen { @calls[next].is_firm = true }
 }
 
 pub fn Links.set_capacity(edit self, link: SiteId, capacity: Rate) {

@@ -6,12 +6,13 @@ import ./blame { Blame, Leeway, explain_losses }
 import ./calls { Call, restored_rate, same_calls }
 import ./displacing { can_place }
 import ./fairness {
-  is_between_moves, is_undisturbed, nobody_profits, none_has_faded, none_put_back, rank, still_run,
-  top_rank,
+  is_between_moves, is_undisturbed, nobody_profits, none_has_faded, none_is_undercut, rank,
+  still_run, top_rank, were_only_raised,
 }
 import ./links { Links }
 import ./sharing { hand_out, is_stuck }
-import ./starting { spare, start }
+import ./starting { spare, stand_firm, start }
+import ./undercutting { find_clash }
 import ./units { Priority, Rate, fade_priority }
 
 // A suspended call wouldn't fit even if every lesser call gave way.
@@ -74,29 +75,29 @@ pub fn settle(edit links: Links, ceiling: Int = fade_priority) -> List<Blame> {
 
 // A suspended call has the same rights as a new one, or lesser calls could keep it off the line for
 // good. Each one that resumes may make an earlier suspension needless, and sparing that call may
-// let another resume, so this goes on until neither can happen.
+// let another resume, so this goes on until neither can happen, and nobody is undercut.
 fn decide_who_runs(edit links: Links, ceiling: Int) -> List<Blame> {
   proved require is_between_moves(links) and is_decided(links, ceiling)
   claim is_between_moves(links) and none_can_start(links, 1) and explain_losses(links, result)
-  claim is_undisturbed(old links, links, ceiling)
+  claim is_undisturbed(old links, links, ceiling) and none_is_undercut(links)
   claim if is_quiet(old links) { identical(links, old links) }
 
   loop {
     // Every move leaves each slowed call's loss justified, so only suspensions are left to judge.
     invariant is_between_moves(links)
 
-    // Each move puts a call on the line, and suspends only calls of lower rank.
+    // Each move puts a call on the line or speeds up a firm one, at a cost only to lower ranks.
     decreases (
-      count_off(links, 11),
-      count_off(links, 10),
-      count_off(links, 9),
-      count_off(links, 8),
-      count_off(links, 7),
-      count_off(links, 6),
-      count_off(links, 5),
-      count_off(links, 4),
-      count_off(links, 3),
-      count_off(links, 2),
+      still_lacking(links, 11),
+      still_lacking(links, 10),
+      still_lacking(links, 9),
+      still_lacking(links, 8),
+      still_lacking(links, 7),
+      still_lacking(links, 6),
+      still_lacking(links, 5),
+      still_lacking(links, 4),
+      still_lacking(links, 3),
+      still_lacking(links, 2),
     )
 
     blames = blame.assign(links)
@@ -104,7 +105,8 @@ fn decide_who_runs(edit links: Links, ceiling: Int) -> List<Blame> {
   }
 }
 
-// The most urgent call goes first, and among equals one that was running. Returns false if there's
+// The most urgent call goes first, and among equals one that was running. Undercutting is judged
+// last, so that slowing comes first in every step that ends without it. Returns false if there's
 // nothing left to do.
 fn make_next_move(edit links: Links, blames: [Blame], ceiling: Int) -> Bool {
   proved require is_between_moves(links)
@@ -118,7 +120,10 @@ fn make_next_move(edit links: Links, blames: [Blame], ceiling: Int) -> Bool {
   }
 
   claim if not result {
-    identical(links, old links) and none_can_start(links, 1) and explain_losses(links, blames)
+    identical(links, old links)
+      and none_can_start(links, 1)
+      and explain_losses(links, blames)
+      and none_is_undercut(links)
   }
 
   waiting = highest_that_can_start(links, ceiling)
@@ -129,6 +134,10 @@ fn make_next_move(edit links: Links, blames: [Blame], ceiling: Int) -> Bool {
     proof stays_decided(old links, links, ceiling)
   } else if waiting is some(priority) {
     start_waiting(edit links, priority)
+    proof stays_decided(old links, links, ceiling)
+  } else if find_clash(links) is some(clash) {
+    stand_firm(edit links, clash)
+    proof firm_call_gains(old links, links, clash.at)
     proof stays_decided(old links, links, ceiling)
   } else {
     proof displaced_are_blocked(links, blames)
@@ -242,7 +251,7 @@ pub fn speed_up(edit links: Links, targets: [Rate]) {
   claim sharing.rose_toward(old links, links, targets) and none_can_start(links, 1)
   claim every at, call in links.calls { call.rate >= targets[at] or is_stuck(links, at) }
   claim if is_settled(old links) { is_settled(links) }
-  claim is_undisturbed(old links, links, 1) and none_put_back(old links, links, 1)
+  claim were_only_raised(old links, links)
 
   hand_out(edit links, targets)
   proof stays_blocked(old links, links, 1)

@@ -70,7 +70,7 @@ pub fn hand_out_at(edit links: Links, targets: [Rate], priority: Priority) {
   }
 }
 
-fn raise(edit links: Links, targets: [Rate], at: Size) {
+pub fn raise(edit links: Links, targets: [Rate], at: Size) {
   require at < targets.size and targets.size == links.calls.size
   proved require are_allowed(links, targets)
   claim rose_toward(old links, links, targets)
@@ -95,6 +95,7 @@ pub spec fn are_allowed(links: Links, targets: [Rate]) -> Bool {
 pub spec fn rose_toward(before: Links, after: Links, targets: [Rate]) -> Bool {
   before.capacities == after.capacities
     and same_calls(before.calls, after.calls)
+    and calls.same_firm_calls(before.calls, after.calls)
     and targets.size == before.calls.size
     and every at in 0..targets.size {
       before.calls[at].rate <= after.calls[at].rate <= max(before.calls[at].rate, targets[at])

@@ -1,9 +1,9 @@
-// The moves that a step is made of: fading a link, starting a call that was waiting, and sparing
-// one that an earlier move suspended.
+// The moves that a step is made of: fading a link, starting a call that was waiting, sparing one
+// that an earlier move suspended, and restoring one that was slowed in vain.
 part proofs/starting
 
 import ./blame { Leeway }
-import ./calls { Call, gap_in_sums, load, share, two_gaps_in_sums }
+import ./calls { Call, gap_in_sums, load, same_firm_calls, share, two_gaps_in_sums }
 import ./displacing { can_place, place, slowed_load, slowed_share }
 import ./fairness {
   accounts_for, capacity, could_keep, is_accounted_for, is_between_moves, is_given_back, is_modest,
@@ -11,7 +11,8 @@ import ./fairness {
   wanted_load, wanted_share,
 }
 import ./links { Links }
-import ./sharing { hand_out_at, is_stuck }
+import ./sharing { hand_out, hand_out_at, is_stuck }
+import ./undercutting { Clash }
 import ./units { Priority, Rate, SiteId, Urgency, fade_priority, top_priority }
 
 // Lowers a link's capacity to less than its calls hold. This can only be a step's first move.
@@ -73,17 +74,67 @@ pub fn spare(edit links: Links, at: Size, leeway: Leeway) {
   give_back(edit links, request.priority + 1)
 }
 
+// Gives undercut calls their rates back, at the cost of the calls that their rival could have
+// suspended.
+pub fn stand_firm(edit links: Links, clash: Clash) {
+  proved require is_between_moves(links) and clash.is_in(links)
+  spec undercut = old links.calls[clash.at]
+
+  claim is_between_moves(links) and is_undisturbed(old links, links, undercut.request.priority)
+  claim links.calls[clash.at].is_firm and links.calls[clash.at].rate > undercut.rate
+  claim every other, call in old links.calls {
+    if call.previous_rate == 0 { links.calls[other].rate <= call.rate }
+  }
+
+  request = links.calls[clash.at].request
+  links.make_firm(clash.alike)
+  undo_starts_below(edit links, request.priority)
+  slow_below(edit links, request.priority)
+  displacing.suspend_below(edit links, clash.rival)
+  proof only_dues_are_left(old links, links, request.priority)
+  share_afresh(edit links, clash.at)
+  proof stays_accounted_for(old links, links, request.priority)
+  give_back(edit links, request.priority)
+}
+
+// Gives the free room to firm calls, beginning with call `at`. The lesser calls that were running
+// are then chosen among as they would be for a dial.
+fn share_afresh(edit links: Links, at: Size) {
+  require at < links.calls.size
+  proved require is_modest(links) and links.calls[at].is_firm and links.calls[at].is_slowed()
+  proved require links.has_room(links.calls[at].request, 1, 1)
+  claim is_modest(links) and were_only_restored(old links, links, links.calls[at].request.priority)
+  claim links.calls[at].rate > old links.calls[at].rate
+
+  request = links.calls[at].request
+  needs: List<Rate> = links.calls.map(call => {
+    if call.request.priority < request.priority {
+      return min(call.previous_rate, call.request.minimum)
+    }
+
+    if call.is_firm and call.is_running() { call.previous_rate } else { 0 }
+  })
+
+  rates: List<Rate> = links.calls.map(call => {
+    if call.request.priority < request.priority { call.previous_rate } else { 0 }
+  })
+
+  sharing.raise(edit links, needs, at)
+  hand_out(edit links, needs, short: (request.from, request.to))
+  hand_out(edit links, rates, short: (request.from, request.to))
+}
+
 // A call that started earlier in the step may hold room that others now have a better right to, so
 // it waits for its turn again. Nobody has been told yet.
 fn undo_starts_below(edit links: Links, priority: Int) {
-  claim is_same_step(old links, links)
+  claim is_same_step(old links, links) and same_firm_calls(old links.calls, links.calls)
   claim every at, call in old links.calls {
     links.calls[at].rate
       == if call.previous_rate == 0 and call.request.priority < priority { 0 } else { call.rate }
   }
 
   for next in 0..links.calls.size {
-    invariant is_same_step(old links, links)
+    invariant is_same_step(old links, links) and same_firm_calls(old links.calls, links.calls)
     invariant every at, call in old links.calls {
       links.calls[at].rate
         == if at < next and call.previous_rate == 0 and call.request.priority < priority {
@@ -105,16 +156,19 @@ fn slow_for(edit links: Links, at: Size, link: SiteId, leeway: Urgency) {
   proved require is_modest(links) and is_accounted_for(links, links.calls[at].request.priority + 1)
   proved require none_started_on(links, link, max(leeway, links.calls[at].request.priority + 1))
   proved require could_keep(links, links.calls[at], link, leeway)
+  proved require blame.stops_at_firm(links.calls, link, links.calls[at].request.priority, leeway)
   spec spared = old links.calls[at]
 
   claim were_only_slowed(old links, links, leeway)
     and is_accounted_for(links, spared.request.priority + 1)
+  claim firm_calls_keep_rates(old links, links, spared.request.priority)
   claim load(links.calls, link, spared.request.priority) + spared.request.minimum
     <= capacity(links, link)
 
   request = links.calls[at].request
   while links.room_on(link, request.priority) < request.minimum {
     invariant were_only_slowed(old links, links, leeway)
+    invariant firm_calls_keep_rates(old links, links, request.priority)
     decreases load(links.calls, link, request.priority)
 
     found = next_to_slow(links.calls, link, request.priority, leeway)
@@ -138,6 +192,12 @@ fn slow_for(edit links: Links, at: Size, link: SiteId, leeway: Urgency) {
   }
 }
 
+spec fn firm_calls_keep_rates(before: Links, after: Links, priority: Int) -> Bool {
+  before.calls.size == after.calls.size and every at, call in before.calls {
+    if fairness.stands_firm(call, priority) { after.calls[at].rate == call.rate }
+  }
+}
+
 spec fn none_started_on(links: Links, link: Int, below: Int) -> Bool {
   every call in links.calls {
     if call.has_started() and is_on(call, link) { call.request.priority >= below }
@@ -146,9 +206,11 @@ spec fn none_started_on(links: Links, link: Int, below: Int) -> Bool {
 
 // Calls below `leeway` may have been slowed, but not suspended, and nothing else has changed.
 spec fn were_only_slowed(before: Links, after: Links, leeway: Int) -> Bool {
-  is_undisturbed(before, after, leeway) and every at, call in before.calls {
-    min(call.rate, call.request.minimum) <= after.calls[at].rate <= call.rate
-  }
+  is_undisturbed(before, after, leeway)
+    and same_firm_calls(before.calls, after.calls)
+    and every at, call in before.calls {
+      min(call.rate, call.request.minimum) <= after.calls[at].rate <= call.rate
+    }
 }
 
 // The lowest priority goes first. So as to disturb few, the next is then one that has been slowed
@@ -177,7 +239,10 @@ fn slowing_order(call: Call) -> (Int, Bool, Int) {
 
 fn can_slow(call: Call, link: SiteId, lowest: Priority, leeway: Urgency) -> Bool {
   request = call.request
-  request.crosses(link) and lowest <= request.priority < leeway and call.rate > request.minimum
+  request.crosses(link)
+    and lowest <= request.priority < leeway
+    and call.would_spare(lowest)
+    and call.rate > request.minimum
 }
 
 // A suspension frees room at the call's far end too. Those who lost something in this step have

@@ -12,7 +12,7 @@ proof fn only_a_start_is_short(links: Links, call: Call, link: Int) {
 
 // Handing out free room leaves every loss as necessary as it was.
 pub proof fn stay_explained(before: Links, after: Links, blames: [Blame]) {
-  require fairness.is_undisturbed(before, after, 1) and fairness.none_put_back(before, after, 1)
+  require fairness.were_only_raised(before, after)
   require explain_losses(before, blames) and fairness.nobody_profits(before)
   claim explain_losses(after, blames) and fairness.nobody_profits(after)
 
@@ -29,4 +29,6 @@ pub proof fn stay_explained(before: Links, after: Links, blames: [Blame]) {
   } by {
     if blames[at] is :faded(named) { fairness.stays_displaced_by_fade(before, after, at, named) }
   }
+
+  fairness.still_nobody_profits(before, after)
 }

@@ -26,6 +26,23 @@ proof fn displaced_are_blocked(links: Links, blames: [Blame]) {
   require explain_losses(links, blames)
   claim every at, call in links.calls {
     if call.rate == 0 and call.previous_rate > 0 { is_blocked(links, at) }
+  } by {
+    crowded_out_has_no_room(links, call, call.request.from)
+    crowded_out_has_no_room(links, call, call.request.to)
+  }
+}
+
+proof fn crowded_out_has_no_room(links: Links, call: Call, link: Int) {
+  spec held = calls.load(links.calls, link, call.request.priority)
+
+  claim every urgency: Int {
+    if fairness.is_crowded_out(links, call, link, urgency) {
+      held + call.request.minimum > fairness.capacity(links, link)
+    }
+  }
+
+  prove every leeway: Int {
+    fairness.firm_load(links.calls, link, call.request.priority, leeway) <= held
   }
 }
 
@@ -39,19 +56,38 @@ pub proof fn stays_blocked(before: Links, after: Links, lowest: Int) {
 
 // ## Why a step ends
 
-// The number of suspended calls of one rank.
-spec fn count_off(links: Links, level: Int) -> Int {
-  links.calls.sum(call => if rank(call) == level and call.rate == 0 { 1 } else { 0 })
+// The number of suspended calls of one rank. At the lower rank of each priority, it also falls as
+// that priority's firm calls speed up.
+spec fn still_lacking(links: Links, level: Int) -> Int {
+  claim result >= 0
+
+  links.calls.sum(call => {
+    if rank(call) == level {
+      return if call.rate == 0 { 1 } else { 0 }
+    }
+
+    if 2 * call.request.priority != level { return 0 }
+    call.request.preferred - if call.is_firm { call.rate } else { 0 }
+  })
 }
 
-// More calls of this rank are running, and no fewer of any higher one.
+// This rank is better off, and no higher one is worse off.
 spec fn has_advanced(before: Links, after: Links, level: Int) -> Bool {
-  count_off(after, level) < count_off(before, level)
-    and every higher in level..=top_rank { count_off(after, higher) <= count_off(before, higher) }
+  still_lacking(after, level) < still_lacking(before, level) and every higher in level..=top_rank {
+    still_lacking(after, higher) <= still_lacking(before, higher)
+  }
 }
 
 proof fn one_more_runs(before: Links, after: Links, at: Size) {
   require at < before.calls.size and still_run(before, after, rank(before.calls[at]))
   require before.calls[at].rate == 0 and after.calls[at].rate > 0
   claim has_advanced(before, after, rank(before.calls[at]))
+}
+
+proof fn firm_call_gains(before: Links, after: Links, at: Size) {
+  require at < before.calls.size
+  require is_undisturbed(before, after, before.calls[at].request.priority)
+  require before.calls[at].previous_rate > 0
+  require after.calls[at].is_firm and after.calls[at].rate > before.calls[at].rate
+  claim has_advanced(before, after, 2 * before.calls[at].request.priority)
 }

@@ -127,3 +127,17 @@ proof fn slowed_to_spare(links: Links, at: Size, spared: Size, link: Int) {
     spared,
   )
 }
+
+// With the lesser calls slowed and their starts undone, an undercut call has room at both ends.
+proof fn only_dues_are_left(before: Links, after: Links, priority: Int) {
+  require is_modest(before) and is_same_step(before, after)
+  require every at, call in after.calls {
+    call.rate <= before.calls[at].rate
+      and (call.request.priority >= priority
+        or call.rate <= min(call.previous_rate, call.request.minimum))
+  }
+
+  claim every link in 0..after.capacities.size {
+    load(after.calls, link, 1) <= fairness.due_load(before.calls, link, priority)
+  }
+}
