@@ -565,6 +565,46 @@ test "changes and dials that alter no rate don't hold each other back" {
   expect street.receive(a).contains("PRIORITY 1 2\nRESUMED 1 1\n")
 }
 
+// Has depot change a call between priorities 1 and 2 until it's refused, and returns how often.
+fn Street.seesaw(edit self, id: CallId) -> Int {
+  for count in 0..50_000 {
+    @send(depot, "PRIORITY {id} {3 - @state.call(id).request.priority}") catch :too_fast {
+      return count
+    }
+  }
+
+  panic("it was never refused")
+}
+
+test "a flood of changes doesn't bury the next call's RING" {
+  var street = Street([64, 64, 48], city_names)
+  street.send(depot, "DIAL center 1 1 1")
+  expect street.seesaw(1) == 512
+  street.send(depot, "PRIORITY 1 1")
+  _ = tasks.sleep(1s)
+  expect street.seesaw(1) == 10
+
+  street.send(shelter, "DIAL center 4 32 32")
+  sent = street.receive(center)
+  expect sent.ends_with("RING 2 shelter 4 32\n") and sent.size < 8_000
+}
+
+test "changes don't make the words late on a call that nearly fills its link" {
+  var street = Street([64, 64, 48], city_names), unread = 0
+  street.send(shelter, "DIAL center 4 56 56")
+  street.send(depot, "DIAL center 1 1 1")
+  for id in [1, 2] { street.send(center, "ANSWER {id}") }
+  for _ in 0..1_200 {
+    _ = street.seesaw(2)
+    street.send(shelter, "SAY 1 {"x".repeat(641)}")
+    unread += street.receive(center).size
+    expect unread <= 3 * 8_000
+
+    _ = tasks.sleep(100ms)
+    unread = max(unread - 800, 0)
+  }
+}
+
 // ## Notices on an urgent call's link
 
 // Call 1 is an urgent one to the center, and depot's routine calls fill the rest of that link.
