@@ -605,6 +605,39 @@ test "changes don't make the words late on a call that nearly fills its link" {
   }
 }
 
+// Every call fits, and the notices drain quickly, so no other limit is met.
+test "a site may make 256 changes to each priority at once, and then five a second" (crowd: Crowd) {
+  var street = Street([9_000, 9_000, 9_000]), left = [[256; 3]; 2]
+  for id in 1..=crowd { street.send(id % 2, "DIAL c 1 1 1") }
+  for _ in 0..12 {
+    id = 1 + Sim.below(crowd)
+    (site, first) = (id % 2, Sim.below(3))
+    for turn in 0..600 - Sim.below(600) {
+      level = (first + turn % 2) % 3
+      line = "PRIORITY {id} {level + 1}"
+      if street.state.call(id).request.priority == level + 1 {
+        street.send(site, line)
+      } else if left[site][level] > 0 {
+        street.send(site, line)
+        left[site][level] -= 1
+      } else {
+        expect street.send(site, line) fails :too_fast
+      }
+    }
+
+    // Dials and refused changes use none of it, and the other refusals come first.
+    street.send(site, "DIAL c {first + 1} 1 1")
+    street.send(site, "HANGUP {street.state.last_call}")
+    expect street.send(c, "PRIORITY {id} {first + 1}") fails :not_allowed
+
+    fifths = sim.one_of([0, 1, 7, 300])
+    _ = tasks.sleep(200ms * fifths)
+    for edit levels in left {
+      for edit count in levels { count = min(count + fifths, 256) }
+    }
+  }
+}
+
 // ## Notices on an urgent call's link
 
 // Call 1 is an urgent one to the center, and depot's routine calls fill the rest of that link.

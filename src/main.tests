@@ -912,6 +912,22 @@ test "a call can't join 256 of its site's at one priority, and frees a place whe
   })
 }
 
+test "a site's callers share its pace for changes, even if they all change at once" {
+  with_town(64, () => {
+    names = ["ann", "bo", "cy"]
+    for at, caller in names {
+      sign_in(caller, "depot")
+      expect send(caller, "DIAL center 1 1 1") == ["OK {at + 1} 1"]
+    }
+
+    replies = tasks.map_index(names.size, at => {
+      send(names[at], "PRIORITY {at + 1} 2\nPRIORITY {at + 1} 1\n".repeat(100) + "PING")
+    })
+
+    expect replies.sum(lines => lines.count(line => line.starts_with("PRIORITY"))) == 512
+  })
+}
+
 test "whichever of two changes and a dial comes first, the most urgent call has the line" {
   with_town(64, () => {
     expect send("shelter", "DIAL center 1 64 64") == ["OK 1 64"]
