@@ -1,7 +1,7 @@
 # Notes
 
 ## Open questions
-- **May a change of priority get `too_fast`?** Its ticket lists no such refusal. But a caller who kept changing one back and forth could then bury an urgent call in notices, and make the history lose entries. Rules 7 and 9 are kept, so a change gets `too_fast` in the two cases under "Other rules", after every refusal that the ticket lists.
+- **Where rules 4 and 16 clash, must the urgent call keep all of its rate?** It does, even if slowing it a little would spare one more call without letting the waiting one in. But it stays slowed for calls that the waiting one doesn't outrank, since slowing really does spare those.
 
 ## Rules that always hold
 They hold for the net effect of each *step*: a dial, a hang-up, or a change of capacity or priority, with all that it sets off.
@@ -46,6 +46,7 @@ They hold for the net effect of each *step*: a dial, a hang-up, or a change of c
 - While a count is over 16,384 bytes, and its link has a running call of higher priority, answered or not, that site's dials at that priority get `too_fast`. A dial that's malformed, or is to a site that can't be called, still gets its own refusal. No hang-up is refused, and no notice is dropped, merged or reordered.
 - A change of priority takes effect in its own step. A suspended call that's raised resumes if lesser calls can now make room, and one that's lowered gives way to suspended calls that now outrank it. The `PRIORITY` notice comes ahead of those changes.
 - A call that's lowered keeps its rate until a more urgent one needs it for a minimum, even if a slowed call is owed that room.
+- A site may make 256 changes to each priority at once, and then five a second, whether or not they alter a rate. Dials, refused changes, and asking for the priority that a call already has don't count.
 - A change of priority gets `too_fast` while a count would hold back that site's dial at the new priority. The call isn't counted as more urgent than itself.
 - A change of priority that would alter a rate gets `too_fast` once its site's dials at that priority, and changes to it, have altered about 8,192 at once, and then 160 a second. That never makes it wait more than a fifth of a second. Each rate that it alters also counts as a 32nd of a dial at its new priority.
 - A hearer is behind on all the words that their machine hasn't acknowledged, though up to 4 KB that's partly written may be missed. Words count at the priority that their call had when they were said. Words that are accepted still arrive in turn, behind any lesser ones.

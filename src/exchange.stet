@@ -267,8 +267,9 @@ fn Exchange.set_priority(
   proposed.set_priority(at, priority)
   if @notice_counts.holds_back(proposed, request, now) { fail Refusal.too_fast }
 
-  // The pace protects the history, so a change that adds nothing to it needn't wait.
-  if restoring.can_any_resume(proposed) { @quotas.check_change(request, now) }
+  // This pace protects the history, so a change that adds nothing to it needn't wait.
+  if restoring.can_any_resume(proposed) { @quotas.check_rates(request, now) }
+  @quotas.spend_change(request, now)
 
   changed = @board.edit_value(next => next.set_priority(at, priority))
   @quotas.count_changes(request, changed.size, now, paid: 0)

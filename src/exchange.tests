@@ -553,7 +553,7 @@ test "changes to a priority alter 8,192 rates in one burst, give or take one" (t
 test "changes and dials that alter no rate don't hold each other back" {
   var street = Street([2, 2])
   street.send(a, "DIAL b 1 1 1")
-  for turn in 0..600 { street.send(a, "PRIORITY 1 {2 - turn % 2}") }
+  for turn in 0..510 { street.send(a, "PRIORITY 1 {2 - turn % 2}") }
   for id in 2..258 {
     street.send(a, "DIAL b 2 1 1")
     street.send(a, "HANGUP {id}")
@@ -783,8 +783,9 @@ test "a change's notices hold back only its own site, at the priority that it as
 test "a call that's lowered isn't held back for its own sake" {
   var street = Street([1, 1])
   street.send(a, "DIAL b 5 1 1")
-  for _ in 0..2_000 {
+  for round in 0..3_000 {
     for priority in [1, 5] { street.send(a, "PRIORITY 1 {priority}") }
+    if round >= 255 { _ = tasks.sleep(200ms) }  // The counts still grow faster than they drain.
   }
 
   expect street.receive(b).size > 2 * 16_384

@@ -1,5 +1,6 @@
-// Limits how many calls a site may dial, and how quickly. Each priority has its own allowance, so
-// that lesser calls can't use up an urgent one's.
+// Limits how many calls a site may dial, and how quickly it may dial them or change their
+// priorities. Each priority has its own allowance, so that lesser calls can't use up an urgent
+// one's.
 import rate_limit { Bucket, BucketLimit }
 import shared_state { Table, Visitor }
 import ./calls { Call, Request }
@@ -13,12 +14,19 @@ const max_calls = 256
 const dial_cost = 32
 const pace = BucketLimit { n: 5 * dial_cost, per: 1s, burst: max_calls * dial_cost }
 
-// Each rate that's altered comes out of both. A change of priority is judged by the second, so that
-// dials that disturbed nobody don't hold it back.
-type Allowance { for_dials: Bucket, for_changes: Bucket }
+// Even a change of priority that alters no rate sends a notice, so they're also counted one by one.
+const change_pace = BucketLimit { n: 5, per: 1s, burst: 256 }
+
+// Each rate that's altered comes out of the first two. A change of priority is judged by the last
+// two, so that dials that disturbed nobody don't hold it back.
+type Allowance { for_dials: Bucket, for_rates: Bucket, for_changes: Bucket }
 
 fn Allowance.new(now: MonotonicTime) -> Allowance {
-  Allowance { for_dials: Bucket.full(pace, now), for_changes: Bucket.full(pace, now) }
+  Allowance {
+    for_dials: Bucket.full(pace, now),
+    for_rates: Bucket.full(pace, now),
+    for_changes: Bucket.full(change_pace, now),
+  }
 }
 
 pub type Quotas { allowances: Table<(SiteId, Priority), Allowance> = Table() }
@@ -44,9 +52,17 @@ pub fn Quotas.spend(edit self, request: Request, in_progress: [Call], now: Monot
 }
 
 // Refuses a change of priority that would alter rates, if its site has altered too many.
-pub fn Quotas.check_change(self, request: Request, now: MonotonicTime) {
+pub fn Quotas.check_rates(self, request: Request, now: MonotonicTime) {
   left = @allowances.get((request.from, request.priority)) else return
-  check_remaining(left.for_changes, now)
+  check_remaining(left.for_rates, now)
+}
+
+// Counts a change to this request's priority, or refuses it.
+pub fn Quotas.spend_change(edit self, request: Request, now: MonotonicTime) {
+  key = (request.from, request.priority)
+  var left = @allowances.get(key) else Allowance(now)
+  if left.for_changes.try_take(change_pace, now) is not :allowed { fail Refusal.too_fast }
+  @allowances.put(key, left)
 }
 
 // Counts the rates that a step has altered, of which `spend` has counted `paid`. A site never goes
@@ -60,7 +76,7 @@ pub fn Quotas.count_changes(
 ) {
   edit left = @allowances.get_or_insert((request.from, request.priority), Allowance(now))
   use_up(edit left.for_dials, count - paid, now)
-  use_up(edit left.for_changes, count, now)
+  use_up(edit left.for_rates, count, now)
 }
 
 fn check_remaining(bucket: Bucket, now: MonotonicTime) {
