@@ -1012,3 +1012,35 @@ test "with no lesser call waiting for its room, slowing a call still comes first
       == ["ENDED 2 hung_up", "SLOWED 1 16 BY 5 clinic center 5", "RING 5 clinic 5 16"]
   })
 }
+
+test "one call is suspended in place of 25, whichever site dials" {
+  dialer = each("shelter", "clinic")
+  var dials: List<(Str, Str, Str)> = [
+    ("shelter", "center", "2 8 8"),
+    ("depot", "center", "2 32 32"),
+  ]
+  dials.grow_by(24, ("shelter", "center", "1 1 1"))
+  with_calls(dials, () => {
+    expect send(dialer, "DIAL center 4 32 32").last() == "OK 27 32"
+    expect receive("center") == ["SUSPENDED 2 0 BY 27 {dialer} center 4", "RING 27 {dialer} 4 32"]
+  })
+}
+
+test "of two equals, the larger is suspended if that spares a lesser call" {
+  dials = [
+    ("center", "shelter", "3 6 6"),
+    ("center", "clinic", "3 4 4"),
+    ("center", "clinic", "1 3 3"),
+  ]
+  with_calls(dials, center_capacity: 15, () => {
+    expect send("clinic", "DIAL center 4 7 7") == ["OK 4 7"]
+    expect receive("center") == ["SUSPENDED 1 0 BY 4 clinic center 4", "RING 4 clinic 4 7"]
+  })
+}
+
+test "in a tie the newer call is suspended, though the older has the dial's own two ends" {
+  with_calls([("shelter", "center", "1 32 32"), ("depot", "center", "1 32 32")], () => {
+    expect send("shelter", "DIAL center 5 32 32") == ["OK 3 32"]
+    expect receive("center") == ["SUSPENDED 2 0 BY 3 shelter center 5", "RING 3 shelter 5 32"]
+  })
+}
