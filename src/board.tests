@@ -239,3 +239,61 @@ test "a fade takes its room just as a more urgent call would" (dials: [Dial], fa
   _ = board.set_capacity(fade.link, fade.capacity())
   expect rates(board.links) == rates(model.links)[..board.links.calls.size]
 }
+
+// ## Dials that find only one link short
+
+// The number of calls at each priority, from the most urgent down.
+fn toll(all: [calls.Call]) -> List<Int> {
+  List<Int>.filled_by(5, level => all.count(call => call.request.priority == 5 - level))
+}
+
+// Tries every set of calls that might be suspended, with the rest of the lesser ones slowed.
+fn least_toll(running: [calls.Call], capacity: Int, urgent: Request) -> List<Int> {
+  var least = toll(running)
+  for mask in 0..1 << running.size {
+    var gone = List<calls.Call>(), held: Int = urgent.minimum
+    for at, call in running {
+      if ((mask >> at) & 1) == 1 {
+        gone.push(call)
+      } else {
+        held += if call.request.priority < urgent.priority {
+          call.request.minimum
+        } else {
+          call.rate
+        }
+      }
+    }
+
+    if held <= capacity and toll(gone) < least { least = toll(gone) }
+  }
+
+  least
+}
+
+type Handful = List<Dial> where it.size <= 9
+
+// Every call crosses link 0, which is nearly full, and the other links have plenty of room.
+test "the fewest calls of each priority are suspended, and the same ones whichever site dials" (
+  dials: Handful,
+  free: Small,
+) {
+  requests = dials.map(
+    dial => Dial { ..dial, from: if dial.from < 2 { 0 } else { 4 - dial.hops } }.request()
+  )
+  capacity = requests.sum(each => each.preferred) + free
+  before = board_with([capacity, 999, 999, 999], requests)
+  rate = 1 + Sim.below(capacity)
+  priority = 5 - Sim.below(4)
+
+  var outcomes = Set<List<Rate>>()
+  for (from, to) in [(0, 1), (0, 2), (0, 3), (1, 0), (2, 0), (3, 0)] {
+    var board = copy before
+    urgent = request(from, to, priority, rate, rate)
+    _ = board.dial(0, urgent) catch _ { continue }
+    expect toll(board.links.calls.filter(call => call.rate == 0))
+      == least_toll(before.links.calls, capacity, urgent)
+    _ = outcomes.add(rates(board.links))
+  }
+
+  expect outcomes.size <= 1
+}
