@@ -32,6 +32,7 @@ They hold for the net effect of each *step*: a dial, a hang-up, or a change of c
 - A call that was slowed for a more urgent one may stay slowed while its equal resumes.
 - A warning gives no time to finish. It's sent in the step that slows or suspends the call.
 - The lowest priority is slowed first, down to its minimums, before the next is touched. Among equals, as few calls as possible are disturbed, and of two that are alike, the newer one is.
+- If only one link lacks room for a call's minimum, and no other call resumes, as few calls as possible are suspended of the highest priority, then of the next, and so on. Which site dialed makes no difference to who is slowed or suspended.
 - A lesser call may keep running while a larger, more urgent one is suspended, if suspending it too wouldn't have helped.
 - Returning room resumes suspended calls before it speeds up slowed ones. Each goes by priority, and then by age.
 - A suspended call has the rights of a new one, so it slows or suspends lesser calls in order to resume. It waits for as long as its callers stay on the line.

@@ -6,8 +6,8 @@ import ./units { Priority, Rate, SiteId }
 data Want { at: Size, extra: Int }
 
 // Returns the positions of as many calls of this priority as can all reach their targets, given the
-// free room on two links. It's for when only those two are short. Smaller wants win, and then older
-// calls.
+// free room on two links. It's for when only those two are short, and they may be the same link.
+// Smaller wants win, which leaves the most room for lesser calls, and then older calls do.
 pub fn most_that_fit(
   links: Links,
   targets: [Rate],

@@ -51,11 +51,12 @@ pub fn place(edit links: Links, at: Size) {
   // suspended to keep another call fast. Calls on other links get back all that they had.
   minimums = running_minimums(links)
   rates = links.calls.map(call => call.rate)
+  short = short_ends(request, link => links.room_on(link) < request.minimum)
   suspend_below(edit links, request.priority)
   links.set_rate(at, request.minimum)
-  hand_out(edit links, minimums, short: (request.from, request.to))
+  hand_out(edit links, minimums, short)
   spec slowed = links
-  hand_out(edit links, rates, short: (request.from, request.to))
+  hand_out(edit links, rates, short)
   proof only_sped_up(slowed, links, request.priority)
 }
 
@@ -72,6 +73,16 @@ pub fn shrink(edit links: Links, link: SiteId, capacity: Rate) {
   links.set_capacity(link, capacity)
   hand_out(edit links, minimums, short: (link, link))
   hand_out(edit links, rates, short: (link, link))
+}
+
+// Returns a call's links, or one of them twice if it alone is short. A link that has room mustn't
+// sway who gives way.
+pub fn short_ends(request: Request, is_short: fn(SiteId) -> Bool) -> (SiteId, SiteId) {
+  match (is_short(request.from), is_short(request.to)) {
+    (true, false) => (request.from, request.from)
+    (false, true) => (request.to, request.to)
+    else => (request.from, request.to)
+  }
 }
 
 fn running_minimums(links: Links) -> List<Rate> {

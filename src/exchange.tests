@@ -357,6 +357,14 @@ test "the urgent call is still slowed to spare one that the waiting call couldn'
   expect street.squeeze_center() == [28, 0, 16, 20, 0]
 }
 
+test "the calls that go in the urgent one's place are chosen as for any dial" {
+  var street = Street([64, 99, 64, 99], city_names)
+  street.dial_all([(center, depot, 4, 32, 8), (depot, center, 2, 20, 20)])
+  street.dial_all([(shelter, depot, 4, 24, 24), (depot, center, 1, 8, 8)])
+  street.dial_all(List.filled(3, (shelter, center, 1, 8, 8)))
+  expect street.squeeze_center() == [32, 0, 24, 8, 8, 0, 0]
+}
+
 test "a lesser call may resume in room that the slowed one couldn't have kept" {
   var street = Street([64, 99, 48, 99], city_names)
   street.dial_all([(center, depot, 4, 32, 8), (depot, shelter, 2, 16, 16)])

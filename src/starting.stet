@@ -119,9 +119,11 @@ fn share_afresh(edit links: Links, at: Size) {
     if call.request.priority < request.priority { call.previous_rate } else { 0 }
   })
 
+  wanted = blame.add_up(links, (call, _) => max(call.rate, call.previous_rate))
+  short = displacing.short_ends(request, link => wanted[link] > links.capacities[link])
   sharing.raise(edit links, needs, at)
-  hand_out(edit links, needs, short: (request.from, request.to))
-  hand_out(edit links, rates, short: (request.from, request.to))
+  hand_out(edit links, needs, short)
+  hand_out(edit links, rates, short)
 }
 
 // A call that started earlier in the step may hold room that others now have a better right to, so
