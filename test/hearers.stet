@@ -1,6 +1,7 @@
 // Checks, on the built relay and real connections, what becomes of words that got OK.
 //
 // It starts in an empty folder, with the program's path in PROGRAM and a free port in PORT.
+import exec
 import random
 import tasks
 import ./rig/relay { Relay, speech }
@@ -60,7 +61,26 @@ fn any_talk_is_held_at_the_limit(relay: Relay) {
   }
 }
 
+fn shutdown_keeps_words(relay: Relay) {
+  var center = relay.sign_in("center"), shelter = relay.sign_in("shelter")
+  shelter.expect_reply("DIAL center 4 64 64", "OK 1 64")
+  center.expect_reply("ANSWER 1", "OK")
+  _ = tasks.sleep(1s)
+  shelter.send(List.filled(500, "SAY 1 hello").join("\n"))
+  _ = tasks.sleep(1ms)
+  if exec.stop(relay.process, :term, 10s) is not :exited(0) {
+    panic("the relay didn't stop cleanly")
+  }
+
+  accepted = shelter.read_to_end().count(line => line == "OK")
+  lines = center.read_to_end()
+  heard = lines.count(line => line == "HEAR 1 hello")
+  if heard != accepted { panic("{accepted} lines got OK, and {heard} were heard") }
+  if lines.last() != "BYE shutdown" { panic("the goodbye didn't come last") }
+}
+
 fn main() {
   speaker_waits_for_hearer(Relay(scale: 1_000))
   any_talk_is_held_at_the_limit(Relay(1, scale: 100_000))
+  shutdown_keeps_words(Relay(2))
 }

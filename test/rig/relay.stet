@@ -71,6 +71,12 @@ pub fn Phone.next_line(edit self) -> Text? {
   copy replace(edit @partial_line, []).utf8_lossy().trim_end()
 }
 
+pub fn Phone.read_to_end(edit self) -> List<Text> {
+  var lines = List<Text>()
+  while @next_line() is some(line) { lines.push(line) }
+  lines
+}
+
 // Returns the next reply, and skips the notices before it.
 pub fn Phone.next_reply(edit self) -> Text {
   loop {
