@@ -529,6 +529,48 @@ test "whoever is on the line, a shutdown leaves the history as it was" (phone_co
   })
 }
 
+type Burst = Int where 1 <= it <= 300
+type Parting = shutdown | overlong_line
+
+test "however a hearer's last moments fall, they get every word that got OK" (
+  bursts: [Burst; 2],
+  parting: Parting,
+) {
+  with_callers(() => {
+    connect("shelter", "center", "4 64 64", 1)
+    wait(1s)
+    heard = simulate(only: [], () => tasks.map_index(3, at => {
+      if at == 2 {
+        if parting is :shutdown { send_sigterm() }
+        return List<Text>()
+      }
+
+      last_line = if at == 0 and parting is :overlong_line { "x".repeat(2_000) } else { "PING" }
+      send(["center", "shelter"][at], "SAY 1 hello\n".repeat(bursts[at]) + last_line)
+    }))
+
+    (center, shelter) = (heard[0] + receive("center"), heard[1] + receive("shelter"))
+    expect center.last() == if parting is :shutdown { "BYE shutdown" } else { "BYE too_long" }
+    replies = shelter.filter(line => line == "OK" or line.starts_with("ERR"))
+    expect center.count(line => line == "HEAR 1 hello")
+      == replies.first_items(bursts[1]).count(line => line == "OK")
+  })
+}
+
+test "a shutdown doesn't wait for a hearer who isn't reading" {
+  with_callers(() => {
+    connect("shelter", "center", "4 64 64", 1)
+    for _ in 0..200 {
+      _ = send("shelter", "SAY 1 {"x".repeat(990)}")
+      wait(125ms)  // This keeps the speaker within their rate.
+    }
+
+    since = checkpoint()
+    send_sigterm()
+    expect since.exit_codes() == [0] and checkpoint().at - since.at <= 4_000
+  })
+}
+
 test "whatever fails, an entry that has been shown is kept, and none is saved twice" {
   with_callers(() => {
     connect("depot", "center", "1 48 48", 1)
