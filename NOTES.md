@@ -21,6 +21,7 @@ They hold for the net effect of each *step*: a dial, a hang-up, or a change of c
 14. A change of priority ends no call, and changes no other call's priority.
 15. A speaker is held back once I'm 64 KB behind on words of their priority and above.
 16. My call is never slowed in a step that resumes a lesser call in room that mine could have kept.
+17. If my words got `OK`, a hearer who keeps up gets them, even in a shutdown.
 
 ## Other rules
 - A slowed or suspended call is *owed* its best rate less its present one, on both of its links.

@@ -127,3 +127,13 @@ pub fn Callers.take_output(edit self, id: CallerId) -> Output {
   caller.notice_size = 0
   Output { text, is_last }
 }
+
+// Returns the outbox as far as its last line of speech.
+pub fn Callers.take_last_words(edit self, id: CallerId) -> Text {
+  caller = @by_id.at(id)
+  last = caller.unheard.get(caller.unheard.size() - 1) else return ""
+  later_size = caller.total_size - last.end
+  var text = @take_output(id).text
+  text.truncate(max(text.size - later_size, 0))
+  text
+}

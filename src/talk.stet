@@ -42,7 +42,21 @@ pub fn handle_connection(edit connection: listener.Connection, tokens: config.To
   presence = Presence { caller: joined else return connection.send("BYE full\n") }
   socket = connection.socket.key()
   shared_state.change(Shared, (state, _) => state.sockets.put(presence.caller, socket))
-  serve_caller(edit connection, presence.caller)
+  serve_caller(edit connection, presence.caller) catch reason {
+    if reason is not :aborted { send_last_words(edit connection, presence.caller) }
+    fail reason
+  }
+}
+
+// Words may have been accepted while the last read was waiting. The caller leaves before this
+// waits again, so that no more can be.
+fn send_last_words(edit connection: listener.Connection, caller: CallerId) {
+  text = shared_state.change(Shared, (state, _) => state.callers.take_last_words(caller))
+  leave(caller)
+  if text.is_empty() { return }
+  connection.send(text)
+  connection.flush()
+  connection.mark_idle()
 }
 
 // Every line goes through the outbox, so that its count of bytes matches the socket's.
