@@ -106,6 +106,11 @@ pub fn Callers.pass_speech(
   true
 }
 
+// Whether speech of any priority would be refused, going by what's known to have been received.
+pub fn Callers.may_be_behind(self, id: CallerId) -> Bool {
+  @by_id.at(id).speech_sizes.sum() >= max_speech_backlog
+}
+
 // Notes that the first `count` bytes of a caller's output have reached their machine.
 pub fn Callers.note_received(edit self, id: CallerId, count: Int) {
   edit hearer = @by_id.at_to_edit(id)

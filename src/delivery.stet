@@ -41,7 +41,11 @@ pub fn Writer.send(edit self, edit connection: listener.Connection, text: Str) {
 
 // Tells the exchange how far the other end of a call has got, before it judges a speaker's words.
 pub fn check_on_hearer(speaker: CallerId, call: CallId) {
-  hearer = shared_state.read(Shared, state => state.hearer_of(speaker, call)) else return
+  hearer = shared_state.read(Shared, state => {
+    other = try state.hearer_of(speaker, call)
+    if state.callers.may_be_behind(other) { some(other) } else { none }
+  }) else return
+
   count = received_on(socket_of(hearer) else return)
   shared_state.change(Shared, (state, _) => state.callers.note_received(hearer, count))
 }
