@@ -123,8 +123,6 @@ pub fn name_fade(links: Links, link: SiteId, edit blames: List<Blame>) {
   claim explain_losses(links, blames)
 
   for priority in 1..top_priority + 1 {
-    invariant explain_losses(links, blames)
-
     kept = add_up(links, (call, _) => {
       if call.has_started() or call.request.priority < priority { return 0 }
       min(call.rate, call.request.minimum)
@@ -132,14 +130,11 @@ pub fn name_fade(links: Links, link: SiteId, edit blames: List<Blame>) {
 
     prove kept[link] <= firm_load(links.calls, link, priority, fade_priority)
     for next, call in links.calls {
-      invariant explain_losses(links, blames)
-
       request = call.request
       if request.priority != priority or not request.crosses(link) { continue }
       if call.has_lost()
           and call.rate == 0
           and kept[link] > links.capacities[link] - request.minimum {
-        prove is_displaced_by_fade(links, call, link)
         blames[next] = :faded(link)
       }
     }
@@ -227,11 +222,7 @@ fn limit_leeways(links: Links, priority: Priority, edit leeways: List<Urgency>) 
     is_limited(links.calls, link, priority, (old leeways)[link], leeway)
   }
 
-  for next, call in links.calls {
-    invariant every link, leeway in leeways {
-      is_limited(links.calls[..next], link, priority, (old leeways)[link], leeway)
-    }
-
+  for call in links.calls {
     request = call.request
     if not call.is_firm or request.priority <= priority { continue }
     leeways[request.from] = min(leeways[request.from], request.priority + 1)
@@ -313,8 +304,8 @@ fn blame_for(links: Links, call: Call, from: Pressure, to: Pressure) -> Blame {
   proved require is_modest(links) and links.calls.has(call)
   claim is_right(links, call, result)
 
-  proof only_a_start_is_short(links, call, call.request.from)
-  proof only_a_start_is_short(links, call, call.request.to)
+  proof only_a_start_is_short(links, call, call.request.from)  // The cause may be at this end,
+  proof only_a_start_is_short(links, call, call.request.to)    // or at the other.
   (first, second) = (from.strength(call), to.strength(call))
   if first > 0
       and from.displacer is some(at)

@@ -314,14 +314,6 @@ proof fn stays_short(before: Links, after: Links, at: Size, link: Int, urgency: 
     firm_load(before.calls, link, was.request.priority, leeway)
       <= firm_load(after.calls, link, was.request.priority, leeway)
   }
-
-  prove every other, call in before.calls {
-    if is_on(call, link)
-        and stands_firm(call, was.request.priority)
-        and not could_keep(before, was, link, call.request.priority + 1) {
-      is_on(after.calls[other], link) and is_crowded_out(after, now, link, urgency)
-    }
-  }
 }
 
 pub proof fn still_nobody_profits(before: Links, after: Links) {
@@ -343,11 +335,13 @@ proof fn stays_unexposed(before: Links, after: Links, request: Request) {
   require were_only_raised(before, after)
   claim is_exposed(before, request) or not is_exposed(after, request)
 
+  // No lesser call has resumed,
   prove every link: Int {
     resumed_below(after.calls, link, request.priority)
       <= resumed_below(before.calls, link, request.priority)
   }
 
+  // and no link has more room.
   prove every link: Int {
     due_load(before.calls, link, request.priority) <= due_load(after.calls, link, request.priority)
   }

@@ -40,10 +40,6 @@ proof fn crowded_out_has_no_room(links: Links, call: Call, link: Int) {
       held + call.request.minimum > fairness.capacity(links, link)
     }
   }
-
-  prove every leeway: Int {
-    fairness.firm_load(links.calls, link, call.request.priority, leeway) <= held
-  }
 }
 
 // What happens to lesser calls never unblocks a more urgent one.
