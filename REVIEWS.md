@@ -2,6 +2,8 @@
 
 ## 2027-01-08, of 8d4225f
 
+Bugs 1 and 4 have since been fixed, and changes of priority are now paced, so the floods of them below are refused.
+
 Tried on the built relay, over TCP:
 - 529,000 random dials, hang-ups and changes of capacity and priority, with the rates, warnings and history checked independently. No link was overfilled, no refusal changed anything, and no suspended call could have been spared on its own.
 - Most of the ticket's cases, the quotas' edges, odd numbers and text, cut and overlong lines, strangers, callers who dial or answer at once, and the timeouts.
@@ -47,6 +49,8 @@ README.md or NOTES.md names each of these, and each was seen.
 - **A crash can undo a `CAPACITY` that got `OK`.** After an immediate SIGKILL or SIGHUP, the link restarted at its full capacity.
 
 ## 2027-01-08, of 35ca6c0
+
+Bugs 1 to 4 have since been fixed.
 
 The code is the same as in the review above, so this one looked elsewhere. Tried on the built relay, over TCP:
 - 431,000 random steps, judged by NOTES.md's rules on who is slowed, resumed and sped up first, on growth into owed room, and on which cause is named. Small boards were compared with every set that could have been suspended. Bugs 2 and 3 came from this. The order of restoring held, and no call grew into owed room.

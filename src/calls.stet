@@ -23,10 +23,10 @@ pub fn Request.accepts(self, rate: Rate) -> Bool { rate == 0 or @minimum <= rate
 pub data Call {
   id: CallId,
   request: Request,
-  rate: Rate = 0,  // 0 while it's suspended
-  best_rate: Rate = 0,  // the highest that it has had, which is what it's restored to
+  rate: Rate = 0,           // 0 while it's suspended
+  best_rate: Rate = 0,      // the highest that it has had, which is what it's restored to
   previous_rate: Rate = 0,  // what it had when this step began
-  is_firm: Bool = false,  // This step found it undercut, so it isn't slowed to spare lesser calls.
+  is_firm: Bool = false,    // whether this step has stopped slowing it to spare lesser calls
 }
   where rate <= best_rate
     and request.accepts(rate)
