@@ -25,6 +25,7 @@ pub spec fn Clash.is_in(self, links: Links) -> Bool {
 pub fn find_clash(links: Links) -> Clash? {
   claim if result is some(clash) { clash.is_in(links) } else { none_is_undercut(links) }
 
+  if not links.calls.any(call => call.is_slowed()) { return none }
   for priority in reverse 1..top_priority + 1 {
     invariant every call in links.calls {
       if call.is_slowed() and call.request.priority >= priority {
