@@ -114,7 +114,7 @@ fn Audit.check_loss(self, call: Known, urgent: Known) {
   } else {
     full = call.ends().filter(link => @fair_room(link, call) == 0)
     expect not full.is_empty() or @calls.any(lesser => @was_spared(lesser, call))  // rule 2
-    expect not @is_undercut(call)                                                  // rule 16
+    expect not @is_undercut(call)                                                  // rule 9
     expect in_common.any(link => @shortfall(link, call) >= call.previous_rate - call.rate)
 
     // If a link holds it back, with no lesser call there left to slow, the named call is on one.
