@@ -3,22 +3,20 @@ import sim
 import tasks
 import time
 import server/scenarios {
-  checkpoint, close, power_loss, send_sigterm, set_disk_fault, start, wait, write_bytes, write_file,
+  checkpoint, close, power_loss, send_sigterm, set_disk_fault, start, wait, write_bytes,
 }
-import ./scene { hello, receive, send, sign_in }
+import ./scene {
+  Listed, connect, connect_all, hello, read_history, receive, restart, send, sign_in, usual_sites,
+  with_callers, with_relay,
+}
 
 with scenarios
 
-fn with_server(scenario: fn()) { with_sites(scene.sites_json, scenario) }
-
-fn with_sites(sites_json: Str, scenario: fn()) {
-  with_files([("sites.json", sites_json)], scene.tokens, scenario)
-}
-
-fn with_files(files: [(Str, [u8])], tokens: Str, scenario: fn()) {
+// This is for the rig in scene.tests, since only this file can name `main`.
+pub fn run_scene(tokens_setting: Str, files: [(Str, [u8])], scenario: fn()) {
   scenarios.run(
     main,
-    settings: [tokens, "--listen", "127.0.0.1:8090", "--sites", "sites.json"],
+    settings: [tokens_setting, "--listen", "127.0.0.1:8090", "--sites", "sites.json"],
     files: files,
     scenario,
   )
@@ -27,7 +25,7 @@ fn with_files(files: [(Str, [u8])], tokens: Str, scenario: fn()) {
 // ## Signing in
 
 test "a caller who has signed in can list the links" {
-  with_server(() => {
+  with_relay(usual_sites(), () => {
     sign_in("ann", "depot")
     expect send("ann", "LINKS")
       == ["OK 3", "LINK center 0 64", "LINK shelter 0 64", "LINK depot 0 48"]
@@ -35,7 +33,7 @@ test "a caller who has signed in can list the links" {
 }
 
 test "nothing runs without the site's own token" {
-  with_server(() => {
+  with_relay(usual_sites(), () => {
     for (greeting, goodbye) in [
       ("LINKS", "BYE hello_first\n"),
       ("HELLO center", "BYE hello_first\n"),
@@ -50,14 +48,14 @@ test "nothing runs without the site's own token" {
 }
 
 test "a typo is refused, and a line that's too long closes the connection" {
-  with_server(() => {
+  with_relay(usual_sites(), () => {
     expect send("ann", "{hello("depot")}\nEAT\nPING") == ["OK depot", "ERR syntax", "OK"]
     expect send("bo", "{hello("depot")}\n{"x".repeat(2_000)}") == ["OK depot", "BYE too_long"]
   })
 }
 
 test "a silent caller is dropped, and one who pings isn't" {
-  with_server(() => {
+  with_relay(usual_sites(), () => {
     for caller in ["ann", "bo"] { sign_in(caller, "depot") }
     wait(90s)
     expect send("ann", "PING\nPING me\nPING") == ["OK", "ERR syntax", "OK"]
@@ -68,7 +66,7 @@ test "a silent caller is dropped, and one who pings isn't" {
 }
 
 test "a shutdown says goodbye, and doesn't wait for an idle caller" {
-  with_server(() => {
+  with_relay(usual_sites(), () => {
     sign_in("ann", "center")
     since = checkpoint()
     send_sigterm()
@@ -80,23 +78,8 @@ test "a shutdown says goodbye, and doesn't wait for an idle caller" {
 
 // ## Calls
 
-// Runs `scenario` with one caller at each site, on a connection that's named after it.
-fn with_callers(scenario: fn()) {
-  with_server(() => {
-    for site in ["center", "shelter", "depot"] { sign_in(site, site) }
-    scenario()
-  })
-}
-
-// Has `from` dial `to` with these terms, and has `to` answer.
-fn connect(from: Str, to: Str, terms: Str, id: Int) {
-  expect send(from, "DIAL {to} {terms}").any(line => line.starts_with("OK {id} "))
-  expect send(to, "ANSWER {id}").last() == "OK"
-  expect receive(from) == ["ANSWERED {id}"]
-}
-
 test "a call rings for everyone at a site, and belongs to the one who answers" {
-  with_callers(() => {
+  with_callers(usual_sites(), () => {
     expect send("depot", "DIAL center 1 64 8") == ["OK 1 48"]
     expect send("late", hello("center")) == ["OK center", "RING 1 depot 1 48"]
     expect send("shelter", "ANSWER 1\nHANGUP 1") == ["ERR no_such_call", "ERR no_such_call"]
@@ -110,7 +93,7 @@ test "a call rings for everyone at a site, and belongs to the one who answers" {
 }
 
 test "both ends are warned as a call is slowed and suspended, and told as it's restored" {
-  with_callers(() => {
+  with_callers(usual_sites(), () => {
     connect("depot", "center", "1 48 16", 1)
 
     slowed = "SLOWED 1 32 BY 2 shelter center 3"
@@ -137,7 +120,7 @@ test "both ends are warned as a call is slowed and suspended, and told as it's r
 }
 
 test "everyone that a call is ringing for is warned" {
-  with_callers(() => {
+  with_callers(usual_sites(), () => {
     sign_in("ann", "depot")
     expect send("center", "DIAL depot 1 48 48") == ["OK 1 48"]
     expect send("shelter", "DIAL center 4 64 64") == ["OK 2 64"]
@@ -148,7 +131,7 @@ test "everyone that a call is ringing for is warned" {
 }
 
 test "a call that nobody answers ends after a minute, and gives the line back" {
-  with_callers(() => {
+  with_callers(usual_sites(), () => {
     connect("depot", "center", "1 48 48", 1)
     expect send("shelter", "DIAL center 4 64 64") == ["OK 2 64"]
     wait(58s)
@@ -160,7 +143,7 @@ test "a call that nobody answers ends after a minute, and gives the line back" {
 }
 
 test "a dial that's refused disturbs nobody" {
-  with_callers(() => {
+  with_callers(usual_sites(), () => {
     connect("shelter", "center", "1 64 8", 1)
     close("depot")
     sign_in("ann", "shelter")
@@ -188,7 +171,7 @@ test "a dial that's refused disturbs nobody" {
 }
 
 test "a dial from or to a link at 0 gets link_down, after not_allowed and before unattended" {
-  with_sites(scene.sites_json.replace("48", "0"), () => {
+  with_relay(usual_sites(depot: 0), () => {
     sign_in("shelter", "shelter")
     expect send("shelter", "DIAL depot 5 8 8") == ["ERR not_allowed"]
     expect send("shelter", "DIAL depot 4 8 8") == ["ERR link_down"]
@@ -198,7 +181,7 @@ test "a dial from or to a link at 0 gets link_down, after not_allowed and before
 }
 
 test "a caller who redials without a pause is slowed down, at that priority only" {
-  with_callers(() => {
+  with_callers(usual_sites(), () => {
     flood = List.filled_by(257, at => "DIAL center 1 8 8\nHANGUP {at + 1}").join("\n")
     expect send("depot", flood).last_items(3) == ["OK", "ERR too_fast", "ERR no_such_call"]
     expect send("depot", "DIAL center 2 8 8") == ["OK 257 8"]
@@ -208,8 +191,7 @@ test "a caller who redials without a pause is slowed down, at that priority only
 }
 
 test "a site's callers share one count of notices, even if they dial at once or sign in later" {
-  with_sites(scene.sites_json.replace("64", "264").replace("48", "256"), () => {
-    for site in ["center", "shelter", "depot"] { sign_in(site, site) }
+  with_callers(usual_sites(center: 264, shelter: 264, depot: 256), () => {
     for caller in ["ann", "bo", "cy"] { sign_in(caller, "depot") }
     connect("shelter", "center", "4 8 8", 1)
     _ = send("depot", "DIAL center 1 1 1\n".repeat(256) + "PING")
@@ -229,7 +211,7 @@ test "a site's callers share one count of notices, even if they dial at once or 
 }
 
 test "of equals who dial or answer at once, only one succeeds" {
-  with_callers(() => {
+  with_callers(usual_sites(), () => {
     sign_in("ann", "center")
     simulate(only: [], () => {
       dials = tasks.map(["shelter", "depot"], site => send(site, "DIAL center 2 40 40").join("\n"))
@@ -241,7 +223,7 @@ test "of equals who dial or answer at once, only one succeeds" {
 }
 
 test "whichever dials first, the urgent call has the line" {
-  with_callers(() => {
+  with_callers(usual_sites(), () => {
     (routine, urgent) = simulate(
       only: [],
       () => tasks.all(
@@ -261,7 +243,7 @@ test "whichever dials first, the urgent call has the line" {
 // ## Talking
 
 test "words reach only the other end, and only while the call is answered and running" {
-  with_callers(() => {
+  with_callers(usual_sites(), () => {
     expect send("depot", "DIAL center 1 48 48\nSAY 1 early") == ["OK 1 48", "ERR unanswered"]
     expect send("center", "ANSWER 1\nSAY 1 go  ahead") == ["RING 1 depot 1 48", "OK", "OK"]
     sign_in("ann", "center")
@@ -280,7 +262,7 @@ test "words reach only the other end, and only while the call is answered and ru
 }
 
 test "the longest line gets through on the slowest call, and each end has its own allowance" {
-  with_callers(() => {
+  with_callers(usual_sites(), () => {
     connect("depot", "center", "1 1 1", 1)
     words = "x".repeat(1_018)
     expect send("depot", "SAY 1 {words}\nSAY 1 more") == ["OK", "ERR too_fast"]
@@ -289,7 +271,7 @@ test "the longest line gets through on the slowest call, and each end has its ow
 }
 
 test "a slowed call carries only its new rate" {
-  with_callers(() => {
+  with_callers(usual_sites(), () => {
     connect("depot", "center", "1 48 1", 1)
     expect send("shelter", "DIAL center 4 63 63") == ["OK 2 63"]
     wait(5s)
@@ -303,7 +285,7 @@ test "a slowed call carries only its new rate" {
 }
 
 test "a hearer who stops reading holds the speaker back, and loses nothing that was accepted" {
-  with_callers(() => {
+  with_callers(usual_sites(), () => {
     connect("shelter", "center", "1 64 64", 1)
     words = "x".repeat(990)
     var replies = List<Text>()
@@ -320,7 +302,7 @@ test "a hearer who stops reading holds the speaker back, and loses nothing that 
 }
 
 test "talk on a lesser call doesn't silence an urgent one" {
-  with_callers(() => {
+  with_callers(usual_sites(), () => {
     connect("depot", "center", "1 48 48", 1)
     connect("shelter", "center", "4 16 16", 2)
     var reply = List<Text>()
@@ -337,7 +319,7 @@ test "talk on a lesser call doesn't silence an urgent one" {
 
 test "a caller who reads nothing has a minute, or two if their link is down" {
   (capacity, limit) = each((32, 1m), (0, 2m))
-  with_sites(scene.sites_json.replace("48", "{capacity}"), () => {
+  with_relay(usual_sites(depot: capacity), () => {
     sign_in("depot", "depot")
 
     // The simulated network would say that everything has arrived.
@@ -351,16 +333,10 @@ test "a caller who reads nothing has a minute, or two if their link is down" {
 
 // ## The history
 
-// Sends a HISTORY command, and returns its reply without the entries' times.
-fn read_history(caller: Str, command: Str = "HISTORY") -> List<Text> {
-  reply = write_bytes(caller, "{command}\n", 5s).bytes().utf8_lossy()
-  reply.lines().map(line => line.words().filter(word => not word.has(':')).join(" "))
-}
-
 const first_entry = "ENTRY 1 SUSPENDED 1 depot center 1 48 0 BY 2 shelter center 4"
 
 test "the history says who was displaced by whom, and goes on after a power failure" {
-  with_callers(() => {
+  with_callers(usual_sites(), () => {
     connect("depot", "center", "1 48 48", 1)
     _ = send("shelter", "DIAL center 4 64 64\nHANGUP 2")
     expected: List<Text> = ["OK 2", first_entry, "ENTRY 2 RESUMED 1 depot center 1 0 48"]
@@ -382,25 +358,21 @@ test "the history says who was displaced by whom, and goes on after a power fail
 const first_version: [u8] = embed "../test/saved/history-v1.journal"
 
 test "a history that the first version saved is shown as it was, and goes on" {
-  with_files(
-    [("sites.json", scene.sites_json), ("data/state.0", ""), ("data/state.1", first_version)],
-    scene.tokens,
-    () => {
-      sign_in("ann", "depot")
-      sign_in("bo", "center")
-      _ = send("ann", "DIAL center 1 48 8\nDIAL center 2 8 8")
-      expect read_history("ann") == [
-        "OK 3",
-        first_entry,
-        "ENTRY 2 RESUMED 1 depot center 1 0 48",
-        "ENTRY 3 SLOWED 3 depot center 1 48 40 BY 4 depot center 2",
-      ]
-    },
-  )
+  with_relay(usual_sites(), [("data/state.0", ""), ("data/state.1", first_version)], () => {
+    sign_in("ann", "depot")
+    sign_in("bo", "center")
+    _ = send("ann", "DIAL center 1 48 8\nDIAL center 2 8 8")
+    expect read_history("ann") == [
+      "OK 3",
+      first_entry,
+      "ENTRY 2 RESUMED 1 depot center 1 0 48",
+      "ENTRY 3 SLOWED 3 depot center 1 48 40 BY 4 depot center 2",
+    ]
+  })
 }
 
 test "the history has every kind of change, in order, across its pages" {
-  with_callers(() => {
+  with_callers(usual_sites(), () => {
     connect("depot", "center", "1 48 16", 1)
     var expected = List<Text>()
     for id in 2..62 by 2 {
@@ -422,7 +394,7 @@ test "the history has every kind of change, in order, across its pages" {
 }
 
 test "an urgent call doesn't wait for a full disk, and is recorded once there's room" {
-  with_callers(() => {
+  with_callers(usual_sites(), () => {
     connect("depot", "center", "1 48 48", 1)
     set_disk_fault(:full)
     expect send("shelter", "DIAL center 4 64 64") == ["OK 2 64"]
@@ -435,7 +407,7 @@ test "an urgent call doesn't wait for a full disk, and is recorded once there's 
 }
 
 test "an entry has the time of its change, however late it's saved" {
-  with_callers(() => {
+  with_callers(usual_sites(), () => {
     connect("depot", "center", "1 48 48", 1)
     set_disk_fault(:full)
     before = checkpoint().at
@@ -450,7 +422,7 @@ test "an entry has the time of its change, however late it's saved" {
 }
 
 test "a restart doesn't reuse the number of a displaced call that's newer than its displacer" {
-  with_callers(() => {
+  with_callers(usual_sites(), () => {
     connect("depot", "center", "2 48 48", 1)
     _ = send("shelter", "DIAL center 4 40 40")
     _ = send("depot", "DIAL shelter 1 8 8")
@@ -467,7 +439,7 @@ test "a restart doesn't reuse the number of a displaced call that's newer than i
 }
 
 test "calls go on while the disk fails to sync" {
-  with_callers(() => {
+  with_callers(usual_sites(), () => {
     connect("depot", "center", "1 48 48", 1)
     set_disk_fault(:error)
     expect send("shelter", "DIAL center 4 64 64") == ["OK 2 64"]
@@ -481,7 +453,7 @@ test "calls go on while the disk fails to sync" {
 }
 
 test "a shutdown saves the entries that were waiting for a slow disk" {
-  with_callers(() => {
+  with_callers(usual_sites(), () => {
     connect("depot", "center", "1 48 48", 1)
     set_disk_fault(:slow(1s))
     _ = send("shelter", "DIAL center 4 64 64")
@@ -495,7 +467,7 @@ test "a shutdown saves the entries that were waiting for a slow disk" {
 }
 
 test "a shutdown doesn't record that a suspended call resumed" {
-  with_callers(() => {
+  with_callers(usual_sites(), () => {
     sign_in("ann", "center")
     sign_in("bo", "depot")
     _ = send("bo", "DIAL center 1 48 48")
@@ -511,7 +483,7 @@ test "a shutdown doesn't record that a suspended call resumed" {
 type PhoneCount = Int where 4 <= it <= 8
 
 test "whoever is on the line, a shutdown leaves the history as it was" (phone_count: PhoneCount) {
-  with_server(() => {
+  with_relay(usual_sites(), () => {
     site_names: List<Text> = ["center", "shelter", "depot"]
     for phone in 0..phone_count { sign_in("{phone}", sim.one_of(site_names)) }
     for _ in 0..12 {
@@ -536,7 +508,7 @@ test "however a hearer's last moments fall, they get every word that got OK" (
   bursts: [Burst; 2],
   parting: Parting,
 ) {
-  with_callers(() => {
+  with_callers(usual_sites(), () => {
     connect("shelter", "center", "4 64 64", 1)
     wait(1s)
     heard = simulate(only: [], () => tasks.map_index(3, at => {
@@ -558,7 +530,7 @@ test "however a hearer's last moments fall, they get every word that got OK" (
 }
 
 test "a shutdown doesn't wait for a hearer who isn't reading" {
-  with_callers(() => {
+  with_callers(usual_sites(), () => {
     connect("shelter", "center", "4 64 64", 1)
     for _ in 0..200 {
       _ = send("shelter", "SAY 1 {"x".repeat(990)}")
@@ -572,7 +544,7 @@ test "a shutdown doesn't wait for a hearer who isn't reading" {
 }
 
 test "whatever fails, an entry that has been shown is kept, and none is saved twice" {
-  with_callers(() => {
+  with_callers(usual_sites(), () => {
     connect("depot", "center", "1 48 48", 1)
     shown = simulate(() => {
       _ = send("shelter", "DIAL center 4 64 64")
@@ -588,8 +560,7 @@ test "whatever fails, an entry that has been shown is kept, and none is saved tw
 
 test "a site that displaces a crowd again and again can't make the history lose entries" {
   crowd = 4 * 256
-  with_sites(scene.sites_json.replace("64", "{crowd}"), () => {
-    for site in ["center", "shelter"] { sign_in(site, site) }
+  with_callers(usual_sites(center: crowd, shelter: crowd), () => {
     _ = send("shelter", List.filled_by(crowd, at => "DIAL center {1 + at % 4} 1 1").join("\n"))
     _ = receive("center")
 
@@ -605,8 +576,7 @@ test "a site that displaces a crowd again and again can't make the history lose 
 
 test "a site that keeps changing a call's priority can't make the history lose entries" {
   crowd = 3 * 256
-  with_sites(scene.sites_json.replace("64", "{crowd}"), () => {
-    for site in ["center", "shelter"] { sign_in(site, site) }
+  with_callers(usual_sites(center: crowd, shelter: crowd), () => {
     _ = send("shelter", List.filled_by(crowd, at => "DIAL center {2 + at % 3} 1 1").join("\n"))
     _ = send("center", "DIAL shelter 5 {crowd} {crowd}")
 
@@ -623,24 +593,14 @@ test "a site that keeps changing a call's priority can't make the history lose e
 
 // ## Links that fade
 
-fn city_json(shelter_capacity: Int = 64) -> Text {
-  """
-    [
-      \{ "name": "center", "capacity": 128, "max_priority": 5, "operator": true },
-      \{ "name": "shelter", "capacity": {shelter_capacity}, "max_priority": 5 },
-      \{ "name": "depot", "capacity": 64, "max_priority": 5 },
-      \{ "name": "clinic", "capacity": 64, "max_priority": 5, "operator": false }
-    ]
-    """
-}
-
-const city_tokens: Text = "{scene.tokens},clinic:clinic-0123456789abcdef"
-
-fn with_city(scenario: fn()) {
-  with_files([("sites.json", city_json())], city_tokens, () => {
-    for site in ["center", "shelter", "depot", "clinic"] { sign_in(site, site) }
-    scenario()
-  })
+// The center has room for all that the shelter's link can carry, and any site may dial at 5.
+fn sites_with_wide_center(shelter: Int = 64) -> List<Listed> {
+  [
+    Listed { name: "center", capacity: 128, operator: true },
+    Listed { name: "shelter", capacity: shelter },
+    Listed { name: "depot", capacity: 64 },
+    Listed { name: "clinic", capacity: 64, operator: false },
+  ]
 }
 
 // Has center set the shelter's capacity, and returns the notices that then follow that one there.
@@ -657,7 +617,7 @@ fn dial_from_shelter() {
 }
 
 test "calls give way as a link fades and fails, and are restored as it comes back" {
-  with_city(() => {
+  with_callers(sites_with_wide_center(), () => {
     dial_from_shelter()
     expect set_shelter(48) == ["SLOWED 2 16 BY LINK shelter"]
     expect receive("depot") == ["SLOWED 2 16 BY LINK shelter"]
@@ -676,7 +636,7 @@ test "calls give way as a link fades and fails, and are restored as it comes bac
 }
 
 test "the room that a fade frees at a call's far end is given out, and taken back" {
-  with_city(() => {
+  with_callers(sites_with_wide_center(), () => {
     expect send("depot", "DIAL clinic 1 48 16") == ["OK 1 48"]
     expect send("shelter", "DIAL clinic 4 64 56") == ["OK 2 64"]
     expect receive("clinic").has("SUSPENDED 1 0 BY 2 shelter clinic 4")
@@ -690,14 +650,14 @@ test "the room that a fade frees at a call's far end is given out, and taken bac
 }
 
 test "a fade suspends as few of the most urgent calls as it can" {
-  with_city(() => {
+  with_callers(sites_with_wide_center(), () => {
     _ = send("shelter", "DIAL center 5 16 16\nDIAL center 5 32 32\nDIAL center 5 16 16")
     expect set_shelter(40) == ["SUSPENDED 2 0 BY LINK shelter"]
   })
 }
 
 test "a refusal, or setting the capacity that a link has, does nothing more" {
-  with_city(() => {
+  with_callers(sites_with_wide_center(), () => {
     for (caller, terms, reply) in [
       ("depot", "shelter 32", "ERR not_allowed"),
       ("clinic", "clinic 64", "ERR not_allowed"),
@@ -722,7 +682,7 @@ test "a refusal, or setting the capacity that a link has, does nothing more" {
 }
 
 test "a dial gets only what a faded link carries, and grows when the link comes back" {
-  with_city(() => {
+  with_callers(sites_with_wide_center(), () => {
     expect set_shelter(16).is_empty()
     expect send("shelter", "DIAL center 5 32 24\nDIAL center 1 32 8") == ["ERR busy", "OK 1 16"]
     expect set_shelter(64) == ["RAISED 1 32"]
@@ -730,7 +690,7 @@ test "a dial gets only what a faded link carries, and grows when the link comes 
 }
 
 test "an operator can bring their own link back, at any pace, and all its callers are told" {
-  with_city(() => {
+  with_callers(sites_with_wide_center(), () => {
     sign_in("ann", "center")
     lines = List<Text>.filled_by(1_000, at => "CAPACITY center {at % 2 * 128}")
     expect send("center", lines.join("\n")).count(line => line == "OK") == 1_000
@@ -739,7 +699,7 @@ test "an operator can bring their own link back, at any pace, and all its caller
 }
 
 test "whichever of two changes and a dial comes first, the call has what the link carries" {
-  with_city(() => {
+  with_callers(sites_with_wide_center(), () => {
     sign_in("ann", "center")
     commands = [
       ("center", "CAPACITY shelter 16"),
@@ -758,8 +718,7 @@ test "whichever of two changes and a dial comes first, the call has what the lin
 
 // Starts the relay again, and returns the shelter's line in LINKS.
 fn restart_with_shelter(listed: Int) -> Text {
-  write_file("sites.json", city_json(listed))
-  start([])
+  restart(sites_with_wide_center(shelter: listed))
   for site in ["center", "shelter"] {
     close(site)
     sign_in(site, site)
@@ -771,7 +730,7 @@ fn restart_with_shelter(listed: Int) -> Text {
 test "a change is recorded ahead of what it did, and a restart doesn't mend the link" {
   (listed, starting) = each((64, 48), (40, 40), (100, 48))
   is_crash = each(true, false)
-  with_city(() => {
+  with_callers(sites_with_wide_center(), () => {
     dial_from_shelter()
     _ = set_shelter(48)
     expected: List<Text> = [
@@ -787,7 +746,7 @@ test "a change is recorded ahead of what it did, and a restart doesn't mend the 
 }
 
 test "a link that was set back to its listed capacity starts as it's now listed" {
-  with_city(() => {
+  with_callers(sites_with_wide_center(), () => {
     for rate in [48, 64] { _ = set_shelter(rate) }
     send_sigterm()
     expect restart_with_shelter(100) == "LINK shelter 0 100"
@@ -795,7 +754,7 @@ test "a link that was set back to its listed capacity starts as it's now listed"
 }
 
 test "a change doesn't wait for the disk, and survives a shutdown" {
-  with_city(() => {
+  with_callers(sites_with_wide_center(), () => {
     set_disk_fault(:slow(1s))
     for rate in [48, 0] { _ = set_shelter(rate) }
     send_sigterm()
@@ -806,18 +765,19 @@ test "a change doesn't wait for the disk, and survives a shutdown" {
 }
 
 test "a setting is ignored while its site isn't listed" {
-  with_city(() => {
+  with_callers(sites_with_wide_center(), () => {
     _ = set_shelter(48)
     send_sigterm()
-    write_file("sites.json", city_json().replace("shelter", "harbor"))
-    start([city_tokens.replace("shelter", "harbor")])
+    var renamed = sites_with_wide_center()
+    renamed[1].name = "harbor"
+    restart(renamed)
     sign_in("harbor", "harbor")
     expect send("harbor", "LINKS")[2] == "LINK harbor 0 64"
   })
 }
 
 test "whatever fails, a link has the capacity of its last entry, and none that was shown is lost" {
-  with_city(() => {
+  with_callers(sites_with_wide_center(), () => {
     shown = simulate(() => {
       _ = send("center", "CAPACITY shelter 48")
       read_history("center")
@@ -837,24 +797,17 @@ test "whatever fails, a link has the capacity of its last entry, and none that w
 
 // ## Changes of priority
 
-const town_json = """
+fn sites_with_equal_links(capacity: Int) -> List<Listed> {
   [
-    \{ "name": "center", "capacity": 64, "max_priority": 5 },
-    \{ "name": "shelter", "capacity": 64, "max_priority": 5 },
-    \{ "name": "depot", "capacity": 64, "max_priority": 3 },
-    \{ "name": "clinic", "capacity": 64, "max_priority": 5 }
+    Listed { name: "center", capacity },
+    Listed { name: "shelter", capacity },
+    Listed { name: "depot", capacity, max_priority: 3 },
+    Listed { name: "clinic", capacity },
   ]
-  """
-
-fn with_town(capacity: Int, scenario: fn()) {
-  with_files([("sites.json", town_json.replace("64", "{capacity}"))], city_tokens, () => {
-    for site in ["center", "shelter", "depot", "clinic"] { sign_in(site, site) }
-    scenario()
-  })
 }
 
 test "a raised call counts as one of its new priority, and old entries keep their labels" {
-  with_town(64, () => {
+  with_callers(sites_with_equal_links(64), () => {
     connect("shelter", "center", "1 48 16", 1)
     sign_in("ann", "center")
     sign_in("bo", "shelter")
@@ -878,7 +831,7 @@ test "a raised call counts as one of its new priority, and old entries keep thei
 }
 
 test "a lowered call gives way to a dial that it kept out, and resumes if it's raised again" {
-  with_town(64, () => {
+  with_callers(sites_with_equal_links(64), () => {
     expect send("shelter", "DIAL center 5 64 64") == ["OK 1 64"]
     expect send("depot", "DIAL center 2 32 32") == ["ERR busy"]
     expect send("shelter", "PRIORITY 1 1") == ["PRIORITY 1 1", "OK"]
@@ -891,7 +844,7 @@ test "a lowered call gives way to a dial that it kept out, and resumes if it's r
 }
 
 test "everyone that a call rings for is told its new priority, and its minute goes on" {
-  with_town(64, () => {
+  with_callers(sites_with_equal_links(64), () => {
     sign_in("ann", "center")
     expect send("shelter", "DIAL center 2 16 8") == ["OK 1 16"]
     dialed_at = checkpoint().at
@@ -911,7 +864,7 @@ test "everyone that a call rings for is told its new priority, and its minute go
 }
 
 test "a refusal, or asking for the priority that a call has, does nothing more" {
-  with_town(64, () => {
+  with_callers(sites_with_equal_links(64), () => {
     connect("depot", "center", "2 16 8", 1)
     sign_in("ann", "depot")
     sign_in("bo", "center")
@@ -941,7 +894,7 @@ test "a refusal, or asking for the priority that a call has, does nothing more" 
 }
 
 test "a call can't join 256 of its site's at one priority, and frees a place when it leaves them" {
-  with_town(300, () => {
+  with_callers(sites_with_equal_links(300), () => {
     dials = "DIAL center 2 1 1\n".repeat(256) + "DIAL center 1 1 1"
     expect send("shelter", dials).last() == "OK 257 1"
     wait(1s)
@@ -955,7 +908,7 @@ test "a call can't join 256 of its site's at one priority, and frees a place whe
 }
 
 test "a site's callers share its pace for changes, even if they all change at once" {
-  with_town(64, () => {
+  with_callers(sites_with_equal_links(64), () => {
     names = ["ann", "bo", "cy"]
     for at, caller in names {
       sign_in(caller, "depot")
@@ -971,7 +924,7 @@ test "a site's callers share its pace for changes, even if they all change at on
 }
 
 test "whichever of two changes and a dial comes first, the most urgent call has the line" {
-  with_town(64, () => {
+  with_callers(sites_with_equal_links(64), () => {
     expect send("shelter", "DIAL center 1 64 64") == ["OK 1 64"]
     expect send("clinic", "DIAL center 5 64 64") == ["OK 2 64"]
     commands = [
@@ -989,46 +942,30 @@ test "whichever of two changes and a dial comes first, the most urgent call has 
 
 // ## Who gives way
 
-fn district_json(center_capacity: Int) -> Text {
-  """
-    [
-      \{ "name": "center", "capacity": {center_capacity}, "max_priority": 5, "operator": true },
-      \{ "name": "shelter", "capacity": 64, "max_priority": 5 },
-      \{ "name": "depot", "capacity": 48, "max_priority": 2 },
-      \{ "name": "clinic", "capacity": 64, "max_priority": 5 }
-    ]
-    """
-}
-
-// Runs `scenario` once these calls, each given as its two sites and its terms, have been answered.
-fn with_calls(dials: [(Str, Str, Str)], center_capacity: Int = 64, scenario: fn()) {
-  with_files([("sites.json", district_json(center_capacity))], city_tokens, () => {
-    names = ["center", "shelter", "depot", "clinic"]
-    for site in names { sign_in(site, site) }
-    for at, (from, to, terms) in dials {
-      expect send(from, "DIAL {to} {terms}").any(line => line.starts_with("OK {at + 1} "))
-      expect send(to, "ANSWER {at + 1}").last() == "OK"
-    }
-
-    for site in names { _ = receive(site) }
-    scenario()
-  })
+// Unlike in sites.json, the shelter may dial at 5, and there's a clinic to compare it with.
+fn sites_with_clinic(center: Int = 64) -> List<Listed> {
+  [
+    Listed { name: "center", capacity: center, operator: true },
+    Listed { name: "shelter", capacity: 64 },
+    Listed { name: "depot", capacity: 48, max_priority: 2 },
+    Listed { name: "clinic", capacity: 64 },
+  ]
 }
 
 // Call 2 is left waiting for the room at the depot that slowing call 1 would free.
-fn with_call_waiting(first_priority: Int, scenario: fn()) {
+fn leave_call_waiting(first_priority: Int) {
   first_terms = "{first_priority} 32 8"
-  dials = [
+  connect_all([
     ("center", "depot", first_terms[..]),
     ("depot", "center", "2 16 16"),
     ("shelter", "depot", "4 16 16"),
     ("shelter", "center", "1 32 32"),
-  ]
-  with_calls(dials, scenario)
+  ])
 }
 
 test "a fade doesn't slow a call if a lesser one would resume in its room" {
-  with_call_waiting(5, () => {
+  with_callers(sites_with_clinic(), () => {
+    leave_call_waiting(5)
     expect send("center", "CAPACITY center 48")
       == ["CAPACITY center 48", "SUSPENDED 4 0 BY LINK center", "OK"]
     expect send("center", "CAPACITY center 64") == ["CAPACITY center 64", "RESUMED 4 32", "OK"]
@@ -1037,7 +974,8 @@ test "a fade doesn't slow a call if a lesser one would resume in its room" {
 }
 
 test "a dial doesn't slow a call if a lesser one would resume in its room" {
-  with_call_waiting(4, () => {
+  with_callers(sites_with_clinic(), () => {
+    leave_call_waiting(4)
     expect send("clinic", "DIAL center 5 16 16") == ["OK 5 16"]
     expect receive("center") == ["SUSPENDED 4 0 BY 5 clinic center 5", "RING 5 clinic 5 16"]
     _ = send("clinic", "HANGUP 5")
@@ -1047,7 +985,8 @@ test "a dial doesn't slow a call if a lesser one would resume in its room" {
 }
 
 test "with no lesser call waiting for its room, slowing a call still comes first" {
-  with_call_waiting(4, () => {
+  with_callers(sites_with_clinic(), () => {
+    leave_call_waiting(4)
     _ = send("depot", "HANGUP 2")
     expect send("clinic", "DIAL center 5 16 16") == ["OK 5 16"]
     expect receive("center")
@@ -1062,7 +1001,8 @@ test "one call is suspended in place of 25, whichever site dials" {
     ("depot", "center", "2 32 32"),
   ]
   dials.grow_by(24, ("shelter", "center", "1 1 1"))
-  with_calls(dials, () => {
+  with_callers(sites_with_clinic(), () => {
+    connect_all(dials)
     expect send(dialer, "DIAL center 4 32 32").last() == "OK 27 32"
     expect receive("center") == ["SUSPENDED 2 0 BY 27 {dialer} center 4", "RING 27 {dialer} 4 32"]
   })
@@ -1074,14 +1014,16 @@ test "of two equals, the larger is suspended if that spares a lesser call" {
     ("center", "clinic", "3 4 4"),
     ("center", "clinic", "1 3 3"),
   ]
-  with_calls(dials, center_capacity: 15, () => {
+  with_callers(sites_with_clinic(center: 15), () => {
+    connect_all(dials)
     expect send("clinic", "DIAL center 4 7 7") == ["OK 4 7"]
     expect receive("center") == ["SUSPENDED 1 0 BY 4 clinic center 4", "RING 4 clinic 4 7"]
   })
 }
 
 test "in a tie the newer call is suspended, though the older has the dial's own two ends" {
-  with_calls([("shelter", "center", "1 32 32"), ("depot", "center", "1 32 32")], () => {
+  with_callers(sites_with_clinic(), () => {
+    connect_all([("shelter", "center", "1 32 32"), ("depot", "center", "1 32 32")])
     expect send("shelter", "DIAL center 5 32 32") == ["OK 3 32"]
     expect receive("center") == ["SUSPENDED 2 0 BY 3 shelter center 5", "RING 3 shelter 5 32"]
   })
