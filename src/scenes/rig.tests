@@ -1,7 +1,7 @@
 // The rig for scenes, which run the real main on a simulated network, disk and clock.
 import json { Json }
 import server/scenarios { start, write_bytes, write_file }
-import ./main { run_scene }
+import /src/main { run_scene }
 
 // ## Sites
 
