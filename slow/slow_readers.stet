@@ -2,13 +2,14 @@
 //
 // Run it in an empty folder, with the program's path in PROGRAM and a few free ports from PORT up.
 import tasks
-import /test/rig/relay { Phone, Relay, speech }
+import /test/rig/relay { Phone, Relay, speech, three_sites }
 
 // Depot's call 1 to the center.
 type RoutineCall { center: Phone, depot: Phone, accepted: Int = 0 }
 
 fn RoutineCall.new(relay: Relay) -> RoutineCall {
-  var call = RoutineCall { center: relay.sign_in("center"), depot: relay.sign_in("depot") }
+  center = relay.sign_in_with_small_buffer("center")
+  var call = RoutineCall { center, depot: relay.sign_in("depot") }
   call.depot.expect_reply("DIAL center 1 48 16", "OK 1 48")
   call.center.expect_reply("ANSWER 1", "OK")
   call
@@ -79,8 +80,8 @@ fn hearer_on_failed_link_has_two_minutes(relay: Relay) {
 
 fn main() {
   _ = tasks.all(
-    () => urgent_call_reaches_slow_hearer(Relay(0)),
-    () => stopped_hearer_is_dropped(Relay(1)),
-    () => hearer_on_failed_link_has_two_minutes(Relay(2)),
+    () => urgent_call_reaches_slow_hearer(Relay(three_sites(), 0)),
+    () => stopped_hearer_is_dropped(Relay(three_sites(), 1)),
+    () => hearer_on_failed_link_has_two_minutes(Relay(three_sites(), 2)),
   )
 }

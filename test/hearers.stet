@@ -1,14 +1,13 @@
 // Checks, on the built relay and real connections, what becomes of words that got OK.
 //
 // It starts in an empty folder, with the program's path in PROGRAM and a free port in PORT.
-import exec
 import random
 import tasks
-import ./rig/relay { Relay, speech }
+import ./rig/relay { Relay, speech, three_sites }
 
 // The system would buffer megabytes for a hearer who has stopped reading.
 fn speaker_waits_for_hearer(relay: Relay) {
-  var center = relay.sign_in("center"), depot = relay.sign_in("depot")
+  var center = relay.sign_in_with_small_buffer("center"), depot = relay.sign_in("depot")
   depot.expect_reply("DIAL center 1 48000 1", "OK 1 48000")
   center.expect_reply("ANSWER 1", "OK")
 
@@ -30,7 +29,7 @@ fn speaker_waits_for_hearer(relay: Relay) {
 // kind. The relay can't know what has been read from the hearer's own buffer, which Linux doubles.
 fn any_talk_is_held_at_the_limit(relay: Relay) {
   (limit, buffer) = (64 << 10, 16 << 10)
-  var center = relay.sign_in("center"), shelter = relay.sign_in("shelter")
+  var center = relay.sign_in_with_small_buffer("center"), shelter = relay.sign_in("shelter")
   for priority in 1..=5 {
     shelter.expect_reply("DIAL center {priority} 1000000 1", "OK {priority} 1000000")
     center.expect_reply("ANSWER {priority}", "OK")
@@ -62,15 +61,13 @@ fn any_talk_is_held_at_the_limit(relay: Relay) {
 }
 
 fn shutdown_keeps_words(relay: Relay) {
-  var center = relay.sign_in("center"), shelter = relay.sign_in("shelter")
+  var center = relay.sign_in_with_small_buffer("center"), shelter = relay.sign_in("shelter")
   shelter.expect_reply("DIAL center 4 64 64", "OK 1 64")
   center.expect_reply("ANSWER 1", "OK")
   _ = tasks.sleep(1s)
   shelter.send(List.filled(500, "SAY 1 hello").join("\n"))
   _ = tasks.sleep(1ms)
-  if exec.stop(relay.process, :term, 10s) is not :exited(0) {
-    panic("the relay didn't stop cleanly")
-  }
+  relay.shut_down()
 
   accepted = shelter.read_to_end().count(line => line == "OK")
   lines = center.read_to_end()
@@ -80,7 +77,7 @@ fn shutdown_keeps_words(relay: Relay) {
 }
 
 fn main() {
-  speaker_waits_for_hearer(Relay(scale: 1_000))
-  any_talk_is_held_at_the_limit(Relay(1, scale: 100_000))
-  shutdown_keeps_words(Relay(2))
+  speaker_waits_for_hearer(Relay(three_sites(scale: 1_000), 0))
+  any_talk_is_held_at_the_limit(Relay(three_sites(scale: 100_000), 1))
+  shutdown_keeps_words(Relay(three_sites(), 2))
 }
