@@ -2,7 +2,7 @@
 //
 // Run it in an empty folder, with the program's path in PROGRAM and a few free ports from PORT up.
 import tasks
-import /test/rig/relay { Phone, Relay, speech, three_sites }
+import /test/rig/relay { Phone, Relay, speech, usual_sites }
 
 // Depot's call 1 to the center.
 type RoutineCall { center: Phone, depot: Phone, accepted: Int = 0 }
@@ -80,8 +80,8 @@ fn hearer_on_failed_link_has_two_minutes(relay: Relay) {
 
 fn main() {
   _ = tasks.all(
-    () => urgent_call_reaches_slow_hearer(Relay(three_sites(), 0)),
-    () => stopped_hearer_is_dropped(Relay(three_sites(), 1)),
-    () => hearer_on_failed_link_has_two_minutes(Relay(three_sites(), 2)),
+    () => urgent_call_reaches_slow_hearer(Relay(usual_sites(), 0)),
+    () => stopped_hearer_is_dropped(Relay(usual_sites(), 1)),
+    () => hearer_on_failed_link_has_two_minutes(Relay(usual_sites(), 2)),
   )
 }

@@ -3,7 +3,7 @@
 // It starts in an empty folder, with the program's path in PROGRAM and a free port in PORT.
 import random
 import tasks
-import ./rig/relay { Relay, speech, three_sites }
+import ./rig/relay { Listed, Relay, speech, usual_sites }
 
 // The system would buffer megabytes for a hearer who has stopped reading.
 fn speaker_waits_for_hearer(relay: Relay) {
@@ -77,7 +77,8 @@ fn shutdown_keeps_words(relay: Relay) {
 }
 
 fn main() {
-  speaker_waits_for_hearer(Relay(three_sites(scale: 1_000), 0))
-  any_talk_is_held_at_the_limit(Relay(three_sites(scale: 100_000), 1))
-  shutdown_keeps_words(Relay(three_sites(), 2))
+  at_any_priority = usual_sites(scale: 100_000).map(site => Listed { ..site, max_priority: 5 })
+  speaker_waits_for_hearer(Relay(usual_sites(scale: 1_000), 0))
+  any_talk_is_held_at_the_limit(Relay(at_any_priority, 1))
+  shutdown_keeps_words(Relay(usual_sites(), 2))
 }

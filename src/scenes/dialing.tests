@@ -19,6 +19,46 @@ test "a call rings for everyone at a site, and belongs to the one who answers" {
   })
 }
 
+test "a caller who signs in late can answer a suspended call, and talk once it resumes" {
+  with_callers(usual_sites(), () => {
+    expect send("depot", "DIAL center 1 48 16") == ["OK 1 48"]
+    expect send("shelter", "DIAL center 4 64 64") == ["OK 2 64"]
+    expect send("late", hello("center")) == ["OK center", "RING 1 depot 1 0", "RING 2 shelter 4 64"]
+    expect send("late", "ANSWER 1\nSAY 1 hello") == ["OK", "ERR suspended"]
+
+    expect send("shelter", "HANGUP 2") == ["ENDED 2 hung_up", "OK"]
+    expect receive("late") == ["ENDED 2 hung_up", "RESUMED 1 48"]
+    expect send("late", "SAY 1 hello") == ["OK"]
+    expect receive("depot")
+      == ["SUSPENDED 1 0 BY 2 shelter center 4", "ANSWERED 1", "RESUMED 1 48", "HEAR 1 hello"]
+  })
+}
+
+test "one caller declines a call for their whole site" {
+  with_callers(usual_sites(), () => {
+    sign_in("ann", "center")
+    expect send("depot", "DIAL center 1 48 16") == ["OK 1 48"]
+    expect send("ann", "HANGUP 1") == ["RING 1 depot 1 48", "ENDED 1 hung_up", "OK"]
+    expect receive("depot") == ["ENDED 1 hung_up"]
+    expect receive("center") == ["RING 1 depot 1 48", "ENDED 1 hung_up"]
+    expect receive("shelter").is_empty()
+    expect send("center", "ANSWER 1") == ["ERR no_such_call"]
+  })
+}
+
+test "a call goes on ringing at a site that everyone has left, and a newcomer can answer it" {
+  with_callers(usual_sites(), () => {
+    expect send("depot", "DIAL center 1 16 16") == ["OK 1 16"]
+    close("center")
+    expect receive("depot").is_empty()
+    expect send("depot", "DIAL center 1 16 16") == ["ERR unattended"]
+
+    expect send("late", hello("center")) == ["OK center", "RING 1 depot 1 16"]
+    expect send("late", "ANSWER 1") == ["OK"]
+    expect receive("depot") == ["ANSWERED 1"]
+  })
+}
+
 test "both ends are warned as a call is slowed and suspended, and told as it's restored" {
   with_callers(usual_sites(), () => {
     connect("depot", "center", "1 48 16", 1)

@@ -1,7 +1,7 @@
 // Links that fade, fail and come back.
 import tasks
 import server/scenarios { close, power_loss, send_sigterm, set_disk_fault, wait }
-import ./rig { Listed, read_history, receive, restart, send, sign_in, with_callers }
+import ./rig { Listed, read_history, receive, restart, send, sign_in, usual_sites, with_callers }
 
 with scenarios
 
@@ -28,15 +28,20 @@ fn dial_from_shelter() {
   expect receive("depot") == ["RING 2 shelter 1 32"]
 }
 
-// Starts the relay again, and returns the shelter's line in LINKS.
-fn restart_with_shelter(listed: Int) -> Text {
-  restart(sites_with_wide_center(shelter: listed))
-  for site in ["center", "shelter"] {
-    close(site)
-    sign_in(site, site)
-  }
+// Starts the relay again, and returns the lines that LINKS lists.
+fn links_after_restart(sites: [Listed]) -> List<Text> {
+  restart(sites)
+  close("center")
+  sign_in("center", "center")
+  copy send("center", "LINKS")[1..]
+}
 
-  send("center", "LINKS")[2]
+// Starts the relay again with this capacity listed for the shelter, and returns its line in LINKS.
+fn restart_with_shelter(listed: Int) -> Text {
+  lines = links_after_restart(sites_with_wide_center(shelter: listed))
+  close("shelter")
+  sign_in("shelter", "shelter")
+  lines[1]
 }
 
 test "calls give way as a link fades and fails, and are restored as it comes back" {
@@ -185,6 +190,16 @@ test "a setting is ignored while its site isn't listed" {
     restart(renamed)
     sign_in("harbor", "harbor")
     expect send("harbor", "LINKS")[2] == "LINK harbor 0 64"
+  })
+}
+
+test "a setting applies again after its site is listed with less, or not at all" {
+  with_callers(usual_sites(), () => {
+    expect send("center", "CAPACITY shelter 48") == ["OK"]
+    expect links_after_restart(usual_sites(shelter: 40))[1] == "LINK shelter 0 40"
+    expect links_after_restart(usual_sites().filter(site => site.name != "shelter"))
+      == ["LINK center 0 64", "LINK depot 0 48"]
+    expect links_after_restart(usual_sites())[1] == "LINK shelter 0 48"
   })
 }
 

@@ -19,6 +19,16 @@ test "a silent caller is dropped, and one who pings isn't" {
   })
 }
 
+test "a caller has 30 seconds to finish a line, and no part of it is heard" {
+  with_callers(usual_sites(), () => {
+    connect("depot", "center", "1 48 16", 1)
+    expect write_bytes("depot", "SAY 1 hel", 29s).bytes().is_empty()
+    wait(2s)
+    expect receive("depot") == ["BYE idle"]
+    expect receive("center") == ["ENDED 1 disconnected"]
+  })
+}
+
 test "a caller who reads nothing has a minute, or two if their link is down" {
   (capacity, limit) = each((32, 1m), (0, 2m))
   with_relay(usual_sites(depot: capacity), () => {

@@ -1,5 +1,5 @@
 // Signing in, and lines that aren't commands.
-import server/scenarios { write_bytes }
+import server/scenarios { close, wait, write_bytes }
 import ./rig { hello, send, sign_in, usual_sites, with_relay }
 
 with scenarios
@@ -31,5 +31,17 @@ test "a typo is refused, and a line that's too long closes the connection" {
   with_relay(usual_sites(), () => {
     expect send("ann", "{hello("depot")}\nEAT\nPING") == ["OK depot", "ERR syntax", "OK"]
     expect send("bo", "{hello("depot")}\n{"x".repeat(2_000)}") == ["OK depot", "BYE too_long"]
+  })
+}
+
+test "a site takes 256 callers, and another only once one of them has left" {
+  with_relay(usual_sites(), () => {
+    for caller in 0..256 { sign_in("{caller}", "depot") }
+    expect send("ann", hello("depot")) == ["BYE full"]
+    sign_in("bo", "center")
+
+    close("0")
+    wait(1s)
+    sign_in("cy", "depot")
   })
 }

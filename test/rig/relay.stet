@@ -12,11 +12,11 @@ import tasks
 // An entry in the sites file.
 pub data Listed is Json { name: Text, capacity: Int, max_priority: Int = 5, operator: Bool = false }
 
-// Each link is `scale` times its size in the project's sites.json, and the shelter may dial at 5.
-pub fn three_sites(scale: Int = 1) -> List<Listed> {
+// The sites of the project's sites.json, with each link at `scale` times its size there.
+pub fn usual_sites(scale: Int = 1) -> List<Listed> {
   [
     Listed { name: "center", capacity: 64 * scale, operator: true },
-    Listed { name: "shelter", capacity: 64 * scale },
+    Listed { name: "shelter", capacity: 64 * scale, max_priority: 4 },
     Listed { name: "depot", capacity: 48 * scale, max_priority: 2 },
   ]
 }
