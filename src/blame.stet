@@ -4,8 +4,8 @@ part proofs/blame
 
 import ./calls { Call }
 import ./fairness {
-  accounts_for, capacity, could_keep, firm_load, has_faded, is_between_moves, is_displaced_by,
-  is_displaced_by_fade, is_modest, is_on, stands_firm, wanted_load,
+  accounts_for, capacity, could_keep, kept_load, has_faded, is_between_moves, is_displaced_by,
+  is_displaced_by_fade, is_modest, is_on, is_firm_against, wanted_load,
 }
 import ./links { Links }
 import ./units { Priority, Rate, SiteId, Urgency, fade_priority, top_priority }
@@ -67,10 +67,10 @@ spec fn is_leeway(links: Links, link: Int, priority: Int, leeway: Int) -> Bool {
     and stops_at_firm(links.calls, link, priority, leeway)
 }
 
-// No call below `leeway` outranks one on this link that stands firm against this priority.
+// No call below `leeway` outranks one on this link that's firm against this priority.
 pub spec fn stops_at_firm(all: [Call], link: Int, priority: Int, leeway: Int) -> Bool {
   every call in all {
-    if is_on(call, link) and stands_firm(call, priority) { leeway <= call.request.priority + 1 }
+    if is_on(call, link) and is_firm_against(call, priority) { leeway <= call.request.priority + 1 }
   }
 }
 
@@ -79,7 +79,7 @@ spec fn is_limited(all: [Call], link: Int, priority: Int, urgency: Int, leeway: 
   leeway <= urgency
     and stops_at_firm(all, link, priority, leeway)
     and (leeway == urgency or any call in all {
-      is_on(call, link) and stands_firm(call, priority) and leeway == call.request.priority + 1
+      is_on(call, link) and is_firm_against(call, priority) and leeway == call.request.priority + 1
     })
 }
 
@@ -128,7 +128,7 @@ pub fn name_fade(links: Links, link: SiteId, edit blames: List<Blame>) {
       min(call.rate, call.request.minimum)
     })
 
-    prove kept[link] <= firm_load(links.calls, link, priority, fade_priority)
+    prove kept[link] <= kept_load(links.calls, link, priority, fade_priority)
     for next, call in links.calls {
       request = call.request
       if request.priority != priority or not request.crosses(link) { continue }
@@ -171,7 +171,7 @@ spec fn Pressure.describes(self, links: Links, link: Int, priority: Int) -> Bool
       },
       @leeway,
     )
-    and @room_by_slowing == capacity(links, link) - firm_load(links.calls, link, priority, @leeway)
+    and @room_by_slowing == capacity(links, link) - kept_load(links.calls, link, priority, @leeway)
     and @shortfall == wanted_load(links.calls, link, priority) - capacity(links, link)
 }
 
@@ -202,13 +202,13 @@ fn pressures_on(links: Links, priority: Priority) -> List<Pressure> {
   })
 
   limit_leeways(links, priority, edit leeways)
-  firm = add_up(links, (call, link) => firm_rate(call, priority, leeways[link]))
+  kept = add_up(links, (call, link) => kept_rate(call, priority, leeways[link]))
   fair = add_up(links, (call, _) => fair_rate(call, priority))
   wanted = add_up(links, (call, _) => wanted_rate(call, priority))
   List.filled_by(links.capacities.size, link => Pressure {
     displacer: displacers[link],
     leeway: leeways[link],
-    room_by_slowing: links.capacities[link] - firm[link],
+    room_by_slowing: links.capacities[link] - kept[link],
     free_room: links.room_on(link),
     fair_room: links.capacities[link] - fair[link],
     shortfall: wanted[link] - links.capacities[link],
@@ -273,7 +273,7 @@ pub fn add_up(links: Links, amount: fn(Call, SiteId) -> Rate) -> List<Int> {
 }
 
 // What a call keeps, even if that leaves one of this priority suspended.
-fn firm_rate(call: Call, priority: Priority, leeway: Urgency) -> Rate {
+fn kept_rate(call: Call, priority: Priority, leeway: Urgency) -> Rate {
   own = call.request.priority
   if own < priority or (own == priority and call.has_started()) { return 0 }
   if own < leeway and call.would_spare(priority) {

@@ -26,7 +26,7 @@ pub data Call {
   rate: Rate = 0,           // 0 while it's suspended
   best_rate: Rate = 0,      // the highest that it has had, which is what it's restored to
   previous_rate: Rate = 0,  // what it had when this step began
-  is_firm: Bool = false,    // whether this step has stopped slowing it to spare lesser calls
+  is_firm: Bool = false,    // whether it has taken its rate back from lesser calls in this step
 }
   where rate <= best_rate
     and request.accepts(rate)

@@ -68,30 +68,31 @@ pub spec fn capacity(links: Links, link: Int) -> Int { links.capacities.get(link
 pub spec fn is_crowded_out(links: Links, call: Call, link: Int, urgency: Int) -> Bool {
   not could_keep(links, call, link, urgency) or any other in links.calls {
     is_on(other, link)
-      and stands_firm(other, call.request.priority)
+      and is_firm_against(other, call.request.priority)
       and not could_keep(links, call, link, other.request.priority + 1)
   }
 }
 
 // A call isn't slowed to spare one of this priority, since a lesser call would resume in its room.
-pub spec fn stands_firm(call: Call, priority: Int) -> Bool {
+pub spec fn is_firm_against(call: Call, priority: Int) -> Bool {
   call.is_firm and call.request.priority > priority
 }
 
 // A suspended call would fit on this link if every call below `leeway` were slowed to its minimum,
-// unless it stands firm, every lesser call gave way, no equal had resumed, and nobody had sped up.
+// unless it's firm, every lesser call gave way, no equal had resumed, and nobody had sped up.
 pub spec fn could_keep(links: Links, call: Call, link: Int, leeway: Int) -> Bool {
-  firm_load(links.calls, link, call.request.priority, leeway) + call.request.minimum
+  kept_load(links.calls, link, call.request.priority, leeway) + call.request.minimum
     <= capacity(links, link)
 }
 
-pub spec fn firm_load(all: [Call], link: Int, priority: Int, leeway: Int) -> Int {
-  all.sum(call => firm_share(call, link, priority, leeway))
+// What the other calls would keep on that link.
+pub spec fn kept_load(all: [Call], link: Int, priority: Int, leeway: Int) -> Int {
+  all.sum(call => kept_share(call, link, priority, leeway))
 }
 
-pub spec fn firm_share(call: Call, link: Int, priority: Int, leeway: Int) -> Int {
+pub spec fn kept_share(call: Call, link: Int, priority: Int, leeway: Int) -> Int {
   if call.request.priority == priority and call.previous_rate == 0 { return 0 }
-  if call.request.priority < leeway and not stands_firm(call, priority) {
+  if call.request.priority < leeway and not is_firm_against(call, priority) {
     return min(share(call, link, priority), call.request.minimum)
   }
 
@@ -127,10 +128,15 @@ pub spec fn wanted_share(call: Call, link: Int, priority: Int) -> Int {
 pub spec fn nobody_profits(links: Links) -> Bool {
   none_is_undercut(links) and every call in links.calls {
     if 0 < call.rate < call.previous_rate {
-      firm_load(links.calls, call.request.from, 0, 0) >= capacity(links, call.request.from)
-        or firm_load(links.calls, call.request.to, 0, 0) >= capacity(links, call.request.to)
+      load_without_gains(links.calls, call.request.from) >= capacity(links, call.request.from)
+        or load_without_gains(links.calls, call.request.to) >= capacity(links, call.request.to)
     }
   }
+}
+
+// What a link would carry if nobody had sped up.
+pub spec fn load_without_gains(all: [Call], link: Int) -> Int {
+  all.sum(call => min(share(call, link, 1), max(call.previous_rate, call.request.minimum)))
 }
 
 // **Undercutting.** No call is slowed while a lesser one resumes in room that it could have kept.
@@ -244,8 +250,7 @@ pub spec fn rank(call: Call) -> Int {
   2 * call.request.priority + if call.previous_rate > 0 { 1 } else { 0 }
 }
 
-// No call of rank `lowest` or above has been suspended, or slowed if it stands firm against that
-// rank.
+// No call of rank `lowest` or above has been suspended, or slowed if it's firm against that rank.
 pub spec fn still_run(before: Links, after: Links, lowest: Int) -> Bool {
   is_same_step(before, after) and every at, call in before.calls {
     rate = after.calls[at].rate
@@ -311,8 +316,8 @@ proof fn stays_short(before: Links, after: Links, at: Size, link: Int, urgency: 
   claim if accounts_for(before, was, link) { accounts_for(after, now, link) }
 
   prove every leeway: Int {
-    firm_load(before.calls, link, was.request.priority, leeway)
-      <= firm_load(after.calls, link, was.request.priority, leeway)
+    kept_load(before.calls, link, was.request.priority, leeway)
+      <= kept_load(after.calls, link, was.request.priority, leeway)
   }
 }
 
@@ -321,7 +326,7 @@ pub proof fn still_nobody_profits(before: Links, after: Links) {
   claim nobody_profits(after)
 
   prove every link: Int {
-    firm_load(before.calls, link, 0, 0) <= firm_load(after.calls, link, 0, 0)
+    load_without_gains(before.calls, link) <= load_without_gains(after.calls, link)
   }
 
   prove every call in after.calls {

@@ -11,7 +11,7 @@ import ./fairness {
 }
 import ./links { Links }
 import ./sharing { hand_out, is_stuck }
-import ./starting { spare, stand_firm, start }
+import ./starting { spare, take_rates_back, start }
 import ./undercutting { find_clash }
 import ./units { Priority, Rate, fade_priority }
 
@@ -136,7 +136,7 @@ fn make_next_move(edit links: Links, blames: [Blame], ceiling: Int) -> Bool {
     start_waiting(edit links, priority)
     proof stays_decided(old links, links, ceiling)
   } else if find_clash(links) is some(clash) {
-    stand_firm(edit links, clash)
+    take_rates_back(edit links, clash)
     proof firm_call_gains(old links, links, clash.at)
     proof stays_decided(old links, links, ceiling)
   } else {

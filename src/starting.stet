@@ -76,7 +76,7 @@ pub fn spare(edit links: Links, at: Size, leeway: Leeway) {
 
 // Gives undercut calls their rates back, at the cost of the calls that their rival could have
 // suspended.
-pub fn stand_firm(edit links: Links, clash: Clash) {
+pub fn take_rates_back(edit links: Links, clash: Clash) {
   proved require is_between_moves(links) and clash.is_in(links)
   spec undercut = old links.calls[clash.at]
 
@@ -176,7 +176,7 @@ fn slow_for(edit links: Links, at: Size, link: SiteId, leeway: Urgency) {
     found = next_to_slow(links.calls, link, request.priority, leeway)
     prove if found is none {
       load(links.calls, link, request.priority)
-        <= fairness.firm_load(old links.calls, link, request.priority, leeway)
+        <= fairness.kept_load(old links.calls, link, request.priority, leeway)
     }
 
     // There is always another call to slow, so this never panics.
@@ -196,7 +196,7 @@ fn slow_for(edit links: Links, at: Size, link: SiteId, leeway: Urgency) {
 
 spec fn firm_calls_keep_rates(before: Links, after: Links, priority: Int) -> Bool {
   before.calls.size == after.calls.size and every at, call in before.calls {
-    if fairness.stands_firm(call, priority) { after.calls[at].rate == call.rate }
+    if fairness.is_firm_against(call, priority) { after.calls[at].rate == call.rate }
   }
 }
 
@@ -284,7 +284,7 @@ fn reshare(edit links: Links, ceiling: Int) {
 
   // From `ceiling` up, a suspended call is left to `spare`, which undoes the starts in its way.
   rates = links.calls.map(call => call.rate)
-  owed: List<Rate> = links.calls.map(call => {
+  previous_rates: List<Rate> = links.calls.map(call => {
     if call.is_running() or call.request.priority < ceiling { call.previous_rate } else { 0 }
   })
 
@@ -302,7 +302,7 @@ fn reshare(edit links: Links, ceiling: Int) {
 
     spec before = links
     hand_out_at(edit links, rates, priority)
-    hand_out_at(edit links, owed, priority)
+    hand_out_at(edit links, previous_rates, priority)
     proof one_more_is_tight(before, links, priority, ceiling)
   }
 }
