@@ -150,20 +150,6 @@ fn unowed_room(links: Links, link: SiteId, lowest: Priority) -> Int {
   room
 }
 
-// What one call gains beyond its best rate comes out of the surplus on both of its links.
-proof fn gain_leaves_less(before: Links, after: Links, at: Size) {
-  require is_same_step(before, after) and at < before.calls.size
-  require every other, call in before.calls { other == at or after.calls[other] == call }
-
-  spec request = before.calls[at].request
-  spec gain = after.calls[at].best_rate - before.calls[at].best_rate
-
-  claim after.surplus(request.from, request.priority)
-    == before.surplus(request.from, request.priority) - gain
-  claim after.surplus(request.to, request.priority)
-    == before.surplus(request.to, request.priority) - gain
-}
-
 // Ends these calls together, so that none of them resumes in the room that another has left.
 pub fn Board.end(edit self, ids: Set<CallId>) -> List<Change> {
   spec kept = (old @links.calls).filter(call => not ids.has(call.id))

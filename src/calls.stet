@@ -1,4 +1,6 @@
 // A call, and the terms that claims about calls are written in.
+part proofs/calls
+
 import ./units { Priority, Rate, SiteId }
 
 pub type CallId = Int
@@ -129,22 +131,4 @@ pub spec fn same_firm_calls(before: [Call], after: [Call]) -> Bool {
 // The most that a call can be given without growing.
 pub spec fn restored_rate(call: Call) -> Int {
   max(max(call.best_rate, call.previous_rate), call.request.minimum)
-}
-
-// If `f` is never above `g`, their sums are at least as far apart as they are for any one call.
-pub proof fn gap_in_sums(all: [Call], f: fn(Call) -> Int, g: fn(Call) -> Int, at: Int) {
-  require 0 <= at < all.size, every call in all { f(call) <= g(call) }
-  claim all.sum(g) - all.sum(f) >= g(all[at]) - f(all[at])
-}
-
-pub proof fn two_gaps_in_sums(
-  all: [Call],
-  f: fn(Call) -> Int,
-  g: fn(Call) -> Int,
-  at: Int,
-  other: Int,
-) {
-  require 0 <= at < all.size and 0 <= other < all.size and at != other
-  require every call in all { f(call) <= g(call) }
-  claim all.sum(g) - all.sum(f) >= g(all[at]) - f(all[at]) + g(all[other]) - f(all[other])
 }

@@ -1,4 +1,6 @@
 // Makes room for one call or one fade, by slowing lesser calls and then by suspending some of them.
+part proofs/displacing
+
 import ./calls { Call, Request, load, same_calls, share }
 import ./links { Links }
 import ./sharing { hand_out, is_stuck }
@@ -125,18 +127,4 @@ pub spec fn slowed_load(all: [Call], link: Int, priority: Int) -> Int {
 pub spec fn slowed_share(call: Call, link: Int, priority: Int) -> Int {
   held = share(call, link, 1)
   if call.request.priority < priority { min(held, call.request.minimum) } else { held }
-}
-
-// If the lesser calls were all at their minimums, and rates have only risen since, then slowing
-// them again leaves no more room than there was.
-proof fn only_sped_up(slowed: Links, links: Links, priority: Int) {
-  require same_calls(slowed.calls, links.calls)
-  require every at, call in slowed.calls { call.rate <= links.calls[at].rate }
-  require every call in slowed.calls {
-    call.request.priority >= priority or call.rate <= call.request.minimum
-  }
-
-  claim every link in 0..links.capacities.size {
-    load(slowed.calls, link, 1) <= slowed_load(links.calls, link, priority)
-  }
 }

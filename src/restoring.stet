@@ -7,13 +7,13 @@ import ./calls { Call, restored_rate, same_calls }
 import ./displacing { can_place }
 import ./fairness {
   is_between_moves, is_undisturbed, nobody_profits, none_has_faded, none_is_undercut, rank,
-  still_run, top_rank, were_only_raised,
+  running_rank, still_run, waiting_rank, were_only_raised,
 }
 import ./links { Links }
 import ./sharing { hand_out, is_stuck }
 import ./starting { spare, take_rates_back, start }
 import ./undercutting { find_clash }
-import ./units { Priority, Rate, fade_priority }
+import ./units { Priority, Rate, fade_priority, top_priority }
 
 // A suspended call wouldn't fit even if every lesser call gave way.
 pub spec fn is_blocked(links: Links, at: Int) -> Bool {
@@ -87,17 +87,18 @@ fn decide_who_runs(edit links: Links, ceiling: Int) -> List<Blame> {
     invariant is_between_moves(links)
 
     // Each move puts a call on the line or speeds up a firm one, at a cost only to lower ranks.
+    // So this lists both ranks of every priority, from `top_priority` down.
     decreases (
-      still_lacking(links, 11),
-      still_lacking(links, 10),
-      still_lacking(links, 9),
-      still_lacking(links, 8),
-      still_lacking(links, 7),
-      still_lacking(links, 6),
-      still_lacking(links, 5),
-      still_lacking(links, 4),
-      still_lacking(links, 3),
-      still_lacking(links, 2),
+      still_lacking(links, running_rank(5)),
+      still_lacking(links, waiting_rank(5)),
+      still_lacking(links, running_rank(4)),
+      still_lacking(links, waiting_rank(4)),
+      still_lacking(links, running_rank(3)),
+      still_lacking(links, waiting_rank(3)),
+      still_lacking(links, running_rank(2)),
+      still_lacking(links, waiting_rank(2)),
+      still_lacking(links, running_rank(1)),
+      still_lacking(links, waiting_rank(1)),
     )
 
     blames = blame.assign(links)
@@ -116,7 +117,9 @@ fn make_next_move(edit links: Links, blames: [Blame], ceiling: Int) -> Bool {
   claim is_undisturbed(old links, links, ceiling)
   claim if is_quiet(old links) { not result }
   claim if result {
-    any level in 2..=top_rank { has_advanced(old links, links, level) }
+    any level in waiting_rank(1)..=running_rank(top_priority) {
+      has_advanced(old links, links, level)
+    }
   }
 
   claim if not result {
@@ -205,7 +208,7 @@ fn start_waiting(edit links: Links, priority: Priority) {
   claim if any call in old links.calls {
     call.request.priority == priority and is_ready(old links, call)
   } {
-    has_advanced(old links, links, 2 * priority)
+    has_advanced(old links, links, waiting_rank(priority))
   }
 
   spec var started: Size? = none
@@ -214,7 +217,7 @@ fn start_waiting(edit links: Links, priority: Priority) {
     invariant is_between_moves(links) and is_undisturbed(old links, links, priority)
     invariant if started is some(at) {
       at < next
-        and rank(links.calls[at]) == 2 * priority
+        and rank(links.calls[at]) == waiting_rank(priority)
         and (old links).calls[at].rate == 0
         and links.calls[at].rate > 0
     } else {
@@ -230,7 +233,7 @@ fn start_waiting(edit links: Links, priority: Priority) {
     }
   }
 
-  prove if started is not none { has_advanced(old links, links, 2 * priority) } by {
+  prove if started is not none { has_advanced(old links, links, waiting_rank(priority)) } by {
     if started is some(at) { one_more_runs(old links, links, at) }
   }
 }

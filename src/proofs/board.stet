@@ -1,5 +1,34 @@
 part of board
 
+// ## A new call's rate
+
+// What one call gains beyond its best rate comes out of the surplus on both of its links.
+proof fn gain_leaves_less(before: Links, after: Links, at: Size) {
+  require is_same_step(before, after) and at < before.calls.size
+  require every other, call in before.calls { other == at or after.calls[other] == call }
+
+  spec request = before.calls[at].request
+  spec gain = after.calls[at].best_rate - before.calls[at].best_rate
+
+  claim after.surplus(request.from, request.priority)
+    == before.surplus(request.from, request.priority) - gain
+  claim after.surplus(request.to, request.priority)
+    == before.surplus(request.to, request.priority) - gain
+}
+
+proof fn no_surplus_is_limit(links: Links, call: calls.Call) {
+  spec request = call.request
+
+  claim if min(
+    links.surplus(request.from, request.priority),
+    links.surplus(request.to, request.priority),
+  ) <= 0 {
+    growing.is_at_limit(links.capacities, links.calls, call)
+  }
+}
+
+// ## Links that come back
+
 pub type Setting = capacity(link: SiteId, rate: Rate) | priority(at: Size, priority: Priority)
 
 // **Coming back.** If nobody was displaced, and links fade and come back to what they were, every
@@ -33,12 +62,14 @@ pub fn fades_are_undone(first: Board, settings: [Setting]) -> ProofOnly<Bool> {
     old_rate_fits(first.links, later.links, at)
   }
 
-  proof_only(
-    later.links.capacities != first.links.capacities or every at,
-    call in first.links.calls {
-      later.links.calls[at].id == call.id and later.links.calls[at].rate == call.rate
-    },
-  )
+  are_links_back = later.links.capacities == first.links.capacities
+  proof_only(not are_links_back or has_same_rates(first.links, later.links))
+}
+
+spec fn has_same_rates(first: Links, later: Links) -> Bool {
+  first.calls.size == later.calls.size and every at, call in first.calls {
+    later.calls[at].id == call.id and later.calls[at].rate == call.rate
+  }
 }
 
 // Once the links are back, what a call lacks of its old rate is free at both of its ends.
@@ -70,15 +101,4 @@ spec fn is_faded_from(first: Links, later: Links) -> Bool {
 spec fn carries_no_more(first: Links, later: Links) -> Bool {
   first.capacities.size == later.capacities.size
     and every link, capacity in later.capacities { capacity <= first.capacities[link] }
-}
-
-proof fn no_surplus_is_limit(links: Links, call: calls.Call) {
-  spec request = call.request
-
-  claim if min(
-    links.surplus(request.from, request.priority),
-    links.surplus(request.to, request.priority),
-  ) <= 0 {
-    growing.is_at_limit(links.capacities, links.calls, call)
-  }
 }

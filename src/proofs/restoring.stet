@@ -52,7 +52,7 @@ pub proof fn stays_blocked(before: Links, after: Links, lowest: Int) {
 
 // ## Why a step ends
 
-// The number of suspended calls of one rank. At the lower rank of each priority, it also falls as
+// The number of suspended calls of one rank. At the waiting rank of each priority, it also falls as
 // that priority's firm calls speed up.
 spec fn still_lacking(links: Links, level: Int) -> Int {
   claim result >= 0
@@ -62,16 +62,17 @@ spec fn still_lacking(links: Links, level: Int) -> Int {
       return if call.rate == 0 { 1 } else { 0 }
     }
 
-    if 2 * call.request.priority != level { return 0 }
+    if waiting_rank(call.request.priority) != level { return 0 }
     call.request.preferred - if call.is_firm { call.rate } else { 0 }
   })
 }
 
 // This rank is better off, and no higher one is worse off.
 spec fn has_advanced(before: Links, after: Links, level: Int) -> Bool {
-  still_lacking(after, level) < still_lacking(before, level) and every higher in level..=top_rank {
-    still_lacking(after, higher) <= still_lacking(before, higher)
-  }
+  still_lacking(after, level) < still_lacking(before, level)
+    and every higher in level..=running_rank(top_priority) {
+      still_lacking(after, higher) <= still_lacking(before, higher)
+    }
 }
 
 proof fn one_more_runs(before: Links, after: Links, at: Size) {
@@ -85,5 +86,5 @@ proof fn firm_call_gains(before: Links, after: Links, at: Size) {
   require is_undisturbed(before, after, before.calls[at].request.priority)
   require before.calls[at].previous_rate > 0
   require after.calls[at].is_firm and after.calls[at].rate > before.calls[at].rate
-  claim has_advanced(before, after, 2 * before.calls[at].request.priority)
+  claim has_advanced(before, after, waiting_rank(before.calls[at].request.priority))
 }
