@@ -123,7 +123,7 @@ pub fn name_fade(links: Links, link: SiteId, edit blames: List<Blame>) {
   claim explain_losses(links, blames)
 
   for priority in 1..top_priority + 1 {
-    kept = add_up(links, (call, _) => {
+    kept = links.add_up((call, _) => {
       if call.has_started() or call.request.priority < priority { return 0 }
       min(call.rate, call.request.minimum)
     })
@@ -195,16 +195,16 @@ fn pressures_on(links: Links, priority: Priority) -> List<Pressure> {
   claim every link, pressure in result { pressure.describes(links, link, priority) }
 
   displacers = find_displacers(links, priority)
-  held = add_up(links, (call, _) => call.previous_rate)
+  held = links.add_up((call, _) => call.previous_rate)
   var leeways = List<Urgency>.filled_by(links.capacities.size, link => match displacers[link] {
     some(at) => links.calls[at].request.priority
     none => if held[link] > links.capacities[link] { fade_priority } else { priority }
   })
 
   limit_leeways(links, priority, edit leeways)
-  kept = add_up(links, (call, link) => kept_rate(call, priority, leeways[link]))
-  fair = add_up(links, (call, _) => fair_rate(call, priority))
-  wanted = add_up(links, (call, _) => wanted_rate(call, priority))
+  kept = links.add_up((call, link) => kept_rate(call, priority, leeways[link]))
+  fair = links.add_up((call, _) => fair_rate(call, priority))
+  wanted = links.add_up((call, _) => wanted_rate(call, priority))
   List.filled_by(links.capacities.size, link => Pressure {
     displacer: displacers[link],
     leeway: leeways[link],
@@ -254,22 +254,6 @@ fn is_named_over(links: Links, at: Size, rival: Size?) -> Bool {
   other = rival else return true
   (mine, theirs) = (links.calls[at].request.priority, links.calls[other].request.priority)
   mine < theirs or (mine == theirs and at > other)
-}
-
-// Returns each link's total over the calls that cross it.
-pub fn add_up(links: Links, amount: fn(Call, SiteId) -> Rate) -> List<Int> {
-  claim result.size == links.capacities.size
-  claim every link, total in result {
-    total == links.calls.sum(call => if is_on(call, link) { amount(call, link) } else { 0 })
-  }
-
-  var totals = List.filled(links.capacities.size, 0)
-  for call in links.calls {
-    totals[call.request.from] += amount(call, call.request.from)
-    totals[call.request.to] += amount(call, call.request.to)
-  }
-
-  totals
 }
 
 // What a call keeps, even if that leaves one of this priority suspended.

@@ -45,7 +45,7 @@ pub fn Board.dial(edit self, id: CallId, request: Request) -> List<Change> {
 
   claim terminates
   claim never panics except [
-    blame.add_up,
+    Links.add_up,
     choosing.most_that_fit,
     choosing.Group.new,
     choosing.Group.count_within,
@@ -156,7 +156,7 @@ pub fn Board.end(edit self, ids: Set<CallId>) -> List<Change> {
 
   claim terminates
   claim never panics except [
-    blame.add_up,
+    Links.add_up,
     choosing.most_that_fit,
     choosing.Group.new,
     choosing.Group.count_within,
@@ -195,7 +195,7 @@ pub fn Board.set_capacity(edit self, link: SiteId, capacity: Rate) -> List<Chang
 
   claim terminates
   claim never panics except [
-    blame.add_up,
+    Links.add_up,
     choosing.most_that_fit,
     choosing.Group.new,
     choosing.Group.count_within,
@@ -243,7 +243,7 @@ pub fn Board.set_priority(edit self, at: Size, priority: Priority) -> List<Chang
 
   claim terminates
   claim never panics except [
-    blame.add_up,
+    Links.add_up,
     choosing.most_that_fit,
     choosing.Group.new,
     choosing.Group.count_within,

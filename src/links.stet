@@ -49,6 +49,22 @@ pub fn Links.used_on(self, link: SiteId) -> Int {
   @capacities[link] - @room_on(link)
 }
 
+// Returns each link's total over the calls that cross it.
+pub fn Links.add_up(self, amount: fn(Call, SiteId) -> Rate) -> List<Int> {
+  claim result.size == @capacities.size
+  claim every link, total in result {
+    total == @calls.sum(call => if fairness.is_on(call, link) { amount(call, link) } else { 0 })
+  }
+
+  var totals = List.filled(@capacities.size, 0)
+  for call in @calls {
+    totals[call.request.from] += amount(call, call.request.from)
+    totals[call.request.to] += amount(call, call.request.to)
+  }
+
+  totals
+}
+
 // The room that's free at both ends of a call.
 pub fn Links.free_room(self, request: Request) -> Int {
   require @reaches(request)

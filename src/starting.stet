@@ -119,7 +119,7 @@ fn share_afresh(edit links: Links, at: Size) {
     if call.request.priority < request.priority { call.previous_rate } else { 0 }
   })
 
-  wanted = blame.add_up(links, (call, _) => max(call.rate, call.previous_rate))
+  wanted = links.add_up((call, _) => max(call.rate, call.previous_rate))
   short = displacing.short_ends(request, link => wanted[link] > links.capacities[link])
   sharing.raise(edit links, needs, at)
   hand_out(edit links, needs, short)

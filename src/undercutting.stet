@@ -1,6 +1,5 @@
 // Slowing a call frees room at its far end too. A lesser call may resume there, and suspend the
 // very call that the slowing was meant to spare. This finds the calls that were slowed in vain.
-import ./blame { add_up }
 import ./calls { Call }
 import ./fairness { due_load, is_exposed, none_is_undercut, resumed_below }
 import ./links { Links }
@@ -52,7 +51,7 @@ fn find_exposed(links: Links, priority: Priority) -> List<Size> {
     if call.request.priority == priority and is_exposed(links, call.request) { result.has(at) }
   }
 
-  due = add_up(links, (call, _) => due_rate(call, priority))
+  due = links.add_up((call, _) => due_rate(call, priority))
   resumed = count_rivals(links, priority)
   var found = List<Size>()
   for next, call in links.calls {
@@ -72,7 +71,7 @@ fn count_rivals(links: Links, priority: Priority) -> List<Int> {
   claim result.size == links.capacities.size
   claim every link, count in result { count == resumed_below(links.calls, link, priority) }
 
-  add_up(links, (call, _) => if is_rival(call, priority) { 1 } else { 0 })
+  links.add_up((call, _) => if is_rival(call, priority) { 1 } else { 0 })
 }
 
 fn is_rival(call: Call, priority: Priority) -> Bool {
