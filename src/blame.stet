@@ -115,32 +115,6 @@ pub fn assign(links: Links) -> List<Blame> {
   blames
 }
 
-// A call that wouldn't fit on a faded link even if nobody had resumed hasn't given way to those who
-// did, so this names the link in their place.
-pub fn name_fade(links: Links, link: SiteId, edit blames: List<Blame>) {
-  require link < links.capacities.size and blames.size == links.calls.size
-  proved require explain_losses(links, blames) and has_faded(links, link)
-  claim explain_losses(links, blames)
-
-  for priority in 1..top_priority + 1 {
-    kept = links.add_up((call, _) => {
-      if call.has_started() or call.request.priority < priority { return 0 }
-      min(call.rate, call.request.minimum)
-    })
-
-    prove kept[link] <= kept_load(links.calls, link, priority, fade_priority)
-    for next, call in links.calls {
-      request = call.request
-      if request.priority != priority or not request.crosses(link) { continue }
-      if call.has_lost()
-          and call.rate == 0
-          and kept[link] > links.capacities[link] - request.minimum {
-        blames[next] = :faded(link)
-      }
-    }
-  }
-}
-
 // What the calls of one priority are up against on one link.
 data Pressure {
   // The least urgent of the more urgent calls that have started here, and the newest of those.
@@ -154,6 +128,9 @@ data Pressure {
   free_room: Int,
   fair_room: Int,  // with lesser calls slowed, and only more urgent ones started
   shortfall: Int,  // what the more urgent calls lacked, once the lesser ones were slowed
+
+  // If the link has faded, what that alone would leave for a call that this step suspended.
+  room_after_fade: Int?,
 }
 
 spec fn Pressure.describes(self, links: Links, link: Int, priority: Int) -> Bool {
@@ -173,6 +150,10 @@ spec fn Pressure.describes(self, links: Links, link: Int, priority: Int) -> Bool
     )
     and @room_by_slowing == capacity(links, link) - kept_load(links.calls, link, priority, @leeway)
     and @shortfall == wanted_load(links.calls, link, priority) - capacity(links, link)
+    and if @room_after_fade is some(room) {
+      has_faded(links, link)
+        and room >= capacity(links, link) - kept_load(links.calls, link, priority, fade_priority)
+    }
 }
 
 // Of the first `count` calls, `found` is the least urgent that presses on the link.
@@ -212,7 +193,25 @@ fn pressures_on(links: Links, priority: Priority) -> List<Pressure> {
     free_room: links.room_on(link),
     fair_room: links.capacities[link] - fair[link],
     shortfall: wanted[link] - links.capacities[link],
+    room_after_fade: if held[link] > links.capacities[link] {
+      room_if_none_resumed(links, link, priority)
+    } else {
+      none
+    },
   })
+}
+
+// The room on a link if every call were at its minimum, lesser ones gave way, and none had resumed.
+fn room_if_none_resumed(links: Links, link: SiteId, priority: Priority) -> Int {
+  require link < links.capacities.size
+  claim result >= capacity(links, link) - kept_load(links.calls, link, priority, fade_priority)
+
+  minimums = links.add_up((call, _) => {
+    if call.has_started() or call.request.priority < priority { return 0 }
+    min(call.rate, call.request.minimum)
+  })
+
+  links.capacities[link] - minimums[link]
 }
 
 fn limit_leeways(links: Links, priority: Priority, edit leeways: List<Urgency>) {
@@ -290,27 +289,47 @@ fn blame_for(links: Links, call: Call, from: Pressure, to: Pressure) -> Blame {
 
   proof only_a_start_is_short(links, call, call.request.from)  // The cause may be at this end,
   proof only_a_start_is_short(links, call, call.request.to)    // or at the other.
-  (first, second) = (from.strength(call), to.strength(call))
-  if first > 0
-      and from.displacer is some(at)
-      and (first > second or (first == second and is_named_over(links, at, to.displacer))) {
-    return :displaced_by(at)
+
+  // Such a call hasn't given way to those that resumed.
+  if from.is_fade_enough(call) { return :faded(call.request.from) }
+  if to.is_fade_enough(call) { return :faded(call.request.to) }
+
+  (at_from, at_to) = (from.shortage(call), to.shortage(call))
+  if at_from is :not_short and at_to is :not_short {
+    return :needless(Leeway { from: from.leeway, to: to.leeway })
   }
 
-  if second > 0 and second >= first and to.displacer is some(at) { return :displaced_by(at) }
+  is_from_named = if at_from == at_to {
+    from.displacer is some(at) and is_named_over(links, at, to.displacer)
+  } else {
+    Int(at_from) > Int(at_to)
+  }
 
-  // A link that's short with no displacer has faded.
-  if first > second { return :faded(call.request.from) }
-  if second > 0 { return :faded(call.request.to) }
-  :needless(Leeway { from: from.leeway, to: to.leeway })
+  if is_from_named { cause_on(call.request.from, from) } else { cause_on(call.request.to, to) }
 }
 
-// How well this link explains a call's loss, or 0 if it doesn't.
-fn Pressure.strength(self, call: Call) -> Int {
+// Whether a suspended call wouldn't fit on a faded link even if nobody had resumed.
+fn Pressure.is_fade_enough(self, call: Call) -> Bool {
+  not call.is_running() and @room_after_fade is some(room) and room < call.request.minimum
+}
+
+// How well a link explains a call's loss, from worst to best.
+type Shortage =
+  | not_short    // It doesn't lack enough to explain the loss.
+  | short        // It does. For a suspended call, there's no more to say.
+  | full         // It also has no free room, so a slowed call can't speed up.
+  | full_anyway  // It would have none even with lesser calls slowed, and only urgent ones started.
+
+fn Pressure.shortage(self, call: Call) -> Shortage {
   if not call.is_running() {
-    return if @room_by_slowing < call.request.minimum { 1 } else { 0 }
+    return if @room_by_slowing < call.request.minimum { :short } else { :not_short }
   }
 
-  if @shortfall < call.previous_rate - call.rate { return 0 }
-  if @fair_room == 0 { 3 } else if @free_room == 0 { 2 } else { 1 }
+  if @shortfall < call.previous_rate - call.rate { return :not_short }
+  if @fair_room == 0 { :full_anyway } else if @free_room == 0 { :full } else { :short }
+}
+
+// A link that's short with no displacer has faded.
+fn cause_on(link: SiteId, pressure: Pressure) -> Blame {
+  if pressure.displacer is some(at) { :displaced_by(at) } else { :faded(link) }
 }

@@ -220,9 +220,8 @@ pub fn Board.set_capacity(edit self, link: SiteId, capacity: Rate) -> List<Chang
   }
 
   has_risen = capacity > @links.capacities[link]
-  has_faded = capacity < @links.used_on(link)
   @links.begin_step()
-  if has_faded {
+  if capacity < @links.used_on(link) {
     starting.fade(edit @links, link, capacity)
   } else {
     @links.set_capacity(link, capacity)
@@ -231,8 +230,7 @@ pub fn Board.set_capacity(edit self, link: SiteId, capacity: Rate) -> List<Chang
 
   prove same_best_rates(before.calls, @links.calls)
   proof stay_at_limit(@links.capacities, before.calls, @links.calls)
-  var blames = give_out_room(edit @links)
-  if has_faded { blame.name_fade(@links, link, edit blames) }
+  blames = give_out_room(edit @links)
   changes.report(@links, blames, blames.size)
 }
 
