@@ -2,7 +2,7 @@
 // resume, and then slowed ones speed up.
 part proofs/restoring
 
-import ./blame { Blame, Leeway, explain_losses }
+import ./blame { Blame, explain_losses }
 import ./calls { Call, restored_rate, same_calls }
 import ./displacing { can_place }
 import ./fairness {
@@ -10,7 +10,9 @@ import ./fairness {
   running_rank, still_run, waiting_rank, were_only_raised,
 }
 import ./links { Links }
+import ./pressures { Pressures }
 import ./sharing { hand_out, is_stuck }
+import ./sparing { next_to_spare, none_to_spare }
 import ./starting { spare, take_rates_back, start }
 import ./undercutting { find_clash }
 import ./units { Priority, Rate, fade_priority, top_priority }
@@ -101,18 +103,20 @@ fn decide_who_runs(edit links: Links, ceiling: Int) -> List<Blame> {
       still_lacking(links, waiting_rank(1)),
     )
 
-    blames = blame.assign(links)
-    if not make_next_move(edit links, blames, ceiling) { return blames }
+    measured = Pressures(links)
+    if not make_next_move(edit links, measured, ceiling) {
+      blames = blame.assign(links, measured)
+      proof displaced_are_blocked(links, blames)
+      return blames
+    }
   }
 }
 
 // The most urgent call goes first, and among equals one that was running. Undercutting is judged
 // last, so that slowing comes first in every step that ends without it. Returns false if there's
 // nothing left to do.
-fn make_next_move(edit links: Links, blames: [Blame], ceiling: Int) -> Bool {
-  proved require is_between_moves(links)
-    and is_decided(links, ceiling)
-    and blame.are_right(links, blames)
+fn make_next_move(edit links: Links, measured: Pressures, ceiling: Int) -> Bool {
+  proved require is_between_moves(links) and is_decided(links, ceiling) and measured.describe(links)
   claim is_between_moves(links) and is_decided(links, ceiling)
   claim is_undisturbed(old links, links, ceiling)
   claim if is_quiet(old links) { not result }
@@ -124,13 +128,13 @@ fn make_next_move(edit links: Links, blames: [Blame], ceiling: Int) -> Bool {
 
   claim if not result {
     identical(links, old links)
-      and none_can_start(links, 1)
-      and explain_losses(links, blames)
+      and none_to_spare(links, measured)
       and none_is_undercut(links)
+      and every call in links.calls { not is_ready(links, call) }
   }
 
   waiting = highest_that_can_start(links, ceiling)
-  if next_to_spare(links, blames) is some((at, leeway))
+  if next_to_spare(links, measured) is some((at, leeway))
       and links.calls[at].request.priority >= (waiting else 1) {
     spare(edit links, at, leeway)
     proof one_more_runs(old links, links, at)
@@ -143,35 +147,10 @@ fn make_next_move(edit links: Links, blames: [Blame], ceiling: Int) -> Bool {
     proof firm_call_gains(old links, links, clash.at)
     proof stays_decided(old links, links, ceiling)
   } else {
-    proof displaced_are_blocked(links, blames)
     return false
   }
 
   true
-}
-
-// The most urgent goes first, and then the smallest, which leaves the most room for the others.
-fn next_to_spare(links: Links, blames: [Blame]) -> (Size, Leeway)? {
-  require blames.size == links.calls.size
-  claim if result is some((at, leeway)) { at < blames.size and blames[at] == :needless(leeway) }
-  claim if result is none {
-    every each in blames { each is not :needless(_) }
-  }
-
-  var needless = List<(Size, Leeway)>()
-  for next, each in blames {
-    invariant every pair in needless {
-      pair.0 < blames.size and blames[pair.0] == :needless(pair.1)
-    }
-
-    invariant if needless.is_empty() {
-      every at in 0..next { blames[at] is not :needless(_) }
-    }
-
-    if each is :needless(leeway) { needless.push((next, leeway)) }
-  }
-
-  needless.min_by(((at, _)) => (-links.calls[at].request.priority, links.calls[at].request.minimum))
 }
 
 fn can_start(links: Links, call: Call) -> Bool {

@@ -2,7 +2,6 @@
 // that an earlier move suspended, and restoring one that was slowed in vain.
 part proofs/starting
 
-import ./blame { Leeway }
 import ./calls { Call, gap_in_sums, load, same_firm_calls, share, two_gaps_in_sums }
 import ./displacing { can_place, place, slowed_load, slowed_share }
 import ./fairness {
@@ -11,7 +10,9 @@ import ./fairness {
   wanted_load, wanted_share,
 }
 import ./links { Links }
+import ./pressures
 import ./sharing { hand_out, hand_out_at, is_stuck }
+import ./sparing { Leeway, is_needless }
 import ./undercutting { Clash }
 import ./units { Priority, Rate, SiteId, Urgency, fade_priority, top_priority }
 
@@ -52,7 +53,7 @@ pub fn start(edit links: Links, at: Size) {
 // Puts back a call that this step needn't have suspended.
 pub fn spare(edit links: Links, at: Size, leeway: Leeway) {
   require at < links.calls.size
-  proved require is_between_moves(links) and blame.is_needless(links, links.calls[at], leeway)
+  proved require is_between_moves(links) and is_needless(links, links.calls[at], leeway)
   spec priority = old links.calls[at].request.priority
 
   claim is_between_moves(links) and links.calls[at].rate > 0
@@ -158,7 +159,12 @@ fn slow_for(edit links: Links, at: Size, link: SiteId, leeway: Urgency) {
   proved require is_modest(links) and is_accounted_for(links, links.calls[at].request.priority + 1)
   proved require none_started_on(links, link, max(leeway, links.calls[at].request.priority + 1))
   proved require could_keep(links, links.calls[at], link, leeway)
-  proved require blame.stops_at_firm(links.calls, link, links.calls[at].request.priority, leeway)
+  proved require pressures.stops_at_firm(
+    links.calls,
+    link,
+    links.calls[at].request.priority,
+    leeway,
+  )
   spec spared = old links.calls[at]
 
   claim were_only_slowed(old links, links, leeway)
