@@ -25,7 +25,7 @@ pub shared port Shared = SharedState<Exchange>
 type Conversation {
   dialer: CallerId,
   to: SiteId,
-  changes_by_dial: Size,  // how many other calls its dial changed
+  rates_altered_by_dial: Size,
   rings_until: MonotonicTime,
   answerer: CallerId? = none,
   dialer_meter: Meter,
@@ -154,14 +154,14 @@ fn Exchange.dial(edit self, edit tx: Tx, caller: CallerId, dial: Dial, now: Mono
   }
 
   if @notice_counts.holds_back(@board.links, request, now) { fail Refusal.too_fast }
-  @quotas.spend(request, @board.links.calls, now)
+  @quotas.check_dial(request, @board.links.calls, now)
   changed = @board.edit_value(next => next.dial(id, request)) catch _ { fail Refusal.busy }
-  @quotas.count_changes(request, changed.size, now)
+  @quotas.count_dial(request, changed.size, now)
   @last_call = id
   @conversations.put(id, Conversation {
     dialer: caller,
     to,
-    changes_by_dial: changed.size,
+    rates_altered_by_dial: changed.size,
     rings_until: now + ring_time,
     dialer_meter: Meter(now),
     answerer_meter: Meter(now),
@@ -253,28 +253,36 @@ fn Exchange.set_priority(
 
   claim if fails { identical(self, old self) }
 
-  @check_party(caller, id)
-  call = @call(id).with_priority(priority)
-  request = call.request
-  if caller != @conversations.at(id).dialer { fail Refusal.not_allowed }
-  if priority > @sites[request.from].max_priority { fail Refusal.not_allowed }
-  if priority == @call(id).request.priority { return }
-  quotas.check_call_count(request, @board.links.calls)
-
-  // It's judged at its new priority, so a call that's lowered isn't held back for its own sake.
+  @check_may_set_priority(caller, id, priority)
   at = @position(id)
-  var proposed = copy @board.links
-  proposed.set_priority(at, priority)
-  if @notice_counts.holds_back(proposed, request, now) { fail Refusal.too_fast }
-
-  // This pace protects the history, so a change that adds nothing to it needn't wait.
-  if restoring.can_any_resume(proposed) { @quotas.check_rates(request, now) }
-  @quotas.spend_change(request, now)
+  if priority == @board.links.calls[at].request.priority { return }
+  call = @board.links.calls[at].with_priority(priority)
+  @check_priority_limits(at, call.request, now)
 
   changed = @board.edit_value(next => next.set_priority(at, priority))
-  @quotas.count_changes(request, changed.size, now, paid: 0)
-  @notify(edit tx, @parties(id), notices.priority(call), request, now)
-  @announce(edit tx, changed, request, now)
+  @quotas.count_priority_change(call.request, changed.size, now)
+  @notify(edit tx, @parties(id), notices.priority(call), call.request, now)
+  @announce(edit tx, changed, call.request, now)
+}
+
+fn Exchange.check_may_set_priority(self, caller: CallerId, id: CallId, priority: Priority) {
+  @check_party(caller, id)
+  if caller != @conversations.at(id).dialer { fail Refusal.not_allowed }
+  if priority > @sites[@call(id).request.from].max_priority { fail Refusal.not_allowed }
+}
+
+// Refuses to give call `at` this request's priority, if its site is at one of its limits there.
+fn Exchange.check_priority_limits(self, at: Size, request: Request, now: MonotonicTime) {
+  quotas.check_call_count(request, @board.links.calls)
+
+  // This copy shows whether the step would alter any rate. It also keeps a call that's lowered from
+  // being held back for its own sake.
+  var proposed = copy @board.links
+  proposed.set_priority(at, request.priority)
+  if @notice_counts.holds_back(proposed, request, now) { fail Refusal.too_fast }
+
+  would_alter_rates = restoring.can_any_resume(proposed)
+  @quotas.check_priority_change(request, would_alter_rates, now)
 }
 
 fn Exchange.hang_up(edit self, edit tx: Tx, caller: CallerId, id: CallId, now: MonotonicTime) {
@@ -300,7 +308,7 @@ fn Exchange.end_calls(edit self, edit tx: Tx, ids: [CallId], ending: Ending, now
   ended = @board.links.calls.filter(call => id_set.has(call.id))
 
   // Most of what an ending changes is what its dial displaced.
-  cause = ended.max_by(call => @conversations.at(call.id).changes_by_dial)
+  cause = ended.max_by(call => @conversations.at(call.id).rates_altered_by_dial)
     else panic("every conversation has a call")
 
   for call in ended {

@@ -9,23 +9,32 @@ import ./units { Priority, SiteId }
 
 const max_calls = 256
 
-// The pace is counted in changes to other calls, since each has to be announced and saved. Every
-// dial counts as at least this many.
+// Each rate that a step alters has to be announced and saved, so this pace is counted in altered
+// rates. Every dial counts as at least `dial_cost` of them.
 const dial_cost = 32
-const pace = BucketLimit { n: 5 * dial_cost, per: 1s, burst: max_calls * dial_cost }
+const rate_pace = BucketLimit { n: 5 * dial_cost, per: 1s, burst: max_calls * dial_cost }
 
 // Even a change of priority that alters no rate sends a notice, so they're also counted one by one.
-const change_pace = BucketLimit { n: 5, per: 1s, burst: 256 }
+const priority_pace = BucketLimit { n: 5, per: 1s, burst: 256 }
 
-// Each rate that's altered comes out of the first two. A change of priority is judged by the last
-// two, so that dials that disturbed nobody don't hold it back.
-type Allowance { for_dials: Bucket, for_rates: Bucket, for_changes: Bucket }
+// What one site has left at one priority.
+type Allowance {
+  // This holds back dials. It's used up by dials, and by the rates that changes of priority alter.
+  dials: Bucket,
+
+  // This holds back a change of priority that would alter a rate. Only altered rates use it up, so
+  // dials that disturbed nobody don't count.
+  altered_rates: Bucket,
+
+  // This holds back any change of priority, and each uses up one.
+  priority_changes: Bucket,
+}
 
 fn Allowance.new(now: MonotonicTime) -> Allowance {
   Allowance {
-    for_dials: Bucket.full(pace, now),
-    for_rates: Bucket.full(pace, now),
-    for_changes: Bucket.full(change_pace, now),
+    dials: Bucket.full(rate_pace, now),
+    altered_rates: Bucket.full(rate_pace, now),
+    priority_changes: Bucket.full(priority_pace, now),
   }
 }
 
@@ -35,56 +44,60 @@ pub fn Quotas.new() -> Quotas { Quotas {} }
 
 pub fn Quotas.visit_tables(edit self, edit visitor: Visitor) { @allowances.visit(edit visitor) }
 
+fn key(request: Request) -> (SiteId, Priority) { (request.from, request.priority) }
+
+// A site never goes into debt, so however many rates it has altered, it waits no longer than usual.
+fn use_up(edit bucket: Bucket, pace: BucketLimit, amount: Int, now: MonotonicTime) {
+  taken = min(amount, bucket.remaining(pace, now))
+  if taken <= 0 { return }
+  _ = bucket.try_take_many(pace, now, taken) catch _ { panic("what remains fits in a burst") }
+}
+
 // Refuses one more call if its site has too many in progress at its priority.
 pub fn check_call_count(request: Request, in_progress: [Call]) {
-  key = (request.from, request.priority)
-  if in_progress.count(call => (call.request.from, call.request.priority) == key) >= max_calls {
+  if in_progress.count(call => key(call.request) == key(request)) >= max_calls {
     fail Refusal.too_many_calls
   }
 }
 
-// Counts a new call beside those in progress, or refuses it.
-pub fn Quotas.spend(edit self, request: Request, in_progress: [Call], now: MonotonicTime) {
+// ## Dials
+
+pub fn Quotas.check_dial(self, request: Request, in_progress: [Call], now: MonotonicTime) {
   check_call_count(request, in_progress)
-  edit left = @allowances.get_or_insert((request.from, request.priority), Allowance(now))
-  check_remaining(left.for_dials, now)
-  use_up(edit left.for_dials, dial_cost, now)
+  left = @allowances.get(key(request)) else return
+  if left.dials.remaining(rate_pace, now) < dial_cost { fail Refusal.too_fast }
 }
 
-// Refuses a change of priority that would alter rates, if its site has altered too many.
-pub fn Quotas.check_rates(self, request: Request, now: MonotonicTime) {
-  left = @allowances.get((request.from, request.priority)) else return
-  check_remaining(left.for_rates, now)
+pub fn Quotas.count_dial(edit self, request: Request, altered_rates: Size, now: MonotonicTime) {
+  edit left = @allowances.get_or_insert(key(request), Allowance(now))
+  use_up(edit left.dials, rate_pace, max(altered_rates, dial_cost), now)
+  use_up(edit left.altered_rates, rate_pace, altered_rates, now)
 }
 
-// Counts a change to this request's priority, or refuses it.
-pub fn Quotas.spend_change(edit self, request: Request, now: MonotonicTime) {
-  key = (request.from, request.priority)
-  var left = @allowances.get(key) else Allowance(now)
-  if left.for_changes.try_take(change_pace, now) is not :allowed { fail Refusal.too_fast }
-  @allowances.put(key, left)
+// ## Changes of priority
+
+// `request` has the new priority.
+pub fn Quotas.check_priority_change(
+  self,
+  request: Request,
+  would_alter_rates: Bool,
+  now: MonotonicTime,
+) {
+  left = @allowances.get(key(request)) else return
+  if left.priority_changes.remaining(priority_pace, now) < 1 { fail Refusal.too_fast }
+  if would_alter_rates and left.altered_rates.remaining(rate_pace, now) < dial_cost {
+    fail Refusal.too_fast
+  }
 }
 
-// Counts the rates that a step has altered, of which `spend` has counted `paid`. A site never goes
-// into debt, so however many calls it has displaced, this pace makes it wait no longer than usual.
-pub fn Quotas.count_changes(
+pub fn Quotas.count_priority_change(
   edit self,
   request: Request,
-  count: Size,
+  altered_rates: Size,
   now: MonotonicTime,
-  paid: Size = dial_cost,
 ) {
-  edit left = @allowances.get_or_insert((request.from, request.priority), Allowance(now))
-  use_up(edit left.for_dials, count - paid, now)
-  use_up(edit left.for_rates, count, now)
-}
-
-fn check_remaining(bucket: Bucket, now: MonotonicTime) {
-  if bucket.remaining(pace, now) < dial_cost { fail Refusal.too_fast }
-}
-
-fn use_up(edit bucket: Bucket, amount: Int, now: MonotonicTime) {
-  taken = min(amount, bucket.remaining(pace, now))
-  if taken <= 0 { return }
-  _ = bucket.try_take_many(pace, now, taken) catch _ { panic("what remains fits in a burst") }
+  edit left = @allowances.get_or_insert(key(request), Allowance(now))
+  use_up(edit left.dials, rate_pace, altered_rates, now)
+  use_up(edit left.altered_rates, rate_pace, altered_rates, now)
+  use_up(edit left.priority_changes, priority_pace, 1, now)
 }
