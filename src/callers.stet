@@ -1,4 +1,5 @@
-// The callers who are signed in, and the lines that each has yet to be sent.
+// The callers who are signed in, with their sockets and the lines that each has yet to be sent.
+import net
 import shared_state { Queue, Table, Tx, Visitor }
 import tasks
 import ./units { Priority, SiteId, top_priority }
@@ -18,6 +19,7 @@ data Speech { priority: Priority, size: Int, end: Int }
 
 type Caller {
   site: SiteId,
+  socket: net.ConnKey?,  // none only in tests that have no network
   outbox: Queue<Text> = Queue(),
   notice_size: Int = 0,  // the outbox's bytes, apart from speech
   total_size: Int = 0,   // all the bytes that have ever been put in the outbox
@@ -54,25 +56,31 @@ pub fn Callers.visit_tables(edit self, edit visitor: Visitor) {
 }
 
 // Returns none if the site has too many callers already.
-pub fn Callers.join(edit self, site: SiteId) -> CallerId? {
+pub fn Callers.join(edit self, site: SiteId, socket: net.ConnKey?) -> CallerId? {
   edit present = @by_site.get_or_insert(site, [])
   if present.size >= max_callers_per_site { return none }
   @joined += 1
   id = CallerId(@joined)
   present.push(id)
-  @by_id.put(id, Caller { site })
+  @by_id.put(id, Caller { site, socket })
   id
 }
 
+// Does nothing if they have already left. An id is never used again.
 pub fn Callers.leave(edit self, id: CallerId) {
   site = @by_id.get(id)?.site else return
   @by_site.at_to_edit(site).retain(other => other != id)
   @by_id.remove(id)
 }
 
+pub fn Callers.ids(self) -> List<CallerId> { @by_id.keys() }
+
 pub fn Callers.has(self, id: CallerId) -> Bool { @by_id.has(id) }
 
 pub fn Callers.site_of(self, id: CallerId) -> SiteId { @by_id.at(id).site }
+
+// Returns none if they have left.
+pub fn Callers.socket_of(self, id: CallerId) -> net.ConnKey? { @by_id.get(id)?.socket }
 
 pub fn Callers.at_site(self, site: SiteId) -> List<CallerId> { @by_site.get(site) else [] }
 
@@ -133,7 +141,9 @@ pub fn Callers.take_output(edit self, id: CallerId) -> Output {
   Output { text, is_last }
 }
 
-// Returns the outbox as far as its last line of speech.
+// Returns the outbox as far as its last line of speech, for a caller whose connection is ending.
+// Words that got OK have to arrive, in their turn. Later notices are dropped, since the caller can
+// no longer act on them, and megabytes of them could hold up the goodbye.
 pub fn Callers.take_last_words(edit self, id: CallerId) -> Text {
   caller = @by_id.at(id)
   last = caller.unheard.get(caller.unheard.size() - 1) else return ""

@@ -18,7 +18,7 @@ const max_write_size = 4 << 10
 fn received_on(socket: net.Conn) -> Int { Net.bytes_written(socket) - Net.unacked_bytes(socket) }
 
 fn socket_of(caller: CallerId) -> net.ConnId? {
-  key = try shared_state.read(Shared, state => copy state.sockets.get(caller))
+  key = try shared_state.read(Shared, state => state.callers.socket_of(caller))
   key.id()
 }
 
@@ -59,7 +59,7 @@ pub fn drop_stalled_callers() {
   while tasks.sleep(1s) is :woke {
     earlier = replace(edit first_seen, Map())
     now = Clock.monotonic()
-    for caller in shared_state.read(Shared, state => state.sockets.keys()) {
+    for caller in shared_state.read(Shared, state => state.callers.ids()) {
       socket = socket_of(caller) else continue
       if Net.unacked_bytes(socket) == 0 { continue }
 

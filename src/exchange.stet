@@ -36,7 +36,6 @@ pub type Exchange {
   sites: Frozen<List<Site>>,
   board: Frozen<Board>,  // frozen, so that only the commands that change it copy it
   pub callers: Callers = Callers(),
-  pub sockets: Table<CallerId, net.ConnKey> = Table(),
   conversations: Table<CallId, Conversation> = Table(),  // one for each call on the board
   quotas: Quotas = Quotas(),
   notice_counts: NoticeCounts = NoticeCounts(),
@@ -46,7 +45,6 @@ pub type Exchange {
 
 fn Exchange.visit_tables(edit self, edit visitor: Visitor) {
   @callers.visit_tables(edit visitor)
-  @sockets.visit(edit visitor)
   @conversations.visit(edit visitor)
   @quotas.visit_tables(edit visitor)
   @notice_counts.visit_tables(edit visitor)
@@ -81,9 +79,9 @@ fn Exchange.call(self, id: CallId) -> Call { @board.links.calls[@position(id)] }
 // ## Callers
 
 // Returns none if the site has too many callers already.
-pub fn Exchange.join(edit self, edit tx: Tx, site_name: Str) -> CallerId? {
+pub fn Exchange.join(edit self, edit tx: Tx, site_name: Str, socket: net.ConnKey?) -> CallerId? {
   site = @find_site(site_name) else panic("every token is a site's")
-  caller = try @callers.join(site)
+  caller = try @callers.join(site, socket)
   @callers.tell(edit tx, caller, "OK {site_name}")
   for call in @board.links.calls {
     if call.request.to == site and @conversations.at(call.id).answerer is none {
@@ -94,10 +92,10 @@ pub fn Exchange.join(edit self, edit tx: Tx, site_name: Str) -> CallerId? {
   caller
 }
 
+// Ends a caller's calls and forgets them. It's safe to repeat, since there's then nothing to end.
 pub fn Exchange.leave(edit self, edit tx: Tx, caller: CallerId, now: MonotonicTime) {
   theirs = @conversations.keys_where((_, each) => each.dialer == caller or each.answerer == caller)
   @callers.leave(caller)  // This comes first, so that no notice is counted as sent to them.
-  @sockets.remove(caller)
   @end_calls(edit tx, theirs, :disconnected, now)
 }
 

@@ -1,5 +1,5 @@
 // The rig for the tests in traffic/, which run commands on an exchange without a network. It's here
-// because only this file can see inside one.
+// because only this file can see inside one, as is the one test at its end.
 import sim
 import tasks
 import ./audit { Audit, Known, by_link }
@@ -53,7 +53,7 @@ pub fn Street.name(self, site: Size) -> Text { @state.sites[site].name }
 
 pub fn Street.sign_in(edit self, site: Size) -> CallerId {
   var tx = Tx.for_test()
-  @state.join(edit tx, @name(site)) else panic("the site is empty")
+  @state.join(edit tx, @name(site), socket: none) else panic("the site is empty")
 }
 
 pub fn Street.drop_and_sign_in(edit self, site: Size) {
@@ -268,4 +268,18 @@ pub fn Street.let_ring(edit self, time: Duration) {
   var tx = Tx.for_test()
   @state.end_unanswered(edit tx, Clock.monotonic())
   @finish_step()
+}
+
+// ## Leaving
+
+test "leaving a second time disturbs nobody" {
+  var street = Street([8, 8]), tx = Tx.for_test()
+  gone = street.phones[a]
+  street.dial((a, b, 1, 8, 8))
+  street.reconnect(a)
+  street.dial((a, b, 1, 8, 8))
+
+  street.state.leave(edit tx, gone, Clock.monotonic())
+  expect street.receive(a).is_empty() and street.receive(b).is_empty()
+  expect street.board_calls().size == 1 and street.state.callers.at_site(a) == [street.phones[a]]
 }

@@ -38,10 +38,9 @@ fn leave(caller: CallerId) {
 
 pub fn handle_connection(edit connection: listener.Connection, tokens: config.Tokens) {
   site = sign_in(edit connection, tokens) else return
-  joined = shared_state.change(Shared, (state, tx) => state.join(edit tx, site))
-  presence = Presence { caller: joined else return connection.send("BYE full\n") }
   socket = connection.socket.key()
-  shared_state.change(Shared, (state, _) => state.sockets.put(presence.caller, socket))
+  joined = shared_state.change(Shared, (state, tx) => state.join(edit tx, site, socket))
+  presence = Presence { caller: joined else return connection.send("BYE full\n") }
   serve_caller(edit connection, presence.caller) catch reason {
     if reason is not :aborted { send_last_words(edit connection, presence.caller) }
     fail reason
@@ -49,7 +48,8 @@ pub fn handle_connection(edit connection: listener.Connection, tokens: config.To
 }
 
 // Words may have been accepted while the last read was waiting. The caller leaves before this
-// waits again, so that no more can be.
+// waits again, so that no more can be. Their Presence will call `leave` too, which is safe to
+// repeat.
 fn send_last_words(edit connection: listener.Connection, caller: CallerId) {
   text = shared_state.change(Shared, (state, _) => state.callers.take_last_words(caller))
   leave(caller)
