@@ -62,7 +62,7 @@ fn blame_for(links: Links, call: Call, from: Pressure, to: Pressure) -> Blame {
   proof only_a_start_is_short(links, call, call.request.from)  // The cause may be at this end,
   proof only_a_start_is_short(links, call, call.request.to)    // or at the other.
 
-  // Such a call hasn't given way to those that resumed.
+  // If a fade alone is enough to suspend the call, it hasn't given way to those that resumed.
   if is_fade_enough(call, from) { return :faded(call.request.from) }
   if is_fade_enough(call, to) { return :faded(call.request.to) }
 

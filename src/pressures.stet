@@ -31,20 +31,23 @@ pub fn Pressures.new(links: Links) -> Pressures {
   proved require is_modest(links)
   claim result.describe(links)
 
-  var measured = Pressures { by_priority: [List<Pressure>(); top_priority] }
-  for priority in 1..top_priority + 1 {
-    invariant every call in links.calls {
-      if call.has_lost() and call.request.priority < priority {
-        measured.describe_call(links, call)
-      }
+  var by_priority = [List<Pressure>(); top_priority]
+  for next, call in links.calls {
+    invariant every level, by_link in by_priority {
+      by_link.is_empty() or are_pressures_on(links, level + 1, by_link)
     }
 
-    if links.calls.any(call => call.has_lost() and call.request.priority == priority) {
-      measured.by_priority[priority - 1] = pressures_on(links, priority)
+    invariant every earlier in links.calls[..next] {
+      if earlier.has_lost() { not by_priority[earlier.request.priority - 1].is_empty() }
+    }
+
+    priority = call.request.priority
+    if call.has_lost() and by_priority[priority - 1].is_empty() {
+      by_priority[priority - 1] = pressures_on(links, priority)
     }
   }
 
-  measured
+  Pressures { by_priority }
 }
 
 // Returns the pressure on a call at its dialer's end, and then at the other.
@@ -57,8 +60,7 @@ pub fn Pressures.at_ends(self, call: Call) -> (Pressure, Pressure) {
 
 fn pressures_on(links: Links, priority: Priority) -> List<Pressure> {
   proved require is_modest(links)
-  claim result.size == links.capacities.size
-  claim every link, pressure in result { pressure.describes(links, link, priority) }
+  claim are_pressures_on(links, priority, result)
 
   displacers = find_displacers(links, priority)
   held = links.add_up((call, _) => call.previous_rate)
@@ -179,6 +181,11 @@ pub spec fn Pressures.describe_call(self, links: Links, call: Call) -> Bool {
 
 pub spec fn Pressures.cover(self, call: Call) -> Bool {
   max(call.request.from, call.request.to) < @by_priority[call.request.priority - 1].size
+}
+
+spec fn are_pressures_on(links: Links, priority: Int, by_link: [Pressure]) -> Bool {
+  by_link.size == links.capacities.size
+    and every link, pressure in by_link { pressure.describes(links, link, priority) }
 }
 
 pub spec fn Pressure.describes(self, links: Links, link: Int, priority: Int) -> Bool {

@@ -10,7 +10,7 @@ import ./fairness {
   wanted_load, wanted_share,
 }
 import ./links { Links }
-import ./pressures
+import ./pressures { stops_at_firm }
 import ./sharing { hand_out, hand_out_at, is_stuck }
 import ./sparing { Leeway, is_needless }
 import ./undercutting { Clash }
@@ -159,12 +159,7 @@ fn slow_for(edit links: Links, at: Size, link: SiteId, leeway: Urgency) {
   proved require is_modest(links) and is_accounted_for(links, links.calls[at].request.priority + 1)
   proved require none_started_on(links, link, max(leeway, links.calls[at].request.priority + 1))
   proved require could_keep(links, links.calls[at], link, leeway)
-  proved require pressures.stops_at_firm(
-    links.calls,
-    link,
-    links.calls[at].request.priority,
-    leeway,
-  )
+  proved require stops_at_firm(links.calls, link, links.calls[at].request.priority, leeway)
   spec spared = old links.calls[at]
 
   claim were_only_slowed(old links, links, leeway)
