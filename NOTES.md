@@ -36,6 +36,7 @@ They hold for the net effect of each *step*: a dial, a hang-up, or a change of c
 - **Which cause is named.** If two calls that start in one step both leave a third short, the less urgent is named, and among equals the newer. If a fall in capacity and a call that resumes both do, a suspended call is told `BY LINK` if it wouldn't fit on that link even had nobody resumed. Otherwise the resuming call is named.
 - **Signing in late.** A caller who signs in while a call is ringing gets its `RING` with the rate that it has then, which is 0 if it's suspended.
 - **Which refusal.** A `PRIORITY` with several faults gets the first of `syntax`, `bad_priority`, `no_such_call`, `not_allowed`, `too_many_calls` and `too_fast`. A `CAPACITY` gets the first of `syntax`, `not_allowed`, `no_such_site` and `bad_rate`. A `DIAL` gets any other refusal before `too_fast`, `too_many_calls` or `busy`. A number too large for 64 bits is malformed.
+- **Asking for no change.** A `PRIORITY` or `CAPACITY` that asks for what's already so gets `OK`, and sends no notice.
 - **Listings.** Every signed-in caller can list all the links, calls and history.
 
 ### Holding back floods

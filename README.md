@@ -1,62 +1,72 @@
 # Urgent Calls Take the Line
 
-A relay for an emergency center's thin links. Each site has one link, and a call takes its rate from the links at both of its ends. When those are full, a more urgent call first slows lesser ones, and then suspends a few. They're restored as room returns, and the relay records who was displaced by whom. An operator can tell it that a link has faded, failed or come back, while calls go on. A caller can change a call's priority without hanging up.
+This is a relay for a city's emergency center, which reaches its shelters and depots over a few thin links. Callers connect to it over TCP, dial another site, and talk in lines of text.
+
+Each site has one link, and a call takes its rate from the links at both of its ends. When those are full, a more urgent call first slows lesser ones, and then suspends a few. The relay restores them as room returns, and records who was displaced by whom.
 
 ## Running it
 
-    stet build
-    export TOKENS=center:change-me-center-0001,shelter:change-me-shelter-002,depot:change-me-depot-00003
-    tmp/main --listen 127.0.0.1:9000 --sites sites.json --data data
+Build the relay and start it, from the project's folder:
 
-sites.json gives each site's name, the capacity of its link, and the highest priority that it may dial at. With `"operator": true`, its callers may set capacities too. Priorities go from 1 to 5, the most urgent. Rates are in kbit/s each way, up to 10,000,000. TOKENS has a token for each site, which should be random. Nothing is encrypted, so keep the relay on a private network or in a tunnel.
+```bash
+stet build
+export TOKENS=center:change-me-center-0001,shelter:change-me-shelter-002,depot:change-me-depot-00003
+tmp/main --listen 127.0.0.1:9000 --sites sites.json --data data
+```
 
-The protocol is lines of text over TCP, so `nc 127.0.0.1 9000` will do for a phone. Here are three callers, with `>` for what each sends and `<` for what it gets:
+Then paste this into bash in a second terminal. The depot makes a routine call to the center, and an urgent call from the shelter takes the line for a moment.
 
-    center  > HELLO center change-me-center-0001
-    center  < OK center
-    depot   > HELLO depot change-me-depot-00003
-    depot   < OK depot
-    depot   > DIAL center 1 48 16
-    depot   < OK 1 48
-    center  < RING 1 depot 1 48
-    center  > ANSWER 1
-    center  < OK
-    depot   < ANSWERED 1
-    depot   > SAY 1 we have 400 blankets
-    depot   < OK
-    center  < HEAR 1 we have 400 blankets
+```bash
+exec 3<>/dev/tcp/127.0.0.1/9000 4<>/dev/tcp/127.0.0.1/9000 5<>/dev/tcp/127.0.0.1/9000
+center()  { echo "$*" >&3; sleep 0.2; }
+shelter() { echo "$*" >&4; sleep 0.2; }
+depot()   { echo "$*" >&5; sleep 0.2; }
 
-    shelter > HELLO shelter change-me-shelter-002
-    shelter < OK shelter
-    shelter > DIAL center 4 64 56
-    shelter < OK 2 64
-    depot   < SUSPENDED 1 0 BY 2 shelter center 4
-    center  < SUSPENDED 1 0 BY 2 shelter center 4
-    center  < RING 2 shelter 4 64
-    shelter > HANGUP 2
-    shelter < ENDED 2 hung_up
-    shelter < OK
-    center  < ENDED 2 hung_up
-    center  < RESUMED 1 48
-    depot   < RESUMED 1 48
+center  HELLO center change-me-center-0001
+shelter HELLO shelter change-me-shelter-002
+depot   HELLO depot change-me-depot-00003
+depot   DIAL center 1 48 16
+center  ANSWER 1
+depot   SAY 1 we have 400 blankets
+shelter DIAL center 4 64 56
+shelter HANGUP 2
+head -n 8 <&3
+```
+
+It prints what the center was sent:
+
+```
+OK center
+RING 1 depot 1 48
+OK
+HEAR 1 we have 400 blankets
+SUSPENDED 1 0 BY 2 shelter center 4
+RING 2 shelter 4 64
+ENDED 2 hung_up
+RESUMED 1 48
+```
+
+The center's link carries 64 kbit/s. The depot's call needs at least 16 and the shelter's at least 56, so the depot's had to wait. Ctrl-C stops the relay. Remove the `data` folder before you repeat the example, or the calls will get later numbers.
+
+For your own sites, edit sites.json. It gives each site's name, its link's capacity in kbit/s each way, and the highest priority that it may dial at, from 1 to 5, the most urgent. A site with `"operator": true` may set capacities too. Give each site a random token in TOKENS.
 
 ## The protocol
 
-Each command gets one reply, `OK …` or `ERR reason`, in order. A listing is `OK n` and then n lines. Below, a *label* is `call from to priority`, and a *cause* is a label or `LINK site`.
+Each command is one line, and gets one reply, `OK …` or `ERR reason`, in order. A listing is `OK n` and then n lines. Below, a *label* is `call from to priority`, and a *cause* is a label or `LINK site`.
 
 | Command | What it does |
 |-|-|
 | `HELLO site token` | Signs in. It has to come first. |
-| `DIAL site priority preferred minimum` | Replies `OK call rate`. Beyond its minimum, the call gets only free room that isn't owed to a slowed or suspended call of its priority or above. It rings for everyone at that site, for a minute, and holds its rate meanwhile. |
+| `DIAL site priority preferred minimum` | Asks for a call between those two rates, and replies `OK call rate`. It rings for everyone at that site, for a minute, and holds its rate meanwhile. |
 | `ANSWER call` | Takes a ringing call. |
-| `SAY call words` | Sends UTF-8 text without control characters to the other end. Use base64 for anything else. |
+| `SAY call words` | Sends text to the other end. |
 | `HANGUP call` | Ends a call, or declines one that's ringing. |
-| `PRIORITY call priority` | Changes the priority of a call that you dialed, answered or not. |
-| `CAPACITY site rate` | Sets what that site's link carries now, from 0 to its listed capacity. It's for callers at an operator's site. |
-| `LINKS` | Lists `LINK site used capacity`, with the present capacity. |
+| `PRIORITY call priority` | Changes the priority of a call that you dialed, answered or not. A ringing call's minute goes on. |
+| `CAPACITY site rate` | Lets an operator set what a link carries now, from 0 to its listed capacity. A fall takes room as a call more urgent than any would. |
+| `LINKS` | Lists `LINK site used capacity`. |
 | `CALLS [after]` | Lists the next 100 of `CALL label rate preferred minimum`. |
 | `HISTORY [after]` | Lists the next 100 of `ENTRY number time effect label old-rate new-rate [BY cause]` and `ENTRY number time CAPACITY site old new BY operator`. Ask until a page is empty. |
-| `PING` | Keeps the connection open. A caller who is silent for two minutes is dropped, with their calls. |
+| `PING` | Keeps the connection open. |
 
 Notices can arrive before or after any reply, but not inside a listing.
 
@@ -64,107 +74,91 @@ Notices can arrive before or after any reply, but not inside a listing.
 |-|-|
 | `RING call from priority rate`, `ANSWERED call` | There's a call for your site, or yours was answered. |
 | `HEAR call words` | The other end spoke. |
-| `PRIORITY call priority` | Your call, or one that's ringing for your site, has a new priority. This comes ahead of what that did to your calls. |
-| `CAPACITY site rate` | Your site's link has a new capacity. This comes ahead of what that did to your calls. |
-| `SLOWED call rate BY cause`, `SUSPENDED call 0 BY cause` | A warning that a more urgent call, or a fall in a link's capacity, has taken some or all of your rate. Stay on the line. |
+| `PRIORITY call priority`, `CAPACITY site rate` | Your call, or one that's ringing for you, has a new priority, or your link has a new capacity. This comes ahead of what that did to your calls. |
+| `SLOWED call rate BY cause`, `SUSPENDED call 0 BY cause` | You've lost some or all of your rate. Stay on the line. |
 | `RESUMED call rate`, `RAISED call rate` | Room has returned. |
-| `ENDED call reason` | `hung_up`, `disconnected`, `no_answer`, or `taken` by someone else at your site. |
-| `BYE reason` | The connection is closing: `hello_first`, `denied`, `try_later`, `full`, `idle`, `too_long`, `too_slow` or `shutdown`. |
+| `ENDED call reason` | The reason is `hung_up`, `disconnected`, `no_answer`, or `taken` by someone else at your site. |
+| `BYE reason` | The connection is closing, for `hello_first`, `denied`, `try_later`, `full`, `idle`, `too_long`, `too_slow` or `shutdown`. |
 
 | Refusal | What it means |
 |-|-|
 | `busy` | Your minimum wouldn't fit even if every lesser call gave way. |
 | `not_allowed` | The priority is above your site's, you're at the called end of the call that you'd change, or your site isn't an operator. |
-| `link_down` | Your link or the other site's is at 0. Only dials are refused for that. |
+| `link_down` | You can't dial, because your link or the other site's is at 0. |
 | `no_such_site`, `same_site`, `unattended` | The site is unknown, is your own, or has nobody signed in. |
 | `no_such_call`, `unanswered`, `suspended` | The call isn't yours, or can't carry words now. |
-| `too_fast` | You're over the call's rate or the pace for dialing or changing priorities, your site's notices are crowding a more urgent call, or the other end is 64 KB behind. Send it again later. |
-| `too_many_calls` | Your site has dialed 256 of the calls in progress at that priority. |
-| `try_later` | The history can't be read, or the entries that you asked for aren't saved yet. |
-| `syntax`, `bad_priority`, `bad_rate` | The line is malformed. A minimum has to be from 1 to the preferred rate, and a capacity no more than is listed. |
+| `too_fast`, `too_many_calls` | You've met one of the limits below. Send it again later. |
+| `try_later` | The history can't be read, or those entries aren't saved yet. |
+| `syntax`, `bad_priority`, `bad_rate` | The line is malformed. A minimum has to be from 1 to the preferred rate. |
 
-A line may have 1,024 bytes, and a site 256 callers. Calls end when the relay stops, and the history stays. A hearer who keeps up gets every word that got `OK` before their `BYE shutdown`.
+Calls end when the relay stops, but the history stays in the data folder. A link that was last set below its listed capacity restarts at that rate, or at what's now listed if that's less.
 
-A speaker gets `too_fast` while 64 KB of words, of their priority and above, haven't reached the hearer's machine. A caller whose machine takes nothing of what's waiting for a minute is dropped, or for two while their link is at 0. The relay can't see into that machine's own receive buffer, so a phone that reads slowly should keep it small.
+## Limits
 
-A call is never slowed in a step that resumes a lesser one in room that it could have kept. If slowing it would come to that, it keeps its rate, the waiting call goes on waiting, and the least urgent is suspended. In every other step, slowing comes first.
+### Sites and links
+- Nothing is encrypted, so keep the relay on a private network or in a tunnel. A token with a space can never sign in.
+- A site may have 256 callers, and 256 calls that it dialed at each priority. A rate may be up to 10,000,000.
+- At each priority, a site may make 256 dials and 256 changes of priority at once, and then five of each a second. It's held back sooner if those disturb many calls, or if their notices crowd a more urgent running call. NOTES.md has the exact rules.
+- The relay doesn't measure links, so it grants what it was last told.
 
-Notices count against the site whose dial or change of priority set them off, or whose call's ending did, by priority and link. Each count drains at a quarter of the capacity that the link has at each moment. While one is over 16,384 bytes, and a more urgent call is running on that link, the site's dials at that priority get `too_fast`. That has a limit: lines arrive in turn, so urgent words can still be late if several sites flood together, or if a caller reads more slowly than their link's capacity. They also wait behind notices that were sent before their call began, and behind all those of one large step.
+### Speech
+- A line may have 1,024 bytes. Speech has to be UTF-8, and control characters or right-to-left marks in it get `syntax`. Use base64 for those.
+- A speaker's `HEAR` lines are held to the call's rate. Each end can save up a second's worth, or one full line if that's more. Each new call brings a free line of speech at each end.
+- A speaker gets `too_fast` while 64 KB of words, of their priority and above, haven't reached the hearer's machine. The relay can't see into that machine's own receive buffer, so a phone that reads slowly should keep it small.
 
-These limits remain too:
-- Notices and replies travel on top of the granted rates.
-- A flood of displacing dials can delay a later `RING`.
-- A link that's down for two minutes loses its callers, and so their calls.
-- When both of a dial's links are short, there may be a smaller set of calls to suspend than the one that's chosen.
-- A shutdown takes at most four seconds over its callers, so it doesn't wait for a hearer who is far behind.
+### Being disconnected
+- A caller is dropped, with their calls, if they're silent for two minutes or take 30 seconds over one line. So a link that's down for two minutes loses its calls.
+- A caller is also dropped if their machine takes nothing of what's waiting for a minute, or for two while their link is at 0. A phone that reads slowly from a large buffer can look stalled like this. One that read 2,000 bytes a second from a full 129 KB buffer was dropped.
+- A caller who is 8 MB behind on notices gets `BYE too_slow`, but if they're still reading, they aren't disconnected until they've read it all. One huge step, such as a dial that suspends 50,000 calls, can send over 8 MB, which drops even a fast reader.
+- A shutdown gives its callers four seconds, so it doesn't wait for a hearer who is far behind.
 
-## Changing a priority
+### Delays
+- Notices and replies travel on top of the granted rates, and lines arrive in turn. So urgent words or a `RING` can be late behind earlier notices, or if a caller reads more slowly than their link's capacity.
+- Floods are held back one site at a time, so several sites can still crowd a link together. A notice counts once however many of a site's callers get it. An operator who keeps changing capacities isn't held back at all.
+- Everyone waits while the relay decides who gives way. At worst, thousands of calls resume at once, and each displaces another. That took under 0.1 s with 2,000 calls in progress, 6 to 8 s with 20,000, and 50 s with 41,000.
 
-The call keeps its number, its age, its preferred and minimum rates, and what it's owed, and a ringing call's minute goes on. From then on it counts as one of its new priority. So a suspended call that's raised resumes at once if lesser calls can make room, and one that's lowered gives way to suspended calls that now outrank it. Nobody is slowed just so that a call can speed up. The history has the rates that this alters, but not the change itself. Asking for the priority that a call already has does nothing.
+### Who gives way
+- More calls than necessary may be suspended if both of a dial's links are short, if several calls start at once, or if a call keeps its rate to keep a lesser one out.
+- One call may be slowed and its equal suspended, where suspending the first would do.
+- A call may stay slowed while a lesser one holds the room.
 
-A refusal is the first that applies of `syntax`, `bad_priority`, `no_such_call`, `not_allowed`, `too_many_calls` and `too_fast`. The last is only for floods, at the priority that you ask for. A site may make 256 changes to each priority at once, and then five a second. A change's notices count at that priority, and it's held back by them as a dial is. And once a site's dials and changes have altered about 8,192 rates at once, a change that would alter more has to wait up to a fifth of a second, so that the history keeps up.
-
-## Links that fade
-
-If a link is set to less than its calls hold, the room is taken as a call more urgent than any would take it. So even priority 5 can be slowed or suspended, but no call is ended. When the link comes back, calls resume, are restored and grow, as after a hang-up. None of these notices count against anyone's dialing.
-
-A restart doesn't mend a link. One that was last set below its listed capacity starts at that rate, or at what's now listed if that's less. A change survives a shutdown, and survives a crash once `HISTORY` has shown it. Older histories open as they are, but an older build can't open one that this build has written, so take a backup before you upgrade.
-
-There are two limits. The relay doesn't measure links itself, so it goes on granting what it was last told. And it doesn't hold back an operator who keeps changing one. Those notices can make urgent words late. A flood of changes can also put a caller so far behind that they're dropped, or outrun the disk, which leaves gaps in the history. Each link's latest change is still saved.
+### The history
+- No call waits for the disk, so a crash can lose the entries and changes of capacity that `HISTORY` hasn't shown yet. If the disk falls 100,000 entries behind, some are lost, which leaves a gap in their numbers.
+- Older histories open as they are, but an older build may not open a newer one, so take a backup before you upgrade.
 
 ## What's proved
 
-Most of the proofs are about the switchboard (src/board.stet and what it imports), which decides every rate. A slowed or suspended call is *owed* the best rate that it has had, less its present one.
-- The rates granted on a link never add up to more than the capacity that it has now. Notices are sent on top of those rates.
-- A running call's rate is between its minimum and its preferred rate.
-- The board admits a call exactly when its minimum fits beside the calls of its own priority and above. If it refuses, nothing changes.
-- Beyond its minimum, a new call takes none of the room that calls of its priority and above are owed. It gets the rest of the free room, up to its preferred rate. That it doesn't grow into owed room later is only tested.
-- No call stays suspended if it would fit beside the calls of its own priority and above, and none stays slowed while both of its links have free room. A call may stay slowed while a lesser one holds the room.
-- A call has had its preferred rate, unless all of one of its links is held or owed.
-- If no call is slowed or suspended, and links then fade and come back to what they were, every call has its old rate again, even if priorities have changed. That's so long as no call is dialed or ended meanwhile, and no link is set higher than it began.
+The compiler proves these of the switchboard, which is the part of the relay that decides every rate. They hold for any number of sites and calls.
+- The rates granted on a link never add up to more than its capacity, and a running call's rate is between its minimum and its preferred one.
+- The switchboard refuses a call exactly when its minimum doesn't fit beside the calls of its own priority and above, and then nobody is disturbed.
+- A call is slowed or suspended only for a more urgent one that starts or resumes on one of its links, or because one of those links has fallen below what its calls held. A dial whose minimum fits in the free room costs nobody anything.
+- A call is slowed only if one of its links is full, and never while a lesser call resumes in room that it could have kept.
+- A call is suspended only if it wouldn't fit even with every call that's less urgent than the cause slowed to its minimum. The exception is that a call which keeps its rate from a resuming lesser one isn't slowed, and nor is a more urgent call on that link.
+- No call stays suspended if it would fit beside the calls of its own priority and above, and none stays slowed while both of its links have free room.
+- A displaced call is *owed* the best rate that it has had, less its present one. Beyond its minimum, a new call starts with none of what's owed to calls of its priority and above. It gets the rest of the free room, up to its preferred rate, and grows while both of its links have room that nobody holds or is owed.
+- If nobody is displaced, and links then fade and come back, every call has its old rate again. That's so long as no call is dialed or ended meanwhile, and no link is set higher than it began.
+- A dial, or a change of capacity or priority, ends no call, and a hang-up ends no other. A call whose priority changes keeps its number, its age, the rates that it asked for, and the rate that it's restored to.
+- The switchboard always finishes, and reports each change of rate once, with a true cause for each loss.
 
-The next are about what the board does in one *step*: the net effect of a dial, a hang-up, or a change of capacity or priority. src/fairness.stet defines their terms.
-- A dial slows or suspends only calls of lower priority, and none if its minimum fits in the free room. A hang-up costs a call something only if a more urgent one resumes on one of its links. Neither ends any other call.
-- A change of capacity sets just that link's, and ends no call. A fall that the granted rates still fit changes no call.
-- A change of priority sets just that call's, and ends no call. Every call keeps its number, its age, its preferred and minimum rates, and the rate that it's restored to. The rules below go by the new priority.
-- Of the calls that were already in progress and go on, the board reports just those whose rates have changed, once each, with their old and new rates.
-- Each loss names its cause. That's a more urgent call that started or resumed in that step, on a link that the two share, or one of the call's links, which now carries less than its calls held. Below, such a link counts as a call that's more urgent than any.
-- A call is never slowed while a lesser one resumes in room that it could have kept. If a lesser call has resumed on either of its links, one of them would be full even had no lesser call resumed, or kept more than its minimum.
-- A call is suspended only if slowing wasn't enough, or clashed with that rule. It wouldn't fit on that link even if every call less urgent than the cause were at its minimum, every call less urgent than itself gave way, no equal had resumed, and nobody had sped up. That leaves out slowing a *firm* call that outranks it, or one on that link that's more urgent still. A call only becomes firm, for one step, when a lesser one has resumed beside it and neither of its links is full without lesser calls, and the same is true of a slowed call. That this is only judged when the step would otherwise end is only tested.
-- A call is slowed only if one of its links is full, not counting what anyone gained by speeding up. It loses no more than the link that it shares with the cause would have lacked, had every lesser call run on at its minimum and no equal or lesser call resumed. This doesn't rule out that an equal resumes in room that the slowed call could have used.
-- Every step comes to an end, though no time limit is proved. It can't panic, except perhaps while it chooses among equals, adds up rates to find a cause, or works out who may grow.
+Two more things are proved outside the switchboard.
+- `PRIORITY` changes a call only for the caller who is recorded as its dialer, and to no more than their site may dial at. If it's refused, nothing changes.
+- Notices that are counted against one site and priority never hold back another. A count calls for a wait exactly when it's over its limit, on a link with a more urgent call running.
 
-Two more are about the counts of notices (src/notice_counts.stet).
-- They say to hold back a dial or a change of priority exactly when a count for its site and priority is over the limit, on a link with a more urgent call running.
-- Adding to a count never changes that answer for another site or another priority.
+## What's only tested
 
-One is about the `PRIORITY` command (src/exchange.stet).
-- It changes a priority only for the caller who is recorded as that call's dialer, and to no more than the dialing site may dial at. If it's accepted, the call has that priority, and if it's refused, nothing changes.
+- Commands reach the switchboard as they were sent, and its reports become the right notices and history.
+- Only the right callers can sign in, dial at a priority, answer, hang up or set a capacity, even when several act at once.
+- Calls are slowed, spared, restored and named as causes in the order that NOTES.md gives. The exception above is a last resort, and no call grows into room that's owed.
+- When one link is short and no call resumes, a dial suspends as few calls as it can, counting from the most urgent. A fade leaves the same rates as a more urgent call would.
+- Speech keeps to its rate, speakers wait for slow hearers, and stalled callers are dropped. A hearer who keeps up gets every word that got `OK`, even in a shutdown.
+- Sites are held to their paces, and each notice is counted against the right site. In the floods from one site that are tested, urgent words arrive within three seconds.
+- An entry that `HISTORY` has shown survives crashes, power failures and a bad disk, and links restart with their saved capacities. That no entry is changed or removed is checked on every save.
 
-The proofs stop there. These are only tested:
-- Reading a command and passing it to the board, recording who dialed, and accepting a proper change of priority.
-- That a site dials no higher than it may, and who may answer, hang up or set a capacity.
-- That a speaker is held back for a slow hearer, that a stalled caller is dropped, and that words survive a shutdown.
-- That speech keeps to its granted rate, and that the board's report becomes the right notices and history.
-- Whose count each notice goes to, the counts' limit and draining, and that commands obey them.
-- The capacities after a restart.
+The relay isn't proved free of panics. One in a command ends that connection, and the command has no effect.
 
-Three things aren't proved, and don't always hold: that as few calls as possible are disturbed, that urgent words arrive on time, and that a flood of notices never costs a caller their calls. REVIEWS.md has examples.
+To check all of this, run `stet prove --thorough` and then `stet test --thorough --scripts`. Those leave out the two scripts in slow/, which take minutes. After `stet build`, run each like this:
 
-## What's tested or checked
-
-- Tested, on generated steps: an equal resumes in room that a slowed call could have used only if that call, or one beside it, may have been slowed to spare a lesser one.
-- Tested, against trying every set: if one link is short and no call resumes, a dial suspends the fewest calls of the highest priority, then of the next, and so on, and disturbs the same ones whichever site dials. If both are short, the fewest are suspended when the candidates are all of one priority. Who is slowed first is tested too. With both links short and several priorities, with a firm call, or when several calls start in one step, the set is only one that nobody could be spared from, and in such a step a lesser call may keep more than its minimum beside a slowed one.
-- Tested, on generated calls: a fade leaves the same rates as a more urgent call on that link would.
-- Tested, on generated traffic, with and without fades and changes of priority: both ends and nobody else are told of each change, and each entry for the history has the right call, rates, cause and time. Which call is named, when several could be, is tested too.
-- Tested: an entry that HISTORY has shown survives crashes, power failures and a bad disk. A shutdown adds no entries, one site's burst of dials or changes of priority loses none, and a loss leaves a gap in their numbers. A link restarts with the capacity of its last saved entry, and a history that the first version saved still opens.
-- Tested, on generated floods: a caller who reads at their link's capacity, with a more urgent call running, falls only a fixed amount behind on one site's notices. Within the pace, a dial or a change of priority is held back exactly when a count of what callers received says so, while capacities change too. In five-minute floods of either, on a link of 264 with little speech, every urgent line arrives within two seconds. Beside a call that nearly fills its link, a flood of changes that alter no rate delays none by over three.
-- Tested, on generated talk, and over real connections: a speaker is held back at 64 KB, and neither notices nor lesser calls' words get them refused. A hearer gets every word that got `OK`, in any order of talk and shutdown that was drawn.
-- Tested: the order in which calls are restored and spared, growth toward a preferred rate, sign-in, parsing, quotas, the metering of speech, and callers who act at once.
-- Checked on every save: no entry in the history is changed or removed.
-- Other panics aren't ruled out. One in a command ends that connection, and the command has no effect.
-
-The slowest step that was measured is a hang-up after which half of the calls resume, each displacing another. It took 50 to 80 ms with 2,000 calls in progress, and grows with their square, to 6 to 8 s with 20,000. A link that comes back can set off the same step, which took 50 s with 41,000 calls, where a fade took 40 ms. So can a change of priority, which takes as long as the hang-up. Everyone waits meanwhile, and the step is never cut short. slow/long_step.stet tests the hang-up with 41,000 calls, and slow/slow_readers.stet tests slow and stalled hearers in real time. The gate doesn't run them, so after `stet build`, run each like this:
-
-    stet build slow/long_step.stet -o tmp/long_step
-    top=$PWD; (cd "$(mktemp -d)" && PROGRAM=$top/tmp/main PORT=9100 $top/tmp/long_step)
+```bash
+stet build slow/long_step.stet -o tmp/long_step
+top=$PWD; (cd "$(mktemp -d)" && PROGRAM=$top/tmp/main PORT=9100 $top/tmp/long_step)
+```

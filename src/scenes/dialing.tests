@@ -5,6 +5,22 @@ import ./rig { connect, hello, receive, send, sign_in, usual_sites, with_callers
 
 with scenarios
 
+test "the center is sent what the example in README.md shows" {
+  with_callers(usual_sites(), () => {
+    _ = send("depot", "DIAL center 1 48 16")
+    expect send("center", "ANSWER 1") == ["RING 1 depot 1 48", "OK"]
+    _ = send("depot", "SAY 1 we have 400 blankets")
+    _ = send("shelter", "DIAL center 4 64 56\nHANGUP 2")
+    expect receive("center") == [
+      "HEAR 1 we have 400 blankets",
+      "SUSPENDED 1 0 BY 2 shelter center 4",
+      "RING 2 shelter 4 64",
+      "ENDED 2 hung_up",
+      "RESUMED 1 48",
+    ]
+  })
+}
+
 test "a call rings for everyone at a site, and belongs to the one who answers" {
   with_callers(usual_sites(), () => {
     expect send("depot", "DIAL center 1 64 8") == ["OK 1 48"]
